@@ -1,0 +1,82 @@
+// The sand that has come to rest on the ground. Every grain is kept, in the order that it landed,
+// which is what makes the stripes.
+import ./layout { Child, Column, child_count, column_count }
+
+pub const row_count = 512
+pub const tone_count = 16
+
+// How the plank was leaning when a grain landed, from toddlers down to teacher down.
+pub type Tone = Int where 0 <= it < tone_count
+pub type Height = Int where 0 <= it <= row_count
+
+// A cell is one byte, so that the GPU can be handed all of them as they are.
+const empty: u8 = 0
+
+fn cell_of(child: Child, tone: Tone) -> u8 {
+  claim owner(result) == child and tone_of(result) == tone
+
+  u8((child + 1) * tone_count + tone)
+}
+
+// Whose grain is in a cell. It's -1 for an empty one.
+pub fn owner(cell: u8) -> Int { Int(cell) / tone_count - 1 }
+
+pub fn tone_of(cell: u8) -> Tone { Int(cell) % tone_count }
+
+pub type Dunes { pub readonly cells: List<u8>, pub readonly heights: List<Height> }
+  where cells.size == column_count * row_count and heights.size == column_count
+  // Each column is solid up to its height, and has nothing floating above that.
+  claim every k in 0..@cells.size {
+    if k % row_count < @heights[k / row_count] {
+      0 <= owner(@cells[k]) < child_count
+    } else {
+      @cells[k] == empty
+    }
+  }
+
+pub fn Dunes.new() -> Dunes {
+  claim every child in 0..child_count { result.count(child) == 0 }
+
+  Dunes {
+    cells: List.filled(column_count * row_count, empty),
+    heights: List.filled(column_count, 0),
+  }
+}
+
+// How many of the grains are this child's.
+pub fn Dunes.count(self, child: Int) -> Int { @cells.count(cell => owner(cell) == child) }
+
+// Puts a grain on top of a column, unless that's full.
+pub fn Dunes.add(edit self, column: Column, child: Child, tone: Tone) -> Bool {
+  claim result == (old @heights[column] < row_count)
+  claim every other in 0..child_count {
+    @count(other) == (old self).count(other) + Int(result and other == child)
+  }
+
+  height = @heights[column]
+  if height == row_count { return false }
+  @cells[column * row_count + height] = cell_of(child, tone)
+  @heights[column] = height + 1
+  true
+}
+
+// Takes the top grain off a column, and says whose it is.
+pub fn Dunes.remove(edit self, column: Column) -> Child? {
+  claim (result is none) == (old @heights[column] == 0)
+  claim every other in 0..child_count {
+    @count(other) == (old self).count(other) - Int(result == some(other))
+  }
+
+  height = @heights[column]
+  if height == 0 { return none }
+  top = column * row_count + height - 1
+  child = owner(@cells[top])
+  @cells[top] = empty
+  @heights[column] = height - 1
+  child
+}
+
+// The height of the sand's surface, in the world's units. Past either edge, it's the edge's.
+pub fn Dunes.surface(self, column: Int) -> F32 {
+  F32(@heights[column.clamp(0, column_count - 1)]) / layout.grains_per_unit
+}

@@ -1,0 +1,38 @@
+// Where things are, and how many. Places are measured in grain widths: x runs to the right, toward
+// the teacher, and y runs up from the ground.
+
+pub const child_count = 9
+pub const grains_per_child = 50_000
+
+// A toddler, counted from the left. Each has its own color of sand.
+pub type Child = Int where 0 <= it < child_count
+
+// The ground is divided into columns, each one grain wide.
+pub const column_count = 1920
+pub type Column = Int where 0 <= it < column_count
+
+// Grains settle closely, so it takes this many to raise a column by one unit.
+pub const grains_per_unit = 2
+
+pub const plank_start = 360
+pub const plank_end = 1560
+pub const plank_thickness = 14
+
+// The height of the plank's underside when it's level.
+pub const axle_height = 190
+
+pub const first_pivot = 740
+pub const last_pivot = 1040
+pub type Pivot = Int where first_pivot <= it <= last_pivot
+
+// The teacher can slide between the last toddler and the end of the plank.
+pub const first_perch = 1150
+pub const last_perch = 1520
+pub type Perch = Int where first_perch <= it <= last_perch
+
+pub fn seat(child: Child) -> Column { plank_start + 46 + child * 74 }
+
+// She holds the bucket out on the toddlers' side, where the sand comes from.
+pub fn bucket_column(teacher: Perch) -> Column { teacher - 72 }
+
+pub fn column_at(x: F32) -> Column { x.to_int_clamped(0, column_count - 1) }

@@ -1,0 +1,104 @@
+// Every grain in the world, wherever it is. These are the grains that are drawn, and not a tally
+// kept beside them. Other modules decide how grains move, but can only move them through these
+// methods, so they can't make one, lose one or change its color.
+import shading { Vec2 }
+import ./dunes { Dunes, Tone }
+import ./layout { Child, Column, child_count, grains_per_child }
+
+pub const bucket_capacity = 8000
+
+// A loose grain slides on the plank, rolls on the dunes, or is homing back to its toddler.
+pub type Travel = falling | sliding | rolling | homing
+
+pub data Motion { at: Vec2, velocity: Vec2, travel: Travel = :falling }
+pub data Grain { child: Child, motion: Motion }
+
+// What becomes of a loose grain after it has moved.
+pub type Fate = stays_loose | settles(column: Column) | lands_in_bucket | is_pocketed
+
+pub type Sand {
+  pub readonly pockets: List<Size>,
+  pub readonly loose: List<Grain> = [],
+  pub readonly bucket: List<Child> = [],
+  pub readonly dunes: Dunes,
+} where pockets.size == child_count and bucket.size <= bucket_capacity
+  // Sand never appears or vanishes, in any of its colors.
+  claim every child in 0..child_count {
+    @pockets[child]
+        + count_loose(@loose, child)
+        + @bucket.count(owner => owner == child)
+        + @dunes.count(child)
+      == grains_per_child
+  }
+
+spec fn count_loose(grains: [Grain], child: Int) -> Int {
+  grains.count(grain => grain.child == child)
+}
+
+pub fn Sand.new() -> Sand {
+  claim every child in 0..child_count { result.pockets[child] == grains_per_child }
+
+  Sand { pockets: List.filled(child_count, grains_per_child), dunes: Dunes() }
+}
+
+// Lets one grain fall out of a child, if it has any left.
+pub fn Sand.leak(edit self, child: Child, motion: Motion) {
+  claim if old @pockets[child] > 0 {
+    @loose.size == old @loose.size + 1 and @loose[@loose.size - 1].child == child
+  }
+
+  // The child gets lighter by exactly what falls out, and nobody else does.
+  claim old @pockets[child] - @pockets[child] == @loose.size - old @loose.size
+  claim every other in 0..child_count { other == child or @pockets[other] == (old @pockets)[other] }
+
+  if @pockets[child] == 0 { return }
+  @pockets[child] -= 1
+  @loose.push(Grain { child, motion })
+}
+
+// Lets the top grain out of the bucket, if there is one.
+pub fn Sand.pour(edit self, motion: Motion) {
+  claim @pockets == old @pockets
+
+  child = @bucket.pop() else return
+  @loose.push(Grain { child, motion })
+}
+
+// Knocks the top grain off a column of the dunes, if there is one.
+pub fn Sand.loosen(edit self, column: Column, motion: Motion) {
+  claim @pockets == old @pockets
+
+  child = @dunes.remove(column) else return
+  @loose.push(Grain { child, motion })
+}
+
+// Has `move` move each loose grain, and puts the grain where that says. One that's sent somewhere
+// full stays loose. Those that stay keep their order, since heaps on the plank are stacked by it.
+pub fn Sand.advance(edit self, tone: Tone, move: fn(Child, edit Motion, Dunes) -> Fate) {
+  claim every child in 0..child_count { @pockets[child] >= (old @pockets)[child] }
+
+  moving = replace(edit @loose, [])
+  for done, grain in moving {
+    invariant @pockets.size == child_count and @bucket.size <= bucket_capacity
+    invariant every child in 0..child_count {
+      @pockets[child] >= (old @pockets)[child]
+        and @pockets[child]
+            + count_loose(@loose, child)
+            + @bucket.count(owner => owner == child)
+            + @dunes.count(child)
+            + count_loose(moving[done..], child)
+          == grains_per_child
+    }
+
+    child = grain.child
+    var motion = grain.motion
+    match move(child, edit motion, @dunes) {
+      :is_pocketed => @pockets[child] += 1
+      :lands_in_bucket if @bucket.size < bucket_capacity => @bucket.push(child)
+      :settles(column) => if not @dunes.add(column, child, tone) {
+        @loose.push(Grain { child, motion })
+      }
+      else => @loose.push(Grain { child, motion })
+    }
+  }
+}
