@@ -21,8 +21,8 @@ pub const plank_thickness = 14
 // The height of the plank's underside when it's level.
 pub const axle_height = 190
 
-pub const first_pivot = 740
-pub const last_pivot = 1040
+pub const first_pivot = 780
+pub const last_pivot = 980
 pub type Pivot = Int where first_pivot <= it <= last_pivot
 
 // The teacher can slide between the last toddler and the end of the plank.

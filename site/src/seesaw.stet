@@ -1,0 +1,95 @@
+// The plank, which is turned by what weighs on it, and stopped by the ground and the dunes.
+import shading { Vec2, vec2 }
+import ./dunes { Height }
+import ./layout {
+  Pivot, axle_height, column_count, grains_per_unit, plank_end, plank_start, plank_thickness,
+}
+
+// Tilts are kept in millionths, so that resting on a dune is exact.
+const tilt_scale = 1_000_000
+
+// A column with this many grains reaches the level plank.
+pub const level_height = axle_height * grains_per_unit
+
+// Sand this close to the pivot has too little leverage to prop the plank.
+const least_leverage = 90
+
+// The pivot has a spring in it, against which this moment would hold a slope of one in one.
+const stiffness: F32 = 70_000_000
+const liveliness: F32 = 2.2
+const friction: F32 = 1.1
+const bounce: F32 = 0.25
+
+// `tilt` is how far the plank drops for each unit toward the teacher. `spin` is how fast that slope
+// is changing, and `is_resting` says that the plank is lying on sand or on the ground.
+pub data Seesaw { pivot: Pivot, tilt: Int = 0, spin: F32 = 0, is_resting: Bool = false }
+
+// The tilts that the dunes leave room for.
+pub data Leeway { least: Int, most: Int }
+
+// Whether the plank's underside is at or above a column's firm sand. Any sand that's higher than
+// the axle is loose, and is pushed aside.
+spec fn clears(heights: [Height], pivot: Int, tilt: Int, column: Int) -> Bool {
+  if not (0 <= column < heights.size) or (column - pivot).abs() < least_leverage { return true }
+  underside = axle_height * tilt_scale - tilt * (column - pivot)
+  underside * grains_per_unit >= min(heights[column], level_height) * tilt_scale
+}
+
+// The steepest tilt at which the plank clears a column that's this far from the pivot.
+fn room_above(height: Height, distance: Int) -> Int {
+  require distance > 0
+  claim result >= 0
+  claim result * distance * grains_per_unit <= max(level_height - height, 0) * tilt_scale
+
+  max(level_height - height, 0) * (tilt_scale / grains_per_unit) / distance
+}
+
+pub fn leeway(heights: [Height], pivot: Pivot) -> Leeway {
+  require heights.size == column_count
+
+  // However the dunes grow, they never stop the plank from coming level.
+  claim result.least <= 0 <= result.most
+  claim every tilt in result.least..=result.most {
+    every column in plank_start..=plank_end { clears(heights, pivot, tilt, column) }
+  }
+
+  var least = -tilt_scale, most = tilt_scale
+  for column in plank_start..=plank_end {
+    if column <= pivot - least_leverage {
+      least = max(least, -room_above(heights[column], pivot - column))
+    } else if column >= pivot + least_leverage {
+      most = min(most, room_above(heights[column], column - pivot))
+    }
+  }
+
+  Leeway { least, most }
+}
+
+// A dune that grows under the low end lifts it, so the dunes close in on the plank until it's
+// level.
+pub fn Seesaw.step(edit self, moment: Int, heights: [Height], seconds: F32) {
+  require heights.size == column_count
+  claim every column in plank_start..=plank_end { clears(heights, @pivot, @tilt, column) }
+
+  @spin += ((F32(moment) / stiffness - @slope()) * liveliness - @spin * friction) * seconds
+  wanted = @tilt + (@spin * seconds * tilt_scale).to_int_clamped(-tilt_scale, tilt_scale)
+  room = leeway(heights, @pivot)
+  @tilt = wanted.clamp(room.least, room.most)
+  @is_resting = @tilt == room.least or @tilt == room.most
+  if F32(wanted - @tilt) * @spin > 0 {
+    @spin = if @spin.abs() > 0.03 { @spin * -bounce } else { 0 }
+  }
+}
+
+pub fn Seesaw.is_propped_level(self) -> Bool { @is_resting and @tilt == 0 }
+
+pub fn Seesaw.slope(self) -> F32 { F32(@tilt) / tilt_scale }
+
+// The plank's angle in radians, counterclockwise.
+pub fn Seesaw.angle(self) -> F32 { -@slope().atan() }
+
+// What's on the plank keeps its x as the plank tilts, so its distance from the pivot is the true
+// length of its lever. The price is a plank that's drawn a few percent longer when it's steep.
+pub fn Seesaw.underside(self, x: F32) -> F32 { axle_height - @slope() * (x - F32(@pivot)) }
+
+pub fn Seesaw.top(self, x: F32) -> Vec2 { vec2(x, @underside(x) + plank_thickness) }
