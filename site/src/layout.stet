@@ -36,3 +36,6 @@ pub fn seat(child: Child) -> Column { plank_start + 46 + child * 74 }
 pub fn bucket_column(teacher: Perch) -> Column { teacher - 72 }
 
 pub fn column_at(x: F32) -> Column { x.to_int_clamped(0, column_count - 1) }
+
+// The world always moves on by steps of this length.
+pub const step_seconds: F32 = 1.0 / 60.0

@@ -1,0 +1,189 @@
+// How loose grains move: through the air, along the plank and down the dunes.
+import shading { mix, random, sign, vec2 }
+import ./dice { Dice }
+import ./dunes { Dunes, Tone, row_count, tone_count }
+import ./layout {
+  Column, column_at, column_count, grains_per_unit, plank_end, plank_start, step_seconds,
+}
+import ./sand { Fate, Motion, Sand, bucket_capacity }
+import ./seesaw { Seesaw, level_height }
+
+const gravity: F32 = 460
+
+// Sand runs along the plank more eagerly than it falls, so that a small tilt shows.
+const plank_pull: F32 = 1500
+
+pub const bucket_radius: F32 = 34
+
+// What the grains meet in one step. `dampness` runs from 0.0 to 1.0, and `bucket_x` is none while
+// the bucket is tipped over.
+pub data Surroundings { seesaw: Seesaw, dampness: F32 = 0, bucket_x: F32? = none }
+
+// `depths` counts the grains on each column of the plank, and `banks` is the slope of those heaps.
+pub type Flow { dice: Dice, depths: List<F32>, banks: List<F32> }
+
+pub fn Flow.new(seed: u32) -> Flow {
+  flat = List.filled(column_count, F32(0))
+  Flow { dice: Dice { seed }, depths: flat, banks: flat }
+}
+
+pub fn Flow.step(edit self, edit sand: Sand, around: Surroundings) {
+  @measure_heaps()
+  is_bucket_full = sand.bucket.size == bucket_capacity
+  sand.advance(tone_for(around.seesaw), (_, edit motion, dunes) => match motion.travel {
+    :falling | :homing => @fall(edit motion, dunes, around)
+    :sliding => @slide(edit motion, around, is_bucket_full)
+    :rolling => @roll(edit motion, dunes, around)
+  })
+
+  @crumble(edit sand, around)
+}
+
+// Sand lands pale while the toddlers are down and deep while the teacher is, so that each wobble
+// leaves a pair of stripes even in a dune of one color.
+fn tone_for(seesaw: Seesaw) -> Tone {
+  (((seesaw.slope() * 22).tanh() + 1) * tone_count / 2).to_int_clamped(0, tone_count - 1)
+}
+
+// Friction takes `loss` from a speed, but never reverses it.
+fn slowed(speed: F32, loss: F32) -> F32 {
+  if speed > loss { speed - loss } else if speed < -loss { speed + loss } else { 0 }
+}
+
+// ## In the air
+
+fn Flow.fall(edit self, edit motion: Motion, dunes: Dunes, around: Surroundings) -> Fate {
+  before = motion.at.y
+  motion.velocity.y -= gravity * step_seconds
+  motion.at += motion.velocity * step_seconds
+
+  // The margin catches a grain that the plank has risen past.
+  (x, y) = (motion.at.x, motion.at.y)
+  plank = around.seesaw.top(x).y
+  if plank_start <= x <= plank_end and y <= plank < before + 5 {
+    motion.travel = :sliding
+    motion.velocity = vec2(motion.velocity.x * 0.6 + @dice.spread(25), 0)
+    motion.at.y = plank
+  } else if y <= dunes.surface(column_at(x)) {
+    motion.travel = :rolling
+    splash = mix(150, 45, around.dampness)
+    motion.velocity = vec2(motion.velocity.x * 0.8 + @dice.spread(splash), 0)
+  }
+
+  :stays_loose
+}
+
+// ## On the plank
+
+// How worn the plank's edge is at each column. Most sand leaves by the notches, in thin streams.
+const wear: List<F32> = List.filled_by(column_count, column => {
+  notch = random(column / 44) * 36
+  if notch <= F32(column % 44) < notch + 3 { 5.0 } else { 0.04 }
+})
+
+fn Flow.measure_heaps(edit self) {
+  for column in plank_start..=plank_end {
+    var rise: F32 = 0
+    for reach in 1..=6 { rise += @depths[column + reach] - @depths[column - reach] }
+
+    // Those six spans are 42 columns long in all.
+    @banks[column] = mix(@banks[column], rise / (42 * grains_per_unit), 0.5)
+  }
+
+  @depths.fill(0)
+}
+
+fn Flow.slide(edit self, edit motion: Motion, around: Surroundings, is_bucket_full: Bool) -> Fate {
+  column = column_at(motion.at.x)
+  depth = @depths[column]
+  @depths[column] = depth + 1
+
+  downhill = around.seesaw.slope() - @banks[column] * 0.2
+  grip = mix(0.012, 0.15, around.dampness * around.dampness)
+  speed = motion.velocity.x + (downhill * plank_pull - motion.velocity.x * 0.9) * step_seconds
+  motion.velocity.x = slowed(speed, grip * plank_pull * step_seconds)
+  x = motion.at.x + motion.velocity.x * step_seconds
+  motion.at = around.seesaw.top(x)
+
+  if around.bucket_x is some(bucket_x) and (x - bucket_x).abs() < bucket_radius - 6 {
+    if not is_bucket_full { return :lands_in_bucket }
+    @spill(edit motion)
+  } else if x < plank_start or x > plank_end {
+    motion.travel = :falling
+    motion.velocity.y = -around.seesaw.slope() * motion.velocity.x + @dice.spread(12)
+  } else if @dice.roll() < (wear[column] + depth * 0.012) * step_seconds {
+    @spill(edit motion)
+  } else {
+    motion.at.y += depth / grains_per_unit + 1
+  }
+
+  :stays_loose
+}
+
+// Drops a grain over the plank's side, from low enough that it won't land on it again.
+fn Flow.spill(edit self, edit motion: Motion) {
+  motion.travel = :falling
+  motion.at.y -= 7
+  motion.velocity = vec2(motion.velocity.x * 0.3 + @dice.spread(3), -40 * @dice.roll())
+}
+
+// ## On the dunes
+
+// The slope that the sand will stand at, in grains for each column.
+fn repose(dampness: F32) -> F32 { mix(0.55, 2.8, dampness * dampness) }
+
+// How many grains a column has room for. Below the axle, sand packs in and lifts the plank.
+fn ceiling(seesaw: Seesaw, column: Column) -> Int {
+  if column < plank_start or column > plank_end { return row_count }
+  (seesaw.underside(F32(column)) * grains_per_unit).to_int_clamped(level_height, row_count)
+}
+
+// A grain skids until friction stops it, and then tumbles downhill until it finds a place to rest.
+// Each tumble takes it lower, so it can't go back and forth for ever.
+fn Flow.roll(edit self, edit motion: Motion, dunes: Dunes, around: Surroundings) -> Fate {
+  column = column_at(motion.at.x)
+  slope = repose(around.dampness)
+  downhill = (dunes.surface(column - 3) - dunes.surface(column + 3)) / 6
+  var speed = slowed(motion.velocity.x + downhill * 3, 3 + slope * 3)
+  var x = motion.at.x
+
+  if dunes.heights[column] >= ceiling(around.seesaw, column) {
+    // There's no room here, so it carries on until it finds some.
+    speed = sign(motion.velocity.x + @dice.spread(1)) * 240
+  } else if speed == 0 {
+    hollow = hollow_near(dunes, column, slope * (0.8 + @dice.roll() * 0.5), 0.7)
+    if hollow == column { return :settles(column) }
+    x = F32(hollow) + 0.5
+  }
+
+  x = (x + speed * step_seconds).clamp(0, column_count - 1)
+  motion.velocity.x = speed
+  motion.at = vec2(x, dunes.surface(column_at(x)) + @dice.roll() * 2.5)
+  :stays_loose
+}
+
+// The nearby column that's furthest below a slope running down from this one, if any is more than
+// `slack` grains below it. Otherwise it's the column itself.
+fn hollow_near(dunes: Dunes, column: Column, slope: F32, slack: F32) -> Column {
+  var hollow = column, lowest = F32(dunes.heights[column]) - slack
+  for other in max(column - 4, 0)..min(column + 5, column_count) {
+    level = F32(dunes.heights[other]) + slope * F32((other - column).abs())
+    if level < lowest { (hollow, lowest) = (other, level) }
+  }
+
+  hollow
+}
+
+// Sets grains rolling wherever a dune is too steep for its dampness, or the plank has swatted it.
+fn Flow.crumble(edit self, edit sand: Sand, around: Surroundings) {
+  too_steep = repose(around.dampness) * 1.3
+  for column in 0..column_count {
+    if sand.dunes.heights[column] == 0 { continue }
+    hollow = hollow_near(sand.dunes, column, too_steep, 2.5)
+    excess = sand.dunes.heights[column] - ceiling(around.seesaw, column)
+    for _ in 0..max(excess, Int(hollow != column)) {
+      at = vec2(F32(hollow) + 0.5, sand.dunes.surface(column))
+      sand.loosen(column, Motion { at, velocity: vec2(@dice.spread(20), 0), travel: :rolling })
+    }
+  }
+}

@@ -1,0 +1,60 @@
+import shading { Vec2 }
+import ./dunes { tone_of }
+
+fn leaning(tilt: Int) -> Seesaw { Seesaw { pivot: 860, tilt } }
+
+// Pours ten grains a step from one place, and then gives them ten seconds to come to rest.
+fn pour(edit sand: Sand, at: Vec2, grains: Int, around: Surroundings) {
+  var flow = Flow(1)
+  for step in 0..grains / 10 + 600 {
+    if step < grains / 10 {
+      for _ in 0..10 { sand.leak(0, Motion { at, velocity: Vec2.zero() }) }
+    }
+
+    flow.step(edit sand, around)
+  }
+}
+
+fn peak(sand: Sand) -> Int { sand.dunes.heights.max() else 0 }
+
+test "sand runs into the bucket when the teacher's end dips, and away from it otherwise" {
+  var down = Sand(), up = Sand()
+  pour(edit down, vec2(1100, 400), 1000, Surroundings { seesaw: leaning(150_000), bucket_x: 1300 })
+  pour(edit up, vec2(1100, 400), 1000, Surroundings { seesaw: leaning(-150_000), bucket_x: 1300 })
+  expect down.bucket.size > 400 and down.dunes.heights[1100..1300].sum() > 100
+  expect up.bucket.is_empty() and up.dunes.heights[..1100].sum() > 800
+}
+
+test "damp sand stands steeper, and slumps as it dries" {
+  var dry = Sand(), damp = Sand()
+  pour(edit dry, vec2(180, 200), 8000, Surroundings { seesaw: leaning(0) })
+  pour(edit damp, vec2(180, 200), 8000, Surroundings { seesaw: leaning(0), dampness: 1 })
+  expect dry.loose.is_empty() and damp.loose.is_empty()
+  expect 2 * peak(damp) > 3 * peak(dry)
+
+  tall = peak(damp)
+  pour(edit damp, vec2(180, 200), 0, Surroundings { seesaw: leaning(0) })
+  expect 5 * peak(damp) < 4 * tall
+}
+
+test "damp sand clings to a slope that dry sand runs off" {
+  var dry = Sand(), damp = Sand()
+  gentle = Surroundings { seesaw: leaning(80_000), bucket_x: 1300 }
+  pour(edit dry, vec2(1150, 400), 500, gentle)
+  pour(edit damp, vec2(1150, 400), 500, Surroundings { ..gentle, dampness: 1 })
+  expect dry.bucket.size > 200 and damp.bucket.is_empty()
+}
+
+test "a wobble leaves a pale stripe under a deep one" {
+  var sand = Sand()
+  pour(edit sand, vec2(180, 200), 2000, Surroundings { seesaw: leaning(-100_000) })
+  pour(edit sand, vec2(180, 200), 2000, Surroundings { seesaw: leaning(100_000) })
+  column = sand.dunes.cells[180 * row_count..]
+  expect tone_of(column[0]) == 0 and tone_of(column[sand.dunes.heights[180] - 1]) == 15
+}
+
+test "sand fills up to the level plank and no higher" {
+  var sand = Sand()
+  pour(edit sand, vec2(600, 189), 50_000, Surroundings { seesaw: leaning(0), dampness: 1 })
+  expect peak(sand) == level_height and sand.loose.is_empty()
+}
