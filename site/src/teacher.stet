@@ -1,0 +1,93 @@
+// What the teacher does: shuffle along the plank, empty her bucket, and wait for a chance at her
+// tea.
+import shading { mix, saturate, sign, vec2 }
+import ./dice { Dice }
+import ./flow { bucket_radius }
+import ./layout { Perch, bucket_column, first_perch, last_perch, step_seconds }
+import ./placement { Placement }
+import ./sand { Motion, Sand, bucket_capacity }
+import ./seesaw { Seesaw }
+
+// After she's been slid somewhere, she stays for this long before trying her own ideas.
+const obedient_seconds: F32 = 6
+const overflow_seconds: F32 = 2.5
+const drinking_seconds: F32 = 16
+
+// `felt_lean` is the imbalance that she has noticed so far, and `heading` is the way she's
+// shuffling because of it. `tip`, `sip` and `tea` run from 0.0 to 1.0, and say how far the bucket
+// is tipped, how far the cup is raised, and how full it is.
+pub data Teacher {
+  x: F32 = 1440,
+  speed: F32 = 0,
+  goal: F32 = 1440,
+  obeys_for: F32 = 0,
+  felt_lean: F32 = 0,
+  heading: F32 = 1,
+  overflowed_for: F32 = 0,
+  is_emptying: Bool = false,
+  tip: F32 = 0,
+  calm_for: F32 = 0,
+  sip: F32 = 0,
+  tea: F32 = 1,
+}
+
+pub fn Teacher.perch(self) -> Perch { @x.round().to_int_clamped(first_perch, last_perch) }
+
+pub fn Teacher.slide_to(edit self, perch: Perch) {
+  (@goal, @obeys_for) = (F32(perch), obedient_seconds)
+}
+
+// `lean` is the slope that the plank is being pulled toward.
+pub fn Teacher.shuffle(edit self, lean: F32, seesaw: Seesaw, sits_still: Bool) {
+  @felt_lean = mix(@felt_lean, lean, step_seconds / 1.2)
+  @obeys_for = max(@obeys_for - step_seconds, 0)
+  if @obeys_for > 0 or sits_still {
+    @speed = ((@goal - @x) * 12).clamp(-500, 500)
+  } else {
+    @speed = mix(@speed, @chosen_speed(lean, seesaw), 0.1)
+    @goal = @x
+  }
+
+  @x = (@x + @speed * step_seconds).clamp(first_perch, last_perch)
+}
+
+// She notices late and corrects too far, which is what keeps the plank wobbling. Once she feels a
+// dune hold it level, she has the sense to keep it leaning on that.
+fn Teacher.chosen_speed(edit self, lean: F32, seesaw: Seesaw) -> F32 {
+  if seesaw.is_propped_level() { return ((sign(lean) * 0.04 - lean) * 200).clamp(-30, 30) }
+  if @felt_lean.abs() > 0.075 { @heading = -sign(@felt_lean) }
+  @heading * (11 + max(@felt_lean.abs() - 0.13, 0) * 150)
+}
+
+// The middle of the bucket's rim, which she holds level with the top of the plank.
+pub fn Teacher.bucket(self, seesaw: Seesaw) -> Placement {
+  Placement { origin: seesaw.top(F32(bucket_column(@perch())) + @x - @x.round()) }.moved(
+    @tip * -14,
+    @tip * 16,
+  ).turned(@tip * 1.9)
+}
+
+pub fn Teacher.mind_bucket(edit self, edit sand: Sand, edit dice: Dice, seesaw: Seesaw) {
+  is_full = sand.bucket.size == bucket_capacity
+  @overflowed_for = if is_full { @overflowed_for + step_seconds } else { 0 }
+  if @overflowed_for > overflow_seconds { @is_emptying = true }
+  @tip = saturate(@tip + step_seconds * (if @is_emptying { 2.5 } else { -2.5 }))
+  if @tip < 1 { return }
+
+  lip = @bucket(seesaw).point(-bucket_radius, 0)
+  for _ in 0..70 {
+    sand.pour(Motion { at: lip + dice.scatter(6), velocity: vec2(-55, -40) + dice.scatter(30) })
+  }
+
+  if sand.bucket.is_empty() { @is_emptying = false }
+}
+
+pub fn Teacher.mind_tea(edit self, seesaw: Seesaw) {
+  // No tea is drunk unless the plank is dead level and resting on something.
+  claim identical(@tea, old @tea) or (seesaw.tilt == 0 and seesaw.is_resting)
+
+  is_calm = seesaw.is_propped_level()
+  @calm_for = if is_calm { @calm_for + step_seconds } else { 0 }
+  @sip = saturate(@sip + step_seconds * (if @calm_for > 2 and @tea > 0 { 1 } else { -3 }))
+  if is_calm and @sip == 1 { @tea = max(@tea - step_seconds / drinking_seconds, 0) }
+}
