@@ -17,6 +17,8 @@ pub fn Placement.turned(self, angle: F32) -> Placement {
   Placement { ..self, axis: @axis.rotate(direction(angle)) }
 }
 
+pub fn Placement.upside_down(self) -> Placement { Placement { ..self, axis: @axis * -1 } }
+
 pub fn Placement.scaled(self, factor: F32) -> Placement {
   Placement { ..self, axis: @axis * factor }
 }

@@ -65,13 +65,16 @@ pub fn leeway(heights: [Height], pivot: Pivot) -> Leeway {
   Leeway { least, most }
 }
 
+// The slope at which a moment would hold the plank, if nothing were in the way.
+pub fn lean_of(moment: Int) -> F32 { F32(moment) / stiffness }
+
 // A dune that grows under the low end lifts it, so the dunes close in on the plank until it's
 // level.
 pub fn Seesaw.step(edit self, moment: Int, heights: [Height], seconds: F32) {
   require heights.size == column_count
   claim every column in plank_start..=plank_end { clears(heights, @pivot, @tilt, column) }
 
-  @spin += ((F32(moment) / stiffness - @slope()) * liveliness - @spin * friction) * seconds
+  @spin += ((lean_of(moment) - @slope()) * liveliness - @spin * friction) * seconds
   wanted = @tilt + (@spin * seconds * tilt_scale).to_int_clamped(-tilt_scale, tilt_scale)
   room = leeway(heights, @pivot)
   @tilt = wanted.clamp(room.least, room.most)

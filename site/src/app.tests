@@ -1,0 +1,40 @@
+import test_tabs { BrowserTab, TestColor, css, open_blank_tab, open_tab, wait }
+
+with test_tabs
+
+// At this size the canvas shows the world from x = 240 and down from y = 630, a unit to a pixel.
+fn open_playground() -> BrowserTab {
+  tab = open_blank_tab()
+  tab.add_gpu()
+  tab.resize(1400, 680)
+  tab.set_frame_rate(15)
+  tab.visit("/")
+  wait(140ms)
+  tab
+}
+
+// Lets time pass without drawing, which is slow in a test, and then draws.
+fn play_for(tab: BrowserTab, time: Duration) {
+  tab.set_gpu_drawing(false)
+  wait(time)
+  tab.set_gpu_drawing(true)
+  wait(140ms)
+}
+
+fn color_at(tab: BrowserTab, x: Int, y: Int) -> TestColor {
+  tab.color_at(css("canvas"), F64(x - 240), F64(630 - y))
+}
+
+fn is_wood(color: TestColor) -> Bool { Int(color.r) - 30 > color.g > Int(color.b) + 30 }
+
+test "the plank starts level, and sand of the toddlers' colors gathers under it" {
+  tab = open_playground()
+  expect is_wood(color_at(tab, 1100, 198)) and is_wood(color_at(tab, 1550, 198))
+  play_for(tab, 12s)
+  (left, right) = (color_at(tab, 370, 2), color_at(tab, 830, 2))
+  expect left.r > left.b and right.b > right.g
+}
+
+test "a browser without WebGPU is told so" {
+  expect open_tab("/").is_visible("This page needs WebGPU.")
+}

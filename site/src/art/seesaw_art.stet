@@ -1,0 +1,71 @@
+// Draws the plank, and the wheeled stand that it turns on.
+import shading { Rgb, srgb, vec2 }
+import ../layout { axle_height, plank_end, plank_start, plank_thickness }
+import ../placement { Placement, sides }
+import ../seesaw { Seesaw }
+import ./sketch { Sketch, flat, inked }
+
+const wood = srgb(0xe0a765)
+const wood_grain = srgb(0xa96f3c)
+const paintwork = srgb(0xfff4de)
+const red = srgb(0xe4483f)
+const iron = srgb(0x4c4660)
+
+pub fn add_plank(edit sketch: Sketch, seesaw: Seesaw) {
+  (left, right) = (middle_at(seesaw, plank_start), middle_at(seesaw, plank_end))
+  length = (right.origin - left.origin).length()
+  sketch.slab(
+    middle_at(seesaw, (plank_start + plank_end) / 2),
+    length,
+    plank_thickness + 1,
+    inked(wood),
+    corner: 4,
+  )
+  for k in 0..19 {
+    streak = middle_at(seesaw, F32(plank_start + 40 + k * 62)).moved(0, F32(k * 2 % 3) * 2.5 - 2)
+    sketch.oval(streak, F32(26 + k * 7 % 20), 1.2, flat(wood_grain, 0.6))
+  }
+}
+
+fn middle_at(seesaw: Seesaw, x: F32) -> Placement {
+  Placement { origin: seesaw.top(x) - vec2(0, plank_thickness / 2) }.turned(seesaw.angle())
+}
+
+pub fn add_stand(edit sketch: Sketch, seesaw: Seesaw) {
+  foot = Placement.at(F32(seesaw.pivot), 0)
+  axle = middle_at(seesaw, F32(seesaw.pivot))
+  sketch.line(foot.point(-46, 6), foot.point(46, 6), 9, inked(paintwork))
+  sketch.line(foot.point(-30, 66), foot.point(30, 66), 8, inked(paintwork))
+  for side in sides {
+    sketch.line(foot.point(side * 46, 6), axle.origin, 11, inked(paintwork))
+    add_wheel(edit sketch, foot.moved(side * 46, 5).turned(F32(seesaw.pivot) / -15))
+  }
+
+  add_dial(edit sketch, foot.moved(0, axle_height + plank_thickness / 2), seesaw)
+  sketch.disc(axle, 20, inked(red))
+  sketch.disc(axle, 7, flat(paintwork))
+}
+
+fn add_wheel(edit sketch: Sketch, hub: Placement) {
+  sketch.disc(hub, 30, inked(iron))
+  sketch.disc(hub, 20, flat(red))
+  sketch.slab(hub, 18, 3, flat(paintwork), corner: 1)
+  sketch.slab(hub, 3, 18, flat(paintwork), corner: 1)
+}
+
+// A needle hangs from the axle, and points at a green mark when the plank is level.
+fn add_dial(edit sketch: Sketch, axle: Placement, seesaw: Seesaw) {
+  hanging = axle.upside_down()
+  sketch.arc(hanging, 48, 1.3, 17, inked(paintwork))
+  sketch.arc(hanging, 48, 1.3, 7, flat(red))
+  sketch.arc(hanging, 48, 0.7, 7, flat(srgb(0xffc93c)))
+  sketch.arc(hanging, 48, 0.14, 7, flat(srgb(0x35b457)))
+  sketch.slab(
+    hanging.turned(seesaw.angle() * 2.4).moved(0, 26),
+    9,
+    52,
+    flat(iron),
+    corner: 1,
+    taper: 0.85,
+  )
+}
