@@ -2,6 +2,7 @@
 import browser
 import gpu
 import graphics
+import ./art/dune_art { DunePicture }
 import ./art/scene
 import ./layout { step_seconds }
 import ./world { World }
@@ -24,7 +25,7 @@ task find_gpu {
 
 // The world waits while there's no GPU, and then carries on from where it was.
 task play {
-  var world = World(u32(Random.below(1 << 32)))
+  var world = World(u32(Random.below(1 << 32))), dunes = DunePicture()
   var last_frame = await Window.next_frame(), unspent = step_seconds / 4
   loop {
     now = await Window.next_frame()
@@ -41,7 +42,8 @@ task play {
     }
 
     graphics.resize_to_display(canvas)
-    scene.draw(world, canvas)
+    dunes.update(world.sand.dunes)
+    scene.draw(world, dunes, canvas)
   }
 }
 

@@ -9,7 +9,7 @@ pub const tone_count = 16
 pub type Tone = Int where 0 <= it < tone_count
 pub type Height = Int where 0 <= it <= row_count
 
-// A cell is one byte, so that the GPU can be handed all of them as they are.
+// A cell is one byte, which holds a grain's owner and its tone.
 const empty: u8 = 0
 
 fn cell_of(child: Child, tone: Tone) -> u8 {
@@ -23,8 +23,16 @@ pub fn owner(cell: u8) -> Int { Int(cell) / tone_count - 1 }
 
 pub fn tone_of(cell: u8) -> Tone { Int(cell) % tone_count }
 
-pub type Dunes { pub readonly cells: List<u8>, pub readonly heights: List<Height> }
-  where cells.size == column_count * row_count and heights.size == column_count
+// `landings` counts the grains that have ever landed on each column, which tells a painter how far
+// down it may have changed.
+pub type Dunes {
+  pub readonly cells: List<u8>,
+  pub readonly heights: List<Height>,
+  pub readonly landings: List<Int>,
+}
+  where cells.size == column_count * row_count
+    and heights.size == column_count
+    and landings.size == column_count
   // Each column is solid up to its height, and has nothing floating above that.
   claim every k in 0..@cells.size {
     if k % row_count < @heights[k / row_count] {
@@ -40,6 +48,7 @@ pub fn Dunes.new() -> Dunes {
   Dunes {
     cells: List.filled(column_count * row_count, empty),
     heights: List.filled(column_count, 0),
+    landings: List.filled(column_count, 0),
   }
 }
 
@@ -57,6 +66,7 @@ pub fn Dunes.add(edit self, column: Column, child: Child, tone: Tone) -> Bool {
   if height == row_count { return false }
   @cells[column * row_count + height] = cell_of(child, tone)
   @heights[column] = height + 1
+  @landings[column] += 1
   true
 }
 

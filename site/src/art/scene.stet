@@ -4,19 +4,20 @@ import graphics { Frame }
 import shading { srgb, white }
 import ../camera
 import ../world { World }
+import ./dune_art { DunePicture }
 import ./sand_art
 import ./seesaw_art
 import ./shapes
 import ./sketch { Sketch }
 
-pub fn draw(world: World, canvas: HTMLCanvasElement) {
+pub fn draw(world: World, dunes: DunePicture, canvas: HTMLCanvasElement) {
   frame = Frame.new(canvas)
   framing = camera.framing(F32(frame.width) / F32(frame.height))
   pixel_size = framing.size.x / F32(frame.width)
   light = white
   frame.render_to_screen(srgb(0xbfe4f5), (edit pass) => {
     pass.camera = framing
-    sand_art.draw_dunes(edit pass, world.sand.dunes, light, world.dampness)
+    dunes.draw(edit pass, light, world.dampness)
     shapes.draw(edit pass, seesaw_and_riders(world).shapes, light, pixel_size)
     sand_art.draw_dots(
       edit pass,
