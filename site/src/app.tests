@@ -28,11 +28,24 @@ fn color_at(tab: BrowserTab, x: Int, y: Int) -> TestColor {
 fn is_wood(color: TestColor) -> Bool { Int(color.r) - 30 > color.g > Int(color.b) + 30 }
 
 test "the plank starts level, and sand of the toddlers' colors gathers under it" {
+  set_time_limit(120s)
   tab = open_playground()
   expect is_wood(color_at(tab, 1100, 198)) and is_wood(color_at(tab, 1550, 198))
   play_for(tab, 12s)
   (left, right) = (color_at(tab, 370, 2), color_at(tab, 830, 2))
   expect left.r > left.b and right.b > right.g
+}
+
+fn is_near(color: TestColor, hex: Int, slack: Int = 12) -> Bool {
+  gaps = [Int(color.r) - (hex >> 16), Int(color.g) - ((hex >> 8) & 255), Int(color.b) - (hex & 255)]
+  gaps.all(gap => gap.abs() <= slack)
+}
+
+test "nine toddlers sit along the plank, each in a coat of its own color" {
+  set_time_limit(120s)
+  tab = open_playground()
+  coats = [0xf9666d, 0xff9857, 0xffd358, 0x95d85c, 0x52caaa, 0x5ab1ff, 0x717df3, 0xb171f1, 0xff7dc2]
+  for k, coat in coats { expect is_near(color_at(tab, 400 + k * 74, 233), coat) }
 }
 
 test "a browser without WebGPU is told so" {

@@ -62,7 +62,7 @@ pub fn Toddler.tickle(edit self) {
 }
 
 // Stepping four seats at a time visits all nine, and lays unlike colors on each other.
-fn whose_turn(time: F32) -> Int {
+pub fn whose_turn(time: F32) -> Int {
   (time / turn_seconds).to_int_clamped(0, 1_000_000_000) * 4 % child_count
 }
 

@@ -2,13 +2,11 @@
 import gpu
 import graphics { RenderPass }
 import shading { Quad, Rgb, mix, random, saturate, srgb, vec2 }
+import ../cast { Character }
 import ../layout { child_count }
 import ../sand { Grain }
 
-const sand_colors: [Rgb; child_count] = [
-  srgb(0xf8434f), srgb(0xff8a24), srgb(0xffcf26), srgb(0x86d42e), srgb(0x12c4a0),
-  srgb(0x2aa8ff), srgb(0x4d5cec), srgb(0xa855f0), srgb(0xff66bb),
-]
+const sand_colors: List<Rgb> = Character.all.map(who => srgb(who.sand))
 
 pub fn color_of(child: Int) -> Rgb { sand_colors[child.clamp(0, child_count - 1)] }
 

@@ -3,12 +3,14 @@ import browser
 import graphics { Frame }
 import shading { srgb, white }
 import ../camera
+import ../layout { grains_per_child }
 import ../world { World }
 import ./dune_art { DunePicture }
 import ./sand_art
 import ./seesaw_art
 import ./shapes
 import ./sketch { Sketch }
+import ./toddler_art
 
 pub fn draw(world: World, dunes: DunePicture, canvas: HTMLCanvasElement) {
   frame = Frame.new(canvas)
@@ -33,5 +35,10 @@ fn seesaw_and_riders(world: World) -> Sketch {
   var sketch = Sketch {}
   seesaw_art.add_plank(edit sketch, world.seesaw)
   seesaw_art.add_stand(edit sketch, world.seesaw)
+  for toddler in world.toddlers {
+    fullness = F32(world.sand.pockets[toddler.child]) / grains_per_child
+    toddler_art.add_toddler(edit sketch, toddler, fullness, world.seesaw, world.time())
+  }
+
   sketch
 }
