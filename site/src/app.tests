@@ -48,6 +48,14 @@ test "nine toddlers sit along the plank, each in a coat of its own color" {
   for k, coat in coats { expect is_near(color_at(tab, 400 + k * 74, 233), coat) }
 }
 
+test "the teacher sits at the far end, with an empty bucket and a cup of tea" {
+  set_time_limit(120s)
+  tab = open_playground()
+  expect is_near(color_at(tab, 1430, 250), 0xeeb23c)
+  expect is_near(color_at(tab, 1368, 150), 0xe9f8ff)
+  expect is_near(color_at(tab, 1504, 282), 0xfffaf0) and is_near(color_at(tab, 1506, 298), 0xa9622c)
+}
+
 test "a browser without WebGPU is told so" {
   expect open_tab("/").is_visible("This page needs WebGPU.")
 }

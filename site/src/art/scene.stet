@@ -5,11 +5,13 @@ import shading { srgb, white }
 import ../camera
 import ../layout { grains_per_child }
 import ../world { World }
+import ./bucket_art
 import ./dune_art { DunePicture }
 import ./sand_art
 import ./seesaw_art
 import ./shapes
 import ./sketch { Sketch }
+import ./teacher_art
 import ./toddler_art
 
 pub fn draw(world: World, dunes: DunePicture, canvas: HTMLCanvasElement) {
@@ -21,13 +23,8 @@ pub fn draw(world: World, dunes: DunePicture, canvas: HTMLCanvasElement) {
     pass.camera = framing
     dunes.draw(edit pass, light, world.dampness)
     shapes.draw(edit pass, seesaw_and_riders(world).shapes, light, pixel_size)
-    sand_art.draw_dots(
-      edit pass,
-      sand_art.loose_dots(world.sand.loose),
-      light,
-      world.dampness,
-      pixel_size,
-    )
+    sand_art.draw_dots(edit pass, grains(world), light, world.dampness, pixel_size)
+    shapes.draw(edit pass, foreground(world).shapes, light, pixel_size)
   })
 }
 
@@ -40,5 +37,19 @@ fn seesaw_and_riders(world: World) -> Sketch {
     toddler_art.add_toddler(edit sketch, toddler, fullness, world.seesaw, world.time())
   }
 
+  bucket_art.add_back(edit sketch, world.teacher.bucket(world.seesaw))
+  teacher_art.add_teacher(edit sketch, world.teacher, world.seesaw, world.time())
+  sketch
+}
+
+fn grains(world: World) -> List<sand_art.Dot> {
+  var dots = sand_art.loose_dots(world.sand.loose)
+  bucket_art.add_grains(edit dots, world.sand.bucket, world.teacher.bucket(world.seesaw))
+  dots
+}
+
+fn foreground(world: World) -> Sketch {
+  var sketch = Sketch {}
+  bucket_art.add_front(edit sketch, world.teacher.bucket(world.seesaw))
   sketch
 }

@@ -1,0 +1,139 @@
+// Draws the teacher and her cup of tea.
+import shading { Vec2, fract, mix, saturate, sin, smoothstep, srgb, vec2, white }
+import ../placement { Placement, sides }
+import ../seesaw { Seesaw }
+import ../teacher { Teacher }
+import ./bucket_art
+import ./face_art { Face, add_face, ink }
+import ./sketch { Sketch, flat, inked }
+
+const skin = srgb(0xf3c29b)
+const hair = srgb(0x8c4630)
+const cardigan = srgb(0xeeb23c)
+const skirt = srgb(0x2c6e7f)
+const tights = srgb(0xa8405c)
+const china = srgb(0xfffaf0)
+const tea = srgb(0xa9622c)
+
+pub fn add_teacher(edit sketch: Sketch, teacher: Teacher, seesaw: Seesaw, time: F32) {
+  // She gets along in little hops, and leans back against the slope to stay upright.
+  hop = sin(teacher.x * 0.35).abs() * min(teacher.speed.abs() * 0.25, 4)
+  lap = Placement { origin: seesaw.top(teacher.x) }.turned(seesaw.angle()).moved(0, hop)
+  body = lap.moved(0, 18).turned(seesaw.angle() * -1.7 + seesaw.spin * 0.8)
+  head = body.moved(0, 78).turned(seesaw.angle() + teacher.sip * 0.16).moved(0, 27)
+
+  add_legs(edit sketch, lap, teacher, seesaw)
+  add_clothes(edit sketch, lap, body)
+  add_head(edit sketch, head, teacher, seesaw, time)
+  add_arm(edit sketch, body.point(-22, 60), bucket_art.grip(teacher.bucket(seesaw)), 1)
+
+  raised = smoothstep(0, 1, teacher.sip)
+  held_out = body.point(66, 62 + seesaw.slope().abs() * 190)
+  cup = Placement { origin: held_out.mix(head.point(17, -19), raised) }.turned(
+    raised * 0.55 + seesaw.spin
+  )
+  add_arm(edit sketch, body.point(22, 60), cup.point(21, -4), -1)
+  add_cup(edit sketch, cup, teacher.tea, seesaw.spin, time)
+}
+
+// Her feet paddle as she shuffles, and she crosses her ankles once she can relax.
+fn add_legs(edit sketch: Sketch, lap: Placement, teacher: Teacher, seesaw: Seesaw) {
+  ease = saturate(teacher.calm_for - 1)
+  near_ground = smoothstep(70, 0, lap.origin.y)
+  for side in sides {
+    paddle = sin(teacher.x * 0.35 + side) * 0.16 + side * (0.08 + near_ground)
+    leg = lap.moved(side * 13, -12).turned(mix(paddle, side * -0.26, ease) - seesaw.angle())
+    sketch.line(leg.origin, leg.point(0, -58), 13, inked(tights))
+    sketch.dome(leg.moved(side * 6, -70), 30, 14, inked(srgb(0x5b3a2e)))
+    sketch.disc(leg.moved(side * 5, -62), 4, flat(cardigan))
+  }
+}
+
+fn add_clothes(edit sketch: Sketch, lap: Placement, body: Placement) {
+  sketch.slab(lap.moved(0, 2), 76, 50, inked(skirt), corner: 9, taper: 0.36)
+  for row in 0..3 {
+    for k in 0..5 - row {
+      sketch.disc(lap.moved(F32(k * 14 + row * 7 - 28), F32(row * 12 - 15)), 5, flat(china))
+    }
+  }
+
+  sketch.slab(body.moved(0, 78), 13, 24, inked(skin))
+  sketch.slab(body.moved(0, 36), 52, 72, inked(cardigan), corner: 14, taper: 0.06)
+  sketch.slab(body.moved(0, 55).upside_down(), 26, 34, inked(china), corner: 1, taper: 0.92)
+  for k in 0..3 {
+    sketch.disc(body.moved(0, F32(10 + k * 11)), 4.5, flat(hair))
+  }
+
+  for k in -3..=3 {
+    sketch.disc(body.moved(0, 73).turned(F32(k) * 0.4).moved(0, -12), 5, flat(tights))
+  }
+}
+
+fn add_head(edit sketch: Sketch, head: Placement, teacher: Teacher, seesaw: Seesaw, time: F32) {
+  bun = head.turned(seesaw.spin * 2).moved(0, 36)
+  sketch.slab(bun.turned(0.4), 50, 4.5, inked(srgb(0xffd23f)))
+  sketch.disc(bun, 28, inked(hair))
+  sketch.oval(head.moved(0, 4), 58, 56, inked(hair))
+  sketch.oval(head.moved(0, -2), 47, 52, inked(skin))
+
+  face = head.moved(0, -3).scaled(1.15)
+  add_face(edit sketch, face, expression(teacher, seesaw, time))
+  worry = min(seesaw.slope().abs() * 4, 0.5)
+  for side in sides {
+    sketch.oval(head.moved(side * 12, 19).turned(side * -0.55), 30, 13, flat(hair))
+    sketch.arc(face.moved(side * 8, 1), 7.4, 6.28, 1.3, flat(skirt))
+    sketch.slab(
+      face.moved(side * 8, 10.5 + worry * 3).turned(side * -worry),
+      8,
+      1.5,
+      flat(ink),
+      corner: 0.7,
+    )
+    sketch.disc(head.moved(side * 24, -12), 6, inked(tights))
+  }
+}
+
+fn expression(teacher: Teacher, seesaw: Seesaw, time: F32) -> Face {
+  if teacher.sip > 0 { return Face { eyes: :shut, mouth: :smile } }
+  if teacher.calm_for > 1 { return Face { eyes: :merry, mouth: :smile } }
+  if seesaw.slope() > 0.07 {
+    return Face { eyes: :wide, mouth: :gasp, gaze: vec2(-0.8, -0.6) }
+  }
+
+  if seesaw.slope() < -0.07 { return Face { eyes: :wide, mouth: :frown, gaze: vec2(1, 0) } }
+  Face {
+    eyes: if fract(time * 0.3) > 0.96 { :shut } else { :open },
+    mouth: :smile,
+    gaze: vec2(-1, 0),
+  }
+}
+
+// `bend` is 1 or -1, and says which way the elbow sticks out.
+fn add_arm(edit sketch: Sketch, shoulder: Vec2, hand: Vec2, bend: F32) {
+  reach = hand - shoulder
+  slack = max(34 * 34 - reach.length_squared() / 4, 16).sqrt()
+  elbow = shoulder + reach / 2 + reach.normalize_or_zero().perpendicular() * (slack * bend)
+  sketch.line(shoulder, elbow, 16, inked(cardigan))
+  sketch.line(elbow, hand.mix(elbow, 0.25), 14, inked(cardigan))
+  sketch.disc(Placement { origin: hand }, 13, inked(skin))
+}
+
+fn add_cup(edit sketch: Sketch, cup: Placement, fullness: F32, spin: F32, time: F32) {
+  if fullness > 0 {
+    slosh = (spin * 9).clamp(-1, 1)
+    sketch.oval(cup.moved(slosh * -5, 10).turned(slosh * -0.4), 26 - slosh.abs() * 6, 7, flat(tea))
+    for k in 0..9 {
+      age = fract(time * 0.35 + F32(k) / 9)
+      puff = Placement {
+        origin: cup.origin + vec2(sin(age * 8 - time) * (2 + age * 7), 18 + age * 50),
+      }
+
+      sketch.disc(puff, 5 + age * 12, flat(white, min(age * 5, 1) * (1 - age) * 0.7))
+    }
+  }
+
+  sketch.arc(cup.moved(14, 1), 6, 6.28, 4.5, inked(china))
+  sketch.dome(cup.moved(0, 10).upside_down(), 32, 23, inked(china))
+  sketch.slab(cup.moved(0, 4), 27, 3, flat(srgb(0x3f7fd6)), corner: 1)
+  sketch.slab(cup.moved(0, -13), 16, 4.5, inked(china))
+}
