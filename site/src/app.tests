@@ -56,6 +56,15 @@ test "the teacher sits at the far end, with an empty bucket and a cup of tea" {
   expect is_near(color_at(tab, 1504, 282), 0xfffaf0) and is_near(color_at(tab, 1506, 298), 0xa9622c)
 }
 
+test "the playground has a sky, a hedge, a lawn and a school" {
+  set_time_limit(120s)
+  tab = open_playground()
+  (sky, hedge, lawn) = (color_at(tab, 520, 625), color_at(tab, 1100, 60), color_at(tab, 1100, -4))
+  expect sky.b > 230 and sky.r < 190
+  expect is_near(hedge, 0x225353) and lawn.g > 130 > lawn.r > lawn.b
+  expect is_near(color_at(tab, 1565, 150), 0xf7e6cc)
+}
+
 test "a browser without WebGPU is told so" {
   expect open_tab("/").is_visible("This page needs WebGPU.")
 }

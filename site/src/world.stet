@@ -2,7 +2,7 @@
 import ./balance
 import ./dice { Dice }
 import ./flow { Flow, Surroundings }
-import ./layout { child_count, step_seconds }
+import ./layout { child_count, grains_per_child, step_seconds }
 import ./sand { Sand }
 import ./seesaw { Seesaw, lean_of }
 import ./teacher { Teacher }
@@ -29,6 +29,11 @@ pub fn World.new(seed: u32) -> World {
 }
 
 pub fn World.time(self) -> F32 { F32(@steps) * step_seconds }
+
+// The share of all the sand that's out of the toddlers.
+pub fn World.share_fallen(self) -> F32 {
+  1 - F32(@sand.pockets.sum()) / (child_count * grains_per_child)
+}
 
 pub fn World.step(edit self) {
   @steps += 1

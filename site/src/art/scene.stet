@@ -1,16 +1,18 @@
 // Draws the world, from far to near.
 import browser
 import graphics { Frame }
-import shading { srgb, white }
+import shading { white }
 import ../camera
 import ../layout { grains_per_child }
 import ../world { World }
 import ./bucket_art
 import ./dune_art { DunePicture }
+import ./playground_art { playground }
 import ./sand_art
 import ./seesaw_art
 import ./shapes
 import ./sketch { Sketch }
+import ./sky { Sky }
 import ./teacher_art
 import ./toddler_art
 
@@ -18,9 +20,12 @@ pub fn draw(world: World, dunes: DunePicture, canvas: HTMLCanvasElement) {
   frame = Frame.new(canvas)
   framing = camera.framing(F32(frame.width) / F32(frame.height))
   pixel_size = framing.size.x / F32(frame.width)
-  light = white
-  frame.render_to_screen(srgb(0xbfe4f5), (edit pass) => {
+  sky = Sky(world.time(), world.share_fallen(), world.dampness)
+  light = sky.light()
+  frame.render_to_screen(white, (edit pass) => {
     pass.camera = framing
+    pass.fill(pixel => sky.color_at(pixel.position_2d(), pixel_size))
+    shapes.draw(edit pass, playground(sky).shapes, light, pixel_size)
     dunes.draw(edit pass, light, world.dampness)
     shapes.draw(edit pass, seesaw_and_riders(world).shapes, light, pixel_size)
     sand_art.draw_dots(edit pass, grains(world), light, world.dampness, pixel_size)
