@@ -2,7 +2,7 @@
 import ./layout { Child, Perch, Pivot, bucket_column, child_count, column_at, seat }
 import ./sand { Grain, Sand }
 
-pub const grains_per_kilogram = 4000
+pub const grains_per_kilogram = 8000
 const toddler_weight = 14 * grains_per_kilogram
 const teacher_weight = 60 * grains_per_kilogram
 

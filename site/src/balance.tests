@@ -24,8 +24,8 @@ test "one grain weighs by its distance from the pivot, wherever it goes" {
 }
 
 test "the riders' moment is what it comes to by hand" {
-  // Nine toddlers of 106,000 grains sit 148 to the left on average.
-  expect moment(Sand(), 850, 1400) == 240_000 * 550 - 9 * 106_000 * 148
+  // Nine toddlers of 208,000 grains sit 148 to the left on average.
+  expect moment(Sand(), 850, 1400) == 480_000 * 550 - 9 * 208_000 * 148
 }
 
 test "a child gets lighter by exactly what falls out" (count: u8) {
@@ -34,5 +34,5 @@ test "a child gets lighter by exactly what falls out" (count: u8) {
     sand.leak(5, Motion { at: Vec2.zero(), velocity: Vec2.zero() })
   }
 
-  expect child_weight(sand, 5) == 106_000 - Int(count) and child_weight(sand, 4) == 106_000
+  expect child_weight(sand, 5) == 208_000 - Int(count) and child_weight(sand, 4) == 208_000
 }

@@ -2,7 +2,7 @@
 // which is what makes the stripes.
 import ./layout { Child, Column, child_count, column_count }
 
-pub const row_count = 512
+pub const row_count = 960
 pub const tone_count = 16
 
 // How the plank was leaning when a grain landed, from toddlers down to teacher down.

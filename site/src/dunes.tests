@@ -1,7 +1,7 @@
 test "grains come off a column in the opposite order to how they landed" {
   var dunes = Dunes()
   expect dunes.add(7, 2, 0) and dunes.add(7, 8, 15) and dunes.add(8, 0, 3)
-  expect dunes.surface(7) == 1.0 and dunes.surface(8) == 0.5
+  expect dunes.surface(7) == 0.5 and dunes.surface(8) == 0.25
   expect dunes.remove(7) == 8
   expect dunes.remove(7) == 2
   expect dunes.remove(7) is none

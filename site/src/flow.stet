@@ -78,7 +78,7 @@ fn Flow.fall(edit self, edit motion: Motion, dunes: Dunes, around: Surroundings)
 // How worn the plank's edge is at each column. Most sand leaves by the notches, in thin streams.
 const wear: List<F32> = List.filled_by(column_count, column => {
   notch = random(column / 44) * 36
-  if notch <= F32(column % 44) < notch + 3 { 5.0 } else { 0.04 }
+  if notch <= F32(column % 44) < notch + 3 { 3.2 } else { 0.02 }
 })
 
 fn Flow.measure_heaps(edit self) {
@@ -111,7 +111,7 @@ fn Flow.slide(edit self, edit motion: Motion, around: Surroundings, is_bucket_fu
   } else if x < plank_start or x > plank_end {
     motion.travel = :falling
     motion.velocity.y = -around.seesaw.slope() * motion.velocity.x + @dice.spread(12)
-  } else if @dice.roll() < (wear[column] + depth * 0.012) * step_seconds {
+  } else if @dice.roll() < (wear[column] + depth * 0.006) * step_seconds {
     @spill(edit motion)
   } else {
     motion.at.y += depth / grains_per_unit + 1
@@ -130,7 +130,7 @@ fn Flow.spill(edit self, edit motion: Motion) {
 // ## On the dunes
 
 // The slope that the sand will stand at, in grains for each column.
-fn repose(dampness: F32) -> F32 { mix(0.55, 2.8, dampness * dampness) }
+fn repose(dampness: F32) -> F32 { mix(1.25, 5.6, dampness * dampness) }
 
 // How many grains a column has room for. Below the axle, sand packs in and lifts the plank.
 fn ceiling(seesaw: Seesaw, column: Column) -> Int {
@@ -144,7 +144,7 @@ fn Flow.roll(edit self, edit motion: Motion, dunes: Dunes, around: Surroundings)
   column = column_at(motion.at.x)
   slope = repose(around.dampness)
   downhill = (dunes.surface(column - 3) - dunes.surface(column + 3)) / 6
-  var speed = slowed(motion.velocity.x + downhill * 3, 3 + slope * 3)
+  var speed = slowed(motion.velocity.x + downhill * 3, 3 + slope * 1.5)
   var x = motion.at.x
 
   if dunes.heights[column] >= ceiling(around.seesaw, column) {
@@ -179,7 +179,7 @@ fn Flow.crumble(edit self, edit sand: Sand, around: Surroundings) {
   too_steep = repose(around.dampness) * 1.3
   for column in 0..column_count {
     if sand.dunes.heights[column] == 0 { continue }
-    hollow = hollow_near(sand.dunes, column, too_steep, 2.5)
+    hollow = hollow_near(sand.dunes, column, too_steep, 4)
     excess = sand.dunes.heights[column] - ceiling(around.seesaw, column)
     for _ in 0..max(excess, Int(hollow != column)) {
       at = vec2(F32(hollow) + 0.5, sand.dunes.surface(column))

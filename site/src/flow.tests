@@ -19,8 +19,8 @@ fn peak(sand: Sand) -> Int { sand.dunes.heights.max() else 0 }
 
 test "sand runs into the bucket when the teacher's end dips, and away from it otherwise" {
   var down = Sand(), up = Sand()
-  pour(edit down, vec2(1100, 400), 1000, Surroundings { seesaw: leaning(150_000), bucket_x: 1300 })
-  pour(edit up, vec2(1100, 400), 1000, Surroundings { seesaw: leaning(-150_000), bucket_x: 1300 })
+  pour(edit down, vec2(1100, 400), 1000, Surroundings { seesaw: leaning(196_000), bucket_x: 1300 })
+  pour(edit up, vec2(1100, 400), 1000, Surroundings { seesaw: leaning(-196_000), bucket_x: 1300 })
   expect down.bucket.size > 400 and down.dunes.heights[1100..1300].sum() > 100
   expect up.bucket.is_empty() and up.dunes.heights[..1100].sum() > 800
 }
@@ -55,6 +55,6 @@ test "a wobble leaves a pale stripe under a deep one" {
 
 test "sand fills up to the level plank and no higher" {
   var sand = Sand()
-  pour(edit sand, vec2(600, 189), 50_000, Surroundings { seesaw: leaning(0), dampness: 1 })
+  pour(edit sand, vec2(600, 189), 96_000, Surroundings { seesaw: leaning(0), dampness: 1 })
   expect peak(sand) == level_height and sand.loose.is_empty()
 }

@@ -2,7 +2,7 @@
 // the teacher, and y runs up from the ground.
 
 pub const child_count = 9
-pub const grains_per_child = 50_000
+pub const grains_per_child = 96_000
 
 // A toddler, counted from the left. Each has its own color of sand.
 pub type Child = Int where 0 <= it < child_count
@@ -12,7 +12,7 @@ pub const column_count = 1920
 pub type Column = Int where 0 <= it < column_count
 
 // Grains settle closely, so it takes this many to raise a column by one unit.
-pub const grains_per_unit = 2
+pub const grains_per_unit = 4
 
 pub const plank_start = 360
 pub const plank_end = 1560

@@ -5,7 +5,7 @@ import shading { Vec2 }
 import ./dunes { Dunes, Tone }
 import ./layout { Child, Column, child_count, grains_per_child }
 
-pub const bucket_capacity = 8000
+pub const bucket_capacity = 16_000
 
 // A loose grain slides on the plank, rolls on the dunes, or is homing back to its toddler.
 pub type Travel = falling | sliding | rolling | homing

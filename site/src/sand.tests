@@ -3,7 +3,7 @@ const still = Motion { at: Vec2.zero(), velocity: Vec2.zero() }
 test "a grain keeps its color from pocket to bucket to dune and home again" {
   var sand = Sand()
   sand.leak(3, still)
-  expect sand.pockets[3] == 49_999
+  expect sand.pockets[3] == 95_999
   sand.advance(0, (_, edit _, _) => :lands_in_bucket)
   expect sand.bucket == [3] and sand.loose.is_empty()
 
@@ -13,22 +13,22 @@ test "a grain keeps its color from pocket to bucket to dune and home again" {
 
   sand.loosen(100, still)
   sand.advance(0, (_, edit _, _) => :is_pocketed)
-  expect sand.pockets[3] == 50_000 and sand.dunes.heights[100] == 0
+  expect sand.pockets[3] == 96_000 and sand.dunes.heights[100] == 0
 }
 
 test "nothing comes out of an empty child, an empty bucket or bare ground" {
   var sand = Sand()
-  for _ in 0..50_010 { sand.leak(0, still) }
+  for _ in 0..96_010 { sand.leak(0, still) }
   sand.pour(still)
   sand.loosen(9, still)
-  expect sand.pockets[0] == 0 and sand.loose.size == 50_000
+  expect sand.pockets[0] == 0 and sand.loose.size == 96_000
 }
 
 test "grains that don't fit in the bucket or on a column stay loose" {
   var sand = Sand()
-  for _ in 0..9000 { sand.leak(1, still) }
+  for _ in 0..17_000 { sand.leak(1, still) }
   sand.advance(0, (_, edit _, _) => :lands_in_bucket)
-  expect sand.bucket.size == 8000 and sand.loose.size == 1000
+  expect sand.bucket.size == 16_000 and sand.loose.size == 1000
   sand.advance(0, (_, edit _, _) => :settles(4))
-  expect sand.loose.size == 1000 - 512
+  expect sand.loose.size == 1000 - 960
 }

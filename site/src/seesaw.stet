@@ -15,7 +15,7 @@ pub const level_height = axle_height * grains_per_unit
 const least_leverage = 90
 
 // The pivot has a spring in it, against which this moment would hold a slope of one in one.
-const stiffness: F32 = 70_000_000
+const stiffness: F32 = 140_000_000
 const liveliness: F32 = 2.2
 const friction: F32 = 1.1
 const bounce: F32 = 0.25

@@ -12,7 +12,7 @@ test "the heavier end goes down as far as the ground" {
 }
 
 test "a small excess leans the plank without grounding it" {
-  seesaw = settled(7_000_000, bare_ground())
+  seesaw = settled(14_000_000, bare_ground())
   expect (seesaw.slope() - 0.1).abs() < 0.001 and not seesaw.is_resting
 }
 

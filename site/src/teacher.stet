@@ -55,7 +55,7 @@ pub fn Teacher.shuffle(edit self, lean: F32, seesaw: Seesaw, sits_still: Bool) {
 // dune hold it level, she has the sense to keep it leaning on that.
 fn Teacher.chosen_speed(edit self, lean: F32, seesaw: Seesaw) -> F32 {
   if seesaw.is_propped_level() { return ((sign(lean) * 0.04 - lean) * 200).clamp(-30, 30) }
-  if @felt_lean.abs() > 0.075 { @heading = -sign(@felt_lean) }
+  if not (-0.06 < @felt_lean < 0.11) { @heading = -sign(@felt_lean) }
   @heading * (11 + max(@felt_lean.abs() - 0.13, 0) * 150)
 }
 
@@ -75,7 +75,7 @@ pub fn Teacher.mind_bucket(edit self, edit sand: Sand, edit dice: Dice, seesaw: 
   if @tip < 1 { return }
 
   lip = @bucket(seesaw).point(-bucket_radius, 0)
-  for _ in 0..70 {
+  for _ in 0..130 {
     sand.pour(Motion { at: lip + dice.scatter(6), velocity: vec2(-55, -40) + dice.scatter(30) })
   }
 

@@ -24,7 +24,7 @@ test "she stays where she's slid for a while, or for good if she's told to sit s
 }
 
 test "she tips out a full bucket, but not one that's a grain short" {
-  grains = each(7999, 8000)
+  grains = each(15_999, 16_000)
   var teacher = Teacher {}, sand = Sand(), dice = Dice { seed: 1 }
   for _ in 0..grains {
     sand.leak(0, Motion { at: Vec2.zero(), velocity: Vec2.zero() })
@@ -32,7 +32,7 @@ test "she tips out a full bucket, but not one that's a grain short" {
 
   sand.advance(0, (_, edit _, _) => :lands_in_bucket)
   for _ in 0..400 { teacher.mind_bucket(edit sand, edit dice, swinging) }
-  expect sand.loose.size == (if grains == 8000 { 8000 } else { 0 })
+  expect sand.loose.size == (if grains == 16_000 { 16_000 } else { 0 })
   expect teacher.tip == 0
 }
 

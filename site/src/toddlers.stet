@@ -6,16 +6,16 @@ import ./placement { Placement, sides }
 import ./sand { Motion, Sand }
 import ./seesaw { Seesaw }
 
-pub const pocketful = 3000
+pub const pocketful = 8000
 
 // Grains a second from each boot, cuff and hood. Everyone trickles, and they take turns to gush,
 // since nine equal streams would only mix into mud.
-const trickle_rate: F32 = 20
-const gush_rate: F32 = 330
+const trickle_rate: F32 = 56
+const gush_rate: F32 = 560
 const turn_seconds: F32 = 3.2
 
 // A tickled child sheds this many grains from each side in a step.
-const burst_size = 20
+const burst_size = 50
 
 // `gush`, `giggle` and `drowsiness` run from 0.0 to 1.0. `unspilled` is how many grains tickling
 // has shaken loose that have yet to fly out.
@@ -89,7 +89,9 @@ pub fn Toddler.step(
 fn Toddler.leak(self, edit sand: Sand, edit dice: Dice, pose: Pose, time: F32, runniness: F32) {
   grains = mix(trickle_rate, gush_rate, @gush) * runniness * step_seconds
   for spout in @spouts(pose, time) {
-    for _ in 0..dice.round(grains) { sand.leak(@child, jostled(spout, edit dice, 4 + @gush * 14)) }
+    for _ in 0..dice.round(grains) {
+      sand.leak(@child, jostled(spout, edit dice, 2.5 + @gush * 14))
+    }
   }
 }
 

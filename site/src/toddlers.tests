@@ -3,7 +3,7 @@ fn left_after_play(take toddler: Toddler, dampness: F32 = 0) -> Int {
   var sand = Sand()
   for step in 0..120 {
     // Each step has its own dice, so that a burst doesn't change the trickle's luck.
-    var dice = Dice { seed: u32(step * 1000) }
+    var dice = Dice { seed: u32(step * 10_000) }
     toddler.step(edit sand, edit dice, Seesaw { pivot: 860 }, F32(step) * step_seconds, dampness)
   }
 
@@ -12,13 +12,13 @@ fn left_after_play(take toddler: Toddler, dampness: F32 = 0) -> Int {
 
 test "every toddler leaks, and more slowly when the sand is damp" {
   toddler = Toddler { child: each(0..9) }
-  expect left_after_play(toddler) < left_after_play(toddler, dampness: 1) < 50_000
+  expect left_after_play(toddler) < left_after_play(toddler, dampness: 1) < 96_000
 }
 
 test "a tickle releases exactly one pocketful" {
   var tickled = Toddler { child: 3 }
   tickled.tickle()
-  expect left_after_play(Toddler { child: 3 }) - left_after_play(tickled) == 3000
+  expect left_after_play(Toddler { child: 3 }) - left_after_play(tickled) == 8000
 }
 
 test "everyone gets a turn to gush" {

@@ -9,5 +9,5 @@ test "left alone, the plank wobbles until the dunes prop it level and the tea is
   }
 
   expect world.teacher.tea == 0 and world.seesaw.tilt == 0
-  expect wobbles >= 5 and fullest_bucket > 4000
+  expect wobbles >= 5 and fullest_bucket == 16_000
 }

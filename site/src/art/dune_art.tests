@@ -14,7 +14,7 @@ test "the picture matches the dunes, however they change between frames" (events
   }
 
   picture.update(dunes)
-  expect picture.surfaces[1] == F32(dunes.heights[1]) / 2
+  expect picture.surfaces[1] == F32(dunes.heights[1]) / 4
   for k in row_count..row_count + dunes.heights[1] {
     expect load_cell(picture.words, k) == dunes.cells[k]
   }

@@ -19,11 +19,11 @@ pub fn playground(sky: Sky) -> Sketch {
   var sketch = Sketch {}
   for k in 0..16 { add_cloud(edit sketch, k, sky) }
   for k in 0..4 { add_bird(edit sketch, k, sky.time) }
-  add_school(edit sketch, Placement.at(1700, 22), sky)
-  add_bunting(edit sketch, vec2(270, 520), vec2(1700, 478), sky.time)
-  add_tree(edit sketch, Placement.at(215, 16), sky.time)
+  add_school(edit sketch, Placement.at(1660, 22), sky)
+  add_bunting(edit sketch, vec2(270, 520), vec2(1660, 478), sky.time)
+  add_tree(edit sketch, Placement.at(240, 16), sky.time)
   add_slide(edit sketch, Placement.at(560, 18))
-  add_sandpit(edit sketch, Placement.at(1500, 2))
+  add_sandpit(edit sketch, Placement.at(1440, 2))
   for k in 0..120 { add_daisy(edit sketch, k) }
   sketch
 }

@@ -35,13 +35,12 @@ pub fn add_stand(edit sketch: Sketch, seesaw: Seesaw) {
   foot = Placement.at(F32(seesaw.pivot), 0)
   axle = middle_at(seesaw, F32(seesaw.pivot))
   sketch.line(foot.point(-46, 6), foot.point(46, 6), 9, inked(paintwork))
-  sketch.line(foot.point(-30, 66), foot.point(30, 66), 8, inked(paintwork))
   for side in sides {
     sketch.line(foot.point(side * 46, 6), axle.origin, 11, inked(paintwork))
     add_wheel(edit sketch, foot.moved(side * 46, 5).turned(F32(seesaw.pivot) / -15))
   }
 
-  add_dial(edit sketch, foot.moved(0, axle_height + plank_thickness / 2), seesaw)
+  add_spirit_level(edit sketch, foot.moved(0, axle_height / 2), seesaw)
   sketch.disc(axle, 20, inked(red))
   sketch.disc(axle, 7, flat(paintwork))
 }
@@ -53,19 +52,12 @@ fn add_wheel(edit sketch: Sketch, hub: Placement) {
   sketch.slab(hub, 3, 18, flat(paintwork), corner: 1)
 }
 
-// A needle hangs from the axle, and points at a green mark when the plank is level.
-fn add_dial(edit sketch: Sketch, axle: Placement, seesaw: Seesaw) {
-  hanging = axle.upside_down()
-  sketch.arc(hanging, 48, 1.3, 17, inked(paintwork))
-  sketch.arc(hanging, 48, 1.3, 7, flat(red))
-  sketch.arc(hanging, 48, 0.7, 7, flat(srgb(0xffc93c)))
-  sketch.arc(hanging, 48, 0.14, 7, flat(srgb(0x35b457)))
-  sketch.slab(
-    hanging.turned(seesaw.angle() * 2.4).moved(0, 26),
-    9,
-    52,
-    flat(iron),
-    corner: 1,
-    taper: 0.85,
-  )
+// The bubble floats toward the high end, and sits between the marks when the plank is level.
+fn add_spirit_level(edit sketch: Sketch, at: Placement, seesaw: Seesaw) {
+  sketch.slab(at, 84, 22, inked(red), corner: 7)
+  sketch.slab(at, 72, 12, flat(srgb(0xb9ef6a)), corner: 6)
+  sketch.oval(at.moved((seesaw.slope() * -8).tanh() * 29, 0), 13, 9, inked(paintwork))
+  for side in sides {
+    sketch.slab(at.moved(side * 8.5, 0), 1.4, 12, flat(iron), corner: 0)
+  }
 }
