@@ -1,14 +1,39 @@
-// The page: it steps the world 60 times a second, and draws it on each frame.
+// The page: it passes input to the world, steps it 60 times a second, and draws it on each frame.
 import browser
 import gpu
 import graphics
+import shading { Camera2d, Vec2, vec2 }
 import ./art/dune_art { DunePicture }
 import ./art/scene
+import ./camera
+import ./hand { Gesture, Hand, Target }
 import ./layout { step_seconds }
 import ./world { World }
 
 var screen: HTMLCanvasElement? = none
 var has_gpu: Bool? = none
+var pointed_at: Target? = none
+
+// These wait for the next frame, so that even a tap that's shorter than a frame is felt.
+var touches: List<Touch> = []
+
+data Touch { gesture: Gesture, uv: Vec2 }
+
+fn touch(event: PointerEvent, gesture: Gesture) {
+  uv = vec2(F32(event.x / max(event.width, 1.0)), F32(event.y / max(event.height, 1.0)))
+  if @has_gpu == true { @touches.push(Touch { gesture, uv }) }
+}
+
+fn pass_on_input(edit world: World, edit hand: Hand, framing: Camera2d) {
+  for Touch { gesture, uv } in replace(edit @touches, []) {
+    if hand.follow(gesture, camera.to_world(framing, uv), world) is some(command) {
+      world.obey(command)
+    }
+  }
+
+  if hand.pull() is some(command) { world.obey(command) }
+  @pointed_at = hand.target(world)
+}
 
 // A browser may take its GPU away, as after a long sleep, and then have none for a while.
 task find_gpu {
@@ -25,7 +50,7 @@ task find_gpu {
 
 // The world waits while there's no GPU, and then carries on from where it was.
 task play {
-  var world = World(u32(Random.below(1 << 32))), dunes = DunePicture()
+  var world = World(u32(Random.below(1 << 32))), dunes = DunePicture(), hand = Hand()
   var last_frame = await Window.next_frame(), unspent = step_seconds / 4
   loop {
     now = await Window.next_frame()
@@ -36,14 +61,16 @@ task play {
     if @has_gpu != true { continue }
     canvas = @screen else continue
 
+    graphics.resize_to_display(canvas)
+    framing = camera.framing(F32(max(canvas.width, 1)) / F32(max(canvas.height, 1)))
+    pass_on_input(edit world, edit hand, framing)
     while unspent >= step_seconds {
       world.step()
       unspent -= step_seconds
     }
 
-    graphics.resize_to_display(canvas)
     dunes.update(world.sand.dunes)
-    scene.draw(world, dunes, canvas)
+    scene.draw(world, dunes, framing, canvas)
   }
 }
 
@@ -53,6 +80,13 @@ view Page() {
       role="img"
       aria-label="Nine toddlers leak coloured sand on a seesaw, and it builds striped dunes below. Their teacher sits at the far end, with a bucket and a cup of tea."
       on.mount={@screen = element}
+      class.can-drag={@pointed_at is some(:teacher | :stand)}
+      class.can-press={@pointed_at is some(:toddler(_) | :bucket)}
+      on.pointerdown={touch(event, :press)}
+      on.pointermove={touch(event, :move)}
+      on.pointerup={touch(event, :release)}
+      on.pointercancel={touch(event, :leave)}
+      on.pointerleave={touch(event, :leave)}
     ></canvas>
     if @has_gpu == false { <p role="alert">"This page needs WebGPU."</p> }
   </main>

@@ -15,3 +15,6 @@ pub fn framing(aspect: F32) -> Camera2d {
     size: vec2(height * aspect, -height),
   }
 }
+
+// `uv` runs from (0, 0) at the canvas's top left to (1, 1).
+pub fn to_world(framing: Camera2d, uv: Vec2) -> Vec2 { framing.top_left + uv * framing.size }

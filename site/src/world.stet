@@ -2,25 +2,44 @@
 import ./balance
 import ./dice { Dice }
 import ./flow { Flow, Surroundings }
-import ./layout { child_count, grains_per_child, step_seconds }
+import ./layout { Child, Perch, Pivot, child_count, grains_per_child, step_seconds }
 import ./sand { Sand }
 import ./seesaw { Seesaw, lean_of }
 import ./teacher { Teacher }
 import ./toddlers { Toddler }
 
+pub type Percent = Int where 0 <= it <= 100
+
+// All that a person can do to the world.
+pub type Command =
+  | tickle(Child)
+  | slide_teacher(Perch)
+  | shift_pivot(Pivot)
+  | dampen(Percent)
+  | empty_bucket
+  | sit_still(Bool)
+
+// What has been asked for. The stand takes a moment to roll there, and the sand to soak or dry.
+pub data Wishes { pivot: Pivot = 855, dampness: Percent = 30, sits_still: Bool = false }
+
 pub type World {
   pub readonly sand: Sand,
   pub readonly toddlers: List<Toddler>,
-  pub readonly seesaw: Seesaw = Seesaw { pivot: 855 },
+  pub readonly seesaw: Seesaw,
   pub readonly teacher: Teacher = Teacher {},
-  pub readonly dampness: F32 = 0.3,
+  pub readonly dampness: F32,
+  pub readonly wishes: Wishes,
   steps: Int = 0,
   flow: Flow,
   dice: Dice,
 }
 
 pub fn World.new(seed: u32) -> World {
+  wishes = Wishes {}
   World {
+    wishes,
+    seesaw: Seesaw { pivot: wishes.pivot },
+    dampness: F32(wishes.dampness) / 100,
     sand: Sand(),
     toddlers: List.filled_by(child_count, child => Toddler { child }),
     flow: Flow(seed),
@@ -35,13 +54,26 @@ pub fn World.share_fallen(self) -> F32 {
   1 - F32(@sand.pockets.sum()) / (child_count * grains_per_child)
 }
 
+pub fn World.obey(edit self, command: Command) {
+  match command {
+    :tickle(child) => @toddlers[child].tickle()
+    :slide_teacher(perch) => @teacher.slide_to(perch)
+    :shift_pivot(pivot) => @wishes.pivot = pivot
+    :dampen(percent) => @wishes.dampness = percent
+    :empty_bucket => @teacher.is_emptying = true
+    :sit_still(sits_still) => @wishes.sits_still = sits_still
+  }
+}
+
 pub fn World.step(edit self) {
   @steps += 1
+  @seesaw.pivot += (@wishes.pivot - @seesaw.pivot).clamp(-4, 4)
+  @dampness += (F32(@wishes.dampness) / 100 - @dampness).clamp(-0.01, 0.01)
   @move_sand()
 
   moment = balance.moment(@sand, @seesaw.pivot, @teacher.perch())
   @seesaw.step(moment, @sand.dunes.heights, step_seconds)
-  @teacher.shuffle(lean_of(moment), @seesaw, false)
+  @teacher.shuffle(lean_of(moment), @seesaw, @wishes.sits_still)
   @teacher.mind_tea(@seesaw)
 }
 

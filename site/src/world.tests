@@ -11,3 +11,47 @@ test "left alone, the plank wobbles until the dunes prop it level and the tea is
   expect world.teacher.tea == 0 and world.seesaw.tilt == 0
   expect wobbles >= 5 and fullest_bucket == 16_000
 }
+
+fn run_for(edit world: World, seconds: Int) {
+  for _ in 0..seconds * 60 { world.step() }
+}
+
+test "sliding the teacher out, or the pivot away from her, dips her end" {
+  (command, dips) = each(
+    (Command.slide_teacher(1520), true),
+    (Command.slide_teacher(1350), false),
+    (Command.shift_pivot(820), true),
+    (Command.shift_pivot(890), false),
+  )
+  var world = World(1)
+  world.obey(:sit_still(true))
+  world.obey(command)
+  run_for(edit world, 4)
+  expect if dips { world.seesaw.slope() > 0.15 } else { world.seesaw.slope() < -0.15 }
+}
+
+test "the sand that runs into the bucket makes a dip worse" {
+  var filling = World(1)
+  filling.obey(:sit_still(true))
+  filling.obey(:slide_teacher(1470))
+  run_for(edit filling, 16)
+  expect filling.sand.bucket.size > 6000
+
+  var emptied = copy filling
+  emptied.obey(:empty_bucket)
+  run_for(edit filling, 3)
+  run_for(edit emptied, 3)
+  expect filling.seesaw.slope() > emptied.seesaw.slope() + 0.02
+}
+
+test "the tea is drunk in the end, even with the controls left at their extremes" {
+  set_time_limit(240s)
+  (pivot, perch) = each(
+    (Command.shift_pivot(780), Command.slide_teacher(1520)),
+    (Command.shift_pivot(980), Command.slide_teacher(1150)),
+  )
+  var world = World(2)
+  for command in [pivot, perch, :sit_still(true), :dampen(each(0, 100))] { world.obey(command) }
+  while world.teacher.tea > 0 and world.time() < 420 { world.step() }
+  expect world.teacher.tea == 0
+}

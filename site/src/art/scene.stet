@@ -1,8 +1,7 @@
 // Draws the world, from far to near.
 import browser
 import graphics { Frame }
-import shading { white }
-import ../camera
+import shading { Camera2d, white }
 import ../layout { grains_per_child }
 import ../world { World }
 import ./bucket_art
@@ -16,9 +15,8 @@ import ./sky { Sky }
 import ./teacher_art
 import ./toddler_art
 
-pub fn draw(world: World, dunes: DunePicture, canvas: HTMLCanvasElement) {
+pub fn draw(world: World, dunes: DunePicture, framing: Camera2d, canvas: HTMLCanvasElement) {
   frame = Frame.new(canvas)
-  framing = camera.framing(F32(frame.width) / F32(frame.height))
   pixel_size = framing.size.x / F32(frame.width)
   sky = Sky(world.time(), world.share_fallen(), world.dampness)
   light = sky.light()

@@ -1,0 +1,81 @@
+// Turns the pointer's presses and drags into commands.
+import shading { Vec2, vec2 }
+import ./layout {
+  Child, axle_height, child_count, first_perch, first_pivot, last_perch, last_pivot, seat,
+}
+import ./world { Command, World }
+
+pub type Target = toddler(Child) | teacher | bucket | stand
+
+// `hold` is how far the held thing's middle is from the pointer, so that it doesn't jump when
+// grabbed.
+pub type Hand { at: Vec2? = none, held: Target? = none, hold: F32 = 0 }
+
+pub type Gesture = press | move | release | leave
+
+pub fn Hand.new() -> Hand { Hand {} }
+
+// What the hand is holding, or else what it's over.
+pub fn Hand.target(self, world: World) -> Target? {
+  if @held is none { target_at(world, try @at) } else { @held }
+}
+
+pub fn Hand.follow(edit self, gesture: Gesture, at: Vec2, world: World) -> Command? {
+  @at = if gesture == :leave { none } else { at }
+  match gesture {
+    :press => @grab(at, world)
+    :move => @drag(at, world)
+    :release | :leave => {
+      @held = none
+      none
+    }
+  }
+}
+
+fn Hand.grab(edit self, at: Vec2, world: World) -> Command? {
+  @held = target_at(world, at)
+  match try @held {
+    :toddler(child) => return :tickle(child)
+    :bucket => return :empty_bucket
+    :teacher => @hold = world.teacher.x - at.x
+    :stand => @hold = F32(world.seesaw.pivot) - at.x
+  }
+
+  @pull()
+}
+
+// Running a finger along the row tickles each toddler that it comes to.
+fn Hand.drag(edit self, at: Vec2, world: World) -> Command? {
+  under = target_at(world, at)
+  if @held is some(:toddler(_)) and under is some(:toddler(_)) and under != @held {
+    @grab(at, world)
+  } else {
+    @pull()
+  }
+}
+
+// Where the hand wants the thing that it holds. This goes on while the hand is still, or the
+// teacher would shuffle out of it.
+pub fn Hand.pull(self) -> Command? {
+  x = ((try @at).x + @hold).round()
+  match try @held {
+    :teacher => :slide_teacher(x.to_int_clamped(first_perch, last_perch))
+    :stand => :shift_pivot(x.to_int_clamped(first_pivot, last_pivot))
+    :toddler(_) | :bucket => none
+  }
+}
+
+fn target_at(world: World, at: Vec2) -> Target? {
+  seesaw = world.seesaw
+  if is_in_box(at, world.teacher.bucket(seesaw).point(0, -30), 37, 42) { return :bucket }
+  if is_in_box(at, seesaw.top(world.teacher.x) + vec2(0, 45), 55, 130) { return :teacher }
+  for child in 0..child_count {
+    if is_in_box(at, seesaw.top(F32(seat(child))) + vec2(0, 35), 37, 80) { return :toddler(child) }
+  }
+
+  if is_in_box(at, vec2(F32(seesaw.pivot), axle_height / 2), 65, 110) { :stand } else { none }
+}
+
+fn is_in_box(at: Vec2, center: Vec2, half_width: F32, half_height: F32) -> Bool {
+  (at.x - center.x).abs() <= half_width and (at.y - center.y).abs() <= half_height
+}
