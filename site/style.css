@@ -1,5 +1,53 @@
-html, body { margin: 0; height: 100%; overflow: hidden; font: 16px/1.5 system-ui, sans-serif; color: white; background: black; }
-canvas { position: fixed; inset: 0; width: 100%; height: 100%; touch-action: none; }
-p { position: fixed; margin: 1rem; }
+@import "stet/look";
+@palette { color: #c8452f; gray: warm }
+
+:root {
+  --radius: 12px;
+  --font-sans: ui-rounded, "Hiragino Maru Gothic ProN", Quicksand, Nunito, system-ui, sans-serif;
+  --paper: #fff7e8;
+  --ink: #33243a;
+}
+
+main { display: flex; flex-direction: column; height: 100dvh; color: var(--ink); background: var(--paper); }
+
+.stage { position: relative; flex: 1; min-height: 16rem; overflow: hidden; }
+.stage canvas { position: absolute; width: 100%; height: 100%; touch-action: none; }
+.stage hgroup { position: relative; padding: 0.7rem 1rem; text-align: center; pointer-events: none; }
+.stage h1 { font-size: clamp(1.1rem, 3.6vh, 2rem); font-weight: 800; }
+.stage hgroup p { margin: 0; color: inherit; font-size: 0.9rem; }
 .can-drag { cursor: ew-resize; }
 .can-press { cursor: pointer; }
+
+.tray { display: grid; gap: 0.45rem; padding: 0.6rem max(0.7rem, 50% - 40rem) 0.45rem; background: inherit; }
+
+.toddlers { display: grid; grid-template-columns: repeat(9, 1fr); gap: 0.35rem; }
+.toddler {
+  position: relative; isolation: isolate; overflow: hidden;
+  display: flex; align-items: center; justify-content: space-between;
+  padding: 0.3rem 0.6rem; border-radius: 1rem; background: #f1e6d2;
+  font-size: 0.85rem; white-space: nowrap; transition: rotate 0.1s;
+}
+.toddler:hover { rotate: -2deg; }
+.toddler:active { rotate: 3deg; }
+.fill { position: absolute; inset: 0 auto 0 0; z-index: -1; min-width: 0.4rem; opacity: 0.62; }
+.weight, .tally { font-variant-numeric: tabular-nums; }
+
+.controls { display: flex; flex-wrap: wrap; align-items: center; justify-content: center; gap: 0.3rem 1rem; }
+.controls label { margin: 0; font-size: 0.85rem; white-space: nowrap; }
+.slider { flex: 1 1 14rem; display: flex; align-items: center; gap: 0.5rem; }
+.slider input { flex: 1; width: 0; min-width: 0; }
+
+.tally { display: flex; flex-wrap: wrap; justify-content: center; gap: 0 0.5em; margin: 0; font-size: 0.78rem; }
+/* The figures have a fixed width, so that the line doesn't jiggle as they change. */
+.tally b { display: inline-block; width: 7ch; text-align: end; }
+
+@media (width < 70rem) {
+  .toddler { flex-direction: column; gap: 0; padding: 0.2rem 0; font-size: 0.75rem; line-height: 1.25; }
+}
+
+@media (width < 36rem) {
+  .toddlers { grid-template-columns: repeat(3, 1fr); }
+  .toddler { flex-direction: row; padding: 0.55rem 0.6rem; }
+  .slider { flex-basis: 100%; display: grid; grid-template-columns: 8rem 1fr; }
+  .slider input { width: 100%; }
+}

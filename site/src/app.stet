@@ -8,14 +8,18 @@ import ./art/scene
 import ./camera
 import ./hand { Gesture, Hand, Target }
 import ./layout { step_seconds }
-import ./world { World }
+import ./report { Report }
+import ./tray { Tray }
+import ./world { Command, World }
 
 var screen: HTMLCanvasElement? = none
 var has_gpu: Bool? = none
 var pointed_at: Target? = none
+var report = Report(World(0))
 
 // These wait for the next frame, so that even a tap that's shorter than a frame is felt.
 var touches: List<Touch> = []
+var commands: List<Command> = []
 
 data Touch { gesture: Gesture, uv: Vec2 }
 
@@ -25,6 +29,7 @@ fn touch(event: PointerEvent, gesture: Gesture) {
 }
 
 fn pass_on_input(edit world: World, edit hand: Hand, framing: Camera2d) {
+  for command in replace(edit @commands, []) { world.obey(command) }
   for Touch { gesture, uv } in replace(edit @touches, []) {
     if hand.follow(gesture, camera.to_world(framing, uv), world) is some(command) {
       world.obey(command)
@@ -71,11 +76,21 @@ task play {
 
     dunes.update(world.sand.dunes)
     scene.draw(world, dunes, framing, canvas)
+    @report = Report(world)
   }
 }
 
 view Page() {
-  <main>
+  <main class="light">
+    <Stage/>
+    if @has_gpu != false {
+      <Tray report={@report} on.command={@commands.push(value)}/>
+    }
+  </main>
+}
+
+view Stage() {
+  <div class="stage">
     <canvas
       role="img"
       aria-label="Nine toddlers leak coloured sand on a seesaw, and it builds striped dunes below. Their teacher sits at the far end, with a bucket and a cup of tea."
@@ -88,6 +103,13 @@ view Page() {
       on.pointercancel={touch(event, :leave)}
       on.pointerleave={touch(event, :leave)}
     ></canvas>
-    if @has_gpu == false { <p role="alert">"This page needs WebGPU."</p> }
-  </main>
+    <hgroup>
+      <h1>"Nine Toddlers Full of Sand"</h1>
+      if @has_gpu == false {
+        <p role="alert">"This page needs WebGPU."</p>
+      } else {
+        <p>"Tickle a toddler, or drag the teacher or the stand."</p>
+      }
+    </hgroup>
+  </div>
 }

@@ -2,13 +2,17 @@ import test_tabs { BrowserTab, TestColor, css, open_blank_tab, open_tab, wait }
 
 with test_tabs
 
-// At this size the canvas shows the world from x = 240 and down from y = 630, a unit to a pixel.
+// The canvas is made 1400 by 680, so it shows the world from x = 240 and down from y = 630, a unit
+// to a pixel.
 fn open_playground() -> BrowserTab {
   tab = open_blank_tab()
   tab.add_gpu()
   tab.resize(1400, 680)
   tab.set_frame_rate(15)
+  tab.set_gpu_drawing(false)
   tab.visit("/")
+  tab.resize(1400, 680 + tab.bounding_box(css(".tray")).height.round().to_int_clamped(0, 400))
+  tab.set_gpu_drawing(true)
   wait(140ms)
   tab
 }
@@ -32,7 +36,7 @@ test "the plank starts level, and sand of the toddlers' colors gathers under it"
   tab = open_playground()
   expect is_wood(color_at(tab, 1100, 198)) and is_wood(color_at(tab, 1550, 198))
   play_for(tab, 12s)
-  (left, right) = (color_at(tab, 370, 2), color_at(tab, 830, 2))
+  (left, right) = (color_at(tab, 370, 2), color_at(tab, 950, 2))
   expect left.r > left.b and right.b > right.g
 }
 
@@ -63,6 +67,81 @@ test "the playground has a sky, a hedge, a lawn and a school" {
   expect sky.b > 230 and sky.r < 190
   expect is_near(hedge, 0x225353) and lawn.g > 130 > lawn.r > lawn.b
   expect is_near(color_at(tab, 1565, 150), 0xf7e6cc)
+}
+
+// The grains that are said to be in toddlers, on the move, in the bucket, in the dunes, and in all.
+fn tally(tab: BrowserTab) -> List<Int> {
+  tab.texts(css(".tally b")).filter_map(figure => figure.replace(",", "").to_int())
+}
+
+fn kilograms(tab: BrowserTab) -> List<F64> {
+  tab.texts(css(".weight")).filter_map(weight => weight.replace(" kg", "").to_float())
+}
+
+fn point_at(tab: BrowserTab, x: Int, y: Int) {
+  tab.point_at(css("canvas"), F64(x - 240), F64(630 - y))
+}
+
+fn drag(tab: BrowserTab, from: Int, to: Int, y: Int) {
+  point_at(tab, from, y)
+  tab.pointer_down()
+  point_at(tab, to, y)
+  tab.pointer_up()
+}
+
+test "a tickle, by button or by touch, takes a kilogram off that toddler, and the tally adds up" {
+  set_time_limit(120s)
+  tab = open_playground()
+  expect kilograms(tab) == [26.0; 9]
+  tab.click("Tickle Mabel")
+  drag(tab, 776, 776, 240)
+  play_for(tab, 1.4s)
+  for k in 1..9 {
+    expect kilograms(tab)[k].round() == (if k == 2 or k == 5 { 25.0 } else { 26.0 })
+  }
+
+  [pocketed, loose, in_bucket, in_dunes, total] =
+    tally(tab) else panic("the tally has five figures")
+  expect pocketed + loose + in_bucket + in_dunes == total == 864_000
+  expect pocketed > 800_000 and loose > 16_000 and in_dunes > 0 == in_bucket
+}
+
+test "the teacher and the stand move when they're dragged, or slid from the tray" {
+  set_time_limit(120s)
+  tab = open_playground()
+  tab.click("Teacher sits still")
+  play_for(tab, 0.3s)
+  start = tab.value("Slide the teacher").to_int() else panic("a slider holds a number")
+  drag(tab, 1440, 1300, 250)
+  drag(tab, 855, 825, 60)
+  play_for(tab, 1s)
+  expect tab.is_checked("Teacher sits still")
+  expect tab.value("Slide the teacher") == "{start - 140}" and tab.value("Shift the pivot") == "825"
+  expect is_near(color_at(tab, 1288, 245), 0xeeb23c) and is_near(color_at(tab, 825, 103), 0xe4483f)
+
+  tab.type("Slide the teacher", "1500")
+  tab.type("Shift the pivot", "900")
+  play_for(tab, 1s)
+  expect tab.value("Slide the teacher") == "1500" and is_near(color_at(tab, 920, 103), 0xe4483f)
+}
+
+test "dampening the sand brings on gray weather" {
+  set_time_limit(120s)
+  tab = open_playground()
+  tab.type("Dampen the sand", "100")
+  play_for(tab, 2s)
+  expect color_at(tab, 520, 625).b < 215
+}
+
+test "the world carries on from where it was after the GPU is lost" {
+  set_time_limit(120s)
+  tab = open_playground()
+  play_for(tab, 3s)
+  in_dunes = tally(tab)[3]
+  tab.lose_gpu(missing_for: 1s)
+  play_for(tab, 3s)
+  expect tally(tab)[3] > in_dunes > 0
+  expect is_near(color_at(tab, 855, 103), 0xe4483f)
 }
 
 test "a browser without WebGPU is told so" {
