@@ -2,6 +2,7 @@
 import shading { mix, random, sign, vec2 }
 import ./dice { Dice }
 import ./dunes { Dunes, Tone, row_count, tone_count }
+import ./gust
 import ./layout {
   Column, column_at, column_count, grains_per_unit, plank_end, plank_start, step_seconds,
 }
@@ -17,7 +18,12 @@ pub const bucket_radius: F32 = 34
 
 // What the grains meet in one step. `dampness` runs from 0.0 to 1.0, and `bucket_x` is none while
 // the bucket is tipped over.
-pub data Surroundings { seesaw: Seesaw, dampness: F32 = 0, bucket_x: F32? = none }
+pub data Surroundings {
+  seesaw: Seesaw,
+  dampness: F32 = 0,
+  bucket_x: F32? = none,
+  is_gusty: Bool = false,
+}
 
 // `depths` counts the grains on each column of the plank, and `banks` is the slope of those heaps.
 pub type Flow { dice: Dice, depths: List<F32>, banks: List<F32> }
@@ -30,8 +36,9 @@ pub fn Flow.new(seed: u32) -> Flow {
 pub fn Flow.step(edit self, edit sand: Sand, around: Surroundings) {
   @measure_heaps()
   is_bucket_full = sand.bucket.size == bucket_capacity
-  sand.advance(tone_for(around.seesaw), (_, edit motion, dunes) => match motion.travel {
-    :falling | :homing => @fall(edit motion, dunes, around)
+  sand.advance(tone_for(around.seesaw), (child, edit motion, dunes) => match motion.travel {
+    :homing => gust.fly_home(edit motion, edit @dice, child, around.seesaw)
+    :falling => @fall(edit motion, dunes, around)
     :sliding => @slide(edit motion, around, is_bucket_full)
     :rolling => @roll(edit motion, dunes, around)
   })
@@ -105,7 +112,9 @@ fn Flow.slide(edit self, edit motion: Motion, around: Surroundings, is_bucket_fu
   x = motion.at.x + motion.velocity.x * step_seconds
   motion.at = around.seesaw.top(x)
 
-  if around.bucket_x is some(bucket_x) and (x - bucket_x).abs() < bucket_radius - 6 {
+  if around.is_gusty {
+    motion = gust.lifted(motion.at)
+  } else if around.bucket_x is some(bucket_x) and (x - bucket_x).abs() < bucket_radius - 6 {
     if not is_bucket_full { return :lands_in_bucket }
     @spill(edit motion)
   } else if x < plank_start or x > plank_end {

@@ -17,6 +17,7 @@ pub fn Report.new(world: World) -> Report {
     kilograms: (F64(child_weight(sand, child)) / grains_per_kilogram).to_fixed(1),
     percent_full: sand.pockets[child] * 100 / grains_per_child,
   })
+
   tally = Tally {
     pocketed: sand.pockets.sum(),
     loose: sand.loose.size,
@@ -24,7 +25,8 @@ pub fn Report.new(world: World) -> Report {
     in_dunes: sand.dunes.heights.sum(),
   }
 
-  // This is where she's heading, since a slider that showed where she is would lag behind its thumb.
+  // This is where she's heading, since a slider that showed where she is would lag behind its
+  // thumb.
   perch = world.teacher.goal.round().to_int_clamped(first_perch, last_perch)
   Report { children, tally, perch, wishes: world.wishes }
 }

@@ -61,6 +61,11 @@ pub fn Toddler.tickle(edit self) {
   @unspilled += pocketful
 }
 
+// Having sand blown down your hood tickles.
+pub fn Toddler.fill_up(edit self) {
+  self = Toddler { child: @child, giggle: min(@giggle + 0.03, 0.7) }
+}
+
 // Stepping four seats at a time visits all nine, and lays unlike colors on each other.
 pub fn whose_turn(time: F32) -> Int {
   (time / turn_seconds).to_int_clamped(0, 1_000_000_000) * 4 % child_count

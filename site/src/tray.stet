@@ -12,14 +12,38 @@ pub view Tray(report: Report, on.command: Command) {
       }
     </div>
     <div class="controls">
-      <Slider label="Slide the teacher" low={first_perch} high={last_perch} setting={report.perch} on.slide={on.command(:slide_teacher(value))}/>
-      <Slider label="Shift the pivot" low={first_pivot} high={last_pivot} setting={report.wishes.pivot} on.slide={on.command(:shift_pivot(value))}/>
-      <Slider label="Dampen the sand" low={0} high={100} setting={report.wishes.dampness} on.slide={on.command(:dampen(value))}/>
+      <Slider
+        label="Slide the teacher"
+        low={first_perch}
+        high={last_perch}
+        setting={report.perch}
+        on.slide={on.command(:slide_teacher(value))}
+      />
+      <Slider
+        label="Shift the pivot"
+        low={first_pivot}
+        high={last_pivot}
+        setting={report.wishes.pivot}
+        on.slide={on.command(:shift_pivot(value))}
+      />
+      <Slider
+        label="Dampen the sand"
+        low={0}
+        high={100}
+        setting={report.wishes.dampness}
+        on.slide={on.command(:dampen(value))}
+      />
       <label>
-        <input type="checkbox" role="switch" checked={report.wishes.sits_still} on.change={on.command(:sit_still(checked))}/>
+        <input
+          type="checkbox"
+          role="switch"
+          checked={report.wishes.sits_still}
+          on.change={on.command(:sit_still(checked))}
+        />
         "Teacher sits still"
       </label>
       <button class="small" on.click={on.command(:empty_bucket)}>"Tip the bucket"</button>
+      <button class="small" on.click={on.command(:start_again)}>"Start again"</button>
     </div>
     <Sum tally={report.tally}/>
   </footer>
@@ -27,8 +51,13 @@ pub view Tray(report: Report, on.command: Command) {
 
 view TickleButton(toddler: ChildReport, on.tickle) {
   who = character(toddler.child)
+
   <button class="plain toddler" aria-label="Tickle {who.called}" on.click={on.tickle()}>
-    <span class="fill" style.width="{toddler.percent_full}%" style.background-color="rgb({who.sand >> 16} {(who.sand >> 8) & 255} {who.sand & 255})"></span>
+    <span
+      class="fill"
+      style.width="{toddler.percent_full}%"
+      style.background-color="rgb({who.sand >> 16} {(who.sand >> 8) & 255} {who.sand & 255})"
+    ></span>
     <b>{who.called}</b>
     <span class="weight">"{toddler.kilograms} kg"</span>
   </button>

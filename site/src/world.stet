@@ -2,11 +2,15 @@
 import ./balance
 import ./dice { Dice }
 import ./flow { Flow, Surroundings }
+import ./gust { Gust }
 import ./layout { Child, Perch, Pivot, child_count, grains_per_child, step_seconds }
 import ./sand { Sand }
 import ./seesaw { Seesaw, lean_of }
 import ./teacher { Teacher }
 import ./toddlers { Toddler }
+
+// Empty toddlers are left to sleep for this long, and then the gust comes by itself.
+const nap_seconds: F32 = 25
 
 pub type Percent = Int where 0 <= it <= 100
 
@@ -18,6 +22,7 @@ pub type Command =
   | dampen(Percent)
   | empty_bucket
   | sit_still(Bool)
+  | start_again
 
 // What has been asked for. The stand takes a moment to roll there, and the sand to soak or dry.
 pub data Wishes { pivot: Pivot = 855, dampness: Percent = 30, sits_still: Bool = false }
@@ -29,6 +34,8 @@ pub type World {
   pub readonly teacher: Teacher = Teacher {},
   pub readonly dampness: F32,
   pub readonly wishes: Wishes,
+  pub readonly gust: Gust? = none,
+  napped_for: F32 = 0,
   steps: Int = 0,
   flow: Flow,
   dice: Dice,
@@ -55,6 +62,7 @@ pub fn World.share_fallen(self) -> F32 {
 }
 
 pub fn World.obey(edit self, command: Command) {
+  @napped_for = 0
   match command {
     :tickle(child) => @toddlers[child].tickle()
     :slide_teacher(perch) => @teacher.slide_to(perch)
@@ -62,6 +70,7 @@ pub fn World.obey(edit self, command: Command) {
     :dampen(percent) => @wishes.dampness = percent
     :empty_bucket => @teacher.is_emptying = true
     :sit_still(sits_still) => @wishes.sits_still = sits_still
+    :start_again => @gust = @gust else Gust {}
   }
 }
 
@@ -75,16 +84,36 @@ pub fn World.step(edit self) {
   @seesaw.step(moment, @sand.dunes.heights, step_seconds)
   @teacher.shuffle(lean_of(moment), @seesaw, @wishes.sits_still)
   @teacher.mind_tea(@seesaw)
+  @mind_nap()
+}
+
+fn World.mind_nap(edit self) {
+  pocketed = @sand.pockets.sum()
+  @napped_for = if pocketed == 0 and @teacher.sip == 0 { @napped_for + step_seconds } else { 0 }
+  if @napped_for > nap_seconds { @obey(:start_again) }
+  if @gust is not none and pocketed == child_count * grains_per_child {
+    (@gust, @teacher.tea) = (none, 1)
+  }
 }
 
 fn World.move_sand(edit self) {
   time = @time()
-  for edit toddler in @toddlers {
-    toddler.step(edit @sand, edit @dice, @seesaw, time, @dampness)
+  if edit @gust is some(gust) {
+    gust.blow(edit @sand, edit @dice, @teacher.bucket(@seesaw).origin)
+    for edit toddler in @toddlers { toddler.fill_up() }
+  } else {
+    for edit toddler in @toddlers {
+      toddler.step(edit @sand, edit @dice, @seesaw, time, @dampness)
+    }
   }
 
   @teacher.mind_bucket(edit @sand, edit @dice, @seesaw)
 
   bucket_x = if @teacher.tip == 0 { some(@teacher.bucket(@seesaw).origin.x) } else { none }
-  @flow.step(edit @sand, Surroundings { seesaw: @seesaw, dampness: @dampness, bucket_x })
+  @flow.step(edit @sand, Surroundings {
+    seesaw: @seesaw,
+    dampness: @dampness,
+    bucket_x,
+    is_gusty: @gust is not none,
+  })
 }

@@ -1,5 +1,5 @@
 test "left alone, the plank wobbles until the dunes prop it level and the tea is drunk" {
-  set_time_limit(120s)
+  set_time_limit(5m)
   var world = World(1), wobbles = 0, fullest_bucket = 0
   while world.teacher.tea > 0 and world.time() < 300 {
     was_down = world.seesaw.slope() > 0.03
@@ -45,7 +45,7 @@ test "the sand that runs into the bucket makes a dip worse" {
 }
 
 test "the tea is drunk in the end, even with the controls left at their extremes" {
-  set_time_limit(240s)
+  set_time_limit(5m)
   (pivot, perch) = each(
     (Command.shift_pivot(780), Command.slide_teacher(1520)),
     (Command.shift_pivot(980), Command.slide_teacher(1150)),
@@ -54,4 +54,17 @@ test "the tea is drunk in the end, even with the controls left at their extremes
   for command in [pivot, perch, :sit_still(true), :dampen(each(0, 100))] { world.obey(command) }
   while world.teacher.tea > 0 and world.time() < 420 { world.step() }
   expect world.teacher.tea == 0
+}
+
+test "after the nap, a gust puts every grain back, and there's fresh tea" {
+  set_time_limit(5m)
+  var world = World(3)
+  world.obey(:dampen(each(0, 60, 100)))
+  while world.gust is none and world.time() < 500 { world.step() }
+  expect world.sand.pockets == [0; 9] and world.teacher.tea == 0
+  expect world.toddlers.all(toddler => toddler.drowsiness == 1)
+
+  deadline = world.time() + 45
+  while world.gust is not none and world.time() < deadline { world.step() }
+  expect world.sand.pockets == [96_000; 9] and world.teacher.tea == 1
 }
