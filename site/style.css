@@ -51,3 +51,10 @@ main { display: flex; flex-direction: column; height: 100dvh; color: var(--ink);
   .slider { flex-basis: 100%; display: grid; grid-template-columns: 8rem 1fr; }
   .slider input { width: 100%; }
 }
+
+/* Its bottom right corner is put beside the teacher's head. */
+.remark {
+  position: absolute; translate: -100% -100%; margin: 0; padding: 0.3em 0.8em;
+  border: 2px solid; border-radius: 1em 1em 0.1em 1em; background: var(--paper);
+  font-size: clamp(0.7rem, 1.15vw, 1.3rem); font-weight: 600; white-space: nowrap; pointer-events: none;
+}

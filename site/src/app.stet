@@ -8,6 +8,7 @@ import ./art/scene
 import ./camera
 import ./hand { Gesture, Hand, Target }
 import ./layout { step_seconds }
+import ./remarks { Remark, remark_on }
 import ./report { Report }
 import ./tray { Tray }
 import ./world { Command, World }
@@ -16,12 +17,15 @@ var screen: HTMLCanvasElement? = none
 var has_gpu: Bool? = none
 var pointed_at: Target? = none
 var report = Report(World(0))
+var bubble: Bubble? = none
 
 // These wait for the next frame, so that even a tap that's shorter than a frame is felt.
 var touches: List<Touch> = []
 var commands: List<Command> = []
 
+// Each `uv` runs from (0, 0) to (1, 1) across the canvas.
 data Touch { gesture: Gesture, uv: Vec2 }
+data Bubble { remark: Remark, uv: Vec2 }
 
 fn touch(event: PointerEvent, gesture: Gesture) {
   uv = vec2(F32(event.x / max(event.width, 1.0)), F32(event.y / max(event.height, 1.0)))
@@ -38,6 +42,11 @@ fn pass_on_input(edit world: World, edit hand: Hand, framing: Camera2d) {
 
   if hand.pull() is some(command) { world.obey(command) }
   @pointed_at = hand.target(world)
+}
+
+fn bubble_for(world: World, framing: Camera2d) -> Bubble? {
+  beside_head = world.seesaw.top(world.teacher.x) + vec2(-44, 150)
+  Bubble { remark: try remark_on(world), uv: camera.to_canvas(framing, beside_head) }
 }
 
 // A browser may take its GPU away, as after a long sleep, and then have none for a while.
@@ -77,6 +86,7 @@ task play {
     dunes.update(world.sand.dunes)
     scene.draw(world, dunes, framing, canvas)
     @report = Report(world)
+    @bubble = bubble_for(world, framing)
   }
 }
 
@@ -111,5 +121,8 @@ view Stage() {
         <p>"Tickle a toddler, or drag the teacher or the stand."</p>
       }
     </hgroup>
+    if @bubble is some(Bubble { remark, uv }) {
+      <p class="remark" style.left="{uv.x * 100}%" style.top="{uv.y * 100}%">{remark.words}</p>
+    }
   </div>
 }

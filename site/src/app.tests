@@ -55,6 +55,7 @@ test "nine toddlers sit along the plank, each in a coat of its own color" {
 test "the teacher sits at the far end, with an empty bucket and a cup of tea" {
   set_time_limit(5m)
   tab = open_playground()
+  expect tab.is_visible("Did everyone empty their pockets?")
   expect is_near(color_at(tab, 1430, 250), 0xeeb23c)
   expect is_near(color_at(tab, 1368, 150), 0xe9f8ff)
   expect is_near(color_at(tab, 1504, 282), 0xfffaf0) and is_near(color_at(tab, 1506, 298), 0xa9622c)
@@ -96,6 +97,7 @@ test "a tickle, by button or by touch, takes a kilogram off that toddler, and th
   tab.click("Tickle Mabel")
   drag(tab, 776, 776, 240)
   play_for(tab, 1.4s)
+  expect tab.is_visible("Who is tickling them?")
   for k in 1..9 {
     expect kilograms(tab)[k].round() == (if k == 2 or k == 5 { 25.0 } else { 26.0 })
   }
@@ -150,8 +152,29 @@ test "starting again blows the sand back into the toddlers" {
   play_for(tab, 3s)
   before = tally(tab)[0]
   tab.click("Start again")
-  play_for(tab, 3s)
+  play_for(tab, 1s)
+  expect tab.is_visible("Oh no. Not again.")
+  play_for(tab, 2s)
   expect tally(tab)[0] > before + 5000
+}
+
+test "when the teacher's end dips, sand shows in the bucket until it's tipped out" {
+  set_time_limit(5m)
+  tab = open_playground()
+  tab.click("Teacher sits still")
+  tab.type("Slide the teacher", "1520")
+  tab.type("Shift the pivot", "800")
+  tab.click("Tickle Winnie")
+  play_for(tab, 6s)
+
+  // The plank's end is on the ground, so the bucket's bottom is about 20 below that.
+  expect tab.is_visible("Not in the bucket!") and tally(tab)[2] > 3000
+  sand = color_at(tab, 1448, -10)
+  expect sand.r > 200 and sand.g < 150
+
+  tab.click("Tip the bucket")
+  play_for(tab, 1.4s)
+  expect tab.is_visible("Look out below!") and tally(tab)[2] == 0
 }
 
 test "a browser without WebGPU is told so" {

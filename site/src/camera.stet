@@ -18,3 +18,5 @@ pub fn framing(aspect: F32) -> Camera2d {
 
 // `uv` runs from (0, 0) at the canvas's top left to (1, 1).
 pub fn to_world(framing: Camera2d, uv: Vec2) -> Vec2 { framing.top_left + uv * framing.size }
+
+pub fn to_canvas(framing: Camera2d, at: Vec2) -> Vec2 { (at - framing.top_left) / framing.size }
