@@ -38,8 +38,8 @@ main { display: flex; flex-direction: column; height: 100dvh; color: var(--ink);
 .slider input { flex: 1; width: 0; min-width: 0; }
 
 .tally { display: flex; flex-wrap: wrap; justify-content: center; gap: 0 0.5em; margin: 0; font-size: 0.78rem; }
-/* The figures have a fixed width, so that the line doesn't jiggle as they change. */
-.tally b { display: inline-block; width: 7ch; text-align: end; }
+/* Each term has a fixed width, so that the line doesn't jiggle as the figures change. */
+.tally span { width: 22ch; text-align: center; white-space: nowrap; }
 
 @media (width < 70rem) {
   .toddler { flex-direction: column; gap: 0; padding: 0.2rem 0; font-size: 0.75rem; line-height: 1.25; }

@@ -12,17 +12,16 @@ fn open_playground() -> BrowserTab {
   tab.set_gpu_drawing(false)
   tab.visit("/")
   tab.resize(1400, 680 + tab.bounding_box(css(".tray")).height.round().to_int_clamped(0, 400))
-  tab.set_gpu_drawing(true)
-  wait(140ms)
+  play_for(tab, 0s)
   tab
 }
 
-// Lets time pass without drawing, which is slow in a test, and then draws.
+// Lets time pass without drawing, which is slow in a test, and then draws two frames.
 fn play_for(tab: BrowserTab, time: Duration) {
-  tab.set_gpu_drawing(false)
   wait(time)
   tab.set_gpu_drawing(true)
   wait(140ms)
+  tab.set_gpu_drawing(false)
 }
 
 fn color_at(tab: BrowserTab, x: Int, y: Int) -> TestColor {

@@ -2,7 +2,7 @@
 import shading { Camera2d, Vec2, vec2 }
 import ./layout { plank_end, plank_start }
 
-// Any window shows at least this much, which is the whole seesaw however it leans.
+// Any window shows at least this much, which takes in the whole plank.
 const least_size = vec2(1400, 680)
 
 // The camera's height is negative, so that y runs up.
@@ -10,10 +10,10 @@ pub fn framing(aspect: F32) -> Camera2d {
   height = max(least_size.y, least_size.x / aspect)
   below_ground = 50 + (height - least_size.y) * 0.25
   middle: F32 = (plank_start + plank_end) / 2 - 20
-  Camera2d {
-    top_left: vec2(middle - height * aspect / 2, height - below_ground),
-    size: vec2(height * aspect, -height),
-  }
+
+  // Dry dunes can reach the world's left edge, so a very wide window doesn't look past that.
+  left = max(middle - height * aspect / 2, 0)
+  Camera2d { top_left: vec2(left, height - below_ground), size: vec2(height * aspect, -height) }
 }
 
 // `uv` runs from (0, 0) at the canvas's top left to (1, 1).

@@ -109,7 +109,7 @@ fn Flow.slide(edit self, edit motion: Motion, around: Surroundings, is_bucket_fu
   grip = mix(0.012, 0.15, around.dampness * around.dampness)
   speed = motion.velocity.x + (downhill * plank_pull - motion.velocity.x * 0.9) * step_seconds
   motion.velocity.x = slowed(speed, grip * plank_pull * step_seconds)
-  x = motion.at.x + motion.velocity.x * step_seconds
+  x = motion.at.x + motion.velocity.x * step_seconds + @topple(column)
   motion.at = around.seesaw.top(x)
 
   if around.is_gusty {
@@ -127,6 +127,12 @@ fn Flow.slide(edit self, edit motion: Motion, around: Surroundings, is_bucket_fu
   }
 
   :stays_loose
+}
+
+// Which way a grain falls off the top of a spike on the plank, or 0.0 if it isn't on one.
+fn Flow.topple(self, column: Column) -> F32 {
+  (left, right) = (@depths[column - 1], @depths[column + 1])
+  if @depths[column] - min(left, right) < 7 { 0 } else if left < right { -1 } else { 1 }
 }
 
 // Drops a grain over the plank's side, from low enough that it won't land on it again.

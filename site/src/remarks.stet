@@ -3,18 +3,18 @@ import ./sand { bucket_capacity }
 import ./world { World }
 
 pub table Remark | words: Str {
-  gust | "Oh no. Not again."
-  nap | "Shh. Nobody move."
-  sipping | "Ahh. Still warm."
-  finished | "That was a lovely cup of tea."
-  propped | "Is it… level?"
-  emptying | "Look out below!"
-  overflowing | "I need a bigger bucket."
-  giggles | "Who is tickling them?"
-  stranded | "Put me down, please!"
-  dipping | "Not in the bucket!"
-  rising | "Mind my tea!"
-  greeting | "Did everyone empty their pockets?"
+  gust           | "Oh no. Not again."
+  nap            | "Shh. Nobody move."
+  sipping        | "Ahh. Still warm."
+  finished       | "That was a lovely cup of tea."
+  propped        | "Is it… level?"
+  emptying       | "Look out below!"
+  overflowing    | "I need a bigger bucket."
+  giggles        | "Who is tickling them?"
+  stranded       | "Put me down, please!"
+  dipping        | "Not in the bucket!"
+  rising         | "Mind my tea!"
+  greeting       | "Did everyone empty their pockets?"
 }
 
 pub fn remark_on(world: World) -> Remark? {
@@ -25,7 +25,10 @@ pub fn remark_on(world: World) -> Remark? {
   if teacher.tip > 0 { return :emptying }
   if world.toddlers.any(toddler => toddler.giggle > 0) { return :giggles }
   if world.sand.bucket.size == bucket_capacity { return :overflowing }
-  if teacher.calm_for > 0.3 { return if teacher.tea == 0 { :finished } else { :propped } }
+  if teacher.calm_for > 0.3 {
+    return if teacher.tea == 0 { :finished } else { :propped }
+  }
+
   if slope < -0.2 { return :stranded }
   if slope > 0.1 { return :dipping }
   if slope < -0.06 and teacher.tea > 0 { return :rising }

@@ -1,7 +1,7 @@
 // Draws the dunes, grain by grain.
 import gpu
 import graphics { RenderPass }
-import shading { Quad, Rgb, Rgba, Vec2, black, mix, random, rgb, saturate, smoothstep, vec2, white }
+import shading { Quad, Rgb, Rgba, Vec2, mix, random, rgb, saturate, smoothstep, vec2, white }
 import ../dunes { Dunes, owner, row_count, tone_count, tone_of }
 import ../layout { column_at, column_count, grains_per_unit }
 import ./sand_art { color_of, dampened }
@@ -55,15 +55,18 @@ pub fn DunePicture.draw(self, edit pass: RenderPass, light: Rgb, dampness: F32) 
   )
 }
 
-// A pixel covers several grains, so it shows the one at its center and the two below that.
+// A pixel covers several grains. Their average would be gray where colors mingle, so it shows the
+// color that most of them have, if there is one. This is Boyer and Moore's majority vote.
 fn color_at(words: [u32], at: Vec2) -> Rgb {
   (column, row) = (column_at(at.x), (at.y * grains_per_unit).to_int_clamped(0, row_count - 1))
-  var sum = black
-  for below in 0..3 {
-    sum += cell_color(load_cell(words, column * row_count + max(row - below, 0)))
+  var winner: u8 = 0, lead = 0
+  for below in 0..7 {
+    cell = load_cell(words, column * row_count + max(row - below, 0))
+    if lead == 0 { winner = cell }
+    lead += if owner(cell) == owner(winner) { 1 } else { -1 }
   }
 
-  sum / 3 * (0.9 + random(column * row_count + row / 2) * 0.2)
+  cell_color(winner) * (0.92 + random(column * row_count + row / grains_per_unit) * 0.16)
 }
 
 fn cell_color(cell: u8) -> Rgb {

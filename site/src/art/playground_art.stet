@@ -20,7 +20,7 @@ pub fn playground(sky: Sky) -> Sketch {
   for k in 0..16 { add_cloud(edit sketch, k, sky) }
   for k in 0..4 { add_bird(edit sketch, k, sky.time) }
   add_school(edit sketch, Placement.at(1660, 22), sky)
-  add_bunting(edit sketch, vec2(270, 520), vec2(1660, 478), sky.time)
+  add_bunting(edit sketch, vec2(270, 520), vec2(1600, 478), sky.time)
   add_tree(edit sketch, Placement.at(240, 16), sky.time)
   add_slide(edit sketch, Placement.at(560, 18))
   add_sandpit(edit sketch, Placement.at(1440, 2))
@@ -31,7 +31,7 @@ pub fn playground(sky: Sky) -> Sketch {
 fn add_cloud(edit sketch: Sketch, k: Int, sky: Sky) {
   x = modulo(F32(k) * 977 + sky.time * (3 + random(k) * 5), 2600) - 350
   cloud = Placement.at(x, 450 + F32(k * k) * 5).scaled(0.6 + random(k + 50) * 0.6 + sky.rain * 0.7)
-  paint = flat(white.mix(srgb(0xb4bfd4), sky.rain))
+  paint = flat(white.mix(srgb(0xd3dbea), sky.rain))
   sketch.slab(cloud.moved(0, 12), 190, 24, paint, corner: 12)
   sketch.dome(cloud.moved(-42, 4), 76, 42, paint)
   sketch.dome(cloud.moved(random(k + 9) * 20 - 6, 4), 88, 62, paint)
@@ -47,8 +47,8 @@ fn add_bird(edit sketch: Sketch, k: Int, time: F32) {
 }
 
 fn add_school(edit sketch: Sketch, base: Placement, sky: Sky) {
-  sketch.slab(base.moved(0, 360), 62, 90, flat(plaster * 0.9))
-  sketch.slab(base.moved(0, 430), 84, 56, flat(tiles), taper: 0.96)
+  sketch.slab(base.moved(-60, 360), 62, 90, flat(plaster * 0.9))
+  sketch.slab(base.moved(-60, 430), 84, 56, flat(tiles), taper: 0.96)
   sketch.slab(base.moved(0, 125), 300, 250, flat(plaster))
   sketch.slab(base.moved(0, 238), 300, 16, flat(plaster * 0.75))
   sketch.slab(base.moved(0, 286), 340, 86, flat(tiles), taper: 0.4)
@@ -70,7 +70,7 @@ fn add_school(edit sketch: Sketch, base: Placement, sky: Sky) {
   for side in sides { add_window(edit sketch, base.moved(side * 95, 75), pane) }
 
   // The clock goes from three to four, which is teatime.
-  clock = base.moved(0, 366)
+  clock = base.moved(-60, 366)
   sketch.disc(clock, 46, flat(slate))
   sketch.disc(clock, 40, flat(white))
   sketch.line(clock.origin, clock.turned(sky.dusk * -6.28).point(0, 15), 2, flat(slate))
@@ -119,7 +119,7 @@ fn add_tree(edit sketch: Sketch, root: Placement, time: F32) {
     for k in 0..11 {
       seed = layer * 20 + k
       bough = root.moved(F32(layer * 12 - 20), F32(480 + layer * 22)).turned(F32(k) * 2.4)
-      clump = bough.moved(F32(k).sqrt() * F32(38 - layer * 7), sin(time * 0.9 + F32(seed)) * 2.5)
+      clump = bough.moved(F32(k).sqrt() * F32(38 - layer * 9), sin(time * 0.9 + F32(seed)) * 2.5)
       sketch.disc(clump, F32(120 - layer * 34) + random(seed) * 24, flat(green))
     }
   }

@@ -14,7 +14,7 @@ pub fn Sky.new(time: F32, share_fallen: F32, dampness: F32) -> Sky {
 
 const noon_high = srgb(0x6fbdf0)
 const noon_low = srgb(0xeaf7f2)
-const dusk_high = srgb(0x7a74c4)
+const dusk_high = srgb(0x9a94dc)
 const dusk_middle = srgb(0xf7a6a4)
 const dusk_low = srgb(0xffd98c)
 const overcast = srgb(0x94a6c2)

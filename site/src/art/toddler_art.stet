@@ -1,5 +1,5 @@
 // Draws a toddler in a raincoat and boots.
-import shading { Rgb, fract, mix, rgb, sign, sin, srgb, vec2, white }
+import shading { Rgb, fract, mix, sign, sin, srgb, vec2, white }
 import ../cast { character }
 import ../placement { Placement, sides }
 import ../seesaw { Seesaw }
@@ -123,7 +123,7 @@ fn add_snores(edit sketch: Sketch, head: Placement, time: F32) {
     age = fract(time * 0.25 + F32(k) / 2)
     letter =
       Placement { origin: head.origin + vec2(20 + age * 18, 34 + age * 50) }.scaled(0.6 + age)
-    paint = flat(rgb(1, 1, 0.95), min(age * 6, 1) * min((1 - age) * 3, 1))
+    paint = flat(trousers, min(age * 6, 1) * min((1 - age) * 3, 1))
     sketch.line(letter.point(-4, 4), letter.point(4, 4), 2.2, paint)
     sketch.line(letter.point(4, 4), letter.point(-4, -4), 2.2, paint)
     sketch.line(letter.point(-4, -4), letter.point(4, -4), 2.2, paint)
