@@ -13,7 +13,7 @@ main { display: flex; flex-direction: column; height: 100dvh; color: var(--ink);
 .stage { position: relative; flex: 1; min-height: 16rem; overflow: hidden; }
 .stage canvas { position: absolute; width: 100%; height: 100%; touch-action: none; }
 .stage hgroup { position: relative; padding: 0.7rem 1rem; text-align: center; pointer-events: none; }
-.stage h1 { font-size: clamp(1.1rem, 3.6vh, 2rem); font-weight: 800; }
+.stage h1 { font-size: clamp(1.1rem, 3.6vmin, 2rem); font-weight: 800; }
 .stage hgroup p { margin: 0; color: inherit; font-size: 0.9rem; }
 .can-drag { cursor: ew-resize; }
 .can-press { cursor: pointer; }
@@ -48,8 +48,13 @@ main { display: flex; flex-direction: column; height: 100dvh; color: var(--ink);
 @media (width < 36rem) {
   .toddlers { grid-template-columns: repeat(3, 1fr); }
   .toddler { flex-direction: row; padding: 0.55rem 0.6rem; }
-  .slider { flex-basis: 100%; display: grid; grid-template-columns: 8rem 1fr; }
-  .slider input { width: 100%; }
+  .slider { flex-basis: 100%; justify-content: space-between; }
+  .slider input { flex: 0 0 60%; }
+}
+
+/* On a phone that's held sideways, the picture takes the screen, and the tray is scrolled to. */
+@media (height < 32rem) {
+  .stage { min-height: calc(100dvh - 3.4rem); }
 }
 
 /* Its bottom right corner is put beside the teacher's head. */

@@ -107,7 +107,7 @@ view Stage() {
       on.mount={@screen = element}
       class.can-drag={@pointed_at is some(:teacher | :stand)}
       class.can-press={@pointed_at is some(:toddler(_) | :bucket)}
-      on.pointerdown={touch(event, :press)}
+      on.pointerdown={if event.button == 0 { touch(event, :press) }}
       on.pointermove={touch(event, :move)}
       on.pointerup={touch(event, :release)}
       on.pointercancel={touch(event, :leave)}

@@ -176,6 +176,30 @@ test "when the teacher's end dips, sand shows in the bucket until it's tipped ou
   expect tab.is_visible("Look out below!") and tally(tab)[2] == 0
 }
 
+test "striped dunes grow until they prop the plank level, and then the tea is drunk" {
+  set_time_limit(10m)
+  tab = open_playground()
+  tab.type("Dampen the sand", "100")
+  for _ in 0..40 {
+    if not tab.is_visible("Ahh. Still warm.") { wait(4s) }
+  }
+
+  play_for(tab, 2s)
+  expect tab.is_visible("Ahh. Still warm.")
+  expect is_wood(color_at(tab, 1480, 198)) and is_wood(color_at(tab, 1550, 198))
+
+  // Her cup hides her chin.
+  teacher = tab.value("Slide the teacher").to_int() else panic("a slider holds a number")
+  expect color_at(tab, teacher + 23, 304).b > 180
+
+  // The dunes hide the hedge, and Poppy's has both pale and deep stripes of her red.
+  expect color_at(tab, 910, 115).b > 120
+  reds = List
+    .filled_by(8, k => color_at(tab, 372, 8 + k * 7))
+    .filter(color => color.r > 170 and color.g < 125)
+  expect reds.any(color => color.b > 85) and reds.any(color => color.b < 55)
+}
+
 test "a browser without WebGPU is told so" {
   expect open_tab("/").is_visible("This page needs WebGPU.")
 }

@@ -68,3 +68,21 @@ test "after the nap, a gust puts every grain back, and there's fresh tea" {
   while world.gust is not none and world.time() < deadline { world.step() }
   expect world.sand.pockets == [96_000; 9] and world.teacher.tea == 1
 }
+
+test "whatever is done to the world, the sand adds up and stays in the playground" (
+  commands: [Command; 6],
+) {
+  set_time_limit(5m)
+  var world = World(4)
+  for command in commands {
+    world.obey(command)
+    for _ in 0..20 { world.step() }
+  }
+
+  sand = world.sand
+  expect sand.pockets.sum() + sand.loose.size + sand.bucket.size + sand.dunes.heights.sum()
+    == 864_000
+  expect sand.loose.all(
+    grain => -200 < grain.motion.at.x < 2100 and -100 < grain.motion.at.y < 1000
+  )
+}

@@ -71,6 +71,6 @@ fn color_at(words: [u32], at: Vec2) -> Rgb {
 
 fn cell_color(cell: u8) -> Rgb {
   color = color_of(owner(cell))
-  (pale, deep) = (color.mix(rgb(1, 0.94, 0.84), 0.24) * 1.12, color * (color * 0.35 + 0.5))
+  (pale, deep) = (color.mix(rgb(1, 0.94, 0.84), 0.24) * 1.12, color * (color * 0.45 + 0.45))
   pale.mix(deep, F32(tone_of(cell)) / (tone_count - 1))
 }

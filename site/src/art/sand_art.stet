@@ -12,7 +12,7 @@ pub fn color_of(child: Int) -> Rgb { sand_colors[child.clamp(0, child_count - 1)
 
 // Damp sand is darker and richer.
 pub fn dampened(color: Rgb, dampness: F32) -> Rgb {
-  color.mix(color * (color * 0.45 + 0.35), dampness * dampness)
+  color.mix(color * (color * 0.35 + 0.58), dampness * dampness)
 }
 
 // A grain as the GPU gets it.
