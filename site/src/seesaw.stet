@@ -74,6 +74,11 @@ pub fn Seesaw.step(edit self, moment: Int, heights: [Height], seconds: F32) {
   require heights.size == column_count
   claim every column in plank_start..=plank_end { clears(heights, @pivot, @tilt, column) }
 
+  // It's never propped level on thin air.
+  claim if @is_propped_level() {
+    any column in plank_start..=plank_end { heights[column] >= level_height }
+  }
+
   @spin += ((lean_of(moment) - @slope()) * liveliness - @spin * friction) * seconds
   wanted = @tilt + (@spin * seconds * tilt_scale).to_int_clamped(-tilt_scale, tilt_scale)
   room = leeway(heights, @pivot)
