@@ -35,7 +35,7 @@ fn grain_moment(grain: Grain, pivot: Pivot) -> Int {
 
   match grain.motion.travel {
     :sliding => column_at(grain.motion.at.x) - pivot
-    :falling | :rolling | :homing => 0
+    :falling | :tumbling | :homing => 0
   }
 }
 

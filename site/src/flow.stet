@@ -40,7 +40,7 @@ pub fn Flow.step(edit self, edit sand: Sand, around: Surroundings) {
     :homing => gust.fly_home(edit motion, edit @dice, child, around.seesaw)
     :falling => @fall(edit motion, dunes, around)
     :sliding => @slide(edit motion, around, is_bucket_full)
-    :rolling => @roll(edit motion, dunes, around)
+    :tumbling => @tumble(edit motion, dunes, around)
   })
 
   @crumble(edit sand, around)
@@ -72,7 +72,7 @@ fn Flow.fall(edit self, edit motion: Motion, dunes: Dunes, around: Surroundings)
     motion.velocity = vec2(motion.velocity.x * 0.6 + @dice.spread(25), 0)
     motion.at.y = plank
   } else if y <= dunes.surface(column_at(x)) {
-    motion.travel = :rolling
+    motion.travel = :tumbling
     splash = mix(150, 45, around.dampness)
     motion.velocity = vec2(motion.velocity.x * 0.8 + @dice.spread(splash), 0)
   }
@@ -155,7 +155,7 @@ fn ceiling(seesaw: Seesaw, column: Column) -> Int {
 
 // A grain skids until friction stops it, and then tumbles downhill until it finds a place to rest.
 // Each tumble takes it lower, so it can't go back and forth for ever.
-fn Flow.roll(edit self, edit motion: Motion, dunes: Dunes, around: Surroundings) -> Fate {
+fn Flow.tumble(edit self, edit motion: Motion, dunes: Dunes, around: Surroundings) -> Fate {
   column = column_at(motion.at.x)
   slope = repose(around.dampness)
   downhill = (dunes.surface(column - 3) - dunes.surface(column + 3)) / 6
@@ -189,7 +189,7 @@ fn hollow_near(dunes: Dunes, column: Column, slope: F32, slack: F32) -> Column {
   hollow
 }
 
-// Sets grains rolling wherever a dune is too steep for its dampness, or the plank has swatted it.
+// Sets grains tumbling wherever a dune is too steep for its dampness, or the plank has swatted it.
 fn Flow.crumble(edit self, edit sand: Sand, around: Surroundings) {
   too_steep = repose(around.dampness) * 1.3
   for column in 0..column_count {
@@ -198,7 +198,7 @@ fn Flow.crumble(edit self, edit sand: Sand, around: Surroundings) {
     excess = sand.dunes.heights[column] - ceiling(around.seesaw, column)
     for _ in 0..max(excess, Int(hollow != column)) {
       at = vec2(F32(hollow) + 0.5, sand.dunes.surface(column))
-      sand.loosen(column, Motion { at, velocity: vec2(@dice.spread(20), 0), travel: :rolling })
+      sand.loosen(column, Motion { at, velocity: vec2(@dice.spread(20), 0), travel: :tumbling })
     }
   }
 }

@@ -7,8 +7,8 @@ import ./layout { Child, Column, child_count, grains_per_child }
 
 pub const bucket_capacity = 16_000
 
-// A loose grain slides on the plank, rolls on the dunes, or is homing back to its toddler.
-pub type Travel = falling | sliding | rolling | homing
+// A loose grain slides on the plank, tumbles down the dunes, or is homing back to its toddler.
+pub type Travel = falling | sliding | tumbling | homing
 
 pub data Motion { at: Vec2, velocity: Vec2, travel: Travel = :falling }
 pub data Grain { child: Child, motion: Motion }

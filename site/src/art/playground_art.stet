@@ -1,5 +1,4 @@
-// Draws the playground behind the seesaw. It's only scenery, so the time alone says where it all
-// is.
+// Draws the playground behind the seesaw. It's only scenery, and has no state of its own.
 import shading { Rgb, Vec2, modulo, random, sin, srgb, vec2, white }
 import ../layout { child_count }
 import ../placement { Placement, sides }
