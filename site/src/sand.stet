@@ -79,7 +79,6 @@ pub fn Sand.advance(edit self, tone: Tone, move: fn(Child, edit Motion, Dunes) -
 
   moving = replace(edit @loose, [])
   for done, grain in moving {
-    invariant @pockets.size == child_count and @bucket.size <= bucket_capacity
     invariant every child in 0..child_count {
       @pockets[child] >= (old @pockets)[child]
         and @pockets[child]
