@@ -55,12 +55,38 @@ pub fn Dunes.new() -> Dunes {
 // How many of the grains are this child's.
 pub fn Dunes.count(self, child: Int) -> Int { @cells.count(cell => owner(cell) == child) }
 
+// Whether every grain is where it was, with its color and its tone, and any new ones have `tone`.
+pub spec fn Dunes.grew_from(self, before: Dunes, tone: Int) -> Bool {
+  every k in 0..@cells.size {
+    @cells[k] == before.cells[k] or (before.cells[k] == empty and tone_of(@cells[k]) == tone)
+  }
+}
+
+// Whether every grain that's left is where it was, with its color and its tone.
+pub spec fn Dunes.wore_from(self, before: Dunes) -> Bool {
+  every k in 0..@cells.size { @cells[k] == before.cells[k] or @cells[k] == empty }
+}
+
+// Whether they grew and then wore down, as they do in one step.
+pub spec fn Dunes.keep_stripes_of(self, before: Dunes, tone: Int) -> Bool {
+  every k in 0..@cells.size {
+    @cells[k] == before.cells[k]
+      or @cells[k] == empty
+      or (before.cells[k] == empty and tone_of(@cells[k]) == tone)
+  }
+}
+
 // Puts a grain on top of a column, unless that's full.
 pub fn Dunes.add(edit self, column: Column, child: Child, tone: Tone) -> Bool {
   claim result == (old @heights[column] < row_count)
   claim every other in 0..child_count {
     @count(other) == (old self).count(other) + Int(result and other == child)
   }
+
+  // It lands on top with its color and its tone, and nothing else changes.
+  spec top = column * row_count + old @heights[column]
+  claim if result { owner(@cells[top]) == child and tone_of(@cells[top]) == tone }
+  claim every k in 0..@cells.size { (result and k == top) or @cells[k] == (old @cells)[k] }
 
   height = @heights[column]
   if height == row_count { return false }
@@ -75,6 +101,12 @@ pub fn Dunes.remove(edit self, column: Column) -> Child? {
   claim (result is none) == (old @heights[column] == 0)
   claim every other in 0..child_count {
     @count(other) == (old self).count(other) - Int(result == some(other))
+  }
+
+  // Only the top grain goes, and nothing else changes.
+  spec top = column * row_count + old @heights[column] - 1
+  claim every k in 0..@cells.size {
+    @cells[k] == if result is not none and k == top { empty } else { (old @cells)[k] }
   }
 
   height = @heights[column]

@@ -34,6 +34,8 @@ pub fn Flow.new(seed: u32) -> Flow {
 }
 
 pub fn Flow.step(edit self, edit sand: Sand, around: Surroundings) {
+  claim sand.dunes.keep_stripes_of(old sand.dunes, tone_for(around.seesaw))
+
   @measure_heaps()
   is_bucket_full = sand.bucket.size == bucket_capacity
   sand.advance(tone_for(around.seesaw), (child, edit motion, dunes) => match motion.travel {
@@ -48,7 +50,7 @@ pub fn Flow.step(edit self, edit sand: Sand, around: Surroundings) {
 
 // Sand lands pale while the toddlers are down and deep while the teacher is, so that each wobble
 // leaves a pair of stripes even in a dune of one color.
-fn tone_for(seesaw: Seesaw) -> Tone {
+pub fn tone_for(seesaw: Seesaw) -> Tone {
   (((seesaw.slope() * 22).tanh() + 1) * tone_count / 2).to_int_clamped(0, tone_count - 1)
 }
 
@@ -191,6 +193,8 @@ fn hollow_near(dunes: Dunes, column: Column, slope: F32, slack: F32) -> Column {
 
 // Sets grains tumbling wherever a dune is too steep for its dampness, or the plank has swatted it.
 fn Flow.crumble(edit self, edit sand: Sand, around: Surroundings) {
+  claim sand.dunes.wore_from(old sand.dunes)
+
   too_steep = repose(around.dampness) * 1.3
   for column in 0..column_count {
     if sand.dunes.heights[column] == 0 { continue }

@@ -53,6 +53,24 @@ test "a wobble leaves a pale stripe under a deep one" {
   expect tone_of(column[0]) == 0 and tone_of(column[sand.dunes.heights[180] - 1]) == 15
 }
 
+test "the further the teacher's end is down, the deeper the tone, and every tone is used" {
+  tones = List.filled_by(2001, k => tone_for(leaning((k - 1000) * 1000)))
+  expect tones == tones.sorted() and Set.of(tones).size == 16
+  expect tone_for(leaning(0)) == 8
+
+  // Even a small wobble shows.
+  expect tone_for(leaning(-30_000)) <= 3 and tone_for(leaning(30_000)) >= 12
+}
+
+test "a dune that has come to rest keeps its stripes, however the plank leans" {
+  var sand = Sand()
+  pour(edit sand, vec2(180, 200), 1000, Surroundings { seesaw: leaning(-100_000) })
+  pour(edit sand, vec2(180, 200), 1000, Surroundings { seesaw: leaning(100_000) })
+  stripes = sand.dunes.cells
+  pour(edit sand, vec2(180, 200), 0, Surroundings { seesaw: leaning(-20_000) })
+  expect sand.dunes.cells == stripes and sand.dunes.heights.sum() == 2000
+}
+
 test "sand fills up to the level plank and no higher" {
   var sand = Sand()
   pour(edit sand, vec2(600, 189), 96_000, Surroundings { seesaw: leaning(0), dampness: 1 })

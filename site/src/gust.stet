@@ -21,6 +21,8 @@ const hood_height: F32 = 98
 pub data Gust { front: Column = 0 }
 
 pub fn Gust.blow(edit self, edit sand: Sand, edit dice: Dice, bucket: Vec2) {
+  claim sand.dunes.wore_from(old sand.dunes)
+
   for _ in 0..40 { sand.pour(lifted(bucket + dice.scatter(16))) }
   if sand.loose.size > most_airborne { return }
 

@@ -50,6 +50,7 @@ pub fn Sand.leak(edit self, child: Child, motion: Motion) {
   // The child gets lighter by exactly what falls out, and nobody else does.
   claim old @pockets[child] - @pockets[child] == @loose.size - old @loose.size
   claim every other in 0..child_count { other == child or @pockets[other] == (old @pockets)[other] }
+  claim identical(@dunes, old @dunes)
 
   if @pockets[child] == 0 { return }
   @pockets[child] -= 1
@@ -59,6 +60,7 @@ pub fn Sand.leak(edit self, child: Child, motion: Motion) {
 // Lets the top grain out of the bucket, if there is one.
 pub fn Sand.pour(edit self, motion: Motion) {
   claim @pockets == old @pockets
+  claim identical(@dunes, old @dunes)
 
   child = @bucket.pop() else return
   @loose.push(Grain { child, motion })
@@ -67,6 +69,7 @@ pub fn Sand.pour(edit self, motion: Motion) {
 // Knocks the top grain off a column of the dunes, if there is one.
 pub fn Sand.loosen(edit self, column: Column, motion: Motion) {
   claim @pockets == old @pockets
+  claim @dunes.wore_from(old @dunes)
 
   child = @dunes.remove(column) else return
   @loose.push(Grain { child, motion })
@@ -76,9 +79,11 @@ pub fn Sand.loosen(edit self, column: Column, motion: Motion) {
 // full stays loose. Those that stay keep their order, since heaps on the plank are stacked by it.
 pub fn Sand.advance(edit self, tone: Tone, move: fn(Child, edit Motion, Dunes) -> Fate) {
   claim every child in 0..child_count { @pockets[child] >= (old @pockets)[child] }
+  claim @dunes.grew_from(old @dunes, tone)
 
   moving = replace(edit @loose, [])
   for done, grain in moving {
+    invariant @dunes.grew_from(old @dunes, tone)
     invariant every child in 0..child_count {
       @pockets[child] >= (old @pockets)[child]
         and @pockets[child]

@@ -1,7 +1,7 @@
 // The whole playground, moved on one step at a time. It holds nothing that's on the GPU.
 import ./balance
 import ./dice { Dice }
-import ./flow { Flow, Surroundings }
+import ./flow { Flow, Surroundings, tone_for }
 import ./gust { Gust }
 import ./layout { Child, Perch, Pivot, child_count, grains_per_child, step_seconds }
 import ./sand { Sand }
@@ -75,6 +75,12 @@ pub fn World.obey(edit self, command: Command) {
 }
 
 pub fn World.step(edit self) {
+  // Until the gust, a grain in a dune keeps its place, color and tone unless it tumbles off the
+  // top, and one that lands takes its tone from the plank's tilt.
+  claim if old @gust is none {
+    @sand.dunes.keep_stripes_of(old @sand.dunes, tone_for(old @seesaw))
+  }
+
   @steps += 1
   @seesaw.pivot += (@wishes.pivot - @seesaw.pivot).clamp(-4, 4)
   @dampness += (F32(@wishes.dampness) / 100 - @dampness).clamp(-0.01, 0.01)
