@@ -21,7 +21,7 @@ const friction: F32 = 1.1
 const bounce: F32 = 0.25
 
 // `tilt` is how far the plank drops for each unit toward the teacher. `spin` is how fast that slope
-// is changing, and `is_resting` says that the plank is lying on sand or on the ground.
+// is changing, and `is_resting` says that the heavier end is lying on sand or on the ground.
 pub data Seesaw { pivot: Pivot, tilt: Int = 0, spin: F32 = 0, is_resting: Bool = false }
 
 // The tilts that the dunes leave room for.
@@ -29,10 +29,24 @@ pub data Leeway { least: Int, most: Int }
 
 // Whether the plank's underside is at or above a column's firm sand. Any sand that's higher than
 // the axle is loose, and is pushed aside.
-spec fn clears(heights: [Height], pivot: Int, tilt: Int, column: Int) -> Bool {
-  if not (0 <= column < heights.size) or (column - pivot).abs() < least_leverage { return true }
+pub spec fn clears(heights: [Height], pivot: Int, tilt: Int, column: Int) -> Bool {
+  if not (0 <= column < heights.size) or (column - pivot).abs() < 90 { return true }
   underside = axle_height * tilt_scale - tilt * (column - pivot)
   underside * grains_per_unit >= min(heights[column], level_height) * tilt_scale
+}
+
+// Whether one of these columns is as tall as the axle.
+spec fn has_prop(heights: [Height], first: Int, last: Int) -> Bool {
+  any column in 0..heights.size {
+    first <= column <= last and heights[column] >= axle_height * grains_per_unit
+  }
+}
+
+// Whether a dune as tall as the axle is under the heavier end, well away from the pivot. If the
+// ends weigh just the same, either will do.
+pub spec fn is_heavier_end_on_dune(heights: [Height], pivot: Int, moment: Int) -> Bool {
+  (moment <= 0 and has_prop(heights, plank_start, pivot - 90))
+    or (moment >= 0 and has_prop(heights, pivot + 90, plank_end))
 }
 
 // The steepest tilt at which the plank clears a column that's this far from the pivot.
@@ -40,6 +54,7 @@ fn room_above(height: Height, distance: Int) -> Int {
   require distance > 0
   claim result >= 0
   claim result * distance * grains_per_unit <= max(level_height - height, 0) * tilt_scale
+  claim if distance <= column_count { (result == 0) == (height >= level_height) }
 
   max(level_height - height, 0) * (tilt_scale / grains_per_unit) / distance
 }
@@ -52,6 +67,10 @@ pub fn leeway(heights: [Height], pivot: Pivot) -> Leeway {
   claim every tilt in result.least..=result.most {
     every column in plank_start..=plank_end { clears(heights, pivot, tilt, column) }
   }
+
+  // An end can't dip at all just when there's a tall dune under it.
+  claim (result.least == 0) == has_prop(heights, plank_start, pivot - 90)
+  claim (result.most == 0) == has_prop(heights, pivot + 90, plank_end)
 
   var least = -tilt_scale, most = tilt_scale
   for column in plank_start..=plank_end {
@@ -74,16 +93,14 @@ pub fn Seesaw.step(edit self, moment: Int, heights: [Height], seconds: F32) {
   require heights.size == column_count
   claim every column in plank_start..=plank_end { clears(heights, @pivot, @tilt, column) }
 
-  // It's never propped level on thin air.
-  claim if @is_propped_level() {
-    any column in plank_start..=plank_end { heights[column] >= level_height }
-  }
+  // It's never propped level on thin air, and a dune that does hold it always counts.
+  claim @is_propped_level() == (@tilt == 0 and is_heavier_end_on_dune(heights, @pivot, moment))
 
   @spin += ((lean_of(moment) - @slope()) * liveliness - @spin * friction) * seconds
   wanted = @tilt + (@spin * seconds * tilt_scale).to_int_clamped(-tilt_scale, tilt_scale)
   room = leeway(heights, @pivot)
   @tilt = wanted.clamp(room.least, room.most)
-  @is_resting = @tilt == room.least or @tilt == room.most
+  @is_resting = (@tilt == room.least and moment <= 0) or (@tilt == room.most and moment >= 0)
   if F32(wanted - @tilt) * @spin > 0 {
     @spin = if @spin.abs() > 0.03 { @spin * -bounce } else { 0 }
   }

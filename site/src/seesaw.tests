@@ -30,3 +30,19 @@ test "a dune props the plank level once it's as tall as the axle, and only from 
   expect settled(-9_000_000, heights).is_propped_level()
   expect not settled(9_000_000, heights).is_propped_level()
 }
+
+test "a dune under the lighter end props nothing, however slight the difference" {
+  (column, moment) = each((500, 1000), (1200, -1000))
+  var heights = bare_ground()
+  heights[column] = level_height
+  expect not settled(moment, heights).is_propped_level()
+  expect settled(-moment, heights).is_propped_level()
+}
+
+test "a dune has to be under the plank, and at least 90 from the pivot, to prop it" {
+  column = each(359, 360, 770, 771, 860, 949, 950, 1560, 1561)
+  var heights = bare_ground()
+  heights[column] = 760
+  seesaw = settled(if column < 860 { -9_000_000 } else { 9_000_000 }, heights)
+  expect seesaw.is_propped_level() == (column is 360 | 770 | 950 | 1560)
+}
