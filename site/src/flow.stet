@@ -1,5 +1,5 @@
 // How loose grains move: through the air, along the plank and down the dunes.
-import shading { mix, random, sign, vec2 }
+import shading { Vec2, mix, random, sign, vec2 }
 import ./dice { Dice }
 import ./dunes { Dunes, Tone, row_count, tone_count }
 import ./gust
@@ -26,11 +26,13 @@ pub data Surroundings {
 }
 
 // `depths` counts the grains on each column of the plank, and `banks` is the slope of those heaps.
-pub type Flow { dice: Dice, depths: List<F32>, banks: List<F32> }
+// `last_seesaw` is the plank that the grains met a step ago.
+pub type Flow { dice: Dice, depths: List<F32>, banks: List<F32>, last_seesaw: Seesaw }
 
 pub fn Flow.new(seed: u32) -> Flow {
   flat = List.filled(column_count, F32(0))
-  Flow { dice: Dice { seed }, depths: flat, banks: flat }
+  level = Seesaw { pivot: layout.first_pivot }
+  Flow { dice: Dice { seed }, depths: flat, banks: flat, last_seesaw: level }
 }
 
 pub fn Flow.step(edit self, edit sand: Sand, around: Surroundings) {
@@ -46,6 +48,7 @@ pub fn Flow.step(edit self, edit sand: Sand, around: Surroundings) {
   })
 
   @crumble(edit sand, around)
+  @last_seesaw = around.seesaw
 }
 
 // Sand lands pale while the toddlers are down and deep while the teacher is, so that each wobble
@@ -62,14 +65,25 @@ fn slowed(speed: F32, loss: F32) -> F32 {
 // ## In the air
 
 fn Flow.fall(edit self, edit motion: Motion, dunes: Dunes, around: Surroundings) -> Fate {
+  proved require motion.travel == :falling
+
+  // A grain only starts to weigh once it's on top of the plank.
+  claim if motion.travel == :sliding { motion.at.y == around.seesaw.top(motion.at.x).y }
+
+  // And one that was above the plank never falls through it, however fast the plank has risen.
+  claim if plank_start <= motion.at.x <= plank_end
+      and old motion.at.y > @last_seesaw.top(motion.at.x).y
+      and motion.at.y <= around.seesaw.top(motion.at.x).y {
+    motion.travel == :sliding
+  }
+
   before = motion.at.y
   motion.velocity.y -= gravity * step_seconds
   motion.at += motion.velocity * step_seconds
 
-  // The margin catches a grain that the plank has risen past.
   (x, y) = (motion.at.x, motion.at.y)
   plank = around.seesaw.top(x).y
-  if plank_start <= x <= plank_end and y <= plank < before + 5 {
+  if plank_start <= x <= plank_end and y <= plank and @was_above(plank, vec2(x, before)) {
     motion.travel = :sliding
     motion.velocity = vec2(motion.velocity.x * 0.6 + @dice.spread(25), 0)
     motion.at.y = plank
@@ -80,6 +94,12 @@ fn Flow.fall(edit self, edit motion: Motion, dunes: Dunes, around: Surroundings)
   }
 
   :stays_loose
+}
+
+// Whether a grain at `from` was above the plank, which may have risen past it since. The margin
+// catches one that starts just inside the wood.
+fn Flow.was_above(self, plank: F32, from: Vec2) -> Bool {
+  plank < from.y + 5 or @last_seesaw.top(from.x).y < from.y
 }
 
 // ## On the plank
@@ -103,6 +123,17 @@ fn Flow.measure_heaps(edit self) {
 }
 
 fn Flow.slide(edit self, edit motion: Motion, around: Surroundings, is_bucket_full: Bool) -> Fate {
+  // One that slides on is lying on the plank, or on the grains that are heaped in its column.
+  spec heap = old @depths[column_at(motion.at.x)] / grains_per_unit + 1
+  claim if motion.travel == :sliding and result is :stays_loose {
+    identical(motion.at.y, around.seesaw.top(motion.at.x).y + heap)
+  }
+
+  // It only goes into the bucket when it's at the bucket.
+  claim if result is :lands_in_bucket {
+    around.bucket_x is some(bucket_x) and (motion.at.x - bucket_x).abs() < bucket_radius
+  }
+
   column = column_at(motion.at.x)
   depth = @depths[column]
   @depths[column] = depth + 1
@@ -116,12 +147,12 @@ fn Flow.slide(edit self, edit motion: Motion, around: Surroundings, is_bucket_fu
 
   if around.is_gusty {
     motion = gust.lifted(motion.at)
+  } else if not (plank_start <= x <= plank_end) {
+    motion.travel = :falling
+    motion.velocity.y = -around.seesaw.slope() * motion.velocity.x + @dice.spread(12)
   } else if around.bucket_x is some(bucket_x) and (x - bucket_x).abs() < bucket_radius - 6 {
     if not is_bucket_full { return :lands_in_bucket }
     @spill(edit motion)
-  } else if x < plank_start or x > plank_end {
-    motion.travel = :falling
-    motion.velocity.y = -around.seesaw.slope() * motion.velocity.x + @dice.spread(12)
   } else if @dice.roll() < (wear[column] + depth * 0.006) * step_seconds {
     @spill(edit motion)
   } else {

@@ -1,4 +1,4 @@
-import shading { Vec2 }
+import ./balance { moment }
 import ./dunes { tone_of }
 
 fn leaning(tilt: Int) -> Seesaw { Seesaw { pivot: 860, tilt } }
@@ -23,6 +23,35 @@ test "sand runs into the bucket when the teacher's end dips, and away from it ot
   pour(edit up, vec2(1100, 400), 1000, Surroundings { seesaw: leaning(-196_000), bucket_x: 1300 })
   expect down.bucket.size > 400 and down.dunes.heights[1100..1300].sum() > 100
   expect up.bucket.is_empty() and up.dunes.heights[..1100].sum() > 800
+}
+
+test "a grain weighs from when it lands on the plank until it slides off the end" {
+  (tilt, start) = each((200_000, 1557), (-200_000, 362))
+  var sand = Sand(), flow = Flow(1), steps_on_plank = 0
+  sand.leak(0, Motion { at: leaning(tilt).top(F32(start)) + vec2(0, 58), velocity: Vec2.zero() })
+  without = moment(sand, 860, 1400)
+  for step in 1..=90 {
+    flow.step(edit sand, Surroundings { seesaw: leaning(tilt) })
+
+    // It takes half a second to fall, and lands beyond the last notch that it could spill through.
+    x = sand.loose.first()?.motion.at.x else 0
+    is_on_plank = step >= 30 and 360 <= x <= 1560
+    expect moment(sand, 860, 1400) - without == (if is_on_plank { column_at(x) - 860 } else { 0 })
+    steps_on_plank += Int(is_on_plank)
+  }
+
+  expect 3 <= steps_on_plank <= 30
+}
+
+test "a plank that swings up fast catches the grains above it, and not those below" {
+  var sand = Sand(), flow = Flow(1)
+  for height in [3, -7] {
+    sand.leak(0, Motion { at: leaning(0).top(1460) + vec2(0, F32(height)), velocity: Vec2.zero() })
+  }
+
+  // It rises by 12 in one step, as it does when the teacher is dragged in from the end.
+  for tilt in [0, -20_000] { flow.step(edit sand, Surroundings { seesaw: leaning(tilt) }) }
+  expect sand.loose.map(grain => grain.motion.travel) == [:sliding, :falling]
 }
 
 test "damp sand stands steeper, and slumps as it dries" {

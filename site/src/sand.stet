@@ -3,7 +3,7 @@
 // methods, so they can't make one, lose one or change its color.
 import shading { Vec2 }
 import ./dunes { Dunes, Tone }
-import ./layout { Child, Column, child_count, grains_per_child }
+import ./layout { Child, Column, child_count, grains_per_child, plank_end, plank_start }
 
 pub const bucket_capacity = 16_000
 
@@ -31,6 +31,13 @@ pub type Sand {
       == grains_per_child
   }
 
+  // A sliding grain weighs on the plank, so it has to be between the plank's ends.
+  claim every grain in @loose { slides_only_on_plank(grain.motion) }
+
+pub spec fn slides_only_on_plank(motion: Motion) -> Bool {
+  motion.travel != :sliding or plank_start <= motion.at.x <= plank_end
+}
+
 spec fn count_loose(grains: [Grain], child: Int) -> Int {
   grains.count(grain => grain.child == child)
 }
@@ -43,6 +50,7 @@ pub fn Sand.new() -> Sand {
 
 // Lets one grain fall out of a child, if it has any left.
 pub fn Sand.leak(edit self, child: Child, motion: Motion) {
+  proved require motion.travel == :falling
   claim if old @pockets[child] > 0 {
     @loose.size == old @loose.size + 1 and @loose[@loose.size - 1].child == child
   }
@@ -59,6 +67,7 @@ pub fn Sand.leak(edit self, child: Child, motion: Motion) {
 
 // Lets the top grain out of the bucket, if there is one.
 pub fn Sand.pour(edit self, motion: Motion) {
+  proved require motion.travel != :sliding
   claim @pockets == old @pockets
   claim identical(@dunes, old @dunes)
 
@@ -68,6 +77,7 @@ pub fn Sand.pour(edit self, motion: Motion) {
 
 // Knocks the top grain off a column of the dunes, if there is one.
 pub fn Sand.loosen(edit self, column: Column, motion: Motion) {
+  proved require motion.travel != :sliding
   claim @pockets == old @pockets
   claim @dunes.wore_from(old @dunes)
 
@@ -83,6 +93,7 @@ pub fn Sand.advance(edit self, tone: Tone, move: fn(Child, edit Motion, Dunes) -
 
   moving = replace(edit @loose, [])
   for done, grain in moving {
+    invariant every kept in @loose { slides_only_on_plank(kept.motion) }
     invariant @dunes.grew_from(old @dunes, tone)
     invariant every child in 0..child_count {
       @pockets[child] >= (old @pockets)[child]
