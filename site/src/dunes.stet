@@ -79,6 +79,7 @@ pub spec fn Dunes.keep_stripes_of(self, before: Dunes, tone: Int) -> Bool {
 // Puts a grain on top of a column, unless that's full.
 pub fn Dunes.add(edit self, column: Column, child: Child, tone: Tone) -> Bool {
   claim result == (old @heights[column] < row_count)
+  claim @heights.sum() == old @heights.sum() + Int(result)
   claim every other in 0..child_count {
     @count(other) == (old self).count(other) + Int(result and other == child)
   }
@@ -99,6 +100,7 @@ pub fn Dunes.add(edit self, column: Column, child: Child, tone: Tone) -> Bool {
 // Takes the top grain off a column, and says whose it is.
 pub fn Dunes.remove(edit self, column: Column) -> Child? {
   claim (result is none) == (old @heights[column] == 0)
+  claim @heights.sum() == old @heights.sum() - Int(result is not none)
   claim every other in 0..child_count {
     @count(other) == (old self).count(other) - Int(result == some(other))
   }

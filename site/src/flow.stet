@@ -37,6 +37,12 @@ pub fn Flow.new(seed: u32) -> Flow {
 
 pub fn Flow.step(edit self, edit sand: Sand, around: Surroundings) {
   claim sand.dunes.keep_stripes_of(old sand.dunes, tone_for(around.seesaw))
+  claim every child in 0..layout.child_count { sand.pockets[child] >= (old sand.pockets)[child] }
+
+  // Without a gust, no grain goes back into its toddler, or sets off to.
+  claim if (old sand).is_windless() and not around.is_gusty {
+    sand.is_windless() and sand.pockets == old sand.pockets
+  }
 
   @measure_heaps()
   is_bucket_full = sand.bucket.size == bucket_capacity
@@ -225,6 +231,8 @@ fn hollow_near(dunes: Dunes, column: Column, slope: F32, slack: F32) -> Column {
 // Sets grains tumbling wherever a dune is too steep for its dampness, or the plank has swatted it.
 fn Flow.crumble(edit self, edit sand: Sand, around: Surroundings) {
   claim sand.dunes.wore_from(old sand.dunes)
+  claim sand.pockets == old sand.pockets
+  claim if (old sand).is_windless() { sand.is_windless() }
 
   too_steep = repose(around.dampness) * 1.3
   for column in 0..column_count {

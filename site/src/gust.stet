@@ -22,6 +22,7 @@ pub data Gust { front: Column = 0 }
 
 pub fn Gust.blow(edit self, edit sand: Sand, edit dice: Dice, bucket: Vec2) {
   claim sand.dunes.wore_from(old sand.dunes)
+  claim sand.pockets == old sand.pockets
 
   for _ in 0..40 { sand.pour(lifted(bucket + dice.scatter(16))) }
   if sand.loose.size > most_airborne { return }

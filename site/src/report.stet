@@ -11,6 +11,8 @@ pub data Tally { pocketed: Int, loose: Int, in_bucket: Int, in_dunes: Int }
 pub data Report { children: List<ChildReport>, tally: Tally, perch: Perch, wishes: Wishes }
 
 pub fn Report.new(world: World) -> Report {
+  claim result.tally.total() == 864_000
+
   sand = world.sand
   children = List.filled_by(child_count, child => ChildReport {
     child,

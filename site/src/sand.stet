@@ -30,12 +30,40 @@ pub type Sand {
         + @dunes.count(child)
       == grains_per_child
   }
+  claim @pockets.sum() + @loose.size + @bucket.size + @dunes.heights.sum()
+    == child_count * grains_per_child
 
   // A sliding grain weighs on the plank, so it has to be between the plank's ends.
   claim every grain in @loose { slides_only_on_plank(grain.motion) }
 
 pub spec fn slides_only_on_plank(motion: Motion) -> Bool {
   motion.travel != :sliding or plank_start <= motion.at.x <= plank_end
+}
+
+// Whether no grain is on its way back to a toddler.
+pub spec fn Sand.is_windless(self) -> Bool {
+  every grain in @loose { grain.motion.travel != :homing }
+}
+
+// Whether all that has happened is that grains of this child's color have fallen out of it.
+pub spec fn Sand.leaked_from(self, before: Sand, child: Child) -> Bool {
+  lost = before.pockets[child] - @pockets[child]
+  lost >= 0
+    and @loose.size == before.loose.size + lost
+    and (every k in 0..before.loose.size { identical(@loose[k], before.loose[k]) })
+    and (every k in before.loose.size..@loose.size {
+      @loose[k].child == child and @loose[k].motion.travel == :falling
+    })
+    and (every other in 0..child_count {
+      other == child or @pockets[other] == before.pockets[other]
+    })
+    and @bucket == before.bucket
+    and identical(@dunes, before.dunes)
+}
+
+// How many of a child's grains are out of it.
+pub spec fn Sand.fallen(self, child: Child) -> Int {
+  count_loose(@loose, child) + @bucket.count(owner => owner == child) + @dunes.count(child)
 }
 
 spec fn count_loose(grains: [Grain], child: Int) -> Int {
@@ -58,7 +86,7 @@ pub fn Sand.leak(edit self, child: Child, motion: Motion) {
   // The child gets lighter by exactly what falls out, and nobody else does.
   claim old @pockets[child] - @pockets[child] == @loose.size - old @loose.size
   claim every other in 0..child_count { other == child or @pockets[other] == (old @pockets)[other] }
-  claim identical(@dunes, old @dunes)
+  claim @leaked_from(old self, child)
 
   if @pockets[child] == 0 { return }
   @pockets[child] -= 1
@@ -70,6 +98,7 @@ pub fn Sand.pour(edit self, motion: Motion) {
   proved require motion.travel != :sliding
   claim @pockets == old @pockets
   claim identical(@dunes, old @dunes)
+  claim if (old self).is_windless() and motion.travel != :homing { @is_windless() }
 
   child = @bucket.pop() else return
   @loose.push(Grain { child, motion })
@@ -80,6 +109,7 @@ pub fn Sand.loosen(edit self, column: Column, motion: Motion) {
   proved require motion.travel != :sliding
   claim @pockets == old @pockets
   claim @dunes.wore_from(old @dunes)
+  claim if (old self).is_windless() and motion.travel != :homing { @is_windless() }
 
   child = @dunes.remove(column) else return
   @loose.push(Grain { child, motion })
@@ -91,10 +121,21 @@ pub fn Sand.advance(edit self, tone: Tone, move: fn(Child, edit Motion, Dunes) -
   claim every child in 0..child_count { @pockets[child] >= (old @pockets)[child] }
   claim @dunes.grew_from(old @dunes, tone)
 
+  // Only a homing grain goes back into its toddler.
+  claim if (old self).is_windless() { @pockets == old @pockets }
+
   moving = replace(edit @loose, [])
   for done, grain in moving {
     invariant every kept in @loose { slides_only_on_plank(kept.motion) }
     invariant @dunes.grew_from(old @dunes, tone)
+    invariant if (old self).is_windless() { @pockets == old @pockets }
+    invariant @pockets.sum()
+        + @loose.size
+        + @bucket.size
+        + @dunes.heights.sum()
+        + moving.size
+        - done
+      == child_count * grains_per_child
     invariant every child in 0..child_count {
       @pockets[child] >= (old @pockets)[child]
         and @pockets[child]

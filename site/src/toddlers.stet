@@ -79,6 +79,8 @@ pub fn Toddler.step(
   time: F32,
   dampness: F32,
 ) {
+  claim sand.leaked_from(old sand, @child)
+
   is_empty = sand.pockets[@child] == 0
   is_gushing = whose_turn(time) == @child and not is_empty
   @gush = mix(@gush, if is_gushing { 1 } else { 0 }, 0.08)
@@ -92,9 +94,15 @@ pub fn Toddler.step(
 }
 
 fn Toddler.leak(self, edit sand: Sand, edit dice: Dice, pose: Pose, time: F32, runniness: F32) {
+  claim sand.leaked_from(old sand, @child)
+
   grains = mix(trickle_rate, gush_rate, @gush) * runniness * step_seconds
   for spout in @spouts(pose, time) {
+    invariant sand.leaked_from(old sand, @child)
+
     for _ in 0..dice.round(grains) {
+      invariant sand.leaked_from(old sand, @child)
+
       sand.leak(@child, jostled(spout, edit dice, 2.5 + @gush * 14))
     }
   }
@@ -124,10 +132,16 @@ fn Toddler.spouts(self, pose: Pose, time: F32) -> List<Motion> {
 
 // Throws part of a tickled pocketful into the air.
 fn Toddler.burst(edit self, edit sand: Sand, edit dice: Dice, pose: Pose, time: F32) {
+  claim sand.leaked_from(old sand, @child)
+
   for side in sides {
+    invariant sand.leaked_from(old sand, @child)
+
     velocity = vec2(side * (130 + sin(time * 13) * 70), 400 + sin(time * 7) * 50)
     pocket = Motion { at: pose.body.point(side * 15, 18), velocity }
     for _ in 0..min(@unspilled, burst_size) {
+      invariant sand.leaked_from(old sand, @child)
+
       sand.leak(@child, jostled(pocket, edit dice, 40))
       @unspilled -= 1
     }

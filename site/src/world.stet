@@ -1,5 +1,5 @@
 // The whole playground, moved on one step at a time. It holds nothing that's on the GPU.
-import ./balance
+import ./balance { child_weight }
 import ./dice { Dice }
 import ./flow { Flow, Surroundings, tone_for }
 import ./gust { Gust }
@@ -40,6 +40,11 @@ pub type World {
   flow: Flow,
   dice: Dice,
 }
+  // Only a gust sends grains back to their toddlers.
+  claim @gust is not none or @sand.is_windless()
+
+  // Each toddler leaks its own sand.
+  claim @toddlers.size == child_count and every k, toddler in @toddlers { toddler.child == k }
 
 pub fn World.new(seed: u32) -> World {
   wishes = Wishes {}
@@ -75,6 +80,13 @@ pub fn World.obey(edit self, command: Command) {
 }
 
 pub fn World.step(edit self) {
+  // Until the gust, a child gets lighter by exactly what falls out, and never gets heavier.
+  claim every child in 0..child_count {
+    lost = child_weight(old @sand, child) - child_weight(@sand, child)
+    lost == @sand.fallen(child) - (old @sand).fallen(child)
+      and if old @gust is none { lost >= 0 } else { lost <= 0 }
+  }
+
   // Until the gust, a grain in a dune keeps its place, color and tone unless it tumbles off the
   // top, and one that lands takes its tone from the plank's tilt.
   claim if old @gust is none {
