@@ -96,6 +96,12 @@ pub fn Seesaw.step(edit self, moment: Int, heights: [Height], seconds: F32) {
   // It's never propped level on thin air, and a dune that does hold it always counts.
   claim @is_propped_level() == (@tilt == 0 and is_heavier_end_on_dune(heights, @pivot, moment))
 
+  // From level and still, the heavier end goes down unless a dune holds it. A million is about what
+  // the teacher adds by sliding two grains' widths.
+  claim if old @tilt == 0 and old @spin == 0 and 0.016 <= seconds <= 1 and not @is_propped_level() {
+    (if moment >= 1_000_000 { @tilt > 0 }) and (if moment <= -1_000_000 { @tilt < 0 })
+  }
+
   @spin += ((lean_of(moment) - @slope()) * liveliness - @spin * friction) * seconds
   wanted = @tilt + (@spin * seconds * tilt_scale).to_int_clamped(-tilt_scale, tilt_scale)
   room = leeway(heights, @pivot)

@@ -70,6 +70,7 @@ pub fn Teacher.bucket(self, seesaw: Seesaw) -> Placement {
 pub fn Teacher.mind_bucket(edit self, edit sand: Sand, edit dice: Dice, seesaw: Seesaw) {
   claim sand.pockets == old sand.pockets and identical(sand.dunes, old sand.dunes)
   claim if (old sand).is_windless() { sand.is_windless() }
+  claim identical(@x, old @x) and identical(@tea, old @tea)
 
   is_full = sand.bucket.size == bucket_capacity
   @overflowed_for = if is_full { @overflowed_for + step_seconds } else { 0 }

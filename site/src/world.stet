@@ -3,9 +3,11 @@ import ./balance { child_weight }
 import ./dice { Dice }
 import ./flow { Flow, Surroundings, tone_for }
 import ./gust { Gust }
-import ./layout { Child, Perch, Pivot, child_count, grains_per_child, step_seconds }
+import ./layout {
+  Child, Perch, Pivot, child_count, grains_per_child, plank_end, plank_start, step_seconds,
+}
 import ./sand { Sand }
-import ./seesaw { Seesaw, lean_of }
+import ./seesaw { Seesaw, clears, is_heavier_end_on_dune, lean_of }
 import ./teacher { Teacher }
 import ./toddlers { Toddler }
 
@@ -67,6 +69,11 @@ pub fn World.share_fallen(self) -> F32 {
 }
 
 pub fn World.obey(edit self, command: Command) {
+  // A command only asks. It takes a step to move the sand, the plank, the teacher or the tea.
+  claim identical(@sand, old @sand) and identical(@seesaw, old @seesaw)
+  claim identical(@teacher.x, old @teacher.x) and identical(@teacher.tea, old @teacher.tea)
+  claim (@gust is not none) == (old @gust is not none or command is :start_again)
+
   @napped_for = 0
   match command {
     :tickle(child) => @toddlers[child].tickle()
@@ -93,6 +100,24 @@ pub fn World.step(edit self) {
     @sand.dunes.keep_stripes_of(old @sand.dunes, tone_for(old @seesaw))
   }
 
+  // The plank is turned once, by the sand and the pivot as they now are, and by the teacher from
+  // where she sat before she shuffled.
+  claim identical(@seesaw, turned(old @seesaw, @seesaw.pivot, @sand, (old @teacher).perch()))
+
+  // The plank ends up clear of the ground and the dunes.
+  claim every column in plank_start..=plank_end {
+    clears(@sand.dunes.heights, @seesaw.pivot, @seesaw.tilt, column)
+  }
+
+  // Her tea only changes while the plank is level on a dune, or when a gust ends and it's refilled.
+  claim identical(@teacher.tea, old @teacher.tea)
+    or is_level_on_dune(@seesaw, @sand, (old @teacher).perch())
+    or (old @gust is not none and @gust is none and @teacher.tea == 1)
+
+  // A gust only comes by itself once the toddlers are empty, and it only ends once they're full.
+  claim if old @gust is none and @gust is not none { @sand.pockets.sum() == 0 }
+  claim if old @gust is not none { (@gust is none) == (@sand.pockets.sum() == 864_000) }
+
   @steps += 1
   @seesaw.pivot += (@wishes.pivot - @seesaw.pivot).clamp(-4, 4)
   @dampness += (F32(@wishes.dampness) / 100 - @dampness).clamp(-0.01, 0.01)
@@ -105,6 +130,17 @@ pub fn World.step(edit self) {
   @mind_nap()
 }
 
+spec fn turned(before: Seesaw, pivot: Pivot, sand: Sand, teacher: Perch) -> Seesaw {
+  var after = Seesaw { ..before, pivot }
+  after.step(balance.moment(sand, pivot, teacher), sand.dunes.heights, step_seconds)
+  after
+}
+
+spec fn is_level_on_dune(seesaw: Seesaw, sand: Sand, teacher: Perch) -> Bool {
+  moment = balance.moment(sand, seesaw.pivot, teacher)
+  seesaw.tilt == 0 and is_heavier_end_on_dune(sand.dunes.heights, seesaw.pivot, moment)
+}
+
 fn World.mind_nap(edit self) {
   pocketed = @sand.pockets.sum()
   @napped_for = if pocketed == 0 and @teacher.sip == 0 { @napped_for + step_seconds } else { 0 }
@@ -115,6 +151,17 @@ fn World.mind_nap(edit self) {
 }
 
 fn World.move_sand(edit self) {
+  claim identical(@seesaw, old @seesaw) and (@gust is none) == (old @gust is none)
+  claim identical(@teacher.x, old @teacher.x) and identical(@teacher.tea, old @teacher.tea)
+  claim every child in 0..child_count {
+    lost = (old @sand.pockets)[child] - @sand.pockets[child]
+    if @gust is none { lost >= 0 } else { lost <= 0 }
+  }
+
+  claim if @gust is none {
+    @sand.dunes.keep_stripes_of(old @sand.dunes, tone_for(@seesaw))
+  }
+
   time = @time()
   if edit @gust is some(gust) {
     gust.blow(edit @sand, edit @dice, @teacher.bucket(@seesaw).origin)
