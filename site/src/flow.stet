@@ -129,7 +129,7 @@ fn Flow.measure_heaps(edit self) {
 }
 
 fn Flow.slide(edit self, edit motion: Motion, around: Surroundings, is_bucket_full: Bool) -> Fate {
-  // One that slides on is lying on the plank, or on the grains that are heaped in its column.
+  // One that slides on is lying on the plank, or as high as the grains that were under it.
   spec heap = old @depths[column_at(motion.at.x)] / grains_per_unit + 1
   claim if motion.travel == :sliding and result is :stays_loose {
     identical(motion.at.y, around.seesaw.top(motion.at.x).y + heap)

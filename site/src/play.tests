@@ -1,0 +1,137 @@
+// Whole afternoons of random play. These look at what the proofs leave out, which is mostly where
+// things are, and use their own figures in place of the code's constants.
+import random
+import ./sand { Sand }
+import ./seesaw { Seesaw }
+import ./world { Command, World }
+
+// What a command may interrupt.
+type Occasion = tall_dune | full_bucket | tipped_bucket | teatime | gust
+
+fn is_going_on(world: World, occasion: Occasion) -> Bool {
+  match occasion {
+    :tall_dune => world.sand.dunes.heights.any(height => height >= 760)
+    :full_bucket => world.sand.bucket.size == 16_000
+    :tipped_bucket => world.teacher.tip == 1
+    :teatime => world.teacher.sip == 1
+    :gust => world.gust is not none
+  }
+}
+
+// `interrupted` is the occasions on which a command has been given.
+type Play { world: World, luck: random.Rng, interrupted: Set<Occasion> = Set() }
+
+fn Play.new(seed: u32) -> Play { Play { world: World(seed), luck: random.new(seed) } }
+
+// Any command but starting again, which would keep the dunes from growing.
+fn Play.whim(edit self) -> Command {
+  match @luck.below(8) {
+    0 | 1 | 2 => :tickle(@luck.below(9))
+    3 => :slide_teacher(1150 + @luck.below(371))
+    4 => :shift_pivot(780 + @luck.below(201))
+    5 => :dampen(@luck.below(101))
+    6 => :sit_still(@luck.below(2) == 0)
+    else => :empty_bucket
+  }
+}
+
+// Gives a command about every two seconds, and at once on each new occasion.
+fn Play.meddle(edit self) {
+  known = @interrupted.size
+  for occasion in Occasion.all {
+    if is_going_on(@world, occasion) { @interrupted.add(occasion) }
+  }
+
+  if @interrupted.size > known or @luck.below(120) == 0 {
+    command = @whim()
+    @world.obey(command)
+  }
+}
+
+// Looking at every grain is slow, so that's only done on about one step in ten.
+fn Play.step(edit self) {
+  @meddle()
+  (tilt, tea, in_bucket) = (@world.seesaw.tilt, @world.teacher.tea, @world.sand.bucket.size)
+  heaps = if @luck.below(10) == 0 { some(heaps_on_plank(@world.sand)) } else { none }
+  @world.step()
+
+  teacher = @world.teacher
+  expect 0 <= teacher.tea <= tea or teacher.tea == 1
+  expect teacher.tea >= tea or teacher.sip == 1
+  expect @world.sand.bucket.size <= in_bucket or teacher.tip == 0
+  expect_teacher_weighs_where_she_is(@world)
+
+  // The sand moves before the plank does, so it goes by the tilt that the step began with.
+  expect_sand_in_place(@world.sand, Seesaw { ..@world.seesaw, tilt }, heaps else return)
+}
+
+fn Play.until(edit self, most_seconds: Int, is_over: fn(World) -> Bool) {
+  for _ in 0..most_seconds * 60 {
+    if is_over(@world) { return }
+    @step()
+  }
+
+  expect is_over(@world)
+}
+
+fn expect_teacher_weighs_where_she_is(world: World) {
+  (teacher, perch) = (world.teacher, F32(world.teacher.perch()))
+  expect (teacher.x - perch).abs() <= 0.5
+  expect (teacher.bucket(world.seesaw).origin.x - (perch - 72 - teacher.tip * 14)).abs() < 0.51
+}
+
+// How many grains are on each column of the plank.
+fn heaps_on_plank(sand: Sand) -> List<Int> {
+  var heaps = List.filled(1920, 0)
+  for grain in sand.loose {
+    if grain.motion.travel == :sliding { heaps[grain.motion.at.x.to_int_clamped()] += 1 }
+  }
+
+  heaps
+}
+
+fn expect_sand_in_place(sand: Sand, seesaw: Seesaw, heaps_before: [Int]) {
+  for column in 360..=1560 {
+    expect F32(sand.dunes.heights[column]) / 4 <= max(underside(seesaw, F32(column)), 190) + 0.01
+  }
+
+  for grain in sand.loose {
+    (x, y) = (grain.motion.at.x, grain.motion.at.y)
+    expect -200 < x < 2100 and -100 < y < 1000
+    if grain.motion.travel != :sliding { continue }
+
+    // It's no higher than the heap that it has just come from, which it may have toppled off.
+    from = (x - grain.motion.velocity.x / 60).to_int_clamped()
+    heap = heaps_before[from - 2..=from + 2].max() else 0
+    expect -0.01 <= y - underside(seesaw, x) - 14 <= F32(heap) / 4 + 1
+  }
+}
+
+fn underside(seesaw: Seesaw, x: F32) -> F32 {
+  190 - F32(seesaw.tilt) / 1_000_000 * (x - F32(seesaw.pivot))
+}
+
+fn Play.start_again(edit self) {
+  @world.obey(:start_again)
+  @until(45, world => world.gust is none)
+  expect @world.sand.pockets == [96_000; 9] and @world.teacher.tea == 1
+  @until(10, world => world.share_fallen() > 0.01)
+}
+
+test "random play goes through tall dunes, a full bucket, teatime and a gust" {
+  set_time_limit(20m)
+  var play = Play(u32(each(1, 2, 3)))
+  play.until(420, world => world.teacher.tea == 0)
+  play.start_again()
+
+  // If a change to the world leaves an occasion out, choose a seed that meets it.
+  expect play.interrupted == Set.of(Occasion.all)
+}
+
+test "starting again gathers up the sand in a full bucket, or one that's being tipped" {
+  set_time_limit(20m)
+  occasion = each(Occasion.full_bucket, Occasion.tipped_bucket)
+  var play = Play(4)
+  play.until(420, world => is_going_on(world, occasion) and world.sand.bucket.size > 1000)
+  play.start_again()
+}
