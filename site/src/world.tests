@@ -44,6 +44,16 @@ test "the sand that runs into the bucket makes a dip worse" {
   expect filling.seesaw.slope() > emptied.seesaw.slope() + 0.02
 }
 
+test "dampening the world slows the leaks, and keeps the first dip from filling the bucket" {
+  var dry = World(1), damp = World(1)
+  dry.obey(:dampen(0))
+  damp.obey(:dampen(100))
+  run_for(edit dry, 12)
+  run_for(edit damp, 12)
+  expect damp.share_fallen() < dry.share_fallen() * 0.7
+  expect dry.sand.bucket.size > 2000 and damp.sand.bucket.size < 200
+}
+
 test "the tea is drunk in the end, even with the controls left at their extremes" {
   set_time_limit(5m)
   (pivot, perch) = each(
