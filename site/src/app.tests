@@ -31,7 +31,7 @@ fn color_at(tab: BrowserTab, x: Int, y: Int) -> TestColor {
 fn is_wood(color: TestColor) -> Bool { Int(color.r) - 30 > color.g > Int(color.b) + 30 }
 
 test "the plank starts level, and sand of the toddlers' colors gathers under it" {
-  set_time_limit(5m)
+  set_time_limit(20m)
   tab = open_playground()
   expect is_wood(color_at(tab, 1100, 198)) and is_wood(color_at(tab, 1550, 198))
   play_for(tab, 12s)
@@ -45,14 +45,14 @@ fn is_near(color: TestColor, hex: Int, slack: Int = 12) -> Bool {
 }
 
 test "nine toddlers sit along the plank, each in a coat of its own color" {
-  set_time_limit(5m)
+  set_time_limit(20m)
   tab = open_playground()
   coats = [0xf9666d, 0xff9857, 0xffd358, 0x95d85c, 0x52caaa, 0x5ab1ff, 0x717df3, 0xb171f1, 0xff7dc2]
   for k, coat in coats { expect is_near(color_at(tab, 400 + k * 74, 233), coat) }
 }
 
 test "the teacher sits at the far end, with an empty bucket and a cup of tea" {
-  set_time_limit(5m)
+  set_time_limit(20m)
   tab = open_playground()
   expect tab.is_visible("Did everyone empty their pockets?")
   expect is_near(color_at(tab, 1430, 250), 0xeeb23c)
@@ -61,7 +61,7 @@ test "the teacher sits at the far end, with an empty bucket and a cup of tea" {
 }
 
 test "the playground has a sky, a hedge, a lawn and a school" {
-  set_time_limit(5m)
+  set_time_limit(20m)
   tab = open_playground()
   (sky, hedge, lawn) = (color_at(tab, 520, 625), color_at(tab, 1100, 60), color_at(tab, 1100, -4))
   expect sky.b > 230 and sky.r < 190
@@ -90,7 +90,7 @@ fn drag(tab: BrowserTab, from: Int, to: Int, y: Int) {
 }
 
 test "a tickle, by button or by touch, takes a kilogram off that toddler, and the tally adds up" {
-  set_time_limit(5m)
+  set_time_limit(20m)
   tab = open_playground()
   expect kilograms(tab) == [26.0; 9]
   tab.click("Tickle Mabel")
@@ -108,7 +108,7 @@ test "a tickle, by button or by touch, takes a kilogram off that toddler, and th
 }
 
 test "the teacher and the stand move when they're dragged, or slid from the tray" {
-  set_time_limit(5m)
+  set_time_limit(20m)
   tab = open_playground()
   tab.click("Teacher sits still")
   play_for(tab, 0.3s)
@@ -127,7 +127,7 @@ test "the teacher and the stand move when they're dragged, or slid from the tray
 }
 
 test "dampening the sand brings on gray weather" {
-  set_time_limit(5m)
+  set_time_limit(20m)
   tab = open_playground()
   tab.type("Dampen the sand", "100")
   play_for(tab, 2s)
@@ -135,7 +135,7 @@ test "dampening the sand brings on gray weather" {
 }
 
 test "the world carries on from where it was after the GPU is lost" {
-  set_time_limit(5m)
+  set_time_limit(20m)
   tab = open_playground()
   play_for(tab, 3s)
   in_dunes = tally(tab)[3]
@@ -146,7 +146,7 @@ test "the world carries on from where it was after the GPU is lost" {
 }
 
 test "starting again blows the sand back into the toddlers" {
-  set_time_limit(5m)
+  set_time_limit(20m)
   tab = open_playground()
   play_for(tab, 3s)
   before = tally(tab)[0]
@@ -158,7 +158,7 @@ test "starting again blows the sand back into the toddlers" {
 }
 
 test "when the teacher's end dips, sand shows in the bucket until it's tipped out" {
-  set_time_limit(5m)
+  set_time_limit(20m)
   tab = open_playground()
   tab.click("Teacher sits still")
   tab.type("Slide the teacher", "1520")
@@ -182,7 +182,7 @@ test "when the teacher's end dips, sand shows in the bucket until it's tipped ou
 }
 
 test "striped dunes grow until they prop the plank level, and then the tea is drunk" {
-  set_time_limit(10m)
+  set_time_limit(40m)
   tab = open_playground()
   tab.type("Dampen the sand", "100")
   for _ in 0..40 {

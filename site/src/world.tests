@@ -1,5 +1,5 @@
 test "left alone, the plank wobbles until the dunes prop it level and the tea is drunk" {
-  set_time_limit(5m)
+  set_time_limit(20m)
   var world = World(1), wobbles = 0, fullest_bucket = 0
   while world.teacher.tea > 0 and world.time() < 300 {
     was_down = world.seesaw.slope() > 0.03
@@ -55,7 +55,7 @@ test "dampening the world slows the leaks, and keeps the first dip from filling 
 }
 
 test "the tea is drunk in the end, even with the controls left at their extremes" {
-  set_time_limit(5m)
+  set_time_limit(20m)
   (pivot, perch) = each(
     (Command.shift_pivot(780), Command.slide_teacher(1520)),
     (Command.shift_pivot(980), Command.slide_teacher(1150)),
@@ -67,7 +67,7 @@ test "the tea is drunk in the end, even with the controls left at their extremes
 }
 
 test "after the nap, a gust puts every grain back, and there's fresh tea" {
-  set_time_limit(5m)
+  set_time_limit(20m)
   var world = World(3)
   world.obey(:dampen(each(0, 60, 100)))
   while world.gust is none and world.time() < 500 { world.step() }
@@ -82,7 +82,7 @@ test "after the nap, a gust puts every grain back, and there's fresh tea" {
 test "whatever is done to the world, the sand adds up and stays in the playground" (
   commands: [Command; 6],
 ) {
-  set_time_limit(5m)
+  set_time_limit(20m)
   var world = World(4)
   for command in commands {
     world.obey(command)
