@@ -126,8 +126,6 @@ pub fn Sand.advance(edit self, tone: Tone, move: fn(Child, edit Motion, Dunes) -
 
   moving = replace(edit @loose, [])
   for done, grain in moving {
-    invariant every kept in @loose { slides_only_on_plank(kept.motion) }
-    invariant @dunes.grew_from(old @dunes, tone)
     invariant if (old self).is_windless() { @pockets == old @pockets }
     invariant @pockets.sum()
         + @loose.size

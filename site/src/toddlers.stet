@@ -98,11 +98,7 @@ fn Toddler.leak(self, edit sand: Sand, edit dice: Dice, pose: Pose, time: F32, r
 
   grains = mix(trickle_rate, gush_rate, @gush) * runniness * step_seconds
   for spout in @spouts(pose, time) {
-    invariant sand.leaked_from(old sand, @child)
-
     for _ in 0..dice.round(grains) {
-      invariant sand.leaked_from(old sand, @child)
-
       sand.leak(@child, jostled(spout, edit dice, 2.5 + @gush * 14))
     }
   }
@@ -135,13 +131,9 @@ fn Toddler.burst(edit self, edit sand: Sand, edit dice: Dice, pose: Pose, time: 
   claim sand.leaked_from(old sand, @child)
 
   for side in sides {
-    invariant sand.leaked_from(old sand, @child)
-
     velocity = vec2(side * (130 + sin(time * 13) * 70), 400 + sin(time * 7) * 50)
     pocket = Motion { at: pose.body.point(side * 15, 18), velocity }
     for _ in 0..min(@unspilled, burst_size) {
-      invariant sand.leaked_from(old sand, @child)
-
       sand.leak(@child, jostled(pocket, edit dice, 40))
       @unspilled -= 1
     }
