@@ -72,6 +72,7 @@ fn slowed(speed: F32, loss: F32) -> F32 {
 
 fn Flow.fall(edit self, edit motion: Motion, dunes: Dunes, around: Surroundings) -> Fate {
   proved require motion.travel == :falling
+  claim motion.travel != :homing and result is not :is_pocketed
 
   // A grain only starts to weigh once it's on top of the plank.
   claim if motion.travel == :sliding { motion.at.y == around.seesaw.top(motion.at.x).y }
@@ -129,6 +130,9 @@ fn Flow.measure_heaps(edit self) {
 }
 
 fn Flow.slide(edit self, edit motion: Motion, around: Surroundings, is_bucket_full: Bool) -> Fate {
+  proved require motion.travel == :sliding
+  claim (motion.travel == :homing) == around.is_gusty and result is not :is_pocketed
+
   // One that slides on is lying on the plank, or as high as the grains that were under it.
   spec heap = old @depths[column_at(motion.at.x)] / grains_per_unit + 1
   claim if motion.travel == :sliding and result is :stays_loose {
@@ -195,6 +199,8 @@ fn ceiling(seesaw: Seesaw, column: Column) -> Int {
 // A grain skids until friction stops it, and then tumbles downhill until it finds a place to rest.
 // Each tumble takes it lower, so it can't go back and forth for ever.
 fn Flow.tumble(edit self, edit motion: Motion, dunes: Dunes, around: Surroundings) -> Fate {
+  claim motion.travel == old motion.travel and result is not :is_pocketed
+
   column = column_at(motion.at.x)
   slope = repose(around.dampness)
   downhill = (dunes.surface(column - 3) - dunes.surface(column + 3)) / 6
