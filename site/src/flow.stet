@@ -37,6 +37,7 @@ pub fn Flow.new(seed: u32) -> Flow {
 
 pub fn Flow.step(edit self, edit sand: Sand, around: Surroundings) {
   claim sand.dunes.keep_stripes_of(old sand.dunes, tone_for(around.seesaw))
+  claim identical(@last_seesaw, around.seesaw)
   claim every child in 0..layout.child_count { sand.pockets[child] >= (old sand.pockets)[child] }
 
   // Without a gust, no grain goes back into its toddler, or sets off to.
