@@ -15,20 +15,31 @@ A teacher tries to hold a seesaw level while nine toddlers leak 864,000 grains o
 All of these are also in the tray below the picture, where a keyboard can reach them.
 
 ## Its rules
-These are proved, by `stet prove --thorough`:
-- **Sand never appears or vanishes.** For each colour, the grains in its toddler, on the move, in the bucket and in the dunes always add up to 96,000 (sand.stet).
-- **A child gets lighter by exactly what falls out.** A leak takes one grain from that child alone, and makes one loose grain of its colour. Moving, pouring and crumbling take none from any child (sand.stet).
-- **Every grain weighs by its distance from the pivot.** The turning force is exactly the sum of weight times distance, over the riders and each grain that's pocketed, on the plank or in the bucket. Sand in the air or on the dunes adds nothing, and sand in the bucket only ever pulls the teacher's end down (balance.stet). Deciding when a grain is on the plank, and how the force moves the plank, are only tested.
-- **Dunes have no holes, and no floating grains** (dunes.stet).
-- **The plank never sinks into the ground or a dune,** and the dunes never block it from coming level. That leaves out sand that's higher than the axle, which the plank pushes aside, and sand within 90 grains' widths of the pivot (seesaw.stet).
-- **Tea is only drunk while the plank is propped exactly level** (teacher.stet), and that takes a dune as tall as the axle (seesaw.stet).
+These are proved, by `stet prove --thorough`. A proof covers each step that ends, so that a step never panics is only tested.
 
-The rest is only tested, by `stet test --thorough --scripts`: how grains move, what dampness does, the stripes, the size of a pocketful, the controls, and that the parts above are wired together. That the tea gets drunk in the end is tested for eight settings of the controls, and isn't promised for every way of playing. Tests in a browser look in the picture for the toddlers, the teacher, her cup and bucket, the plank, the stand, running sand, striped dunes and the playground, and read back the figures and some of her remarks. Their GPU is software, so the frame rate on a real one hasn't been measured.
+- **Sand never appears or vanishes.** For each colour, the grains in its toddler, on the move, in the bucket and in the dunes always add up to 96,000 (sand.stet), and the tally that's handed to the tray comes to 864,000 (report.stet).
+- **A child gets lighter by exactly what falls out.** Each grain that a toddler loses becomes one falling grain of its colour (toddlers.stet). Without a gust, no grain goes back or is on its way back, and during one, no child gets lighter (flow.stet, world.stet). That they leak at all, how fast, and the size of a pocketful are only tested.
+- **A gust only comes when it's called or every toddler is empty,** and it ends just when they're all full (world.stet). That it does come, and does fill them, is only tested.
+- **Every grain weighs by its distance from the pivot.** The turning force is exactly the sum of weight times distance, over the riders and each grain that's pocketed, sliding on the plank or in the bucket. Other sand adds nothing, and sand in the bucket only ever pulls the teacher's end down (balance.stet). Distances are in whole grains' widths, and rounding a place to those is only tested.
+- **A sliding grain is always between the plank's ends** (sand.stet). A falling grain only starts to slide at the plank's surface, and always does if it comes to that from above. A sliding one only goes into the bucket when it's at the bucket (flow.stet). That the grains are told where the plank and the bucket really are, and that a heap on the plank is no taller than its grains make it, are only tested.
+- **Each step turns the plank once, by that force,** from the sand and the pivot as the step leaves them, and the teacher as it found her. A command moves none of them until the next step (world.stet). From level and still, an end that's heavier by a million goes down, unless a dune holds it (seesaw.stet). A million is about what she adds by sliding two widths. How far and how fast the plank swings is only tested.
+- **The plank never ends a step sunk into the ground or a dune** (world.stet), and the dunes never block it from coming level (seesaw.stet). That leaves out sand that's higher than the axle, and sand within 90 widths of the pivot. That the plank pushes the higher sand aside is only tested.
+- **Tea is only drunk while the plank is exactly level, with a dune under its heavier end.** That dune is as tall as the axle, and at least 90 widths from the pivot. The only other change to the tea is a refill when a gust ends (world.stet).
+- **Dunes have no holes and no floating grains, and they keep their stripes.** A grain lands on top with its colour and tone, and changes none below it (dunes.stet). In a step with no gust, each grain in a dune stays as it is or comes off the top, and each new one has the tone for the plank's tilt (world.stet). Which tone goes with which tilt, and that a dune at rest doesn't crumble, are only tested.
+
+The rest is only tested, by `stet test --thorough --scripts`: how grains move, what dampness does, what the teacher chooses to do, the controls, and all of the drawing.
+
+- **Random play** goes through three whole afternoons, with commands given amid tall dunes, a full bucket, a tipped one, teatime and the gust. As it goes, it looks at where the grains, the teacher and the bucket are (play.tests).
+- **That the tea gets drunk in the end** is tested in those afternoons and for eight settings of the controls. It isn't promised for every way of playing.
+- **Tests in a browser** look in the picture for the toddlers, the teacher, her cup and bucket, the plank, the stand, running sand, striped dunes and the playground, and read back the figures and some of her remarks. Their GPU is software, so the frame rate on a real one hasn't been measured.
 
 ## Liberties
 - The pivot has a weak spring, so a small imbalance leans the plank without grounding it.
 - Sand that gathers under the low end lifts it.
 - Sand runs along the plank more eagerly than gravity would pull it.
+- Sand also spills over the plank's side, which looks like falling through it.
+- In each step the sand moves before the plank does, so sliding sand is a step behind a fast swing.
+- A tipped bucket swings 14 widths toward the pivot, but its sand weighs where it did.
 - A pixel of dune covers several grains, and shows the colour that most of them have.
 
 ## The code
