@@ -162,6 +162,13 @@ fn World.move_sand(edit self) {
     @sand.dunes.keep_stripes_of(old @sand.dunes, tone_for(@seesaw))
   }
 
+  // The grains meet the plank and the bucket where they are, and a tipped bucket catches none.
+  claim every Flow.step(_, _, around) returned _ {
+    rim = @teacher.bucket(@seesaw).origin
+    identical(around.seesaw, @seesaw)
+      and identical(around.bucket_x, if @teacher.tip == 0 { some(rim.x) } else { none })
+  }
+
   time = @time()
   if edit @gust is some(gust) {
     gust.blow(edit @sand, edit @dice, @teacher.bucket(@seesaw).origin)
