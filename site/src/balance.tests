@@ -1,5 +1,9 @@
 import shading { Vec2, vec2 }
+import ./art/bucket_art
+import ./art/sand_art { Dot }
 import ./sand { Motion }
+import ./seesaw { Seesaw }
+import ./teacher { Teacher }
 
 // The first toddler sits at 406, and with the teacher at 1400 her bucket is at 1328.
 test "one grain weighs by its distance from the pivot, wherever it goes" {
@@ -35,4 +39,30 @@ test "a child gets lighter by exactly what falls out" (count: u8) {
   }
 
   expect child_weight(sand, 5) == 208_000 - Int(count) and child_weight(sand, 4) == 208_000
+}
+
+// How much these grains add to the turning force by being in the bucket.
+fn pull_of_bucket(grains: Int, pivot: Pivot, teacher: Teacher) -> Int {
+  var sand = Sand()
+  for _ in 0..grains {
+    sand.leak(0, Motion { at: Vec2.zero(), velocity: Vec2.zero() })
+  }
+
+  without = moment(sand, pivot, teacher.perch())
+  sand.advance(0, (_, edit _, _) => :lands_in_bucket)
+  moment(sand, pivot, teacher.perch()) - without
+}
+
+// How far from the pivot each grain in the bucket is drawn.
+fn drawn_distances(grains: Size, pivot: Pivot, teacher: Teacher) -> List<F64> {
+  var dots = List<Dot>()
+  bucket_art.add_grains(edit dots, List.filled(grains, 0), teacher.bucket(Seesaw { pivot }))
+  dots.map(dot => F64(dot.x) - F64(pivot))
+}
+
+test "the sand in a tipped bucket weighs where it's drawn" {
+  teacher = Teacher { x: 1150, tip: 1 }
+  weighed_at = F64(pull_of_bucket(4000, 980, teacher)) / 4000
+  drawn_at = drawn_distances(4000, 980, teacher).sum() / 4000
+  expect (weighed_at - drawn_at).abs() <= 0.5
 }
