@@ -66,3 +66,18 @@ test "the sand in a tipped bucket weighs where it's drawn" {
   drawn_at = drawn_distances(4000, 980, teacher).sum() / 4000
   expect (weighed_at - drawn_at).abs() <= 0.5
 }
+
+type Bucketful = Int where 1 <= it <= 16_000
+
+test "each grain in the bucket weighs where it's drawn, however she holds it" (
+  grains: Bucketful,
+  pivot: Pivot,
+  perch: Perch,
+  tip: u8,
+) {
+  set_time_limit(5m)
+  teacher = Teacher { x: F32(perch), tip: F32(tip) / 255 }
+  weighed_at = pull_of_bucket(grains, pivot, teacher) - pull_of_bucket(grains - 1, pivot, teacher)
+  drawn_at = drawn_distances(grains, pivot, teacher)[grains - 1]
+  expect (F64(weighed_at) - drawn_at).abs() <= 0.501
+}
