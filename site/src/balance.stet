@@ -1,4 +1,6 @@
 // What weighs on the seesaw. Weights are counted in grains, so the sums are exact.
+import shading { Vec2 }
+import ./bucket { grain_offset, tipped_rim }
 import ./layout { Child, Perch, Pivot, bucket_column, child_count, column_at, seat }
 import ./sand { Grain, Sand }
 
@@ -9,14 +11,15 @@ const teacher_weight = 60 * grains_per_kilogram
 pub fn child_weight(sand: Sand, child: Child) -> Int { toddler_weight + sand.pockets[child] }
 
 // How hard everything on the plank turns it. It's positive when the teacher's end is the heavier.
-pub fn moment(sand: Sand, pivot: Pivot, teacher: Perch) -> Int {
+// `tip` is how far she has tipped the bucket.
+pub fn moment(sand: Sand, pivot: Pivot, teacher: Perch, tip: F32) -> Int {
   claim result
     == teacher_weight * (teacher - pivot)
       + range_list(0, child_count).sum(child => rider_moment(sand, child, pivot))
       + sand.loose.sum(grain => grain_moment(grain, pivot))
-      + sand.bucket.size * (bucket_column(teacher) - pivot)
+      + bucket_distances(sand, pivot, teacher, tip)
 
-  var total = teacher_weight * (teacher - pivot) + bucket_moment(sand, pivot, teacher)
+  var total = teacher_weight * (teacher - pivot) + bucket_moment(sand, pivot, teacher, tip)
   for child in 0..child_count { total += child_weight(sand, child) * (seat(child) - pivot) }
   total + sand.loose.sum(grain => grain_moment(grain, pivot))
 }
@@ -39,9 +42,22 @@ fn grain_moment(grain: Grain, pivot: Pivot) -> Int {
   }
 }
 
-fn bucket_moment(sand: Sand, pivot: Pivot, teacher: Perch) -> Int {
+spec fn bucket_distances(sand: Sand, pivot: Pivot, teacher: Perch, tip: F32) -> Int {
+  rim = tipped_rim(Vec2.zero(), tip)
+  range_list(0, sand.bucket.size).sum(k => bucket_column(teacher) + grain_offset(rim, k) - pivot)
+}
+
+fn bucket_moment(sand: Sand, pivot: Pivot, teacher: Perch, tip: F32) -> Int {
+  claim result == bucket_distances(sand, pivot, teacher, tip)
+
   // Wherever she and the pivot are, sand in the bucket only ever pulls her end down.
   claim result >= sand.bucket.size
 
-  sand.bucket.size * (bucket_column(teacher) - pivot)
+  rim = tipped_rim(Vec2.zero(), tip)
+  var total = 0
+  for k in 0..sand.bucket.size {
+    total += bucket_column(teacher) + grain_offset(rim, k) - pivot
+  }
+
+  total
 }

@@ -5,31 +5,32 @@ import ./sand { Motion }
 import ./seesaw { Seesaw }
 import ./teacher { Teacher }
 
-// The first toddler sits at 406, and with the teacher at 1400 her bucket is at 1328.
+// The first toddler sits at 406, and with the teacher at 1400 her bucket is at 1328. The first
+// grain in it lies 25 to the left of that.
 test "one grain weighs by its distance from the pivot, wherever it goes" {
   var sand = Sand()
   sand.leak(0, Motion { at: vec2(900.5, 300), velocity: Vec2.zero() })
-  without = moment(sand, 850, 1400)
-  expect moment(Sand(), 850, 1400) == without - 444
+  without = moment(sand, 850, 1400, 0)
+  expect moment(Sand(), 850, 1400, 0) == without - 444
 
   sand.advance(0, (_, edit motion, _) => {
     motion.travel = :sliding
     :stays_loose
   })
 
-  expect moment(sand, 850, 1400) == without + 50
+  expect moment(sand, 850, 1400, 0) == without + 50
 
   sand.advance(0, (_, edit _, _) => :lands_in_bucket)
-  expect moment(sand, 850, 1400) == without + 478
+  expect moment(sand, 850, 1400, 0) == without + 453
 
   sand.pour(Motion { at: vec2(1328, 100), velocity: Vec2.zero() })
   sand.advance(0, (_, edit _, _) => :settles(1328))
-  expect moment(sand, 850, 1400) == without
+  expect moment(sand, 850, 1400, 0) == without
 }
 
 test "the riders' moment is what it comes to by hand" {
   // Nine toddlers of 208,000 grains sit 148 to the left on average.
-  expect moment(Sand(), 850, 1400) == 480_000 * 550 - 9 * 208_000 * 148
+  expect moment(Sand(), 850, 1400, 0) == 480_000 * 550 - 9 * 208_000 * 148
 }
 
 test "a child gets lighter by exactly what falls out" (count: u8) {
@@ -48,9 +49,9 @@ fn pull_of_bucket(grains: Int, pivot: Pivot, teacher: Teacher) -> Int {
     sand.leak(0, Motion { at: Vec2.zero(), velocity: Vec2.zero() })
   }
 
-  without = moment(sand, pivot, teacher.perch())
+  without = moment(sand, pivot, teacher.perch(), teacher.tip)
   sand.advance(0, (_, edit _, _) => :lands_in_bucket)
-  moment(sand, pivot, teacher.perch()) - without
+  moment(sand, pivot, teacher.perch(), teacher.tip) - without
 }
 
 // How far from the pivot each grain in the bucket is drawn.

@@ -1,5 +1,6 @@
 // How loose grains move: through the air, along the plank and down the dunes.
 import shading { Vec2, mix, random, sign, vec2 }
+import ./bucket { bucket_radius }
 import ./dice { Dice }
 import ./dunes { Dunes, Tone, row_count, tone_count }
 import ./gust
@@ -13,8 +14,6 @@ const gravity: F32 = 460
 
 // Sand runs along the plank more eagerly than it falls, so that a small tilt shows.
 const plank_pull: F32 = 1500
-
-pub const bucket_radius: F32 = 34
 
 // What the grains meet in one step. `dampness` runs from 0.0 to 1.0, and `bucket_x` is none while
 // the bucket is tipped over.

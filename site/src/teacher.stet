@@ -1,8 +1,8 @@
 // What the teacher does: shuffle along the plank, empty her bucket, and wait for a chance at her
 // tea.
 import shading { mix, saturate, sign, vec2 }
+import ./bucket { bucket_radius, tipped_rim }
 import ./dice { Dice }
-import ./flow { bucket_radius }
 import ./layout { Perch, bucket_column, first_perch, last_perch, step_seconds }
 import ./placement { Placement }
 import ./sand { Motion, Sand, bucket_capacity }
@@ -61,10 +61,7 @@ fn Teacher.chosen_speed(edit self, lean: F32, seesaw: Seesaw) -> F32 {
 
 // The middle of the bucket's rim, which she holds level with the top of the plank.
 pub fn Teacher.bucket(self, seesaw: Seesaw) -> Placement {
-  Placement { origin: seesaw.top(F32(bucket_column(@perch())) + @x - @x.round()) }.moved(
-    @tip * -14,
-    @tip * 16,
-  ).turned(@tip * 1.9)
+  tipped_rim(seesaw.top(F32(bucket_column(@perch())) + @x - @x.round()), @tip)
 }
 
 pub fn Teacher.mind_bucket(edit self, edit sand: Sand, edit dice: Dice, seesaw: Seesaw) {

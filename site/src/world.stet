@@ -100,9 +100,12 @@ pub fn World.step(edit self) {
     @sand.dunes.keep_stripes_of(old @sand.dunes, tone_for(old @seesaw))
   }
 
-  // The plank is turned once, by the sand and the pivot as they now are, and by the teacher from
-  // where she sat before she shuffled.
-  claim identical(@seesaw, turned(old @seesaw, @seesaw.pivot, @sand, (old @teacher).perch()))
+  // The plank is turned once, by the sand, the bucket and the pivot as they now are, and by the
+  // teacher from where she sat before she shuffled.
+  claim identical(
+    @seesaw,
+    turned(old @seesaw, @seesaw.pivot, @sand, (old @teacher).perch(), @teacher.tip),
+  )
 
   // The plank ends up clear of the ground and the dunes.
   claim every column in plank_start..=plank_end {
@@ -111,7 +114,7 @@ pub fn World.step(edit self) {
 
   // Her tea only changes while the plank is level on a dune, or when a gust ends and it's refilled.
   claim identical(@teacher.tea, old @teacher.tea)
-    or is_level_on_dune(@seesaw, @sand, (old @teacher).perch())
+    or is_level_on_dune(@seesaw, @sand, (old @teacher).perch(), @teacher.tip)
     or (old @gust is not none and @gust is none and @teacher.tea == 1)
 
   // A gust only comes by itself once the toddlers are empty, and it only ends once they're full.
@@ -123,21 +126,21 @@ pub fn World.step(edit self) {
   @dampness += (F32(@wishes.dampness) / 100 - @dampness).clamp(-0.01, 0.01)
   @move_sand()
 
-  moment = balance.moment(@sand, @seesaw.pivot, @teacher.perch())
+  moment = balance.moment(@sand, @seesaw.pivot, @teacher.perch(), @teacher.tip)
   @seesaw.step(moment, @sand.dunes.heights, step_seconds)
   @teacher.shuffle(lean_of(moment), @seesaw, @wishes.sits_still)
   @teacher.mind_tea(@seesaw)
   @mind_nap()
 }
 
-spec fn turned(before: Seesaw, pivot: Pivot, sand: Sand, teacher: Perch) -> Seesaw {
+spec fn turned(before: Seesaw, pivot: Pivot, sand: Sand, teacher: Perch, tip: F32) -> Seesaw {
   var after = Seesaw { ..before, pivot }
-  after.step(balance.moment(sand, pivot, teacher), sand.dunes.heights, step_seconds)
+  after.step(balance.moment(sand, pivot, teacher, tip), sand.dunes.heights, step_seconds)
   after
 }
 
-spec fn is_level_on_dune(seesaw: Seesaw, sand: Sand, teacher: Perch) -> Bool {
-  moment = balance.moment(sand, seesaw.pivot, teacher)
+spec fn is_level_on_dune(seesaw: Seesaw, sand: Sand, teacher: Perch, tip: F32) -> Bool {
+  moment = balance.moment(sand, seesaw.pivot, teacher, tip)
   seesaw.tilt == 0 and is_heavier_end_on_dune(sand.dunes.heights, seesaw.pivot, moment)
 }
 

@@ -1,14 +1,11 @@
 // Draws the bucket. It's clear plastic, so that its sand shows in the order that it ran in.
-import shading { Vec2, mix, srgb, white }
-import ../flow { bucket_radius }
+import shading { Vec2, srgb, white }
+import ../bucket { bucket_radius, depth, grain_at, taper }
 import ../layout { Child }
 import ../placement { Placement }
-import ../sand { bucket_capacity }
 import ./sand_art { Dot }
 import ./sketch { Sketch, flat, inked }
 
-const depth = 64
-const taper: F32 = 0.2
 const red = srgb(0xe4483f)
 
 // Where the teacher holds the handle, which stays upright as the bucket tips.
@@ -33,10 +30,8 @@ pub fn add_front(edit sketch: Sketch, rim: Placement) {
 }
 
 pub fn add_grains(edit dots: List<Dot>, grains: [Child], rim: Placement) {
-  row_size = bucket_capacity / depth
   for k, child in grains {
-    (row, across) = (F32(k / row_size), F32(k % row_size) / F32(row_size) * 2 - 1)
-    at = rim.point(across * (bucket_radius - 3) * mix(1 - taper, 1, row / depth), row - depth)
+    at = grain_at(rim, k)
     dots.push(Dot { x: at.x, y: at.y, child: u32(child) })
   }
 }
