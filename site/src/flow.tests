@@ -55,6 +55,16 @@ test "a plank that swings up fast catches the grains above it, and not those bel
   expect sand.loose.map(grain => grain.motion.travel) == [:sliding, :falling]
 }
 
+test "a plank that swings down fast doesn't scoop up the sand that's falling beneath it" {
+  var sand = Sand(), flow = Flow(1)
+  sand.leak(0, Motion { at: leaning(0).top(1460) - vec2(0, 7), velocity: Vec2.zero() })
+  without = moment(sand, 860, 1400, 0)
+
+  // It drops by 3 in one step, as it does when the pivot is shifted.
+  for tilt in [0, 5000] { flow.step(edit sand, Surroundings { seesaw: leaning(tilt) }) }
+  expect moment(sand, 860, 1400, 0) == without
+}
+
 test "damp sand stands steeper, and slumps as it dries" {
   var dry = Sand(), damp = Sand()
   pour(edit dry, vec2(180, 200), 8000, Surroundings { seesaw: leaning(0) })
