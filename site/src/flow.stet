@@ -77,6 +77,12 @@ fn Flow.fall(edit self, edit motion: Motion, dunes: Dunes, around: Surroundings)
   // A grain only starts to weigh once it's on top of the plank.
   claim if motion.travel == :sliding { motion.at.y == around.seesaw.top(motion.at.x).y }
 
+  // It never gets there from beneath.
+  claim if motion.travel == :sliding {
+    from = old motion.at
+    from.y > @last_seesaw.top(from.x).y or from.y > around.seesaw.top(from.x).y
+  }
+
   // And one that was above the plank never falls through it, however fast the plank has risen.
   claim if plank_start <= motion.at.x <= plank_end
       and old motion.at.y > @last_seesaw.top(motion.at.x).y

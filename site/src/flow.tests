@@ -65,6 +65,30 @@ test "a plank that swings down fast doesn't scoop up the sand that's falling ben
   expect moment(sand, 860, 1400, 0) == without
 }
 
+// The plank's tilt changes by up to this much in a step, when the controls are thrown about.
+type Swing = Int where -25_000 <= it <= 25_000
+type Along = Int where 460 <= it <= 1460
+
+test "however the plank swings, it catches a grain from above and never one from beneath" (
+  x: Along,
+  height: i8,
+  velocity: [i8; 2],
+  swings: [Swing; 8],
+) {
+  set_time_limit(5m)
+  var flow = Flow(1), sand = Sand(), tilt = 0, has_landed = false
+  at = leaning(0).top(F32(x)) + vec2(0, (F32(height) + 0.5) / 4)
+  sand.leak(0, Motion { at, velocity: vec2(F32(velocity[0]), F32(velocity[1])) * 2 })
+  for swing in swings {
+    flow.step(edit sand, Surroundings { seesaw: leaning(tilt) })
+    motion = sand.loose[0].motion
+    has_landed = has_landed or motion.travel == :sliding
+    is_above = motion.at.y > leaning(tilt).top(motion.at.x).y
+    expect if height < 0 { not has_landed } else { has_landed or is_above }
+    tilt += swing
+  }
+}
+
 test "damp sand stands steeper, and slumps as it dries" {
   var dry = Sand(), damp = Sand()
   pour(edit dry, vec2(180, 200), 8000, Surroundings { seesaw: leaning(0) })
