@@ -38,7 +38,7 @@ fn grain_moment(grain: Grain, pivot: Pivot) -> Int {
 
   match grain.motion.travel {
     :sliding => column_at(grain.motion.at.x) - pivot
-    :falling | :tumbling | :homing => 0
+    :falling | :dropping | :tumbling | :homing => 0
   }
 }
 

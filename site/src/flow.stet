@@ -48,7 +48,7 @@ pub fn Flow.step(edit self, edit sand: Sand, around: Surroundings) {
   is_bucket_full = sand.bucket.size == bucket_capacity
   sand.advance(tone_for(around.seesaw), (child, edit motion, dunes) => match motion.travel {
     :homing => gust.fly_home(edit motion, edit @dice, child, around.seesaw)
-    :falling => @fall(edit motion, dunes, around)
+    :falling | :dropping => @fall(edit motion, dunes, around)
     :sliding => @slide(edit motion, around, is_bucket_full)
     :tumbling => @tumble(edit motion, dunes, around)
   })
@@ -71,32 +71,35 @@ fn slowed(speed: F32, loss: F32) -> F32 {
 // ## In the air
 
 fn Flow.fall(edit self, edit motion: Motion, dunes: Dunes, around: Surroundings) -> Fate {
-  proved require motion.travel == :falling
+  proved require motion.travel is :falling | :dropping
   claim motion.travel != :homing and result is not :is_pocketed
 
   // A grain only starts to weigh once it's on top of the plank.
   claim if motion.travel == :sliding { motion.at.y == around.seesaw.top(motion.at.x).y }
 
-  // It never gets there from beneath.
-  claim if motion.travel == :sliding {
-    from = old motion.at
-    from.y > @last_seesaw.top(from.x).y or from.y > around.seesaw.top(from.x).y
+  // It never gets there from beneath, now or later. And one that was above the plank never falls
+  // through it, however fast the plank has risen.
+  spec from = old motion.at
+  claim if old motion.travel == :falling
+      and (from.y > @last_seesaw.top(from.x).y or from.y > around.seesaw.top(from.x).y) {
+    has_met_plank =
+      plank_start <= motion.at.x <= plank_end and motion.at.y <= around.seesaw.top(motion.at.x).y
+    motion.travel != :dropping and (motion.travel == :sliding) == has_met_plank
+  } else {
+    motion.travel is :dropping | :tumbling
   }
 
-  // And one that was above the plank never falls through it, however fast the plank has risen.
-  claim if plank_start <= motion.at.x <= plank_end
-      and old motion.at.y > @last_seesaw.top(motion.at.x).y
-      and motion.at.y <= around.seesaw.top(motion.at.x).y {
-    motion.travel == :sliding
+  // The plank may have risen past it since the last step.
+  if not (is_above(motion.at, @last_seesaw) or is_above(motion.at, around.seesaw)) {
+    motion.travel = :dropping
   }
 
-  before = motion.at.y
   motion.velocity.y -= gravity * step_seconds
   motion.at += motion.velocity * step_seconds
 
   (x, y) = (motion.at.x, motion.at.y)
   plank = around.seesaw.top(x).y
-  if plank_start <= x <= plank_end and y <= plank and @was_above(plank, vec2(x, before)) {
+  if motion.travel == :falling and plank_start <= x <= plank_end and y <= plank {
     motion.travel = :sliding
     motion.velocity = vec2(motion.velocity.x * 0.6 + @dice.spread(25), 0)
     motion.at.y = plank
@@ -109,11 +112,7 @@ fn Flow.fall(edit self, edit motion: Motion, dunes: Dunes, around: Surroundings)
   :stays_loose
 }
 
-// Whether a grain at `from` was above the plank, which may have risen past it since. The margin
-// catches one that starts just inside the wood.
-fn Flow.was_above(self, plank: F32, from: Vec2) -> Bool {
-  plank < from.y + 5 or @last_seesaw.top(from.x).y < from.y
-}
+fn is_above(at: Vec2, seesaw: Seesaw) -> Bool { at.y > seesaw.top(at.x).y }
 
 // ## On the plank
 
@@ -138,6 +137,9 @@ fn Flow.measure_heaps(edit self) {
 fn Flow.slide(edit self, edit motion: Motion, around: Surroundings, is_bucket_full: Bool) -> Fate {
   proved require motion.travel == :sliding
   claim (motion.travel == :homing) == around.is_gusty and result is not :is_pocketed
+
+  // One that leaves the plank can't land on it again.
+  claim motion.travel != :falling
 
   // One that slides on is lying on the plank, or as high as the grains that were under it.
   spec heap = old @depths[column_at(motion.at.x)] / grains_per_unit + 1
@@ -164,7 +166,7 @@ fn Flow.slide(edit self, edit motion: Motion, around: Surroundings, is_bucket_fu
   if around.is_gusty {
     motion = gust.lifted(motion.at)
   } else if not (plank_start <= x <= plank_end) {
-    motion.travel = :falling
+    motion.travel = :dropping
     motion.velocity.y = -around.seesaw.slope() * motion.velocity.x + @dice.spread(12)
   } else if around.bucket_x is some(bucket_x) and (x - bucket_x).abs() < bucket_radius - 6 {
     if not is_bucket_full { return :lands_in_bucket }
@@ -184,9 +186,9 @@ fn Flow.topple(self, column: Column) -> F32 {
   if @depths[column] - min(left, right) < 7 { 0 } else if left < right { -1 } else { 1 }
 }
 
-// Drops a grain over the plank's side, from low enough that it won't land on it again.
+// Drops a grain over the plank's side.
 fn Flow.spill(edit self, edit motion: Motion) {
-  motion.travel = :falling
+  motion.travel = :dropping
   motion.at.y -= 7
   motion.velocity = vec2(motion.velocity.x * 0.3 + @dice.spread(3), -40 * @dice.roll())
 }

@@ -52,7 +52,7 @@ test "a plank that swings up fast catches the grains above it, and not those bel
 
   // It rises by 12 in one step, as it does when the teacher is dragged in from the end.
   for tilt in [0, -20_000] { flow.step(edit sand, Surroundings { seesaw: leaning(tilt) }) }
-  expect sand.loose.map(grain => grain.motion.travel) == [:sliding, :falling]
+  expect sand.loose.map(grain => grain.motion.travel) == [:sliding, :dropping]
 }
 
 test "a plank that swings down fast doesn't scoop up the sand that's falling beneath it" {
