@@ -89,6 +89,18 @@ test "however the plank swings, it catches a grain from above and never one from
   }
 }
 
+test "a grain that's flung off the plank's high end stays in the playground" {
+  (start, speed) = each((360, -400), (1560, 400))
+  var sand = Sand(), flow = Flow(1)
+  sand.leak(0, Motion { at: vec2(F32(start), 450), velocity: vec2(F32(speed), 0) })
+  for _ in 0..600 {
+    flow.step(edit sand, Surroundings { seesaw: leaning(0) })
+    expect sand.loose.all(grain => 0 <= grain.motion.at.x < 1920)
+  }
+
+  expect sand.dunes.heights.sum() == 1
+}
+
 test "damp sand stands steeper, and slumps as it dries" {
   var dry = Sand(), damp = Sand()
   pour(edit dry, vec2(180, 200), 8000, Surroundings { seesaw: leaning(0) })
