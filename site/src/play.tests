@@ -97,7 +97,10 @@ fn expect_sand_in_place(sand: Sand, seesaw: Seesaw, heaps_before: [Int]) {
 
   for grain in sand.loose {
     (x, y) = (grain.motion.at.x, grain.motion.at.y)
-    expect -200 < x < 2100 and -100 < y < 1000
+
+    // The gust scatters the grains that it lifts.
+    margin: F32 = if grain.motion.travel == :homing { 12 } else { 0 }
+    expect -margin <= x < 1920 + margin and -100 < y < 1000
     if grain.motion.travel != :sliding { continue }
 
     // It's no higher than the heap that it has just come from, which it may have toppled off.
