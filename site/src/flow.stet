@@ -68,6 +68,9 @@ fn slowed(speed: F32, loss: F32) -> F32 {
   if speed > loss { speed - loss } else if speed < -loss { speed + loss } else { 0 }
 }
 
+// Sand stops at the edges of the ground.
+fn fenced(x: F32) -> F32 { x.clamp(0, column_count - 1) }
+
 // ## In the air
 
 fn Flow.fall(edit self, edit motion: Motion, dunes: Dunes, around: Surroundings) -> Fate {
@@ -96,6 +99,7 @@ fn Flow.fall(edit self, edit motion: Motion, dunes: Dunes, around: Surroundings)
 
   motion.velocity.y -= gravity * step_seconds
   motion.at += motion.velocity * step_seconds
+  motion.at.x = fenced(motion.at.x)
 
   (x, y) = (motion.at.x, motion.at.y)
   plank = around.seesaw.top(x).y
@@ -224,7 +228,7 @@ fn Flow.tumble(edit self, edit motion: Motion, dunes: Dunes, around: Surrounding
     x = F32(hollow) + 0.5
   }
 
-  x = (x + speed * step_seconds).clamp(0, column_count - 1)
+  x = fenced(x + speed * step_seconds)
   motion.velocity.x = speed
   motion.at = vec2(x, dunes.surface(column_at(x)) + @dice.roll() * 2.5)
   :stays_loose
