@@ -44,6 +44,16 @@ test "the sand that runs into the bucket makes a dip worse" {
   expect filling.seesaw.slope() > emptied.seesaw.slope() + 0.02
 }
 
+test "sliding sand rides on top of a plank that's swinging fast" {
+  var world = World(1)
+  run_for(edit world, 3)
+  world.obey(:shift_pivot(980))
+  for _ in 0..40 { world.step() }
+  sliding = world.sand.loose.map(grain => grain.motion).filter(motion => motion.travel == :sliding)
+  lowest = sliding.map(motion => motion.at.y - world.seesaw.top(motion.at.x).y).min()
+  expect -0.01 <= (lowest else panic("some sand is sliding")) <= 1.01
+}
+
 test "dampening the world slows the leaks, and keeps the first dip from filling the bucket" {
   var dry = World(1), damp = World(1)
   dry.obey(:dampen(0))
