@@ -61,8 +61,10 @@ fn Play.step(edit self) {
   expect @world.sand.bucket.size <= in_bucket or teacher.tip == 0
   expect_teacher_weighs_where_she_is(@world)
 
-  // The sand moves before the plank does, so it goes by the tilt that the step began with.
-  expect_sand_in_place(@world.sand, Seesaw { ..@world.seesaw, tilt }, heaps else return)
+  expect_sand_in_place(@world.sand, @world.seesaw, heaps else return)
+
+  // The plank pushes sand aside before it turns, so that goes by the tilt that the step began with.
+  expect_dunes_swept(@world.sand, Seesaw { ..@world.seesaw, tilt })
 }
 
 fn Play.until(edit self, most_seconds: Int, is_over: fn(World) -> Bool) {
@@ -90,11 +92,13 @@ fn heaps_on_plank(sand: Sand) -> List<Int> {
   heaps
 }
 
-fn expect_sand_in_place(sand: Sand, seesaw: Seesaw, heaps_before: [Int]) {
+fn expect_dunes_swept(sand: Sand, seesaw: Seesaw) {
   for column in 360..=1560 {
     expect F32(sand.dunes.heights[column]) / 4 <= max(underside(seesaw, F32(column)), 190) + 0.01
   }
+}
 
+fn expect_sand_in_place(sand: Sand, seesaw: Seesaw, heaps_before: [Int]) {
   for grain in sand.loose {
     (x, y) = (grain.motion.at.x, grain.motion.at.y)
 
