@@ -38,7 +38,6 @@ The rest is only tested, by `stet test --thorough --scripts`: how grains move, w
 - Sand that gathers under the low end lifts it.
 - Sand runs along the plank more eagerly than gravity would pull it.
 - Sand also spills over the plank's side, which looks like falling through it.
-- In each step the sand moves before the plank does, so sliding sand is a step behind a fast swing.
 - A pixel of dune covers several grains, and shows the colour that most of them have.
 
 ## The code

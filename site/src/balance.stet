@@ -13,15 +13,19 @@ pub fn child_weight(sand: Sand, child: Child) -> Int { toddler_weight + sand.poc
 // How hard everything on the plank turns it. It's positive when the teacher's end is the heavier.
 // `tip` is how far she has tipped the bucket.
 pub fn moment(sand: Sand, pivot: Pivot, teacher: Perch, tip: F32) -> Int {
-  claim result
-    == teacher_weight * (teacher - pivot)
-      + range_list(0, child_count).sum(child => rider_moment(sand, child, pivot))
-      + sand.loose.sum(grain => grain_moment(grain, pivot))
-      + bucket_distances(sand, pivot, teacher, tip)
+  claim result == turning_force(sand, pivot, teacher, tip)
 
   var total = teacher_weight * (teacher - pivot) + bucket_moment(sand, pivot, teacher, tip)
   for child in 0..child_count { total += child_weight(sand, child) * (seat(child) - pivot) }
   total + sand.loose.sum(grain => grain_moment(grain, pivot))
+}
+
+// The sum of weight times distance, over the riders and every grain that they or the plank carry.
+pub spec fn turning_force(sand: Sand, pivot: Pivot, teacher: Perch, tip: F32) -> Int {
+  teacher_weight * (teacher - pivot)
+    + range_list(0, child_count).sum(child => rider_moment(sand, child, pivot))
+    + sand.loose.sum(grain => grain_moment(grain, pivot))
+    + bucket_distances(sand, pivot, teacher, tip)
 }
 
 spec fn rider_moment(sand: Sand, child: Int, pivot: Int) -> Int {

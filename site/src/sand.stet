@@ -116,6 +116,22 @@ pub fn Sand.loosen(edit self, column: Column, motion: Motion) {
   @loose.push(Grain { child, motion })
 }
 
+// Raises each sliding grain by as much as the plank has risen at its x.
+pub fn Sand.lift_sliding(edit self, rise: fn(F32) -> F32) {
+  claim identical(self, Sand { ..old self, loose: @loose })
+  claim @loose.size == old @loose.size
+  claim every k, grain in @loose {
+    before = (old @loose)[k]
+    grain.child == before.child
+      and grain.motion.travel == before.motion.travel
+      and identical(grain.motion.at.x, before.motion.at.x)
+  }
+
+  for edit grain in @loose {
+    if grain.motion.travel == :sliding { grain.motion.at.y += rise(grain.motion.at.x) }
+  }
+}
+
 // Has `move` move each loose grain, and puts the grain where that says. One that's sent somewhere
 // full stays loose. Those that stay keep their order, since heaps on the plank are stacked by it.
 pub fn Sand.advance(edit self, tone: Tone, move: fn(Child, edit Motion, Dunes) -> Fate) {

@@ -1,5 +1,5 @@
 // The whole playground, moved on one step at a time. It holds nothing that's on the GPU.
-import ./balance { child_weight }
+import ./balance { child_weight, turning_force }
 import ./dice { Dice }
 import ./flow { Flow, Surroundings, tone_for }
 import ./gust { Gust }
@@ -127,7 +127,9 @@ pub fn World.step(edit self) {
   @move_sand()
 
   moment = balance.moment(@sand, @seesaw.pivot, @teacher.perch(), @teacher.tip)
+  unturned = @seesaw
   @seesaw.step(moment, @sand.dunes.heights, step_seconds)
+  @sand.lift_sliding(x => @seesaw.top(x).y - unturned.top(x).y)
   @teacher.shuffle(lean_of(moment), @seesaw, @wishes.sits_still)
   @teacher.mind_tea(@seesaw)
   @mind_nap()
@@ -135,12 +137,12 @@ pub fn World.step(edit self) {
 
 spec fn turned(before: Seesaw, pivot: Pivot, sand: Sand, teacher: Perch, tip: F32) -> Seesaw {
   var after = Seesaw { ..before, pivot }
-  after.step(balance.moment(sand, pivot, teacher, tip), sand.dunes.heights, step_seconds)
+  after.step(turning_force(sand, pivot, teacher, tip), sand.dunes.heights, step_seconds)
   after
 }
 
 spec fn is_level_on_dune(seesaw: Seesaw, sand: Sand, teacher: Perch, tip: F32) -> Bool {
-  moment = balance.moment(sand, seesaw.pivot, teacher, tip)
+  moment = turning_force(sand, seesaw.pivot, teacher, tip)
   seesaw.tilt == 0 and is_heavier_end_on_dune(sand.dunes.heights, seesaw.pivot, moment)
 }
 
