@@ -152,3 +152,9 @@ test "sand fills up to the level plank and no higher" {
   pour(edit sand, vec2(600, 189), 96_000, Surroundings { seesaw: leaning(0), dampness: 1 })
   expect peak(sand) == level_height and sand.loose.is_empty()
 }
+
+test "a dune beside the pivot doesn't grow through the tilted plank" {
+  var sand = Sand()
+  pour(edit sand, vec2(910, 170), 96_000, Surroundings { seesaw: leaning(250_000), dampness: 1 })
+  expect sand.dunes.surface(910) == 190 - 50 * 0.25
+}
