@@ -35,6 +35,13 @@ pub spec fn clears(heights: [Height], pivot: Int, tilt: Int, column: Int) -> Boo
   underside * grains_per_unit >= min(heights[column], level_height) * tilt_scale
 }
 
+// Whether the plank's underside is at or above all of a column's sand, firm or loose.
+pub spec fn clears_all(heights: [Height], pivot: Int, tilt: Int, column: Int) -> Bool {
+  if not (0 <= column < heights.size) { return true }
+  underside = axle_height * tilt_scale - tilt * (column - pivot)
+  max(underside, 0) * grains_per_unit >= heights[column] * tilt_scale
+}
+
 // Whether one of these columns is as tall as the axle.
 spec fn has_prop(heights: [Height], first: Int, last: Int) -> Bool {
   any column in 0..heights.size {

@@ -7,7 +7,7 @@ import ./layout {
   Child, Perch, Pivot, child_count, grains_per_child, plank_end, plank_start, step_seconds,
 }
 import ./sand { Sand }
-import ./seesaw { Seesaw, clears, is_heavier_end_on_dune, lean_of }
+import ./seesaw { Seesaw, clears, clears_all, is_heavier_end_on_dune, lean_of }
 import ./teacher { Teacher }
 import ./toddlers { Toddler }
 
@@ -110,6 +110,12 @@ pub fn World.step(edit self) {
   // The plank ends up clear of the ground and the dunes.
   claim every column in plank_start..=plank_end {
     clears(@sand.dunes.heights, @seesaw.pivot, @seesaw.tilt, column)
+  }
+
+  // No sand at all stays in the plank. Any that it has just swung into is gone in the next step.
+  claim every column in plank_start..=plank_end {
+    clears_all(@sand.dunes.heights, @seesaw.pivot, @seesaw.tilt, column)
+      or clears_all(@sand.dunes.heights, @seesaw.pivot, old @seesaw.tilt, column)
   }
 
   // Her tea only changes while the plank is level on a dune, or when a gust ends and it's refilled.
