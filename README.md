@@ -23,7 +23,7 @@ These are proved, by `stet prove --thorough`. A proof covers each step that ends
 - **Every grain weighs by its distance from the pivot.** The turning force is exactly the sum of weight times distance, over the riders and each grain that's pocketed, sliding on the plank or in the bucket. Other sand adds nothing, and sand in the bucket only ever pulls the teacher's end down (balance.stet). Distances are in whole grains' widths, and rounding a place to those is only tested.
 - **A sliding grain is always between the plank's ends** (sand.stet). A falling grain only starts to slide at the plank's surface, and always does if it comes to that from above. One that has left the plank, or is beneath it, drops past it however it swings. A sliding one only goes into the bucket when it's at the bucket (flow.stet, world.stet). That the teacher and each grain in the bucket weigh where they're drawn, and that a heap on the plank is no taller than its grains make it, are only tested.
 - **Each step turns the plank once, by that force,** from the sand and the pivot as the step leaves them, and the teacher as it found her. A command moves none of them until the next step (world.stet). From level and still, an end that's heavier by a million goes down, unless a dune holds it (seesaw.stet). A million is about what she adds by sliding two widths. How far and how fast the plank swings is only tested.
-- **The plank never ends a step sunk into the ground or a dune** (world.stet), and the dunes never block it from coming level (seesaw.stet). That leaves out sand that's higher than the axle, and sand within 90 widths of the pivot. That the plank pushes the higher sand aside is only tested.
+- **The plank never ends a step sunk into the ground or a dune** (world.stet), and the dunes never block it from coming level (seesaw.stet). That leaves out sand that's higher than the axle or within 90 widths of the pivot. The plank can swing into that sand, and has pushed it aside a step later (world.stet).
 - **Tea is only drunk while the plank is exactly level, with a dune under its heavier end.** That dune is as tall as the axle, and at least 90 widths from the pivot. The only other change to the tea is a refill when a gust ends (world.stet).
 - **Dunes have no holes and no floating grains, and they keep their stripes.** A grain lands on top with its colour and tone, and changes none below it (dunes.stet). In a step with no gust, each grain in a dune stays as it is or comes off the top, and each new one has the tone for the plank's tilt (world.stet). Which tone goes with which tilt, and that a dune at rest doesn't crumble, are only tested.
 

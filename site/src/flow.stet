@@ -2,13 +2,13 @@
 import shading { Vec2, mix, random, sign, vec2 }
 import ./bucket { bucket_radius }
 import ./dice { Dice }
-import ./dunes { Dunes, Tone, row_count, tone_count }
+import ./dunes { Dunes, Tone, tone_count }
 import ./gust
 import ./layout {
   Column, column_at, column_count, grains_per_unit, plank_end, plank_start, step_seconds,
 }
 import ./sand { Fate, Motion, Sand, bucket_capacity }
-import ./seesaw { Seesaw, level_height }
+import ./seesaw { Seesaw }
 
 const gravity: F32 = 460
 
@@ -36,6 +36,10 @@ pub fn Flow.new(seed: u32) -> Flow {
 
 pub fn Flow.step(edit self, edit sand: Sand, around: Surroundings) {
   claim sand.dunes.keep_stripes_of(old sand.dunes, tone_for(around.seesaw))
+  claim every column in 0..column_count {
+    sand.dunes.heights[column] <= around.seesaw.ceiling(column)
+  }
+
   claim identical(@last_seesaw, around.seesaw)
   claim every child in 0..layout.child_count { sand.pockets[child] >= (old sand.pockets)[child] }
 
@@ -202,12 +206,6 @@ fn Flow.spill(edit self, edit motion: Motion) {
 // The slope that the sand will stand at, in grains for each column.
 fn repose(dampness: F32) -> F32 { mix(1.25, 5.6, dampness * dampness) }
 
-// How many grains a column has room for. Below the axle, sand packs in and lifts the plank.
-fn ceiling(seesaw: Seesaw, column: Column) -> Int {
-  if column < plank_start or column > plank_end { return row_count }
-  (seesaw.underside(F32(column)) * grains_per_unit).to_int_clamped(level_height, row_count)
-}
-
 // A grain skids until friction stops it, and then tumbles downhill until it finds a place to rest.
 // Each tumble takes it lower, so it can't go back and forth for ever.
 fn Flow.tumble(edit self, edit motion: Motion, dunes: Dunes, around: Surroundings) -> Fate {
@@ -219,7 +217,7 @@ fn Flow.tumble(edit self, edit motion: Motion, dunes: Dunes, around: Surrounding
   var speed = slowed(motion.velocity.x + downhill * 3, 3 + slope * 1.5)
   var x = motion.at.x
 
-  if dunes.heights[column] >= ceiling(around.seesaw, column) {
+  if dunes.heights[column] >= around.seesaw.ceiling(column) {
     // There's no room here, so it carries on until it finds some.
     speed = sign(motion.velocity.x + @dice.spread(1)) * 240
   } else if speed == 0 {
@@ -249,15 +247,25 @@ fn hollow_near(dunes: Dunes, column: Column, slope: F32, slack: F32) -> Column {
 // Sets grains tumbling wherever a dune is too steep for its dampness, or the plank has swatted it.
 fn Flow.crumble(edit self, edit sand: Sand, around: Surroundings) {
   claim sand.dunes.wore_from(old sand.dunes)
+  claim every column in 0..column_count {
+    sand.dunes.heights[column] <= around.seesaw.ceiling(column)
+  }
+
   claim sand.pockets == old sand.pockets
   claim if (old sand).is_windless() { sand.is_windless() }
 
   too_steep = repose(around.dampness) * 1.3
   for column in 0..column_count {
+    invariant every done in 0..column { sand.dunes.heights[done] <= around.seesaw.ceiling(done) }
+
     if sand.dunes.heights[column] == 0 { continue }
     hollow = hollow_near(sand.dunes, column, too_steep, 4)
-    excess = sand.dunes.heights[column] - ceiling(around.seesaw, column)
-    for _ in 0..max(excess, Int(hollow != column)) {
+    excess = sand.dunes.heights[column] - around.seesaw.ceiling(column)
+    for loosened in 0..max(excess, Int(hollow != column)) {
+      invariant every done in 0..column { sand.dunes.heights[done] <= around.seesaw.ceiling(done) }
+      invariant sand.dunes.heights[column]
+        <= around.seesaw.ceiling(column) + max(excess - loosened, 0)
+
       at = vec2(F32(hollow) + 0.5, sand.dunes.surface(column))
       sand.loosen(column, Motion { at, velocity: vec2(@dice.spread(20), 0), travel: :tumbling })
     }

@@ -1,5 +1,6 @@
 import ./balance { moment }
-import ./dunes { tone_of }
+import ./dunes { row_count, tone_of }
+import ./seesaw { level_height }
 
 fn leaning(tilt: Int) -> Seesaw { Seesaw { pivot: 860, tilt } }
 

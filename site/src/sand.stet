@@ -110,6 +110,10 @@ pub fn Sand.loosen(edit self, column: Column, motion: Motion) {
   proved require motion.travel != :sliding
   claim @pockets == old @pockets
   claim @dunes.wore_from(old @dunes)
+  claim every other in 0..layout.column_count {
+    @dunes.heights[other] == max((old @dunes.heights)[other] - Int(other == column), 0)
+  }
+
   claim if (old self).is_windless() and motion.travel != :homing { @is_windless() }
 
   child = @dunes.remove(column) else return

@@ -1,8 +1,9 @@
 // The plank, which is turned by what weighs on it, and stopped by the ground and the dunes.
 import shading { Vec2, vec2 }
-import ./dunes { Height }
+import ./dunes { Height, row_count }
 import ./layout {
-  Pivot, axle_height, column_count, grains_per_unit, plank_end, plank_start, plank_thickness,
+  Column, Pivot, axle_height, column_count, grains_per_unit, plank_end, plank_start,
+  plank_thickness,
 }
 
 // Tilts are kept in millionths, so that resting on a dune is exact.
@@ -28,7 +29,7 @@ pub data Seesaw { pivot: Pivot, tilt: Int = 0, spin: F32 = 0, is_resting: Bool =
 pub data Leeway { least: Int, most: Int }
 
 // Whether the plank's underside is at or above a column's firm sand. Any sand that's higher than
-// the axle is loose, and is pushed aside.
+// the axle, or close to the pivot, is loose, and is pushed aside.
 pub spec fn clears(heights: [Height], pivot: Int, tilt: Int, column: Int) -> Bool {
   if not (0 <= column < heights.size) or (column - pivot).abs() < 90 { return true }
   underside = axle_height * tilt_scale - tilt * (column - pivot)
@@ -117,6 +118,15 @@ pub fn Seesaw.step(edit self, moment: Int, heights: [Height], seconds: F32) {
   if F32(wanted - @tilt) * @spin > 0 {
     @spin = if @spin.abs() > 0.03 { @spin * -bounce } else { 0 }
   }
+}
+
+// How many grains a column has room for. Firm sand packs in and lifts the plank, and the rest has
+// to fit beneath it.
+pub fn Seesaw.ceiling(self, column: Column) -> Height {
+  if column < plank_start or column > plank_end { return row_count }
+  distance = column - @pivot
+  beneath = (axle_height * tilt_scale - @tilt * distance) * grains_per_unit / tilt_scale
+  beneath.clamp(if distance.abs() < least_leverage { 0 } else { level_height }, row_count)
 }
 
 pub fn Seesaw.is_propped_level(self) -> Bool { @is_resting and @tilt == 0 }

@@ -173,6 +173,10 @@ fn World.move_sand(edit self) {
     @sand.dunes.keep_stripes_of(old @sand.dunes, tone_for(@seesaw))
   }
 
+  claim every column in 0..layout.column_count {
+    @sand.dunes.heights[column] <= @seesaw.ceiling(column)
+  }
+
   // The grains meet the plank and the bucket where they are, and a tipped bucket catches none.
   claim every Flow.step(_, _, around) returned _ {
     rim = @teacher.bucket(@seesaw).origin
