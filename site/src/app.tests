@@ -126,6 +126,33 @@ test "the teacher and the stand move when they're dragged, or slid from the tray
   expect tab.value("Slide the teacher") == "1500" and is_near(color_at(tab, 920, 103), 0xe4483f)
 }
 
+// She sits still at 1440, with the pivot at 855, so the plank stays nearly level for a while.
+fn open_still_playground() -> BrowserTab {
+  tab = open_playground()
+  tab.click("Teacher sits still")
+  tab.type("Slide the teacher", "1440")
+  wait(1s)
+  tab
+}
+
+fn finger_down(tab: BrowserTab, finger: Int, x: Int, y: Int) {
+  tab.finger_down(css("canvas"), F64(x - 240), F64(630 - y), finger: finger)
+}
+
+fn finger_move(tab: BrowserTab, finger: Int, x: Int, y: Int) {
+  tab.finger_move(css("canvas"), F64(x - 240), F64(630 - y), finger: finger)
+}
+
+test "a thumb that rests on the sky doesn't pull the teacher out of another finger" {
+  set_time_limit(20m)
+  tab = open_still_playground()
+  finger_down(tab, 2, 300, 550)
+  finger_down(tab, 1, 1440, 250)
+  finger_move(tab, 2, 330, 550)
+  wait(140ms)
+  expect tab.value("Slide the teacher") == "1440"
+}
+
 test "dampening the sand brings on gray weather" {
   set_time_limit(20m)
   tab = open_playground()
