@@ -1,3 +1,4 @@
+import random
 import test_tabs { BrowserTab, TestColor, css, open_blank_tab, open_tab, wait }
 
 with test_tabs
@@ -151,6 +152,36 @@ test "a thumb that rests on the sky doesn't pull the teacher out of another fing
   finger_move(tab, 2, 330, 550)
   wait(140ms)
   expect tab.value("Slide the teacher") == "1440"
+}
+
+test "the teacher and the stand each follow their own finger, whatever the others do" {
+  set_time_limit(20m)
+  tab = open_still_playground()
+  var luck = random.new(1), perch = 1440, pivot = 855, is_third_down = false
+  finger_down(tab, 1, perch, 250)
+  finger_down(tab, 2, pivot, 60)
+  for _ in 0..24 {
+    // The third finger keeps to the sky, the hedge and the first five toddlers.
+    (x, y) = (250 + luck.below(450), luck.below(500))
+    match luck.below(5) {
+      0 => {
+        perch = 1150 + luck.below(371)
+        finger_move(tab, 1, perch, y)
+      }
+      1 => {
+        pivot = 780 + luck.below(201)
+        finger_move(tab, 2, pivot, y)
+      }
+      2 if is_third_down => finger_move(tab, 3, x, y)
+      else => {
+        if is_third_down { tab.finger_up(finger: 3) } else { finger_down(tab, 3, x, y) }
+        is_third_down = not is_third_down
+      }
+    }
+
+    wait(140ms)
+    expect tab.value("Slide the teacher") == "{perch}" and tab.value("Shift the pivot") == "{pivot}"
+  }
 }
 
 test "dampening the sand brings on gray weather" {
