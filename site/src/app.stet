@@ -24,24 +24,31 @@ var touches: List<Touch> = []
 var commands: List<Command> = []
 
 // Each `uv` runs from (0, 0) to (1, 1) across the canvas.
-data Touch { gesture: Gesture, uv: Vec2 }
+data Touch { pointer: Int, gesture: Gesture, uv: Vec2 }
 data Bubble { remark: Remark, uv: Vec2 }
 
 fn touch(event: PointerEvent, gesture: Gesture) {
   uv = vec2(F32(event.x / max(event.width, 1.0)), F32(event.y / max(event.height, 1.0)))
-  if @has_gpu == true { @touches.push(Touch { gesture, uv }) }
+  if @has_gpu == true { @touches.push(Touch { pointer: event.id, gesture, uv }) }
 }
 
-fn pass_on_input(edit world: World, edit hand: Hand, framing: Camera2d) {
+// The mouse and each finger have a hand of their own, for as long as they're on the canvas.
+fn pass_on_input(edit world: World, edit hands: Map<Int, Hand>, framing: Camera2d) {
   for command in replace(edit @commands, []) { world.obey(command) }
-  for Touch { gesture, uv } in replace(edit @touches, []) {
+  for Touch { pointer, gesture, uv } in replace(edit @touches, []) {
+    edit hand = hands.get_or_insert(pointer, Hand())
     if hand.follow(gesture, camera.to_world(framing, uv), world) is some(command) {
       world.obey(command)
     }
+
+    if gesture == :leave { _ = hands.swap_remove(pointer) }
   }
 
-  if hand.pull() is some(command) { world.obey(command) }
-  @pointed_at = hand.target(world)
+  @pointed_at = none
+  for _, hand in hands {
+    if hand.pull() is some(command) { world.obey(command) }
+    if @pointed_at is none { @pointed_at = hand.target(world) }
+  }
 }
 
 fn bubble_for(world: World, framing: Camera2d) -> Bubble? {
@@ -64,7 +71,8 @@ task find_gpu {
 
 // The world waits while there's no GPU, and then carries on from where it was.
 task play {
-  var world = World(u32(Random.below(1 << 32))), dunes = DunePicture(), hand = Hand()
+  var world = World(u32(Random.below(1 << 32))), dunes = DunePicture()
+  var hands = Map<Int, Hand>()
   var last_frame = await Window.next_frame(), unspent = step_seconds / 4
   loop {
     now = await Window.next_frame()
@@ -77,7 +85,7 @@ task play {
 
     graphics.resize_to_display(canvas)
     framing = camera.framing(F32(max(canvas.width, 1)) / F32(max(canvas.height, 1)))
-    pass_on_input(edit world, edit hand, framing)
+    pass_on_input(edit world, edit hands, framing)
     while unspent >= step_seconds {
       world.step()
       unspent -= step_seconds
