@@ -203,6 +203,19 @@ test "the world carries on from where it was after the GPU is lost" {
   expect is_near(color_at(tab, 855, 103), 0xe4483f)
 }
 
+test "the teacher doesn't stick to a mouse that let go of her while the GPU was lost" {
+  set_time_limit(20m)
+  tab = open_still_playground()
+  point_at(tab, 1440, 250)
+  tab.pointer_down()
+  tab.lose_gpu(missing_for: 1s)
+  tab.pointer_up()
+  wait(2.5s)
+  point_at(tab, 1240, 550)
+  wait(140ms)
+  expect tab.value("Slide the teacher") == "1440"
+}
+
 test "starting again blows the sand back into the toddlers" {
   set_time_limit(20m)
   tab = open_playground()
