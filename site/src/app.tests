@@ -216,6 +216,31 @@ test "the teacher doesn't stick to a mouse that let go of her while the GPU was 
   expect tab.value("Slide the teacher") == "1440"
 }
 
+type Ending = mouse_up | finger_up | touch_canceled
+
+test "however a drag ends while the GPU is lost, the tray is obeyed afterward" {
+  set_time_limit(20m)
+  tab = open_still_playground()
+  var pivot = 855
+  for ending in Ending.all {
+    point_at(tab, pivot, 60)
+    if ending == :mouse_up { tab.pointer_down() } else { finger_down(tab, 1, pivot, 60) }
+    wait(140ms)
+    tab.lose_gpu(missing_for: 1s)
+    match ending {
+      :mouse_up => tab.pointer_up()
+      :finger_up => tab.finger_up()
+      :touch_canceled => tab.cancel_touch()
+    }
+
+    wait(2.5s)
+    pivot += 5
+    tab.type("Shift the pivot", "{pivot}")
+    wait(140ms)
+    expect tab.value("Shift the pivot") == "{pivot}"
+  }
+}
+
 test "starting again blows the sand back into the toddlers" {
   set_time_limit(20m)
   tab = open_playground()
