@@ -29,7 +29,7 @@ data Bubble { remark: Remark, uv: Vec2 }
 
 fn touch(event: PointerEvent, gesture: Gesture) {
   uv = vec2(F32(event.x / max(event.width, 1.0)), F32(event.y / max(event.height, 1.0)))
-  if @has_gpu == true { @touches.push(Touch { pointer: event.id, gesture, uv }) }
+  @touches.push(Touch { pointer: event.id, gesture, uv })
 }
 
 // The mouse and each finger have a hand of their own, for as long as they're on the canvas.
@@ -80,7 +80,13 @@ task play {
     // Steps are all the same length. A hidden tab gets no frames, so the gap is limited.
     unspent = min(unspent + F32(now - last_frame) / 1000, 4.25 * step_seconds)
     last_frame = now
-    if @has_gpu != true { continue }
+    if @has_gpu != true {
+      // With no picture, there's nothing to touch or to keep hold of.
+      @touches.clear()
+      hands.clear()
+      continue
+    }
+
     canvas = @screen else continue
 
     graphics.resize_to_display(canvas)
