@@ -21,6 +21,18 @@ test "a tickle releases exactly one pocketful" {
   expect left_after_play(Toddler { child: 3 }) - left_after_play(tickled) == 8000
 }
 
+test "an empty toddler soon stops giggling, however much it was tickled" {
+  var toddler = Toddler { child: 3 }, sand = Sand(), dice = Dice { seed: 1 }
+  for _ in 0..100 { toddler.tickle() }
+
+  // Twelve pocketfuls take 16 seconds to fly out.
+  for _ in 0..17 * 60 {
+    toddler.step(edit sand, edit dice, Seesaw { pivot: 860 }, 0, 0)
+  }
+
+  expect sand.pockets[3] == 0 and toddler.giggle == 0
+}
+
 test "everyone gets a turn to gush" {
   turns = List.filled_by(9, k => whose_turn((F32(k) + 0.5) * turn_seconds))
   expect turns.sorted() == [0, 1, 2, 3, 4, 5, 6, 7, 8]
