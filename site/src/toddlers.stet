@@ -81,6 +81,9 @@ pub fn Toddler.step(
 ) {
   claim sand.leaked_from(old sand, @child)
 
+  // It never waits to spill sand that it doesn't have.
+  claim @unspilled <= sand.pockets[@child]
+
   is_empty = sand.pockets[@child] == 0
   is_gushing = whose_turn(time) == @child and not is_empty
   @gush = mix(@gush, if is_gushing { 1 } else { 0 }, 0.08)
