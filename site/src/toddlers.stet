@@ -94,6 +94,7 @@ pub fn Toddler.step(
   pose = @pose(seesaw, time)
   @leak(edit sand, edit dice, pose, time, mix(1, 0.55, dampness))
   @burst(edit sand, edit dice, pose, time)
+  @unspilled = min(@unspilled, sand.pockets[@child])
 }
 
 fn Toddler.leak(self, edit sand: Sand, edit dice: Dice, pose: Pose, time: F32, runniness: F32) {
