@@ -79,7 +79,7 @@ fn fenced(x: F32) -> F32 { x.clamp(0, column_count - 1) }
 
 fn Flow.fall(edit self, edit motion: Motion, dunes: Dunes, around: Surroundings) -> Fate {
   proved require motion.travel is :falling | :dropping
-  claim motion.travel != :homing and result is not :is_pocketed
+  claim motion.travel != :homing and result is :stays_loose
 
   // A grain only starts to weigh once it's on top of the plank.
   claim if motion.travel == :sliding { motion.at.y == around.seesaw.top(motion.at.x).y }
@@ -144,7 +144,8 @@ fn Flow.measure_heaps(edit self) {
 
 fn Flow.slide(edit self, edit motion: Motion, around: Surroundings, is_bucket_full: Bool) -> Fate {
   proved require motion.travel == :sliding
-  claim (motion.travel == :homing) == around.is_gusty and result is not :is_pocketed
+  claim (motion.travel == :homing) == around.is_gusty
+  claim result is :stays_loose | :lands_in_bucket
 
   // One that leaves the plank can't land on it again.
   claim motion.travel != :falling
@@ -209,7 +210,10 @@ fn repose(dampness: F32) -> F32 { mix(1.25, 5.6, dampness * dampness) }
 // A grain skids until friction stops it, and then tumbles downhill until it finds a place to rest.
 // Each tumble takes it lower, so it can't go back and forth for ever.
 fn Flow.tumble(edit self, edit motion: Motion, dunes: Dunes, around: Surroundings) -> Fate {
-  claim motion.travel == old motion.travel and result is not :is_pocketed
+  claim motion.travel == old motion.travel
+
+  // It only ever comes to rest on the column that it's over.
+  claim result is :stays_loose or result == :settles(column_at(old motion.at.x))
 
   column = column_at(motion.at.x)
   slope = repose(around.dampness)

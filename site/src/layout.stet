@@ -35,7 +35,11 @@ pub fn seat(child: Child) -> Column { plank_start + 46 + child * 74 }
 // She holds the bucket out on the toddlers' side, where the sand comes from.
 pub fn bucket_column(teacher: Perch) -> Column { teacher - 72 }
 
-pub fn column_at(x: F32) -> Column { x.to_int_clamped(0, column_count - 1) }
+pub fn column_at(x: F32) -> Column {
+  claim if 0 <= x < column_count { F32(result) == x.floor() }
+
+  x.to_int_clamped(0, column_count - 1)
+}
 
 // The world always moves on by steps of this length.
 pub const step_seconds: F32 = 1.0 / 60.0

@@ -87,6 +87,9 @@ pub fn Teacher.mind_tea(edit self, seesaw: Seesaw) {
   // No tea is drunk unless the plank is dead level and resting on something.
   claim identical(@tea, old @tea) or (seesaw.tilt == 0 and seesaw.is_resting)
 
+  // Drinking never adds to it.
+  claim if old @tea >= 0 { 0 <= @tea <= old @tea }
+
   is_calm = seesaw.is_propped_level()
   @calm_for = if is_calm { @calm_for + step_seconds } else { 0 }
   @sip = saturate(@sip + step_seconds * (if @calm_for > 2 and @tea > 0 { 1 } else { -3 }))
