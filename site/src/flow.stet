@@ -260,6 +260,7 @@ fn Flow.crumble(edit self, edit sand: Sand, around: Surroundings) {
 
   too_steep = repose(around.dampness) * 1.3
   for column in 0..column_count {
+    // Loosening only lowers a column, so those that are done stay under their ceilings.
     invariant every done in 0..column { sand.dunes.heights[done] <= around.seesaw.ceiling(done) }
 
     if sand.dunes.heights[column] == 0 { continue }

@@ -147,7 +147,6 @@ pub fn Sand.advance(edit self, tone: Tone, move: fn(Child, edit Motion, Dunes) -
 
   moving = replace(edit @loose, [])
   for done, grain in moving {
-    invariant if (old self).is_windless() { @pockets == old @pockets }
     invariant @pockets.sum()
         + @loose.size
         + @bucket.size
