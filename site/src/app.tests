@@ -267,10 +267,11 @@ test "when the teacher's end dips, sand shows in the bucket until it's tipped ou
   sand = color_at(tab, 1448, -10)
   expect sand.r > 200 and sand.g < 150
 
-  // The plank drops one in four from the pivot, and Winnie's pink is running down it.
+  // The plank drops one in four from the pivot, and Winnie's pink is running down it among the
+  // other colors.
   expect is_wood(color_at(tab, 1200, 97)) and is_wood(color_at(tab, 1340, 62))
-  stream = [color_at(tab, 1240, 95), color_at(tab, 1300, 80), color_at(tab, 1360, 65)]
-  expect stream.any(color => color.r > 180 and color.b > 150 > color.g)
+  stream = List.filled_by(31, k => color_at(tab, 1240 + k * 4, 95 - k))
+  expect stream.count(color => color.r > 180 and color.b > 150 > color.g) >= 3
 
   tab.click("Tip the bucket")
   play_for(tab, 1.4s)
