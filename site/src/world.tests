@@ -106,3 +106,52 @@ test "whatever is done to the world, the sand adds up and stays in the playgroun
     grain => -200 < grain.motion.at.x < 2100 and -100 < grain.motion.at.y < 1000
   )
 }
+
+fn is_empty(world: World) -> Bool { world.sand.pockets == [0; 9] }
+
+fn run_until(edit world: World, most_seconds: Int, is_over: fn(World) -> Bool) {
+  for _ in 0..most_seconds * 60 {
+    if is_over(world) { return }
+    world.step()
+  }
+
+  expect is_over(world)
+}
+
+fn afternoon_with(commands: [Command]) -> World {
+  var world = World(1)
+  for command in commands { world.obey(command) }
+  world
+}
+
+// She drinks it within two minutes, and the gust comes after the nap.
+fn expect_tea_and_then_gust(edit world: World) {
+  run_until(edit world, 120, now => now.teacher.tea == 0 or now.gust is not none)
+  expect world.teacher.tea == 0
+  run_for(edit world, 25)
+  expect world.gust is none
+  run_for(edit world, 1)
+  expect world.gust is not none
+}
+
+test "she gets her tea though she sits still where the dunes don't reach her" {
+  set_time_limit(20m)
+  var world = afternoon_with([:sit_still(true), :slide_teacher(each(1275, 1300, 1325))])
+  run_until(edit world, 210, is_empty)
+  expect_tea_and_then_gust(edit world)
+}
+
+test "she gets her tea though she sits still with the pivot shifted" {
+  set_time_limit(20m)
+  var world = afternoon_with([:sit_still(true), :shift_pivot(each(880, 900)), :dampen(each(0, 30))])
+  run_until(edit world, 210, is_empty)
+  expect_tea_and_then_gust(edit world)
+}
+
+test "she gets her tea though all nine are tickled empty at once" {
+  set_time_limit(20m)
+  var world = afternoon_with([:shift_pivot(910)])
+  for k in 0..9 * 12 { world.obey(:tickle(k % 9)) }
+  run_until(edit world, 16, is_empty)
+  expect_tea_and_then_gust(edit world)
+}
