@@ -19,7 +19,12 @@ fn is_going_on(world: World, occasion: Occasion) -> Bool {
 }
 
 // `interrupted` is the occasions on which a command has been given.
-type Play { world: World, luck: random.Rng, interrupted: Set<Occasion> = Set() }
+type Play {
+  world: World,
+  luck: random.Rng,
+  interrupted: Set<Occasion> = Set(),
+  is_left_alone: Bool = false,
+}
 
 fn Play.new(seed: u32) -> Play { Play { world: World(seed), luck: random.new(seed) } }
 
@@ -50,7 +55,7 @@ fn Play.meddle(edit self) {
 
 // Looking at every grain is slow, so that's only done on about one step in ten.
 fn Play.step(edit self) {
-  @meddle()
+  if not @is_left_alone { @meddle() }
   (tilt, tea, in_bucket) = (@world.seesaw.tilt, @world.teacher.tea, @world.sand.bucket.size)
   heaps = if @luck.below(10) == 0 { some(heaps_on_plank(@world.sand)) } else { none }
   @world.step()
@@ -141,4 +146,26 @@ test "starting again gathers up the sand in a full bucket, or one that's being t
   var play = Play(4)
   play.until(420, world => is_going_on(world, occasion) and world.sand.bucket.size > 1000)
   play.start_again()
+}
+
+test "wherever the controls are left, she has her tea within two minutes of the sand running out" {
+  set_time_limit(20m)
+  var play = Play(u32(each(1..=10)))
+  for command in [
+    Command.shift_pivot(780 + play.luck.below(201)),
+    :slide_teacher(1150 + play.luck.below(371)),
+    :sit_still(play.luck.below(2) == 0),
+    :dampen(play.luck.below(101)),
+  ] {
+    play.world.obey(command)
+  }
+
+  // Tickling empties them quickly, and scatters the sand too widely to prop anything.
+  for k in 0..9 * 12 { play.world.obey(:tickle(k % 9)) }
+  play.until(16, world => world.sand.pockets == [0; 9])
+  for _ in 0..play.luck.below(10 * 60) { play.step() }
+
+  play.is_left_alone = true
+  play.until(120, world => world.teacher.tea == 0 or world.gust is not none)
+  expect play.world.teacher.tea == 0 and play.world.gust is none
 }

@@ -123,8 +123,12 @@ pub fn World.step(edit self) {
     or is_level_on_dune(@seesaw, @sand, (old @teacher).perch(), @teacher.tip)
     or (old @gust is not none and @gust is none and @teacher.tea == 1)
 
-  // A gust only comes by itself once the toddlers are empty, and it only ends once they're full.
-  claim if old @gust is none and @gust is not none { @sand.pockets.sum() == 0 }
+  // A gust only comes by itself once the toddlers and her cup are empty, and it only ends once the
+  // toddlers are full.
+  claim if old @gust is none and @gust is not none {
+    @sand.pockets.sum() == 0 and @teacher.tea == 0
+  }
+
   claim if old @gust is not none { (@gust is none) == (@sand.pockets.sum() == 864_000) }
 
   @steps += 1
