@@ -11,7 +11,7 @@ import ./seesaw { Seesaw, clears, clears_all, is_heavier_end_on_dune, lean_of }
 import ./teacher { Teacher }
 import ./toddlers { Toddler }
 
-// Empty toddlers are left to sleep for this long, and then the gust comes by itself.
+// Once the toddlers and her cup are empty, they nap for this long, and the gust comes by itself.
 const nap_seconds: F32 = 25
 
 pub type Percent = Int where 0 <= it <= 100
@@ -158,7 +158,8 @@ spec fn is_level_on_dune(seesaw: Seesaw, sand: Sand, teacher: Perch, tip: F32) -
 
 fn World.mind_nap(edit self) {
   pocketed = @sand.pockets.sum()
-  @napped_for = if pocketed == 0 and @teacher.sip == 0 { @napped_for + step_seconds } else { 0 }
+  is_all_done = pocketed == 0 and @teacher.tea == 0 and @teacher.sip == 0
+  @napped_for = if is_all_done { @napped_for + step_seconds } else { 0 }
   if @napped_for > nap_seconds { @obey(:start_again) }
   if @gust is not none and pocketed == child_count * grains_per_child {
     (@gust, @teacher.tea) = (none, 1)
