@@ -1,5 +1,6 @@
 // How loose grains move: through the air, along the plank and down the dunes.
 import shading { Vec2, mix, random, sign, vec2 }
+import ./breeze { Breeze }
 import ./bucket { bucket_radius }
 import ./dice { Dice }
 import ./dunes { Dunes, Tone, tone_count }
@@ -10,7 +11,7 @@ import ./layout {
 import ./sand { Fate, Motion, Sand, bucket_capacity }
 import ./seesaw { Seesaw }
 
-const gravity: F32 = 460
+pub const gravity: F32 = 460
 
 // Sand runs along the plank more eagerly than it falls, so that a small tilt shows.
 const plank_pull: F32 = 1500
@@ -21,6 +22,7 @@ pub data Surroundings {
   seesaw: Seesaw,
   dampness: F32 = 0,
   bucket_x: F32? = none,
+  breeze: Breeze? = none,
   is_gusty: Bool = false,
 }
 
@@ -52,6 +54,7 @@ pub fn Flow.step(edit self, edit sand: Sand, around: Surroundings) {
   is_bucket_full = sand.bucket.size == bucket_capacity
   sand.advance(tone_for(around.seesaw), (child, edit motion, dunes) => match motion.travel {
     :homing => gust.fly_home(edit motion, edit @dice, child, around.seesaw)
+    :blown => breeze.carry(edit motion, edit @dice, dunes, around.breeze)
     :falling | :dropping => @fall(edit motion, dunes, around)
     :sliding => @slide(edit motion, around, is_bucket_full)
     :tumbling => @tumble(edit motion, dunes, around)
@@ -205,7 +208,7 @@ fn Flow.spill(edit self, edit motion: Motion) {
 // ## On the dunes
 
 // The slope that the sand will stand at, in grains for each column.
-fn repose(dampness: F32) -> F32 { mix(1.25, 5.6, dampness * dampness) }
+pub fn repose(dampness: F32) -> F32 { mix(1.25, 5.6, dampness * dampness) }
 
 // A grain skids until friction stops it, and then tumbles downhill until it finds a place to rest.
 // Each tumble takes it lower, so it can't go back and forth for ever.

@@ -7,9 +7,10 @@ import ./layout { Child, Column, child_count, grains_per_child, plank_end, plank
 
 pub const bucket_capacity = 16_000
 
-// A loose grain falls through the air, slides on the plank, tumbles down the dunes, or is homing
-// back to its toddler. Once it's falling beneath or past the plank, it's dropping, and misses it.
-pub type Travel = falling | dropping | sliding | tumbling | homing
+// A loose grain falls through the air, slides on the plank, tumbles down the dunes, is blown across
+// them by the breeze, or is homing back to its toddler. Once it's falling beneath or past the
+// plank, it's dropping, and misses it.
+pub type Travel = falling | dropping | sliding | tumbling | blown | homing
 
 pub data Motion { at: Vec2, velocity: Vec2, travel: Travel = :falling }
 pub data Grain { child: Child, motion: Motion }

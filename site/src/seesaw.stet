@@ -13,7 +13,7 @@ const tilt_scale = 1_000_000
 pub const level_height = axle_height * grains_per_unit
 
 // Sand this close to the pivot has too little leverage to prop the plank.
-const least_leverage = 90
+pub const least_leverage = 90
 
 // The pivot has a spring in it, against which this moment would hold a slope of one in one.
 const stiffness: F32 = 140_000_000
