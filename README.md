@@ -1,11 +1,10 @@
 # Nine Toddlers Full of Sand
 
-A teacher tries to hold a seesaw level while nine toddlers leak 864,000 grains of coloured sand from their boots, cuffs and hoods. The sand slides along the plank, runs into her bucket whenever her end dips, and spills into dunes. It lands pale while the toddlers are down and deep while she is, so every wobble leaves a pair of stripes. After two or three minutes the dunes prop the plank level, and she drinks her tea. The empty toddlers nap, until a gust blows every grain back into the child that it came from.
+A teacher tries to hold a seesaw level while nine toddlers leak 864,000 grains of coloured sand from their boots, cuffs and hoods. The sand slides along the plank, runs into her bucket whenever her end dips, and spills into dunes. It lands pale while the toddlers are down and deep while she is, so every wobble leaves a pair of stripes. After two or three minutes the dunes prop the plank level, and she drinks her tea. If the sand runs out first, a breeze heaps it under the heavier end for her. The empty toddlers nap, until a gust blows every grain back into the child that it came from.
 
     stet run    # serves it at http://127.0.0.1:8080, for a browser that has WebGPU
 
 ## Open questions for the owner
-- **Must the tea be drunk however it's played?** Left alone, it is. But there's only so much sand, and it can run out before a dune reaches the heavier end. That happens if the teacher sits still at 1300, two fifths of the way along her slider, or if the pivot is at 910 and all nine are tickled empty at once. The gust then starts a new afternoon. Steeper sand only makes this rarer, so a promise would take a new rule, such as a breeze that heaps the sand under the plank.
 - **Should a wobble leave a stripe if the plank never nears level?** The tone follows the tilt, and stops changing past a slope of about 1 in 16. It could follow the way the plank is swinging instead.
 
 ## What you can do
@@ -23,7 +22,8 @@ These are proved, by `stet prove --thorough`. A proof covers each step that ends
 
 - **Sand never appears or vanishes.** For each colour, the grains in its toddler, on the move, in the bucket and in the dunes always add up to 96,000 (sand.stet), and the tally that's handed to the tray comes to 864,000 (report.stet).
 - **A child gets lighter by exactly what falls out.** Each grain that a toddler loses becomes one falling grain of its colour (toddlers.stet). Without a gust, no grain goes back or is on its way back, and during one, no child gets lighter (flow.stet, world.stet). That they leak at all, how fast, and the size of a pocketful are only tested.
-- **A gust only comes when it's called or every toddler is empty,** and it ends just when they're all full (world.stet). That it does come, and does fill them, is only tested.
+- **Unless it's called, a gust only comes once every toddler and her cup are empty,** and it ends just when the toddlers are all full (world.stet). That it does come, after a nap of 25 seconds, and does fill them, is only tested.
+- **The breeze blows just when she needs it:** the toddlers have been empty for four seconds, there's tea left, the plank isn't propped level, and no gust has been called. It's aimed at whichever end is now the heavier (world.stet). It takes at most one grain from the top of a column in a step, takes none once that end's dune reaches the axle, and never takes the last prop from under either end (breeze.stet). That its grains reach the heap, and that it takes little more than the heap needs, are only tested.
 - **Every grain weighs by its distance from the pivot.** The turning force is exactly the sum of weight times distance, over the riders and each grain that's pocketed, sliding on the plank or in the bucket. Other sand adds nothing, and sand in the bucket only ever pulls the teacher's end down (balance.stet). Distances are in whole grains' widths. A sliding grain counts at the column that it's in (layout.stet, whose claim covers the CPU and not a shader), and rounding the other places is only tested.
 - **A sliding grain is always between the plank's ends** (sand.stet). A falling grain only starts to slide at the plank's surface, and always does if it comes to that from above. One that has left the plank, or is beneath it, drops past it however it swings. A sliding one only goes into the bucket when it's at the bucket, and one that's falling or tumbling never does (flow.stet, world.stet). That the teacher and each grain in the bucket weigh where they're drawn, and that a heap on the plank is no taller than its grains make it, are only tested.
 - **Each step turns the plank once, by that force,** from the sand and the pivot as the step leaves them, and the teacher as it found her. A command moves none of them until the next step (world.stet). From level and still, an end that's heavier by a million goes down, unless a dune holds it (seesaw.stet). A million is about what she adds by sliding two widths. How far and how fast the plank swings is only tested.
@@ -34,8 +34,8 @@ These are proved, by `stet prove --thorough`. A proof covers each step that ends
 The rest is only tested, by `stet test --thorough --scripts`: how grains move, what dampness does, what the teacher chooses to do, the controls, and all of the drawing.
 
 - **Random play** goes through three whole afternoons, with commands given amid tall dunes, a full bucket, a tipped one, teatime and the gust. As it goes, it looks at where the grains, the teacher and the bucket are (play.tests).
-- **That the tea gets drunk in the end** is tested in those afternoons and for eight settings of the controls. It isn't promised for every way of playing.
-- **Tests in a browser** look in the picture for the toddlers, the teacher, her cup and bucket, the plank, the stand, running sand, striped dunes and the playground, and read back the figures and some of her remarks. They also use three fingers at once, and lose the GPU in the middle of a drag. Their GPU is software, so the frame rate on a real one hasn't been measured.
+- **Wherever the controls are left, her cup is empty within two minutes** of the last toddler emptying or the last command, whichever is later. That's tested for eight settings that need the breeze, and after ten random plays. Left wholly alone, she needs no breeze.
+- **Tests in a browser** look in the picture for the toddlers, the teacher, her cup and bucket, the plank, the stand, running sand, the breeze's sand, striped dunes and the playground, and read back the figures and some of her remarks. They also use three fingers at once, and lose the GPU in the middle of a drag. Their GPU is software, so the frame rate on a real one hasn't been measured.
 
 ## Liberties
 - The pivot has a weak spring, so a small imbalance leans the plank without grounding it.
@@ -44,10 +44,11 @@ The rest is only tested, by `stet test --thorough --scripts`: how grains move, w
 - Sand also spills over the plank's side, which looks like falling through it.
 - Pocketed sand weighs at its toddler's seat, however the child leans or wriggles.
 - Only the plank meets the dunes and the ground. Legs and the bucket pass in front of them.
+- The breeze blows toward its heap from both sides, and its sand passes in front of the plank and the bucket.
 - Sand stops at the edges of the ground, and no dune grows more than 50 widths above the axle.
 - A pixel of dune covers several grains, and shows the colour that most of them have, if there is one.
 
 ## The code
-It's all in site/src. Start with world.stet, which steps everything. flow.stet and gust.stet move the grains, and toddlers.stet and teacher.stet the people. They run on the CPU, so that the grains that are proved about are the ones that are drawn. art/ draws them with the GPU, starting from art/scene.stet. There are no images: each figure is a list of ovals, slabs and arcs. app.stet, hand.stet and tray.stet are the page.
+It's all in site/src. Start with world.stet, which steps everything. flow.stet, breeze.stet and gust.stet move the grains, and toddlers.stet and teacher.stet the people. They run on the CPU, so that the grains that are proved about are the ones that are drawn. art/ draws them with the GPU, starting from art/scene.stet. There are no images: each figure is a list of ovals, slabs and arcs. app.stet, hand.stet and tray.stet are the page.
 
 The tray uses Stet's look and the browser's own sliders. Her remarks aren't widgets/toasts, since they have to follow her head and last as long as their cause does.

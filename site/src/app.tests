@@ -1,5 +1,6 @@
 import random
 import test_tabs { BrowserTab, TestColor, css, open_blank_tab, open_tab, wait }
+import ./cast { character }
 
 with test_tabs
 
@@ -300,6 +301,27 @@ test "striped dunes grow until they prop the plank level, and then the tea is dr
     .filled_by(8, k => color_at(tab, 372, 8 + k * 7))
     .filter(color => color.r > 170 and color.g < 125)
   expect reds.any(color => color.b > 85) and reds.any(color => color.b < 55)
+}
+
+// How many of 31 places along a line in front of the hedge have sand in them.
+fn sand_in_the_air(tab: BrowserTab) -> Int {
+  List.filled_by(31, k => color_at(tab, 1040 + k * 3, 120)).count(color => color.r > 130)
+}
+
+test "when the sand runs out too soon, a breeze is seen to carry it under her end" {
+  set_time_limit(40m)
+  tab = open_playground()
+  tab.click("Teacher sits still")
+  tab.type("Shift the pivot", "910")
+  tab.type("Slide the teacher", "1420")
+  for k in 0..9 * 12 { tab.click("Tickle {character(k % 9).called}") }
+  play_for(tab, 23s)
+  expect tab.is_visible("What a helpful breeze!") and sand_in_the_air(tab) >= 5
+  expect kilograms(tab) == [14.0; 9] and tally(tab)[1] > 5000 and tally(tab)[4] == 864_000
+
+  play_for(tab, 20s)
+  expect tab.is_visible("Ahh. Still warm.") and sand_in_the_air(tab) == 0
+  expect is_wood(color_at(tab, 1100, 198)) and is_wood(color_at(tab, 1550, 198))
 }
 
 test "a browser without WebGPU is told so" {

@@ -4,6 +4,7 @@ import ./world { World }
 
 pub table Remark | words: Str {
   gust           | "Oh no. Not again."
+  breeze         | "What a helpful breeze!"
   nap            | "Shh. Nobody move."
   sipping        | "Ahh. Still warm."
   finished       | "That was a lovely cup of tea."
@@ -20,6 +21,7 @@ pub table Remark | words: Str {
 pub fn remark_on(world: World) -> Remark? {
   (teacher, slope) = (world.teacher, world.seesaw.slope())
   if world.gust is not none { return :gust }
+  if world.breeze is not none { return :breeze }
   if teacher.sip > 0 { return :sipping }
   if world.toddlers.all(toddler => toddler.drowsiness == 1) { return :nap }
   if teacher.tip > 0 { return :emptying }

@@ -1,5 +1,6 @@
 // The whole playground, moved on one step at a time. It holds nothing that's on the GPU.
 import ./balance { child_weight, turning_force }
+import ./breeze { Breeze }
 import ./dice { Dice }
 import ./flow { Flow, Surroundings, tone_for }
 import ./gust { Gust }
@@ -13,6 +14,9 @@ import ./toddlers { Toddler }
 
 // Once the toddlers and her cup are empty, they nap for this long, and the gust comes by itself.
 const nap_seconds: F32 = 25
+
+// The breeze gives the last of the toddlers' sand four seconds to land.
+const landing_steps = 240
 
 pub type Percent = Int where 0 <= it <= 100
 
@@ -36,7 +40,9 @@ pub type World {
   pub readonly teacher: Teacher = Teacher {},
   pub readonly dampness: F32,
   pub readonly wishes: Wishes,
+  pub readonly breeze: Breeze? = none,
   pub readonly gust: Gust? = none,
+  steps_empty: Int = 0,
   napped_for: F32 = 0,
   steps: Int = 0,
   flow: Flow,
@@ -45,8 +51,15 @@ pub type World {
   // Only a gust sends grains back to their toddlers.
   claim @gust is not none or @sand.is_windless()
 
+  // The breeze only blows while she can't get her tea without it.
+  claim @breeze is none or (@gust is none and is_tea_stranded(@sand, @teacher, @seesaw))
+
   // Each toddler leaks its own sand.
   claim @toddlers.size == child_count and every k, toddler in @toddlers { toddler.child == k }
+
+spec fn is_tea_stranded(sand: Sand, teacher: Teacher, seesaw: Seesaw) -> Bool {
+  sand.pockets.sum() == 0 and teacher.tea > 0 and not seesaw.is_propped_level()
+}
 
 pub fn World.new(seed: u32) -> World {
   wishes = Wishes {}
@@ -82,7 +95,7 @@ pub fn World.obey(edit self, command: Command) {
     :dampen(percent) => @wishes.dampness = percent
     :empty_bucket => @teacher.is_emptying = true
     :sit_still(sits_still) => @wishes.sits_still = sits_still
-    :start_again => @gust = @gust else Gust {}
+    :start_again => (@breeze, @gust) = (none, @gust else Gust {})
   }
 }
 
@@ -131,10 +144,21 @@ pub fn World.step(edit self) {
 
   claim if old @gust is not none { (@gust is none) == (@sand.pockets.sum() == 864_000) }
 
+  // Once the toddlers have been empty for four seconds, the breeze blows whenever she needs it, and
+  // toward whichever end is now the heavier.
+  claim @steps_empty
+    == if @gust is none and @sand.pockets.sum() == 0 { old @steps_empty + 1 } else { 0 }
+  claim (@breeze is not none) == (@steps_empty > 240 and is_tea_stranded(@sand, @teacher, @seesaw))
+  claim if @breeze is some(breeze) {
+    (breeze.crest < @seesaw.pivot)
+      == (turning_force(@sand, @seesaw.pivot, (old @teacher).perch(), @teacher.tip) < 0)
+  }
+
+  breeze = @breeze.take()
   @steps += 1
   @seesaw.pivot += (@wishes.pivot - @seesaw.pivot).clamp(-4, 4)
   @dampness += (F32(@wishes.dampness) / 100 - @dampness).clamp(-0.01, 0.01)
-  @move_sand()
+  @move_sand(breeze)
 
   moment = balance.moment(@sand, @seesaw.pivot, @teacher.perch(), @teacher.tip)
   unturned = @seesaw
@@ -143,6 +167,7 @@ pub fn World.step(edit self) {
   @teacher.shuffle(lean_of(moment), @seesaw, @wishes.sits_still)
   @teacher.mind_tea(@seesaw)
   @mind_nap()
+  @mind_breeze(moment)
 }
 
 spec fn turned(before: Seesaw, pivot: Pivot, sand: Sand, teacher: Perch, tip: F32) -> Seesaw {
@@ -166,7 +191,15 @@ fn World.mind_nap(edit self) {
   }
 }
 
-fn World.move_sand(edit self) {
+fn World.mind_breeze(edit self, moment: Int) {
+  @steps_empty = if @gust is none and @sand.pockets.sum() == 0 { @steps_empty + 1 } else { 0 }
+  if @steps_empty > landing_steps and @teacher.tea > 0 and not @seesaw.is_propped_level() {
+    @breeze = Breeze(@sand.dunes.heights, @seesaw.pivot, moment)
+  }
+}
+
+fn World.move_sand(edit self, breeze: Breeze?) {
+  proved require @breeze is none
   claim identical(@seesaw, old @seesaw) and (@gust is none) == (old @gust is none)
   claim identical(@teacher.x, old @teacher.x) and identical(@teacher.tea, old @teacher.tea)
   claim every child in 0..child_count {
@@ -206,6 +239,9 @@ fn World.move_sand(edit self) {
     seesaw: @seesaw,
     dampness: @dampness,
     bucket_x,
+    breeze,
     is_gusty: @gust is not none,
   })
+
+  if breeze is some(blowing) { blowing.blow(edit @sand, edit @dice, @dampness) }
 }

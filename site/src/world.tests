@@ -1,3 +1,5 @@
+import ./report { Report }
+
 test "left alone, the plank wobbles until the dunes prop it level and the tea is drunk" {
   set_time_limit(20m)
   var world = World(1), wobbles = 0, fullest_bucket = 0
@@ -154,4 +156,56 @@ test "she gets her tea though all nine are tickled empty at once" {
   for k in 0..9 * 12 { world.obey(:tickle(k % 9)) }
   run_until(edit world, 16, is_empty)
   expect_tea_and_then_gust(edit world)
+}
+
+fn blown_grains(world: World) -> Int {
+  world.sand.loose.count(grain => grain.motion.travel == :blown)
+}
+
+// She sits still at 1300, and the breeze has been blowing toward her for a second.
+fn breezy_afternoon() -> World {
+  var world = afternoon_with([:sit_still(true), :slide_teacher(1300)])
+  run_until(edit world, 210, is_empty)
+  run_until(edit world, 5, now => now.breeze is not none)
+  run_for(edit world, 1)
+  expect blown_grains(world) > 1000 and (world.breeze?.crest else 0) > 855
+  world
+}
+
+test "the breeze follows when the toddlers' end becomes the heavier, and gives them no sand" {
+  set_time_limit(20m)
+  var world = breezy_afternoon(), has_turned = false
+  world.obey(:slide_teacher(1150))
+  for _ in 0..120 * 60 {
+    if world.teacher.tea == 0 { break }
+    world.step()
+    has_turned = has_turned or (world.breeze?.crest else 855) < 855
+    report = Report(world)
+    expect report.tally.total() == 864_000
+      and report.children.all(child => child.kilograms == "14.0")
+  }
+
+  expect has_turned and world.teacher.tea == 0 and world.breeze is none
+}
+
+test "starting again stops the breeze, and the next afternoon begins without it" {
+  set_time_limit(20m)
+  var world = breezy_afternoon()
+  world.obey(:start_again)
+  world.step()
+  expect world.breeze is none and blown_grains(world) == 0
+
+  run_until(edit world, 45, now => now.gust is none or now.breeze is not none)
+  expect world.sand.pockets == [96_000; 9] and world.teacher.tea == 1
+  run_for(edit world, 6)
+  expect world.breeze is none and blown_grains(world) == 0
+}
+
+test "left alone, she has her tea with no breeze, and the gust comes at 226 seconds" {
+  set_time_limit(20m)
+  var world = World(1)
+  run_until(edit world, 210, now => now.teacher.tea == 0 or now.breeze is not none)
+  expect world.teacher.tea == 0 and not is_empty(world)
+  run_until(edit world, 120, now => now.gust is not none or now.breeze is not none)
+  expect world.breeze is none and world.time().round() == 226
 }
