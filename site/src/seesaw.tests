@@ -46,3 +46,16 @@ test "a dune has to be under the plank, and at least 90 from the pivot, to prop 
   seesaw = settled(if column < 860 { -9_000_000 } else { 9_000_000 }, heights)
   expect seesaw.is_propped_level() == (column is 360 | 770 | 950 | 1560)
 }
+
+// The plank swings from `tilt` until it stops, and then a dune grows under its heavier end.
+fn is_propped_after_stopping(tilt: Int, moment: Int) -> Bool {
+  var seesaw = Seesaw { pivot: 860, tilt }, heights = bare_ground()
+  for _ in 0..30 * 60 { seesaw.step(moment, heights, 1.0 / 60.0) }
+  heights[if moment < 0 { 500 } else { 1200 }] = level_height
+  for _ in 0..10 * 60 { seesaw.step(moment, heights, 1.0 / 60.0) }
+  seesaw.is_propped_level()
+}
+
+test "a plank that has stopped with its ends in balance can still be propped" {
+  expect is_propped_after_stopping(each(-100_000, 100_000), 0)
+}
