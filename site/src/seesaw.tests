@@ -59,3 +59,13 @@ fn is_propped_after_stopping(tilt: Int, moment: Int) -> Bool {
 test "a plank that has stopped with its ends in balance can still be propped" {
   expect is_propped_after_stopping(each(-100_000, 100_000), 0)
 }
+
+type Tilt = Int where -250_000 <= it <= 250_000
+
+test "however slightly an end is the heavier, the plank comes to rest on a dune under it" (
+  tilt: Tilt,
+  moment: i16,
+) {
+  set_time_limit(5m)
+  expect is_propped_after_stopping(tilt, moment)
+}
