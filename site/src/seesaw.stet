@@ -111,13 +111,24 @@ pub fn Seesaw.step(edit self, moment: Int, heights: [Height], seconds: F32) {
   }
 
   @spin += ((lean_of(moment) - @slope()) * liveliness - @spin * friction) * seconds
-  wanted = @tilt + (@spin * seconds * tilt_scale).to_int_clamped(-tilt_scale, tilt_scale)
+  turn = (@spin * seconds * tilt_scale).to_int_clamped(-tilt_scale, tilt_scale)
+  prove if old @tilt == 0 and old @spin == 0 and 0.016 <= seconds <= 1 {
+    (if moment >= 1_000_000 { turn > 0 }) and (if moment <= -1_000_000 { turn < 0 })
+  }
+
+  wanted = if turn == 0 and @is_a_hair_short(moment) { 0 } else { @tilt + turn }
   room = leeway(heights, @pivot)
   @tilt = wanted.clamp(room.least, room.most)
   @is_resting = (@tilt == room.least and moment <= 0) or (@tilt == room.most and moment >= 0)
   if F32(wanted - @tilt) * @spin > 0 {
     @spin = if @spin.abs() > 0.03 { @spin * -bounce } else { 0 }
   }
+}
+
+// A turn of less than a millionth is lost, so the heavier end can stall just above level. It has to
+// be helped the rest of the way, or a dune under it could never prop it.
+fn Seesaw.is_a_hair_short(self, moment: Int) -> Bool {
+  (-40 <= @tilt < 0 and moment >= 0) or (0 < @tilt <= 40 and moment <= 0)
 }
 
 // How many grains a column has room for. Firm sand packs in and lifts the plank, and the rest has
