@@ -1,3 +1,5 @@
+import ./dunes { Tone }
+import ./helpers { tone_range, tones_landed }
 import ./report { Report }
 
 test "left alone, the plank wobbles until the dunes prop it level and the tea is drunk" {
@@ -208,4 +210,59 @@ test "left alone, she has her tea with no breeze, and the gust comes at 226 seco
   expect world.teacher.tea == 0 and not is_empty(world)
   run_until(edit world, 120, now => now.gust is not none or now.breeze is not none)
   expect world.breeze is none and world.time().round() == 226
+}
+
+// The plank's tilt at each step, and the tones that landed in it.
+data Record { tilts: List<Int> = [], tones: List<Set<Tone>> = [] }
+
+fn Record.step(edit self, edit world: World) {
+  heights = world.sand.dunes.heights.map(height => Int(height))
+  world.step()
+  @tilts.push(world.seesaw.tilt)
+  @tones.push(tones_landed(world.sand.dunes, heights))
+}
+
+// The tones' range in the shortest wobble that turns back at this step, if any does.
+fn Record.wobble_at(self, turn: Int) -> Int? {
+  way = try [1, -1].first_where(
+    way => @leg(turn, -1, way) is not none and @leg(turn, 1, way) is not none
+  )
+  tone_range(@tones[try @leg(turn, -1, way)..=try @leg(turn, 1, way)])
+}
+
+// The nearest step, one to five seconds earlier or later, whose slope differs by 0.05 this way.
+fn Record.leg(self, turn: Int, later: Int, way: Int) -> Int? {
+  for gap in 60..=300 {
+    step = turn + gap * later
+    if (try @tilts.get(step) - @tilts[turn]) * way >= 50_000 { return step }
+  }
+
+  none
+}
+
+test "sliding her to and fro leaves stripes, though the plank never nears level" {
+  set_time_limit(20m)
+  (near, far, wobbles_until) = each((1340, 1385, 32), (1475, 1520, 12))
+  var world = afternoon_with([:sit_still(true)]), record = Record {}
+  for swing in 0..8 {
+    world.obey(:slide_teacher(if swing % 2 == 0 { near } else { far }))
+    for _ in 0..4 * 60 { record.step(edit world) }
+  }
+
+  for start in 4 * 60..=(wobbles_until - 8) * 60 {
+    expect tone_range(record.tones[start..start + 8 * 60]) >= 5
+  }
+
+  wobbles =
+    List.filled_by(28 * 60, step => record.wobble_at(4 * 60 + step)).filter_map(range => range)
+  expect wobbles.size > 100 and wobbles.all(range => range >= 5)
+}
+
+test "a plank that the dunes have propped level lays one even tone" {
+  set_time_limit(20m)
+  var world = afternoon_with([:sit_still(true), :slide_teacher(1150)]), record = Record {}
+  run_until(edit world, 180, now => now.seesaw.is_propped_level())
+  run_for(edit world, 10)
+  while not is_empty(world) { record.step(edit world) }
+  expect record.tones.size > 60 * 60 and tone_range(record.tones) == 0
 }
