@@ -1,5 +1,6 @@
 import ./balance { moment }
-import ./dunes { row_count, tone_of }
+import ./dunes { Tone, row_count, tone_of }
+import ./helpers { tone_range, tones_landed }
 import ./seesaw { level_height }
 
 fn leaning(tilt: Int) -> Seesaw { Seesaw { pivot: 860, tilt } }
@@ -128,6 +129,58 @@ test "a wobble leaves a pale stripe under a deep one" {
   pour(edit sand, vec2(180, 200), 2000, Surroundings { seesaw: leaning(100_000) })
   column = sand.dunes.cells[180 * row_count..]
   expect tone_of(column[0]) == 0 and tone_of(column[sand.dunes.heights[180] - 1]) == 15
+}
+
+// Swings the plank evenly between two tilts while sand trickles onto the ground, and gives the
+// tones that landed in each step.
+fn swing(edit flow: Flow, edit sand: Sand, from: Int, to: Int, steps: Int) -> List<Set<Tone>> {
+  var tones = List<Set<Tone>>()
+  for step in 1..=steps {
+    heights = sand.dunes.heights[..300].map(height => Int(height))
+    for k in 0..6 {
+      sand.leak(0, Motion { at: vec2(F32(100 + k * 20), 0), velocity: Vec2.zero() })
+    }
+
+    flow.step(edit sand, Surroundings { seesaw: leaning(from + (to - from) * step / steps) })
+    tones.push(tones_landed(sand.dunes, heights))
+  }
+
+  tones
+}
+
+type Tilt = Int where -400_000 <= it <= 400_000
+type Wobble = Int where 50_000 <= it <= 200_000
+type Leg = Int where 60 <= it <= 300
+
+test "any wobble, at any tilt and after any swing, shows in the sand that lands during it" (
+  earlier: Tilt,
+  start: Tilt,
+  size: Wobble,
+  is_hers_first: Bool,
+  legs: [Leg; 2],
+) {
+  set_time_limit(10m)
+  var flow = Flow(1), sand = Sand()
+  turn = if is_hers_first { start + size } else { start - size }
+  _ = swing(edit flow, edit sand, earlier, start, 60)
+  out = swing(edit flow, edit sand, start, turn, legs[0])
+  back = swing(edit flow, edit sand, turn, start, legs[1])
+  expect tone_range(out + back) >= 5
+
+  // The sand is deeper at the end of her dip than at the end of theirs.
+  (turned, ended) = (out[legs[0] - 1], back[legs[1] - 1])
+  expect turned.all(first => ended.all(last => if is_hers_first {
+    first > last
+  } else {
+    first < last
+  }))
+}
+
+test "ten seconds after any swing, a still plank lays one even tone" (earlier: Tilt, tilt: Tilt) {
+  set_time_limit(10m)
+  var flow = Flow(1), sand = Sand()
+  _ = swing(edit flow, edit sand, earlier, tilt, 60)
+  expect tone_range(swing(edit flow, edit sand, tilt, tilt, 12 * 60)[10 * 60..]) == 0
 }
 
 test "the further the teacher's end is down, the deeper the tone, and every tone is used" {

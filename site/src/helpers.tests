@@ -1,10 +1,10 @@
 import ./dunes { Dunes, Tone, row_count, tone_of }
 
-// The tones of the grains that have landed since the dunes had these heights.
+// The tones of the grains that have landed since the first columns had these heights.
 pub fn tones_landed(dunes: Dunes, heights_before: [Int]) -> Set<Tone> {
   var tones = Set<Tone>()
-  for column, height in dunes.heights {
-    for row in heights_before[column]..height { tones.add(tone_of(dunes.cells[column * row_count + row])) }
+  for column, before in heights_before {
+    for row in before..dunes.heights[column] { tones.add(tone_of(dunes.cells[column * row_count + row])) }
   }
 
   tones
