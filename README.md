@@ -1,11 +1,8 @@
 # Nine Toddlers Full of Sand
 
-A teacher tries to hold a seesaw level while nine toddlers leak 864,000 grains of coloured sand from their boots, cuffs and hoods. The sand slides along the plank, runs into her bucket whenever her end dips, and spills into dunes. It lands pale while the toddlers are down and deep while she is, so every wobble leaves a pair of stripes. After two or three minutes the dunes prop the plank level, and she drinks her tea. If the sand runs out first, a breeze heaps it under the heavier end for her. The empty toddlers nap, until a gust blows every grain back into the child that it came from.
+A teacher tries to hold a seesaw level while nine toddlers leak 864,000 grains of coloured sand from their boots, cuffs and hoods. The sand slides along the plank, runs into her bucket whenever her end dips, and spills into dunes. It lands pale as the toddlers' end dips and deep as hers does, so every wobble leaves a pair of stripes. After two or three minutes the dunes prop the plank level, and she drinks her tea. If the sand runs out first, a breeze heaps it under the heavier end for her. The empty toddlers nap, until a gust blows every grain back into the child that it came from.
 
     stet run    # serves it at http://127.0.0.1:8080, for a browser that has WebGPU
-
-## Open questions for the owner
-- **Should a wobble leave a stripe if the plank never nears level?** The tone follows the tilt, and stops changing past a slope of about 1 in 16. It could follow the way the plank is swinging instead.
 
 ## What you can do
 - **Tickle a toddler** to release a pocketful, which is a kilogram. Run a finger along the row to get them all.
@@ -29,7 +26,9 @@ These are proved, by `stet prove --thorough`. A proof covers each step that ends
 - **Each step turns the plank once, by that force,** from the sand and the pivot as the step leaves them, and the teacher as it found her. A command moves none of them until the next step (world.stet). From level and still, an end that's heavier by a million goes down, unless a dune holds it (seesaw.stet). A million is about what she adds by sliding two widths. How far and how fast the plank swings is only tested.
 - **The plank never ends a step sunk into the ground or a dune** (world.stet), and the dunes never block it from coming level (seesaw.stet). That leaves out sand that's higher than the axle or within 90 widths of the pivot. The plank can swing into that sand, and has pushed it aside a step later (world.stet).
 - **Tea is only drunk while the plank is exactly level, with a dune under its heavier end.** That dune is as tall as the axle, and at least 90 widths from the pivot. Drinking never adds to it (teacher.stet), and at any other time its only change is a refill when a gust ends (world.stet).
-- **Dunes have no holes and no floating grains, and they keep their stripes.** A grain lands on top with its colour and tone, and changes none below it (dunes.stet). A tumbling grain only settles on the column that it's over (flow.stet). In a step with no gust, each grain in a dune stays as it is or comes off the top, and each new one has the tone for the plank's tilt (world.stet). Which tone goes with which tilt, and that a dune at rest doesn't crumble, are only tested.
+- **Dunes have no holes and no floating grains, and they keep their stripes.** A grain lands on top with its colour and tone, and changes none below it (dunes.stet). A tumbling grain only settles on the column that it's over (flow.stet). In a step with no gust, each grain in a dune stays as it is or comes off the top, and each new one has that step's tone (world.stet). That a dune at rest doesn't crumble is only tested.
+- **Every wobble shows, however far from level it is.** If the slope changes by 0.05 or more and comes back, taking up to five seconds each way, the tone for landing sand ranges over at least a third of the way from palest to deepest. While an end dips by 0.006 a second or more, the tone only moves that end's way, which is paler for the toddlers' and deeper for hers (shade.stet). The tone follows the plank once in each step (world.stet). That sand does land meanwhile, and that an afternoon left alone has bold, clean stripes, are only tested.
+- **A plank that has been still for ten seconds lays one even tone,** which depends on nothing but its tilt (shade.stet). That it's deeper the further her end is down is only tested.
 
 The rest is only tested, by `stet test --thorough --scripts`: how grains move, what dampness does, what the teacher chooses to do, the controls, and all of the drawing.
 
@@ -40,6 +39,7 @@ The rest is only tested, by `stet test --thorough --scripts`: how grains move, w
 ## Liberties
 - The pivot has a weak spring, so a small imbalance leans the plank without grounding it.
 - Sand that gathers under the low end lifts it.
+- A plank that stalls with its heavier end a few millionths above level is helped the rest of the way.
 - Sand runs along the plank more eagerly than gravity would pull it.
 - Sand also spills over the plank's side, which looks like falling through it.
 - Pocketed sand weighs at its toddler's seat, however the child leans or wriggles.
@@ -49,6 +49,6 @@ The rest is only tested, by `stet test --thorough --scripts`: how grains move, w
 - A pixel of dune covers several grains, and shows the colour that most of them have, if there is one.
 
 ## The code
-It's all in site/src. Start with world.stet, which steps everything. flow.stet, breeze.stet and gust.stet move the grains, and toddlers.stet and teacher.stet the people. They run on the CPU, so that the grains that are proved about are the ones that are drawn. art/ draws them with the GPU, starting from art/scene.stet. There are no images: each figure is a list of ovals, slabs and arcs. app.stet, hand.stet and tray.stet are the page.
+It's all in site/src. Start with world.stet, which steps everything. flow.stet, breeze.stet and gust.stet move the grains, and toddlers.stet and teacher.stet the people. shade.stet gives the grains their tone. They run on the CPU, so that the grains that are proved about are the ones that are drawn. art/ draws them with the GPU, starting from art/scene.stet. There are no images: each figure is a list of ovals, slabs and arcs. app.stet, hand.stet and tray.stet are the page.
 
 The tray uses Stet's look and the browser's own sliders. Her remarks aren't widgets/toasts, since they have to follow her head and last as long as their cause does.

@@ -303,6 +303,22 @@ test "striped dunes grow until they prop the plank level, and then the tea is dr
   expect reds.any(color => color.b > 85) and reds.any(color => color.b < 55)
 }
 
+test "wobbles that never near level are seen as stripes" {
+  set_time_limit(20m)
+  tab = open_playground()
+  tab.click("Teacher sits still")
+  for swing in 0..8 {
+    tab.type("Slide the teacher", if swing % 2 == 0 { "1340" } else { "1385" })
+    wait(4s)
+  }
+
+  // Winnie's dune has both pale and deep stripes of her pink.
+  play_for(tab, 0s)
+  pinks =
+    List.filled_by(16, k => color_at(tab, 1035, 1 + k)).filter(color => color.r > 200 > color.b)
+  expect pinks.any(color => color.g > 105) and pinks.any(color => color.g < 70)
+}
+
 // How many of 31 places along a line in front of the hedge have sand in them.
 fn sand_in_the_air(tab: BrowserTab) -> Int {
   List.filled_by(31, k => color_at(tab, 1040 + k * 3, 120)).count(color => color.r > 130)

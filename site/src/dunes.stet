@@ -5,7 +5,7 @@ import ./layout { Child, Column, child_count, column_count }
 pub const row_count = 960
 pub const tone_count = 16
 
-// How the plank was leaning when a grain landed, from toddlers down to teacher down.
+// How the plank was swinging when a grain landed, from the toddlers dipping to the teacher dipping.
 pub type Tone = Int where 0 <= it < tone_count
 pub type Height = Int where 0 <= it <= row_count
 

@@ -3,13 +3,14 @@ import shading { Vec2, mix, random, sign, vec2 }
 import ./breeze { Breeze }
 import ./bucket { bucket_radius }
 import ./dice { Dice }
-import ./dunes { Dunes, Tone, tone_count }
+import ./dunes { Dunes }
 import ./gust
 import ./layout {
   Column, column_at, column_count, grains_per_unit, plank_end, plank_start, step_seconds,
 }
 import ./sand { Fate, Motion, Sand, bucket_capacity }
 import ./seesaw { Seesaw }
+import ./shade { Shade }
 
 pub const gravity: F32 = 460
 
@@ -28,16 +29,23 @@ pub data Surroundings {
 
 // `depths` counts the grains on each column of the plank, and `banks` is the slope of those heaps.
 // `last_seesaw` is the plank that the grains met a step ago.
-pub type Flow { dice: Dice, depths: List<F32>, banks: List<F32>, last_seesaw: Seesaw }
+pub type Flow {
+  dice: Dice,
+  depths: List<F32>,
+  banks: List<F32>,
+  last_seesaw: Seesaw,
+  pub readonly shade: Shade,
+}
 
 pub fn Flow.new(seed: u32) -> Flow {
   flat = List.filled(column_count, F32(0))
   level = Seesaw { pivot: layout.first_pivot }
-  Flow { dice: Dice { seed }, depths: flat, banks: flat, last_seesaw: level }
+  Flow { dice: Dice { seed }, depths: flat, banks: flat, last_seesaw: level, shade: Shade() }
 }
 
 pub fn Flow.step(edit self, edit sand: Sand, around: Surroundings) {
-  claim sand.dunes.keep_stripes_of(old sand.dunes, tone_for(around.seesaw))
+  claim @shade == (old @shade).following(around.seesaw)
+  claim sand.dunes.keep_stripes_of(old sand.dunes, @shade.tone())
   claim every column in 0..column_count {
     sand.dunes.heights[column] <= around.seesaw.ceiling(column)
   }
@@ -50,9 +58,10 @@ pub fn Flow.step(edit self, edit sand: Sand, around: Surroundings) {
     sand.is_windless() and sand.pockets == old sand.pockets
   }
 
+  @shade = @shade.following(around.seesaw)
   @measure_heaps()
   is_bucket_full = sand.bucket.size == bucket_capacity
-  sand.advance(tone_for(around.seesaw), (child, edit motion, dunes) => match motion.travel {
+  sand.advance(@shade.tone(), (child, edit motion, dunes) => match motion.travel {
     :homing => gust.fly_home(edit motion, edit @dice, child, around.seesaw)
     :blown => breeze.carry(edit motion, edit @dice, dunes, around.breeze)
     :falling | :dropping => @fall(edit motion, dunes, around)
@@ -62,12 +71,6 @@ pub fn Flow.step(edit self, edit sand: Sand, around: Surroundings) {
 
   @crumble(edit sand, around)
   @last_seesaw = around.seesaw
-}
-
-// Sand lands pale while the toddlers are down and deep while the teacher is, so that each wobble
-// leaves a pair of stripes even in a dune of one color.
-pub fn tone_for(seesaw: Seesaw) -> Tone {
-  (((seesaw.slope() * 22).tanh() + 1) * tone_count / 2).to_int_clamped(0, tone_count - 1)
 }
 
 // Friction takes `loss` from a speed, but never reverses it.

@@ -183,15 +183,6 @@ test "ten seconds after any swing, a still plank lays one even tone" (earlier: T
   expect tone_range(swing(edit flow, edit sand, tilt, tilt, 12 * 60)[10 * 60..]) == 0
 }
 
-test "the further the teacher's end is down, the deeper the tone, and every tone is used" {
-  tones = List.filled_by(2001, k => tone_for(leaning((k - 1000) * 1000)))
-  expect tones == tones.sorted() and Set.of(tones).size == 16
-  expect tone_for(leaning(0)) == 8
-
-  // Even a small wobble shows.
-  expect tone_for(leaning(-30_000)) <= 3 and tone_for(leaning(30_000)) >= 12
-}
-
 test "a dune that has come to rest keeps its stripes, however the plank leans" {
   var sand = Sand()
   pour(edit sand, vec2(180, 200), 1000, Surroundings { seesaw: leaning(-100_000) })

@@ -4,7 +4,9 @@ import ./dunes { Dunes, Tone, row_count, tone_of }
 pub fn tones_landed(dunes: Dunes, heights_before: [Int]) -> Set<Tone> {
   var tones = Set<Tone>()
   for column, before in heights_before {
-    for row in before..dunes.heights[column] { tones.add(tone_of(dunes.cells[column * row_count + row])) }
+    for row in before..dunes.heights[column] {
+      tones.add(tone_of(dunes.cells[column * row_count + row]))
+    }
   }
 
   tones

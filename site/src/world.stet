@@ -2,7 +2,7 @@
 import ./balance { child_weight, turning_force }
 import ./breeze { Breeze }
 import ./dice { Dice }
-import ./flow { Flow, Surroundings, tone_for }
+import ./flow { Flow, Surroundings }
 import ./gust { Gust }
 import ./layout {
   Child, Perch, Pivot, child_count, grains_per_child, plank_end, plank_start, step_seconds,
@@ -108,9 +108,10 @@ pub fn World.step(edit self) {
   }
 
   // Until the gust, a grain in a dune keeps its place, color and tone unless it tumbles off the
-  // top, and one that lands takes its tone from the plank's tilt.
+  // top, and one that lands takes its tone from the shade, which follows the plank once a step.
+  claim @flow.shade == (old @flow.shade).following(old @seesaw)
   claim if old @gust is none {
-    @sand.dunes.keep_stripes_of(old @sand.dunes, tone_for(old @seesaw))
+    @sand.dunes.keep_stripes_of(old @sand.dunes, @flow.shade.tone())
   }
 
   // The plank is turned once, by the sand, the bucket and the pivot as they now are, and by the
@@ -207,8 +208,9 @@ fn World.move_sand(edit self, breeze: Breeze?) {
     if @gust is none { lost >= 0 } else { lost <= 0 }
   }
 
+  claim @flow.shade == (old @flow.shade).following(@seesaw)
   claim if @gust is none {
-    @sand.dunes.keep_stripes_of(old @sand.dunes, tone_for(@seesaw))
+    @sand.dunes.keep_stripes_of(old @sand.dunes, @flow.shade.tone())
   }
 
   claim every column in 0..layout.column_count {

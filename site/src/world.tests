@@ -266,3 +266,17 @@ test "a plank that the dunes have propped level lays one even tone" {
   while not is_empty(world) { record.step(edit world) }
   expect record.tones.size > 60 * 60 and tone_range(record.tones) == 0
 }
+
+test "left alone, the stripes run from palest to deepest, a pair to each swing, with little blur" {
+  set_time_limit(20m)
+  var world = World(1), record = Record {}
+  for _ in 0..120 * 60 { record.step(edit world) }
+
+  // The plank swings eight and a half times in those two minutes.
+  bold = record.tones.filter(tones => tones.any(tone => tone <= 1 or tone >= 14))
+  are_deep = bold.map(tones => tones.any(tone => tone >= 14))
+  expect 16
+    <= List.filled_by(bold.size - 1, k => are_deep[k] != are_deep[k + 1]).count(it => it)
+    <= 18
+  expect bold.size > record.tones.size * 2 / 3
+}
