@@ -20,7 +20,7 @@ These are proved, by `stet prove --thorough`. A proof covers each step that ends
 - **Sand never appears or vanishes.** For each colour, the grains in its toddler, on the move, in the bucket and in the dunes always add up to 96,000 (sand.stet), and the tally that's handed to the tray comes to 864,000 (report.stet).
 - **A child gets lighter by exactly what falls out.** Each grain that a toddler loses becomes one falling grain of its colour (toddlers.stet). Without a gust, no grain goes back or is on its way back, and during one, no child gets lighter (flow.stet, world.stet). That they leak at all, how fast, and the size of a pocketful are only tested.
 - **Unless it's called, a gust only comes once every toddler and her cup are empty,** and it ends just when the toddlers are all full (world.stet). That it does come, after a nap of 25 seconds, and does fill them, is only tested.
-- **The breeze blows just when she needs it:** the toddlers have been empty for four seconds, there's tea left, the plank isn't propped level, and no gust has been called. It's aimed at whichever end is now the heavier (world.stet). It takes at most one grain from the top of a column in a step, takes none once that end's dune reaches the axle, and never takes the last prop from under either end (breeze.stet). That its grains reach the heap, and that it takes little more than the heap needs, are only tested.
+- **The breeze blows just when she needs it:** the toddlers have been empty for four seconds, there's tea left, the plank isn't propped level, and no gust has been called. It's aimed at whichever end is now the heavier (world.stet). It takes at most one grain from the top of a column in a step, takes none once that end's tallest dune reaches the axle, and only takes from the crest of either end's tallest dune while that's above the axle (breeze.stet). That its grains reach the heap, and that it takes little more than the heap needs, are only tested.
 - **Every grain weighs by its distance from the pivot.** The turning force is exactly the sum of weight times distance, over the riders and each grain that's pocketed, sliding on the plank or in the bucket. Other sand adds nothing, and sand in the bucket only ever pulls the teacher's end down (balance.stet). Distances are in whole grains' widths. A sliding grain counts at the column that it's in (layout.stet, whose claim covers the CPU and not a shader), and rounding the other places is only tested.
 - **A sliding grain is always between the plank's ends** (sand.stet). A falling grain only starts to slide at the plank's surface, and always does if it comes to that from above. One that has left the plank, or is beneath it, drops past it however it swings. A sliding one only goes into the bucket when it's at the bucket, and one that's falling or tumbling never does (flow.stet, world.stet). That the teacher and each grain in the bucket weigh where they're drawn, and that a heap on the plank is no taller than its grains make it, are only tested.
 - **Each step turns the plank once, by that force,** from the sand and the pivot as the step leaves them, and the teacher as it found her. A command moves none of them until the next step (world.stet). From level and still, an end that's heavier by a million goes down, unless a dune holds it (seesaw.stet). A million is about what she adds by sliding two widths. How far and how fast the plank swings is only tested.

@@ -30,6 +30,14 @@ pub fn Breeze.new(heights: [Height], pivot: Pivot, moment: Int) -> Breeze {
     (heights[result.crest] >= level_height) == is_heavier_end_on_dune(heights, pivot, moment)
   }
 
+  // Whatever could prop either end is no taller than that end's crest.
+  claim every column in plank_start..=plank_end {
+    is_under_heavier_end = (column < pivot) == (moment < 0)
+    crest = if is_under_heavier_end { result.crest } else { result.other_crest }
+    (column - pivot).abs() < 90
+      or ((crest < pivot) == (column < pivot) and heights[column] <= heights[crest])
+  }
+
   theirs = tallest(heights, plank_start, pivot - least_leverage)
   hers = tallest(heights, pivot + least_leverage, plank_end)
   if moment < 0 {
