@@ -11,8 +11,22 @@ A teacher tries to hold a seesaw level while nine toddlers leak 864,000 grains o
 - **Dampen the sand.** Damp sand leaks slowly, clings to the plank and builds spires, which slump when they dry.
 - **Press the bucket** to tip it out. She does that herself when it overflows.
 - **Start again** calls the gust early.
+- **Turn on "Wriggly toddlers"** for a harder afternoon.
 
-All of these are also in the tray below the picture, where a keyboard can reach them. On a touch screen, each finger can do one of them.
+All of these are in the tray below the picture, where a keyboard can reach them. On a touch screen, each finger can do one of them.
+
+## The game
+**The tea slops.** Her cup holds 250 ml. While the slope is beyond 0.05 either way, it loses 2 ml a second for each 0.1 beyond, but never slops below 50 ml. Drops fall, the spirit level warns you, and she complains, in turns with whatever else she has to say. Tea weighs nothing and wets nothing. She drinks 250 ml in 16 seconds, once a dune has propped the plank level.
+
+**Time held level** is counted while the slope is within 0.05, the plank isn't resting on sand or ground, some toddler has sand, and there's tea left.
+
+**Wriggly toddlers** scoot along the plank together, once every 8 to 14 seconds, counted from the switch going on and then from the start of each scoot. They show which way for a second and a half first. They go at 8 widths a second, to a place at least 10 widths away and within 20 of their usual seats, and they weigh, leak and are tickled there. No scoot begins while the plank is propped level or once they're all empty, and one that was put off gets a whole new warning. When the switch goes off or the gust is called, they set off home at once, even on a propped plank.
+
+**The report card** comes as she finishes her cup. The score is the millilitres drunk plus the whole seconds held level, and earns one star, two from 270, or three from 360. The card stays until you close it or the next afternoon begins.
+
+**Best scores** are kept in the browser, one for calm afternoons and one for wriggly. An afternoon is wriggly only if the switch was on from ten seconds in until the last sip. The first score of each kind is a new best, and a tie isn't. If they can't be read, the page opens with none, and if they can't be saved, they last until it's closed.
+
+**Once the gust is called,** nothing more is spilt, counted or scored, though she may go on drinking. The next afternoon begins when it ends, with 250 ml and no seconds.
 
 ## Its rules
 These are proved, by `stet prove --thorough`. A proof covers each step that ends, so that a step never panics is only tested.
