@@ -12,11 +12,26 @@ main { display: flex; flex-direction: column; height: 100dvh; color: var(--ink);
 
 .stage { position: relative; flex: 1; min-height: 16rem; overflow: hidden; }
 .stage canvas { position: absolute; width: 100%; height: 100%; touch-action: none; }
-.stage hgroup { position: relative; padding: 0.7rem 1rem; text-align: center; pointer-events: none; }
+.stage hgroup { text-align: center; }
 .stage h1 { font-size: clamp(1.1rem, 3.6vmin, 2rem); font-weight: 800; }
 .stage hgroup p { margin: 0; color: inherit; font-size: 0.9rem; }
 .can-drag { cursor: ew-resize; }
 .can-press { cursor: pointer; }
+
+/* What hangs in the sky lets presses through to the picture. */
+.sky { position: relative; display: grid; justify-items: center; align-items: start; gap: 0.4rem; padding: 0.7rem 0.6rem; pointer-events: none; }
+.sky dl, .sky dt, .sky dd { margin: 0; color: inherit; white-space: nowrap; font-variant-numeric: tabular-nums; }
+
+.figures { display: flex; padding: 0.25rem 0.3rem; border-radius: var(--radius); background: #fff7e8d9; text-align: center; line-height: 1.2; }
+.figures div { width: 5.2em; }
+.figures dt { font-size: 0.72em; font-weight: 400; }
+.figures dd { font-weight: 800; }
+
+@media (orientation: landscape) and (width >= 36rem) {
+  .sky { grid-template-columns: 1fr auto 1fr; }
+  .sky hgroup { grid-area: 1 / 2; }
+  .figures { grid-area: 1 / 3; justify-self: end; }
+}
 
 .tray { display: grid; gap: 0.45rem; padding: 0.6rem max(0.7rem, 50% - 40rem) 0.45rem; background: inherit; }
 

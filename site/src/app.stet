@@ -10,6 +10,7 @@ import ./hand { Gesture, Hand, Target }
 import ./layout { step_seconds }
 import ./remarks { Remark, remark_on }
 import ./report { Report }
+import ./scoreboard { Scoreboard }
 import ./tray { Tray }
 import ./world { Command, World }
 
@@ -127,14 +128,17 @@ view Stage() {
       on.pointercancel={touch(event, :leave)}
       on.pointerleave={touch(event, :leave)}
     ></canvas>
-    <hgroup>
-      <h1>"Nine Toddlers Full of Sand"</h1>
-      if @has_gpu == false {
-        <p role="alert">"This page needs WebGPU."</p>
-      } else {
-        <p>"Tickle a toddler, or drag the teacher or the stand."</p>
-      }
-    </hgroup>
+    <div class="sky">
+      <hgroup>
+        <h1>"Nine Toddlers Full of Sand"</h1>
+        if @has_gpu == false {
+          <p role="alert">"This page needs WebGPU."</p>
+        } else {
+          <p>"Tickle a toddler, or drag the teacher or the stand."</p>
+        }
+      </hgroup>
+      if @has_gpu != false { <Scoreboard report={@report}/> }
+    </div>
     if @bubble is some(Bubble { remark, uv }) {
       <p class="remark" style.left="{uv.x * 100}%" style.top="{uv.y * 100}%">{remark.words}</p>
     }

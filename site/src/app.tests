@@ -340,6 +340,22 @@ test "when the sand runs out too soon, a breeze is seen to carry it under her en
   expect is_wood(color_at(tab, 1100, 198)) and is_wood(color_at(tab, 1550, 198))
 }
 
+// The tea in the cup, drunk and spilt.
+fn figures(tab: BrowserTab) -> List<Int> {
+  tab.texts(css(".figures dd")).filter_map(figure => figure.cut(' ').0.to_int())
+}
+
+test "the figures show the tea slopping while the plank is tilted" {
+  set_time_limit(20m)
+  tab = open_playground()
+  expect tab.texts(css(".figures div")) == ["In the cup 250 ml", "Drunk 0 ml", "Spilt 0 ml"]
+  tab.click("Teacher sits still")
+  tab.type("Slide the teacher", "1150")
+  play_for(tab, 4s)
+  [in_cup, drunk, spilt] = figures(tab) else panic("there are three figures")
+  expect 18 <= spilt <= 24 and drunk == 0 and in_cup == 250 - spilt
+}
+
 test "a browser without WebGPU is told so" {
   expect open_tab("/").is_visible("This page needs WebGPU.")
 }

@@ -3,6 +3,7 @@
 import random
 import ./sand { Sand }
 import ./seesaw { Seesaw }
+import ./tea { Tea }
 import ./world { Command, World }
 
 // What a command may interrupt.
@@ -61,8 +62,8 @@ fn Play.step(edit self) {
   @world.step()
 
   teacher = @world.teacher
-  expect 0 <= teacher.tea <= tea or teacher.tea == 1
-  expect teacher.tea >= tea or teacher.sip == 1
+  expect 0 <= teacher.tea.in_cup <= tea.in_cup or teacher.tea == Tea()
+  expect teacher.tea.drunk <= tea.drunk or teacher.sip == 1
   expect @world.sand.bucket.size <= in_bucket or teacher.tip == 0
   expect_teacher_weighs_where_she_is(@world)
 
@@ -126,14 +127,14 @@ fn underside(seesaw: Seesaw, x: F32) -> F32 {
 fn Play.start_again(edit self) {
   @world.obey(:start_again)
   @until(45, world => world.gust is none)
-  expect @world.sand.pockets == [96_000; 9] and @world.teacher.tea == 1
+  expect @world.sand.pockets == [96_000; 9] and @world.teacher.tea == Tea()
   @until(10, world => world.share_fallen() > 0.01)
 }
 
 test "random play goes through tall dunes, a full bucket, teatime and a gust" {
   set_time_limit(20m)
   var play = Play(u32(each(1, 2, 3)))
-  play.until(420, world => world.teacher.tea == 0)
+  play.until(420, world => world.teacher.tea.is_finished())
   play.start_again()
 
   // If a change to the world leaves an occasion out, choose a seed that meets it.
@@ -166,6 +167,6 @@ test "wherever the controls are left, she has her tea within two minutes of the 
   for _ in 0..play.luck.below(10 * 60) { play.step() }
 
   play.is_left_alone = true
-  play.until(120, world => world.teacher.tea == 0 or world.gust is not none)
-  expect play.world.teacher.tea == 0 and play.world.gust is none
+  play.until(120, world => world.teacher.tea.is_finished() or world.gust is not none)
+  expect play.world.teacher.tea.is_finished() and play.world.gust is none
 }

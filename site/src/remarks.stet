@@ -28,11 +28,11 @@ pub fn remark_on(world: World) -> Remark? {
   if world.toddlers.any(toddler => toddler.giggle > 0) { return :giggles }
   if world.sand.bucket.size == bucket_capacity { return :overflowing }
   if teacher.calm_for > 0.3 {
-    return if teacher.tea == 0 { :finished } else { :propped }
+    return if teacher.tea.is_finished() { :finished } else { :propped }
   }
 
   if slope < -0.2 { return :stranded }
   if slope > 0.1 { return :dipping }
-  if slope < -0.06 and teacher.tea > 0 { return :rising }
+  if slope < -0.06 and not teacher.tea.is_finished() { return :rising }
   if world.share_fallen() < 0.02 { :greeting } else { none }
 }

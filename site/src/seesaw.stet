@@ -9,6 +9,9 @@ import ./layout {
 // Tilts are kept in millionths, so that resting on a dune is exact.
 const tilt_scale = 1_000_000
 
+// A slope of up to 0.05 either way counts as level enough for tea.
+pub const safe_tilt = 50_000
+
 // A column with this many grains reaches the level plank.
 pub const level_height = axle_height * grains_per_unit
 
@@ -141,6 +144,8 @@ pub fn Seesaw.ceiling(self, column: Column) -> Height {
 }
 
 pub fn Seesaw.is_propped_level(self) -> Bool { @is_resting and @tilt == 0 }
+
+pub fn Seesaw.excess_tilt(self) -> Int { max(@tilt.abs() - safe_tilt, 0) }
 
 pub fn Seesaw.slope(self) -> F32 { F32(@tilt) / tilt_scale }
 

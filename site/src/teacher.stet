@@ -7,15 +7,15 @@ import ./layout { Perch, bucket_column, first_perch, last_perch, step_seconds }
 import ./placement { Placement }
 import ./sand { Motion, Sand, bucket_capacity }
 import ./seesaw { Seesaw }
+import ./tea { Tea }
 
 // After she's been slid somewhere, she stays for this long before trying her own ideas.
 const obedient_seconds: F32 = 6
 const overflow_seconds: F32 = 2.5
-const drinking_seconds: F32 = 16
 
 // `felt_lean` is the imbalance that she has noticed so far, and `heading` is the way she's
-// shuffling because of it. `tip`, `sip` and `tea` run from 0.0 to 1.0, and say how far the bucket
-// is tipped, how far the cup is raised, and how full it is.
+// shuffling because of it. `tip` and `sip` run from 0.0 to 1.0, and say how far the bucket is
+// tipped and how far the cup is raised.
 pub data Teacher {
   x: F32 = 1440,
   speed: F32 = 0,
@@ -28,7 +28,7 @@ pub data Teacher {
   tip: F32 = 0,
   calm_for: F32 = 0,
   sip: F32 = 0,
-  tea: F32 = 1,
+  tea: Tea = Tea(),
 }
 
 pub fn Teacher.perch(self) -> Perch { @x.round().to_int_clamped(first_perch, last_perch) }
@@ -83,15 +83,17 @@ pub fn Teacher.mind_bucket(edit self, edit sand: Sand, edit dice: Dice, seesaw: 
   if sand.bucket.is_empty() { @is_emptying = false }
 }
 
-pub fn Teacher.mind_tea(edit self, seesaw: Seesaw) {
+pub fn Teacher.mind_tea(edit self, seesaw: Seesaw, is_gusty: Bool) {
   // No tea is drunk unless the plank is dead level and resting on something.
-  claim identical(@tea, old @tea) or (seesaw.tilt == 0 and seesaw.is_resting)
+  claim @tea.drunk == old @tea.drunk or (seesaw.tilt == 0 and seesaw.is_resting)
 
   // Drinking never adds to it.
-  claim if old @tea >= 0 { 0 <= @tea <= old @tea }
+  claim 0 <= @tea.in_cup <= old @tea.in_cup
 
+  if not is_gusty { @tea.slop(seesaw) }
   is_calm = seesaw.is_propped_level()
   @calm_for = if is_calm { @calm_for + step_seconds } else { 0 }
-  @sip = saturate(@sip + step_seconds * (if @calm_for > 2 and @tea > 0 { 1 } else { -3 }))
-  if is_calm and @sip == 1 { @tea = max(@tea - step_seconds / drinking_seconds, 0) }
+  @sip =
+    saturate(@sip + step_seconds * (if @calm_for > 2 and not @tea.is_finished() { 1 } else { -3 }))
+  if is_calm and @sip == 1 { @tea.drink() }
 }

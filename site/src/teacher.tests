@@ -39,9 +39,9 @@ test "she tips out a full bucket, but not one that's a grain short" {
 test "she finishes her tea on a propped plank, and doesn't start it on a free one" {
   var lucky = Teacher {}, unlucky = Teacher {}
   for _ in 0..1200 {
-    lucky.mind_tea(propped)
-    unlucky.mind_tea(swinging)
+    lucky.mind_tea(propped, false)
+    unlucky.mind_tea(swinging, false)
   }
 
-  expect lucky.tea == 0 and unlucky.tea == 1
+  expect lucky.tea.is_finished() and unlucky.tea == Tea()
 }

@@ -9,6 +9,7 @@ import ./layout {
 }
 import ./sand { Sand }
 import ./seesaw { Seesaw, clears, clears_all, is_heavier_end_on_dune, lean_of }
+import ./tea { Tea, units_per_ml }
 import ./teacher { Teacher }
 import ./toddlers { Toddler }
 
@@ -58,7 +59,7 @@ pub type World {
   claim @toddlers.size == child_count and every k, toddler in @toddlers { toddler.child == k }
 
 spec fn is_tea_stranded(sand: Sand, teacher: Teacher, seesaw: Seesaw) -> Bool {
-  sand.pockets.sum() == 0 and teacher.tea > 0 and not seesaw.is_propped_level()
+  sand.pockets.sum() == 0 and teacher.tea.in_cup > 0 and not seesaw.is_propped_level()
 }
 
 pub fn World.new(seed: u32) -> World {
@@ -132,15 +133,23 @@ pub fn World.step(edit self) {
       or clears_all(@sand.dunes.heights, @seesaw.pivot, old @seesaw.tilt, column)
   }
 
-  // Her tea only changes while the plank is level on a dune, or when a gust ends and it's refilled.
-  claim identical(@teacher.tea, old @teacher.tea)
-    or is_level_on_dune(@seesaw, @sand, (old @teacher).perch(), @teacher.tip)
-    or (old @gust is not none and @gust is none and @teacher.tea == 1)
+  // Her cup is refilled when a gust ends. Otherwise, tea is only drunk while the plank is level on
+  // a dune, and it slops once a step, by the plank's new tilt, until the gust is called.
+  claim if old @gust is not none and @gust is none {
+    @teacher.tea.in_cup == 250 * units_per_ml
+  } else {
+    before = old @teacher.tea
+    @teacher.tea.drunk >= before.drunk
+      and (@teacher.tea.drunk == before.drunk
+        or is_level_on_dune(@seesaw, @sand, (old @teacher).perch(), @teacher.tip))
+      and @teacher.tea.spilt
+        == (if old @gust is none { slopped(before, @seesaw) } else { before }).spilt
+  }
 
   // A gust only comes by itself once the toddlers and her cup are empty, and it only ends once the
   // toddlers are full.
   claim if old @gust is none and @gust is not none {
-    @sand.pockets.sum() == 0 and @teacher.tea == 0
+    @sand.pockets.sum() == 0 and @teacher.tea.in_cup == 0
   }
 
   claim if old @gust is not none { (@gust is none) == (@sand.pockets.sum() == 864_000) }
@@ -166,7 +175,7 @@ pub fn World.step(edit self) {
   @seesaw.step(moment, @sand.dunes.heights, step_seconds)
   @sand.lift_sliding(x => @seesaw.top(x).y - unturned.top(x).y)
   @teacher.shuffle(lean_of(moment), @seesaw, @wishes.sits_still)
-  @teacher.mind_tea(@seesaw)
+  @teacher.mind_tea(@seesaw, @gust is not none)
   @mind_nap()
   @mind_breeze(moment)
 }
@@ -177,6 +186,12 @@ spec fn turned(before: Seesaw, pivot: Pivot, sand: Sand, teacher: Perch, tip: F3
   after
 }
 
+spec fn slopped(before: Tea, seesaw: Seesaw) -> Tea {
+  var after = before
+  after.slop(seesaw)
+  after
+}
+
 spec fn is_level_on_dune(seesaw: Seesaw, sand: Sand, teacher: Perch, tip: F32) -> Bool {
   moment = turning_force(sand, seesaw.pivot, teacher, tip)
   seesaw.tilt == 0 and is_heavier_end_on_dune(sand.dunes.heights, seesaw.pivot, moment)
@@ -184,17 +199,19 @@ spec fn is_level_on_dune(seesaw: Seesaw, sand: Sand, teacher: Perch, tip: F32) -
 
 fn World.mind_nap(edit self) {
   pocketed = @sand.pockets.sum()
-  is_all_done = pocketed == 0 and @teacher.tea == 0 and @teacher.sip == 0
+  is_all_done = pocketed == 0 and @teacher.tea.is_finished() and @teacher.sip == 0
   @napped_for = if is_all_done { @napped_for + step_seconds } else { 0 }
   if @napped_for > nap_seconds { @obey(:start_again) }
   if @gust is not none and pocketed == child_count * grains_per_child {
-    (@gust, @teacher.tea) = (none, 1)
+    (@gust, @teacher.tea) = (none, Tea())
   }
 }
 
 fn World.mind_breeze(edit self, moment: Int) {
   @steps_empty = if @gust is none and @sand.pockets.sum() == 0 { @steps_empty + 1 } else { 0 }
-  if @steps_empty > landing_steps and @teacher.tea > 0 and not @seesaw.is_propped_level() {
+  if @steps_empty > landing_steps
+      and not @teacher.tea.is_finished()
+      and not @seesaw.is_propped_level() {
     @breeze = Breeze(@sand.dunes.heights, @seesaw.pivot, moment)
   }
 }

@@ -5,14 +5,14 @@ import ./report { Report }
 test "left alone, the plank wobbles until the dunes prop it level and the tea is drunk" {
   set_time_limit(20m)
   var world = World(1), wobbles = 0, fullest_bucket = 0
-  while world.teacher.tea > 0 and world.time() < 300 {
+  while not world.teacher.tea.is_finished() and world.time() < 300 {
     was_down = world.seesaw.slope() > 0.03
     world.step()
     wobbles += Int(not was_down and world.seesaw.slope() > 0.03)
     fullest_bucket = max(fullest_bucket, world.sand.bucket.size)
   }
 
-  expect world.teacher.tea == 0 and world.seesaw.tilt == 0
+  expect world.teacher.tea.is_finished() and world.seesaw.tilt == 0
   expect wobbles >= 5 and fullest_bucket == 16_000
 }
 
@@ -76,8 +76,8 @@ test "the tea is drunk in the end, even with the controls left at their extremes
   )
   var world = World(2)
   for command in [pivot, perch, :sit_still(true), :dampen(each(0, 100))] { world.obey(command) }
-  while world.teacher.tea > 0 and world.time() < 420 { world.step() }
-  expect world.teacher.tea == 0
+  while not world.teacher.tea.is_finished() and world.time() < 420 { world.step() }
+  expect world.teacher.tea.is_finished()
 }
 
 test "after the nap, a gust puts every grain back, and there's fresh tea" {
@@ -85,12 +85,12 @@ test "after the nap, a gust puts every grain back, and there's fresh tea" {
   var world = World(3)
   world.obey(:dampen(each(0, 60, 100)))
   while world.gust is none and world.time() < 500 { world.step() }
-  expect world.sand.pockets == [0; 9] and world.teacher.tea == 0
+  expect world.sand.pockets == [0; 9] and world.teacher.tea.is_finished()
   expect world.toddlers.all(toddler => toddler.drowsiness == 1)
 
   deadline = world.time() + 45
   while world.gust is not none and world.time() < deadline { world.step() }
-  expect world.sand.pockets == [96_000; 9] and world.teacher.tea == 1
+  expect world.sand.pockets == [96_000; 9] and world.teacher.tea == Tea()
 }
 
 test "whatever is done to the world, the sand adds up and stays in the playground" (
@@ -128,11 +128,12 @@ fn afternoon_with(commands: [Command]) -> World {
   world
 }
 
-// She drinks it within two minutes, and the gust comes after the nap.
+// She drinks it within two minutes, and the gust comes after the nap. If she had already finished,
+// the nap's first step was the one that emptied the toddlers.
 fn expect_tea_and_then_gust(edit world: World) {
-  run_until(edit world, 120, now => now.teacher.tea == 0 or now.gust is not none)
-  expect world.teacher.tea == 0
-  run_for(edit world, 25)
+  run_until(edit world, 120, now => now.teacher.tea.is_finished() or now.gust is not none)
+  expect world.teacher.tea.is_finished()
+  for _ in Int(world.teacher.sip == 0)..25 * 60 { world.step() }
   expect world.gust is none
   run_for(edit world, 1)
   expect world.gust is not none
@@ -147,7 +148,8 @@ test "she gets her tea though she sits still where the dunes don't reach her" {
 
 test "she gets her tea though she sits still with the pivot shifted" {
   set_time_limit(20m)
-  var world = afternoon_with([:sit_still(true), :shift_pivot(each(880, 900)), :dampen(each(0, 30))])
+  var world =
+    afternoon_with([:sit_still(true), :shift_pivot(each(880, 890, 900)), :dampen(each(0, 30))])
   run_until(edit world, 210, is_empty)
   expect_tea_and_then_gust(edit world)
 }
@@ -179,7 +181,7 @@ test "the breeze follows when the toddlers' end becomes the heavier, and gives t
   var world = breezy_afternoon(), has_turned = false
   world.obey(:slide_teacher(1150))
   for _ in 0..120 * 60 {
-    if world.teacher.tea == 0 { break }
+    if world.teacher.tea.is_finished() { break }
     world.step()
     has_turned = has_turned or (world.breeze?.crest else 855) < 855
     report = Report(world)
@@ -187,7 +189,7 @@ test "the breeze follows when the toddlers' end becomes the heavier, and gives t
       and report.children.all(child => child.kilograms == "14.0")
   }
 
-  expect has_turned and world.teacher.tea == 0 and world.breeze is none
+  expect has_turned and world.teacher.tea.is_finished() and world.breeze is none
 }
 
 test "starting again stops the breeze, and the next afternoon begins without it" {
@@ -198,7 +200,7 @@ test "starting again stops the breeze, and the next afternoon begins without it"
   expect world.breeze is none and blown_grains(world) == 0
 
   run_until(edit world, 45, now => now.gust is none or now.breeze is not none)
-  expect world.sand.pockets == [96_000; 9] and world.teacher.tea == 1
+  expect world.sand.pockets == [96_000; 9] and world.teacher.tea == Tea()
   run_for(edit world, 6)
   expect world.breeze is none and blown_grains(world) == 0
 }
@@ -206,8 +208,8 @@ test "starting again stops the breeze, and the next afternoon begins without it"
 test "left alone, she has her tea with no breeze, and the gust comes at 226 seconds" {
   set_time_limit(20m)
   var world = World(1)
-  run_until(edit world, 210, now => now.teacher.tea == 0 or now.breeze is not none)
-  expect world.teacher.tea == 0 and not is_empty(world)
+  run_until(edit world, 210, now => now.teacher.tea.is_finished() or now.breeze is not none)
+  expect world.teacher.tea.is_finished() and not is_empty(world)
   run_until(edit world, 120, now => now.gust is not none or now.breeze is not none)
   expect world.breeze is none and world.time().round() == 226
 }
@@ -279,4 +281,22 @@ test "left alone, the stripes run from palest to deepest, a pair to each swing, 
     <= List.filled_by(bold.size - 1, k => are_deep[k] != are_deep[k + 1]).count(it => it)
     <= 18
   expect bold.size > record.tones.size * 2 / 3
+}
+
+test "with the plank grounded, the cup is down to 50 ml at 33 seconds, and stays there" {
+  set_time_limit(20m)
+  var world = afternoon_with([:sit_still(true), :slide_teacher(1150)])
+  run_until(edit world, 40, now => now.teacher.tea.in_cup == 50 * units_per_ml)
+  expect (world.time() - 33).abs() <= 1
+  run_until(edit world, 180, now => now.teacher.tea.in_cup != 50 * units_per_ml)
+  expect world.teacher.tea.drunk > 0 and world.teacher.tea.spilt == 200 * units_per_ml
+}
+
+test "nothing is spilt once the gust is called" {
+  var world = afternoon_with([:sit_still(true), :slide_teacher(1150)])
+  run_for(edit world, 5)
+  tea = world.teacher.tea
+  world.obey(:start_again)
+  run_for(edit world, 1)
+  expect tea.spilt > 0 and world.teacher.tea == tea and world.seesaw.slope() < -0.2
 }

@@ -33,7 +33,7 @@ pub fn add_teacher(edit sketch: Sketch, teacher: Teacher, seesaw: Seesaw, time: 
     raised * 0.55 + seesaw.spin
   )
   add_arm(edit sketch, body.point(22, 60), cup.point(21, -4), -1)
-  add_cup(edit sketch, cup, teacher.tea, seesaw.spin, time)
+  add_cup(edit sketch, cup, not teacher.tea.is_finished(), seesaw.spin, time)
 }
 
 // Her feet paddle as she shuffles, and she crosses her ankles once she can relax.
@@ -118,8 +118,8 @@ fn add_arm(edit sketch: Sketch, shoulder: Vec2, hand: Vec2, bend: F32) {
   sketch.disc(Placement { origin: hand }, 13, inked(skin))
 }
 
-fn add_cup(edit sketch: Sketch, cup: Placement, fullness: F32, spin: F32, time: F32) {
-  if fullness > 0 {
+fn add_cup(edit sketch: Sketch, cup: Placement, has_tea: Bool, spin: F32, time: F32) {
+  if has_tea {
     slosh = (spin * 9).clamp(-1, 1)
     sketch.oval(cup.moved(slosh * -5, 10).turned(slosh * -0.4), 26 - slosh.abs() * 6, 7, flat(tea))
     for k in 0..9 {
