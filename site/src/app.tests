@@ -345,13 +345,24 @@ fn figures(tab: BrowserTab) -> List<Int> {
   tab.texts(css(".figures dd")).filter_map(figure => figure.cut(' ').0.to_int())
 }
 
-test "the figures show the tea slopping while the plank is tilted" {
+// How many places below and to the left of her cup have tea in them, when she's aloft at 1150.
+fn tea_in_the_air(tab: BrowserTab) -> Int {
+  List
+    .filled_by(48, k => color_at(tab, 1165 + k % 4 * 9, 40 + k / 4 * 9))
+    .count(color => is_near(color, 0xa9622c))
+}
+
+test "while the tea slops, the figures, the drops, the spirit level and the teacher all show it" {
   set_time_limit(20m)
   tab = open_playground()
   expect tab.texts(css(".figures div")) == ["In the cup 250 ml", "Drunk 0 ml", "Spilt 0 ml"]
+  expect tea_in_the_air(tab) == 0 and not is_near(color_at(tab, 855, 110), 0xffc400)
   tab.click("Teacher sits still")
   tab.type("Slide the teacher", "1150")
-  play_for(tab, 4s)
+  play_for(tab, 2.5s)
+  expect tab.is_visible("My tea! It's spilling!") and is_near(color_at(tab, 855, 110), 0xffc400)
+  play_for(tab, 1.4s)
+  expect tea_in_the_air(tab) >= 2
   [in_cup, drunk, spilt] = figures(tab) else panic("there are three figures")
   expect 18 <= spilt <= 24 and drunk == 0 and in_cup == 250 - spilt
 }

@@ -4,6 +4,7 @@ import ./world { World }
 
 pub table Remark | words: Str {
   gust           | "Oh no. Not again."
+  slopping       | "My tea! It's spilling!"
   breeze         | "What a helpful breeze!"
   nap            | "Shh. Nobody move."
   sipping        | "Ahh. Still warm."
@@ -18,7 +19,17 @@ pub table Remark | words: Str {
   greeting       | "Did everyone empty their pockets?"
 }
 
+// While the tea slops, she says so for three seconds at a time, in turns with any other remark.
+const turn_steps = 180
+
 pub fn remark_on(world: World) -> Remark? {
+  other = other_remark(world)
+  if not world.drops.is_slopping() or other is some(:gust | :emptying) { return other }
+  is_teas_turn = world.drops.slopped_for / turn_steps % 2 == 0
+  if is_teas_turn or other is none | some(:greeting) { :slopping } else { other }
+}
+
+fn other_remark(world: World) -> Remark? {
   (teacher, slope) = (world.teacher, world.seesaw.slope())
   if world.gust is not none { return :gust }
   if world.breeze is not none { return :breeze }

@@ -1,6 +1,6 @@
 // What the teacher does: shuffle along the plank, empty her bucket, and wait for a chance at her
 // tea.
-import shading { mix, saturate, sign, vec2 }
+import shading { mix, saturate, sign, sin, smoothstep, vec2 }
 import ./bucket { bucket_radius, tipped_rim }
 import ./dice { Dice }
 import ./layout { Perch, bucket_column, first_perch, last_perch, step_seconds }
@@ -57,6 +57,22 @@ fn Teacher.chosen_speed(edit self, lean: F32, seesaw: Seesaw) -> F32 {
   if seesaw.is_propped_level() { return ((sign(lean) * 0.04 - lean) * 200).clamp(-30, 30) }
   if not (-0.06 < @felt_lean < 0.11) { @heading = -sign(@felt_lean) }
   @heading * (11 + max(@felt_lean.abs() - 0.13, 0) * 150)
+}
+
+// Where her parts are. Both the drawing and the drops of tea go by this.
+pub data Pose { lap: Placement, body: Placement, head: Placement, cup: Placement }
+
+// She gets along in little hops, and leans back against the slope to stay upright.
+pub fn Teacher.pose(self, seesaw: Seesaw) -> Pose {
+  hop = sin(@x * 0.35).abs() * min(@speed.abs() * 0.25, 4)
+  lap = Placement { origin: seesaw.top(@x) }.turned(seesaw.angle()).moved(0, hop)
+  body = lap.moved(0, 18).turned(seesaw.angle() * -1.7 + seesaw.spin * 0.8)
+  head = body.moved(0, 78).turned(seesaw.angle() + @sip * 0.16).moved(0, 27)
+
+  raised = smoothstep(0, 1, @sip)
+  held_out = body.point(66, 62 + seesaw.slope().abs() * 190)
+  cup = Placement { origin: held_out.mix(head.point(17, -19), raised) }
+  Pose { lap, body, head, cup: cup.turned(raised * 0.55 + seesaw.spin) }
 }
 
 // The middle of the bucket's rim, which she holds level with the top of the plank.

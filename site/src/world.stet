@@ -2,6 +2,7 @@
 import ./balance { child_weight, turning_force }
 import ./breeze { Breeze }
 import ./dice { Dice }
+import ./drops { Drops }
 import ./flow { Flow, Surroundings }
 import ./gust { Gust }
 import ./layout {
@@ -39,6 +40,7 @@ pub type World {
   pub readonly toddlers: List<Toddler>,
   pub readonly seesaw: Seesaw,
   pub readonly teacher: Teacher = Teacher {},
+  pub readonly drops: Drops = Drops {},
   pub readonly dampness: F32,
   pub readonly wishes: Wishes,
   pub readonly breeze: Breeze? = none,
@@ -175,7 +177,7 @@ pub fn World.step(edit self) {
   @seesaw.step(moment, @sand.dunes.heights, step_seconds)
   @sand.lift_sliding(x => @seesaw.top(x).y - unturned.top(x).y)
   @teacher.shuffle(lean_of(moment), @seesaw, @wishes.sits_still)
-  @teacher.mind_tea(@seesaw, @gust is not none)
+  @mind_tea()
   @mind_nap()
   @mind_breeze(moment)
 }
@@ -195,6 +197,13 @@ spec fn slopped(before: Tea, seesaw: Seesaw) -> Tea {
 spec fn is_level_on_dune(seesaw: Seesaw, sand: Sand, teacher: Perch, tip: F32) -> Bool {
   moment = turning_force(sand, seesaw.pivot, teacher, tip)
   seesaw.tilt == 0 and is_heavier_end_on_dune(sand.dunes.heights, seesaw.pivot, moment)
+}
+
+fn World.mind_tea(edit self) {
+  before = @teacher.tea.spilt
+  @teacher.mind_tea(@seesaw, @gust is not none)
+  (spilt, cup) = (@teacher.tea.spilt, @teacher.pose(@seesaw).cup)
+  @drops.step(spilt, spilt - before, cup, @seesaw.slope(), @sand.dunes)
 }
 
 fn World.mind_nap(edit self) {

@@ -1,5 +1,6 @@
 import ./dunes { Tone }
 import ./helpers { tone_range, tones_landed }
+import ./remarks { Remark, remark_on }
 import ./report { Report }
 
 test "left alone, the plank wobbles until the dunes prop it level and the tea is drunk" {
@@ -288,7 +289,12 @@ test "with the plank grounded, the cup is down to 50 ml at 33 seconds, and stays
   var world = afternoon_with([:sit_still(true), :slide_teacher(1150)])
   run_until(edit world, 40, now => now.teacher.tea.in_cup == 50 * units_per_ml)
   expect (world.time() - 33).abs() <= 1
-  run_until(edit world, 180, now => now.teacher.tea.in_cup != 50 * units_per_ml)
+  run_for(edit world, 2)
+  while world.teacher.tea.in_cup == 50 * units_per_ml and world.time() < 210 {
+    expect world.drops.falling.is_empty() and remark_on(world) != Remark.slopping
+    world.step()
+  }
+
   expect world.teacher.tea.drunk > 0 and world.teacher.tea.spilt == 200 * units_per_ml
 }
 
@@ -299,4 +305,17 @@ test "nothing is spilt once the gust is called" {
   world.obey(:start_again)
   run_for(edit world, 1)
   expect tea.spilt > 0 and world.teacher.tea == tea and world.seesaw.slope() < -0.2
+}
+
+test "while the tea slops, drops fall, and she says so in turns with her other remark" {
+  (perch, other) = each((Command.slide_teacher(1150), Remark.stranded), (Command.slide_teacher(1520), Remark.dipping))
+  var world = afternoon_with([:sit_still(true), perch])
+  run_until(edit world, 2, now => now.teacher.tea.spilt > 0)
+  expect world.drops.falling.size == 1
+  run_for(edit world, 1)
+  for remark in [Remark.slopping, other, Remark.slopping] {
+    expect remark_on(world) == remark
+    run_for(edit world, 3)
+    expect 10 <= world.drops.falling.size <= 70
+  }
 }

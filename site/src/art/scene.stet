@@ -34,7 +34,7 @@ pub fn draw(world: World, dunes: DunePicture, framing: Camera2d, canvas: HTMLCan
 fn seesaw_and_riders(world: World) -> Sketch {
   var sketch = Sketch {}
   seesaw_art.add_plank(edit sketch, world.seesaw)
-  seesaw_art.add_stand(edit sketch, world.seesaw)
+  seesaw_art.add_stand(edit sketch, world.seesaw, world.drops.slopped_for)
   for toddler in world.toddlers {
     fullness = F32(world.sand.pockets[toddler.child]) / grains_per_child
     toddler_art.add_toddler(edit sketch, toddler, fullness, world.seesaw, world.time())
@@ -54,5 +54,6 @@ fn grains(world: World) -> List<sand_art.Dot> {
 fn foreground(world: World) -> Sketch {
   var sketch = Sketch {}
   bucket_art.add_front(edit sketch, world.teacher.bucket(world.seesaw))
+  for drop in world.drops.falling { teacher_art.add_drop(edit sketch, drop) }
   sketch
 }

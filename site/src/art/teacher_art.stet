@@ -1,8 +1,9 @@
 // Draws the teacher and her cup of tea.
 import shading { Vec2, fract, mix, saturate, sin, smoothstep, srgb, vec2, white }
+import ../drops { Drop }
 import ../placement { Placement, sides }
 import ../seesaw { Seesaw }
-import ../teacher { Teacher }
+import ../teacher { Pose, Teacher }
 import ./bucket_art
 import ./face_art { Face, add_face, ink }
 import ./sketch { Sketch, flat, inked }
@@ -16,22 +17,11 @@ const china = srgb(0xfffaf0)
 const tea = srgb(0xa9622c)
 
 pub fn add_teacher(edit sketch: Sketch, teacher: Teacher, seesaw: Seesaw, time: F32) {
-  // She gets along in little hops, and leans back against the slope to stay upright.
-  hop = sin(teacher.x * 0.35).abs() * min(teacher.speed.abs() * 0.25, 4)
-  lap = Placement { origin: seesaw.top(teacher.x) }.turned(seesaw.angle()).moved(0, hop)
-  body = lap.moved(0, 18).turned(seesaw.angle() * -1.7 + seesaw.spin * 0.8)
-  head = body.moved(0, 78).turned(seesaw.angle() + teacher.sip * 0.16).moved(0, 27)
-
+  Pose { lap, body, head, cup } = teacher.pose(seesaw)
   add_legs(edit sketch, lap, teacher, seesaw)
   add_clothes(edit sketch, lap, body)
   add_head(edit sketch, head, teacher, seesaw, time)
   add_arm(edit sketch, body.point(-22, 60), bucket_art.grip(teacher.bucket(seesaw)), 1)
-
-  raised = smoothstep(0, 1, teacher.sip)
-  held_out = body.point(66, 62 + seesaw.slope().abs() * 190)
-  cup = Placement { origin: held_out.mix(head.point(17, -19), raised) }.turned(
-    raised * 0.55 + seesaw.spin
-  )
   add_arm(edit sketch, body.point(22, 60), cup.point(21, -4), -1)
   add_cup(edit sketch, cup, not teacher.tea.is_finished(), seesaw.spin, time)
 }
@@ -136,4 +126,13 @@ fn add_cup(edit sketch: Sketch, cup: Placement, has_tea: Bool, spin: F32, time: 
   sketch.dome(cup.moved(0, 10).upside_down(), 32, 23, inked(china))
   sketch.slab(cup.moved(0, 4), 27, 3, flat(srgb(0x3f7fd6)), corner: 1)
   sketch.slab(cup.moved(0, -13), 16, 4.5, inked(china))
+}
+
+// A drop's tail points back the way it came.
+pub fn add_drop(edit sketch: Sketch, drop: Drop) {
+  back = (drop.velocity * -1).normalize() else vec2(0, 1)
+  at = Placement { origin: drop.at, axis: vec2(back.y, -back.x) }
+  sketch.slab(at.moved(0, 7), 9, 12, flat(tea), corner: 0.5, taper: 0.9)
+  sketch.disc(at, 10, flat(tea))
+  sketch.disc(at.moved(-1.8, 0.5), 2.6, flat(china, 0.8))
 }
