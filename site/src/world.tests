@@ -308,7 +308,10 @@ test "nothing is spilt once the gust is called" {
 }
 
 test "while the tea slops, drops fall, and she says so in turns with her other remark" {
-  (perch, other) = each((Command.slide_teacher(1150), Remark.stranded), (Command.slide_teacher(1520), Remark.dipping))
+  (perch, other) = each(
+    (Command.slide_teacher(1150), Remark.stranded),
+    (Command.slide_teacher(1520), Remark.dipping),
+  )
   var world = afternoon_with([:sit_still(true), perch])
   run_until(edit world, 2, now => now.teacher.tea.spilt > 0)
   expect world.drops.falling.size == 1

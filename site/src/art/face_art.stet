@@ -4,7 +4,7 @@ import ../placement { Placement, sides }
 import ./sketch { Sketch, flat }
 
 pub type Eyes = open | wide | shut | merry
-pub type Mouth = smile | laugh | gasp | frown
+pub type Mouth = smile | laugh | gasp | frown | pursed
 
 // `gaze` is the way that the eyes look, and is at most 1.0 long.
 pub data Face { eyes: Eyes, mouth: Mouth, gaze: Vec2 = Vec2.zero() }
@@ -41,6 +41,7 @@ fn add_mouth(edit sketch: Sketch, at: Placement, mouth: Mouth) {
   match mouth {
     :smile => sketch.arc(at.moved(0, 5).upside_down(), 6, 1.7, 1.6, flat(throat))
     :frown => sketch.arc(at.moved(0, -8), 8, 1, 1.6, flat(throat))
+    :pursed => sketch.slab(at, 5, 2.2, flat(throat), corner: 1.1)
     :gasp => sketch.oval(at.moved(0, -1), 6.5, 8, flat(throat))
     :laugh => {
       sketch.dome(at.moved(0, 3).upside_down(), 15, 9.5, flat(throat))

@@ -3,6 +3,7 @@ import browser
 import graphics { Frame }
 import shading { Camera2d, white }
 import ../layout { grains_per_child }
+import ../remarks { remark_on }
 import ../world { World }
 import ./bucket_art
 import ./dune_art { DunePicture }
@@ -41,7 +42,7 @@ fn seesaw_and_riders(world: World) -> Sketch {
   }
 
   bucket_art.add_back(edit sketch, world.teacher.bucket(world.seesaw))
-  teacher_art.add_teacher(edit sketch, world.teacher, world.seesaw, world.time())
+  teacher_art.add_teacher(edit sketch, world.teacher, remark_on(world), world.seesaw, world.time())
   sketch
 }
 

@@ -56,7 +56,10 @@ fn add_wheel(edit sketch: Sketch, hub: Placement) {
 
 // The bubble floats toward the high end, and touches a mark just as the tea would start to slop.
 fn add_spirit_level(edit sketch: Sketch, at: Placement, seesaw: Seesaw, slopped_for: Int) {
-  if slopped_for > 0 { add_warning(edit sketch, at, F32(slopped_for) * step_seconds) }
+  if slopped_for > 0 {
+    add_warning(edit sketch, at, F32(slopped_for) * step_seconds)
+  }
+
   sketch.slab(at, 84, 22, inked(red), corner: 7)
   sketch.slab(at, 72, 12, flat(if slopped_for > 0 { amber } else { srgb(0xb9ef6a) }), corner: 6)
   sketch.oval(at.moved(bubble_offset(seesaw), 0), 13, 9, inked(paintwork))

@@ -2,10 +2,11 @@
 import shading { Vec2, fract, mix, saturate, sin, smoothstep, srgb, vec2, white }
 import ../drops { Drop }
 import ../placement { Placement, sides }
+import ../remarks { Remark }
 import ../seesaw { Seesaw }
 import ../teacher { Pose, Teacher }
 import ./bucket_art
-import ./face_art { Face, add_face, ink }
+import ./face_art { Eyes, Face, Mouth, add_face, ink }
 import ./sketch { Sketch, flat, inked }
 
 const skin = srgb(0xf3c29b)
@@ -16,11 +17,17 @@ const tights = srgb(0xa8405c)
 const china = srgb(0xfffaf0)
 const tea = srgb(0xa9622c)
 
-pub fn add_teacher(edit sketch: Sketch, teacher: Teacher, seesaw: Seesaw, time: F32) {
+pub fn add_teacher(
+  edit sketch: Sketch,
+  teacher: Teacher,
+  remark: Remark?,
+  seesaw: Seesaw,
+  time: F32,
+) {
   Pose { lap, body, head, cup } = teacher.pose(seesaw)
   add_legs(edit sketch, lap, teacher, seesaw)
   add_clothes(edit sketch, lap, body)
-  add_head(edit sketch, head, teacher, seesaw, time)
+  add_head(edit sketch, head, expression(remark, seesaw.slope()), seesaw, time)
   add_arm(edit sketch, body.point(-22, 60), bucket_art.grip(teacher.bucket(seesaw)), 1)
   add_arm(edit sketch, body.point(22, 60), cup.point(21, -4), -1)
   add_cup(edit sketch, cup, not teacher.tea.is_finished(), seesaw.spin, time)
@@ -59,7 +66,7 @@ fn add_clothes(edit sketch: Sketch, lap: Placement, body: Placement) {
   }
 }
 
-fn add_head(edit sketch: Sketch, head: Placement, teacher: Teacher, seesaw: Seesaw, time: F32) {
+fn add_head(edit sketch: Sketch, head: Placement, shown: Look, seesaw: Seesaw, time: F32) {
   bun = head.turned(seesaw.spin * 2).moved(0, 36)
   sketch.slab(bun.turned(0.4), 50, 4.5, inked(srgb(0xffd23f)))
   sketch.disc(bun, 28, inked(hair))
@@ -67,8 +74,13 @@ fn add_head(edit sketch: Sketch, head: Placement, teacher: Teacher, seesaw: Sees
   sketch.oval(head.moved(0, -2), 47, 52, inked(skin))
 
   face = head.moved(0, -3).scaled(1.15)
-  add_face(edit sketch, face, expression(teacher, seesaw, time))
-  worry = min(seesaw.slope().abs() * 4, 0.5)
+  is_blinking = shown.face.eyes == :open and fract(time * 0.3) > 0.96
+  add_face(
+    edit sketch,
+    face,
+    if is_blinking { Face { ..shown.face, eyes: :shut } } else { shown.face },
+  )
+  worry = shown.worry
   for side in sides {
     sketch.oval(head.moved(side * 12, 19).turned(side * -0.55), 30, 13, flat(hair))
     sketch.arc(face.moved(side * 8, 1), 7.4, 6.28, 1.3, flat(skirt))
@@ -83,19 +95,42 @@ fn add_head(edit sketch: Sketch, head: Placement, teacher: Teacher, seesaw: Sees
   }
 }
 
-fn expression(teacher: Teacher, seesaw: Seesaw, time: F32) -> Face {
-  if teacher.sip > 0 { return Face { eyes: :shut, mouth: :smile } }
-  if teacher.calm_for > 1 { return Face { eyes: :merry, mouth: :smile } }
-  if seesaw.slope() > 0.07 {
-    return Face { eyes: :wide, mouth: :gasp, gaze: vec2(-0.8, -0.6) }
-  }
+// `worry` is how far her eyebrows slant, and is negative when she's cross.
+data Look { face: Face, worry: F32 }
 
-  if seesaw.slope() < -0.07 { return Face { eyes: :wide, mouth: :frown, gaze: vec2(1, 0) } }
-  Face {
-    eyes: if fract(time * 0.3) > 0.96 { :shut } else { :open },
-    mouth: :smile,
-    gaze: vec2(-1, 0),
-  }
+fn look(eyes: Eyes, mouth: Mouth, gaze: Vec2, worry: F32) -> Look {
+  Look { face: Face { eyes, mouth, gaze }, worry }
+}
+
+const at_toddlers = vec2(-1, 0)
+const at_bucket = vec2(-0.8, -0.6)
+const at_cup = vec2(1, 0)
+const at_ground = vec2(0, -1)
+
+table look_when_saying(remark: Remark) -> Look {
+  :gust        => look(:wide, :frown, at_toddlers, 0.5)
+  :slopping    => look(:wide, :gasp, at_cup, 0.5)
+  :breeze      => look(:merry, :laugh, at_ground, 0)
+  :nap         => look(:open, :pursed, at_toddlers, 0)
+  :sipping     => look(:shut, :smile, at_cup, 0)
+  :finished    => look(:merry, :smile, at_cup, 0)
+  :propped     => look(:open, :pursed, at_ground, 0.2)
+  :emptying    => look(:open, :gasp, at_ground, 0.2)
+  :overflowing => look(:open, :frown, at_bucket, 0.3)
+  :giggles     => look(:open, :frown, at_toddlers, -0.35)
+  :stranded    => look(:wide, :frown, at_ground, 0.5)
+  :dipping     => look(:wide, :gasp, at_bucket, 0.5)
+  :rising      => look(:wide, :frown, at_cup, 0.4)
+  :greeting    => look(:open, :smile, at_toddlers, 0)
+}
+
+// Her face goes by her words, and only by the slope when she has nothing to say.
+fn expression(remark: Remark?, slope: F32) -> Look {
+  if remark is some(said) { return look_when_saying(said) }
+  worry = min(slope.abs() * 4, 0.5)
+  if slope > 0.07 { return look(:wide, :gasp, at_bucket, worry) }
+  if slope < -0.07 { return look(:wide, :frown, at_cup, worry) }
+  look(:open, :smile, at_toddlers, worry)
 }
 
 // `bend` is 1 or -1, and says which way the elbow sticks out.
