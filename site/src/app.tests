@@ -340,7 +340,7 @@ test "when the sand runs out too soon, a breeze is seen to carry it under her en
   expect is_wood(color_at(tab, 1100, 198)) and is_wood(color_at(tab, 1550, 198))
 }
 
-// The tea in the cup, drunk and spilt.
+// The tea in the cup, drunk and spilt, and the seconds held level.
 fn figures(tab: BrowserTab) -> List<Int> {
   tab.texts(css(".figures dd")).filter_map(figure => figure.cut(' ').0.to_int())
 }
@@ -355,7 +355,8 @@ fn tea_in_the_air(tab: BrowserTab) -> Int {
 test "while the tea slops, the figures, the drops, the spirit level and the teacher all show it" {
   set_time_limit(20m)
   tab = open_playground()
-  expect tab.texts(css(".figures div")) == ["In the cup 250 ml", "Drunk 0 ml", "Spilt 0 ml"]
+  expect tab.texts(css(".figures div"))
+    == ["In the cup 250 ml", "Drunk 0 ml", "Spilt 0 ml", "Held level 0 s"]
   expect tea_in_the_air(tab) == 0 and not is_near(color_at(tab, 855, 110), 0xffc400)
   tab.click("Teacher sits still")
   tab.type("Slide the teacher", "1150")
@@ -363,8 +364,8 @@ test "while the tea slops, the figures, the drops, the spirit level and the teac
   expect tab.is_visible("My tea! It's spilling!") and is_near(color_at(tab, 855, 110), 0xffc400)
   play_for(tab, 1.4s)
   expect tea_in_the_air(tab) >= 2
-  [in_cup, drunk, spilt] = figures(tab) else panic("there are three figures")
-  expect 18 <= spilt <= 24 and drunk == 0 and in_cup == 250 - spilt
+  [in_cup, drunk, spilt, seconds] = figures(tab) else panic("there are four figures")
+  expect 18 <= spilt <= 24 and drunk == 0 and in_cup == 250 - spilt and seconds == 0
 }
 
 test "a browser without WebGPU is told so" {

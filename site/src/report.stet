@@ -13,6 +13,7 @@ pub data Report {
   children: List<ChildReport>,
   tally: Tally,
   tea: Millilitres,
+  seconds_level: Int,
   perch: Perch,
   wishes: Wishes,
 }
@@ -38,7 +39,14 @@ pub fn Report.new(world: World) -> Report {
   // This is where she's heading, since a slider that showed where she is would lag behind its
   // thumb.
   perch = world.teacher.goal.round().to_int_clamped(first_perch, last_perch)
-  Report { children, tally, tea: world.teacher.tea.millilitres(), perch, wishes: world.wishes }
+  Report {
+    children,
+    tally,
+    tea: world.teacher.tea.millilitres(),
+    seconds_level: world.afternoon.seconds_level(),
+    perch,
+    wishes: world.wishes,
+  }
 }
 
 pub fn Tally.total(self) -> Int { @pocketed + @loose + @in_bucket + @in_dunes }

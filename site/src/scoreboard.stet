@@ -6,6 +6,7 @@ pub view Scoreboard(report: Report) {
     <Figure label="In the cup" amount="{report.tea.in_cup} ml"/>
     <Figure label="Drunk" amount="{report.tea.drunk} ml"/>
     <Figure label="Spilt" amount="{report.tea.spilt} ml"/>
+    <Figure label="Held level" amount="{report.seconds_level} s"/>
   </dl>
 }
 

@@ -1,4 +1,5 @@
 // The whole playground, moved on one step at a time. It holds nothing that's on the GPU.
+import ./afternoon { Afternoon, is_held_level }
 import ./balance { child_weight, turning_force }
 import ./breeze { Breeze }
 import ./dice { Dice }
@@ -45,6 +46,7 @@ pub type World {
   pub readonly wishes: Wishes,
   pub readonly breeze: Breeze? = none,
   pub readonly gust: Gust? = none,
+  pub readonly afternoon: Afternoon = Afternoon(),
   steps_empty: Int = 0,
   napped_for: F32 = 0,
   steps: Int = 0,
@@ -56,6 +58,9 @@ pub type World {
 
   // The breeze only blows while she can't get her tea without it.
   claim @breeze is none or (@gust is none and is_tea_stranded(@sand, @teacher, @seesaw))
+
+  // Until the gust, there's a report card just when her cup is empty.
+  claim @gust is not none or (@afternoon.card is not none) == (@teacher.tea.in_cup == 0)
 
   // Each toddler leaks its own sand.
   claim @toddlers.size == child_count and every k, toddler in @toddlers { toddler.child == k }
@@ -88,6 +93,8 @@ pub fn World.obey(edit self, command: Command) {
   // A command only asks. It takes a step to move the sand, the plank, the teacher or the tea.
   claim identical(@sand, old @sand) and identical(@seesaw, old @seesaw)
   claim identical(@teacher.x, old @teacher.x) and identical(@teacher.tea, old @teacher.tea)
+  claim @afternoon.card == old @afternoon.card
+    and @afternoon.level_steps == old @afternoon.level_steps
   claim (@gust is not none) == (old @gust is not none or command is :start_again)
 
   @napped_for = 0
@@ -148,6 +155,29 @@ pub fn World.step(edit self) {
         == (if old @gust is none { slopped(before, @seesaw) } else { before }).spilt
   }
 
+  // Once the gust is called, nothing is counted or scored, and the next afternoon starts afresh.
+  claim if old @gust is none {
+    @afternoon.level_steps
+      == old @afternoon.level_steps + Int(is_held_level(@seesaw, @sand, @teacher.tea))
+  } else if @gust is none {
+    @afternoon.level_steps == 0 and @afternoon.card is none
+  } else {
+    @afternoon == old @afternoon
+  }
+
+  // A card gives the figures of the step in which she finished, and doesn't change afterward.
+  claim if @afternoon.card is some(card) {
+    if old @afternoon.card is none {
+      old @gust is none
+        and old @teacher.tea.in_cup > 0
+        and @teacher.tea.in_cup == 0
+        and card.drunk == @teacher.tea.millilitres().drunk
+        and card.seconds == @afternoon.level_steps / 60
+    } else {
+      old @afternoon.card == card
+    }
+  }
+
   // A gust only comes by itself once the toddlers and her cup are empty, and it only ends once the
   // toddlers are full.
   claim if old @gust is none and @gust is not none {
@@ -178,6 +208,7 @@ pub fn World.step(edit self) {
   @sand.lift_sliding(x => @seesaw.top(x).y - unturned.top(x).y)
   @teacher.shuffle(lean_of(moment), @seesaw, @wishes.sits_still)
   @mind_tea()
+  if @gust is none { @afternoon.step(@seesaw, @sand, @teacher.tea) }
   @mind_nap()
   @mind_breeze(moment)
 }
@@ -212,7 +243,7 @@ fn World.mind_nap(edit self) {
   @napped_for = if is_all_done { @napped_for + step_seconds } else { 0 }
   if @napped_for > nap_seconds { @obey(:start_again) }
   if @gust is not none and pocketed == child_count * grains_per_child {
-    (@gust, @teacher.tea) = (none, Tea())
+    (@gust, @teacher.tea, @afternoon) = (none, Tea(), Afternoon())
   }
 }
 

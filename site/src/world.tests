@@ -1,3 +1,4 @@
+import ./afternoon { Card }
 import ./dunes { Tone }
 import ./helpers { tone_range, tones_landed }
 import ./remarks { Remark, remark_on }
@@ -284,7 +285,12 @@ test "left alone, the stripes run from palest to deepest, a pair to each swing, 
   expect bold.size > record.tones.size * 2 / 3
 }
 
-test "with the plank grounded, the cup is down to 50 ml at 33 seconds, and stays there" {
+fn card_after(edit world: World) -> Card {
+  run_until(edit world, 320, now => now.afternoon.card is not none)
+  world.afternoon.card else panic("she has finished")
+}
+
+test "with the plank grounded, the cup is down to 50 ml at 33 seconds, and she scores 50" {
   set_time_limit(20m)
   var world = afternoon_with([:sit_still(true), :slide_teacher(1150)])
   run_until(edit world, 40, now => now.teacher.tea.in_cup == 50 * units_per_ml)
@@ -296,6 +302,8 @@ test "with the plank grounded, the cup is down to 50 ml at 33 seconds, and stays
   }
 
   expect world.teacher.tea.drunk > 0 and world.teacher.tea.spilt == 200 * units_per_ml
+  card = card_after(edit world)
+  expect card.score() == 50 and card.seconds == 0 and card.stars() == 1
 }
 
 test "nothing is spilt once the gust is called" {
@@ -321,4 +329,57 @@ test "while the tea slops, drops fall, and she says so in turns with her other r
     run_for(edit world, 3)
     expect 10 <= world.drops.falling.size <= 70
   }
+}
+
+test "left alone, she scores about 196 at 155 seconds, and the card lasts until the gust ends" {
+  set_time_limit(20m)
+  var world = World(u32(each(1, 2)))
+  card = card_after(edit world)
+  expect (card.drunk - 146).abs() <= 3 and (card.seconds - 50).abs() <= 3 and card.stars() == 1
+  expect (world.time() - 155).abs() <= 3 and Report(world).tea.spilt == 250 - card.drunk
+
+  run_until(edit world, 80, now => now.gust is not none)
+  while world.gust is not none and world.time() < 280 {
+    expect world.afternoon.card == card and Report(world).seconds_level == card.seconds
+    world.step()
+  }
+
+  expect world.afternoon.card is none and world.afternoon.level_steps == 0
+  expect world.teacher.tea == Tea()
+}
+
+test "a steady hand spills nothing, and earns three stars" {
+  set_time_limit(20m)
+  var world = afternoon_with([:sit_still(true)]), place: F32 = 1440
+  while world.afternoon.card is none and world.time() < 320 {
+    for _ in 0..36 { world.step() }
+    slope = world.seesaw.slope()
+    for _ in 0..24 { world.step() }
+    if not world.seesaw.is_propped_level() { place -= 60 * slope }
+    world.obey(:slide_teacher(place.round().to_int_clamped(1150, 1520)))
+  }
+
+  card = card_after(edit world)
+  expect world.teacher.tea.spilt == 0 and (card.seconds - 152).abs() <= 3 and card.stars() == 3
+}
+
+test "tickling them all empty scores about 220, and one star" {
+  set_time_limit(20m)
+  var world = afternoon_with(List.filled_by(9 * 12, k => Command.tickle(k % 9)))
+  card = card_after(edit world)
+  expect (card.score() - 220).abs() <= 5 and card.stars() == 1
+}
+
+test "there's no card if the gust is called during her last sip, though she drains her cup" {
+  set_time_limit(20m)
+  var world = World(1), has_drained_it = false
+  run_until(edit world, 180, now => now.teacher.tea.in_cup < 2 * units_per_ml)
+  world.obey(:start_again)
+  while world.gust is not none and world.time() < 240 {
+    has_drained_it = has_drained_it or world.teacher.tea.is_finished()
+    world.step()
+    expect world.afternoon.card is none
+  }
+
+  expect has_drained_it and world.teacher.tea == Tea()
 }
