@@ -10,7 +10,7 @@
 
 main { display: flex; flex-direction: column; height: 100dvh; color: var(--ink); background: var(--paper); }
 
-.stage { position: relative; flex: 1; min-height: 16rem; overflow: hidden; }
+.stage { position: relative; flex: 1; min-height: 16rem; overflow: hidden; container-type: size; }
 .stage canvas { position: absolute; width: 100%; height: 100%; touch-action: none; }
 .stage hgroup { text-align: center; }
 .stage h1 { font-size: clamp(1.1rem, 3.6vmin, 2rem); font-weight: 800; }
@@ -19,18 +19,66 @@ main { display: flex; flex-direction: column; height: 100dvh; color: var(--ink);
 .can-press { cursor: pointer; }
 
 /* What hangs in the sky lets presses through to the picture. */
-.sky { position: relative; display: grid; justify-items: center; align-items: start; gap: 0.4rem; padding: 0.7rem 0.6rem; pointer-events: none; }
+.sky { position: relative; display: grid; justify-items: center; align-items: start; gap: 0.3rem; padding: 0.7rem 0.6rem; font-size: min(0.9rem, 3.6cqw); pointer-events: none; }
 .sky dl, .sky dt, .sky dd { margin: 0; color: inherit; white-space: nowrap; font-variant-numeric: tabular-nums; }
+.sky dl { display: flex; gap: 0; text-align: center; line-height: 1.2; }
+.sky dt { font-size: 0.74em; font-weight: 400; }
+.sky dd { font-weight: 800; }
 
-.figures { display: flex; padding: 0.25rem 0.3rem; border-radius: var(--radius); background: #fff7e8d9; text-align: center; line-height: 1.2; }
-.figures div { width: 5.2em; }
-.figures dt { font-size: 0.72em; font-weight: 400; }
-.figures dd { font-weight: 800; }
+.figures { padding: 0.25em 0.3em; border-radius: var(--radius); background: #fff7e8e6; }
+.figures div { width: 5em; }
 
-@media (orientation: landscape) and (width >= 36rem) {
-  .sky { grid-template-columns: 1fr auto 1fr; }
+.card-place { outline: none; }
+.report-card {
+  position: relative; display: grid; grid-template: "title stars" "sum sum" "verdict verdict" / 1fr auto;
+  align-items: center; gap: 0.35em 0.6em; width: 24em; padding: 0.55em 0.75em;
+  border: 2px solid; border-radius: 0.9em; background: #fffdf6; line-height: 1.2; pointer-events: auto;
+  box-shadow: inset 0 0 0 2px #fffdf6, inset 0 0 0 4px #eeb23c, 0 0.2em 0 #33243a40;
+}
+.report-card h2 { grid-area: title; margin: 0 0 0 0.2em; color: #b53a26; font: italic 700 1.3em/1.2 Georgia, serif; white-space: nowrap; }
+.report-card p { margin: 0; color: inherit; }
+.report-card dl { grid-area: sum; align-items: center; }
+.report-card dl div { position: relative; flex: 1; padding: 0.15em 0.6em; }
+.report-card dd { font-size: 1.25em; }
+.report-card dl div + div::before { content: "+" / ""; position: absolute; left: -0.5em; bottom: 0.3em; width: 1em; font-weight: 700; }
+.report-card dl div:last-child { margin-left: 1em; border-radius: 0.6em; background: #2c6e7f; color: #fffdf6; }
+.report-card dl div:last-child::before { content: "=" / ""; left: -1.45em; color: var(--ink); }
+.report-card .verdict { grid-area: verdict; font-size: 0.8em; text-align: center; }
+.report-card button {
+  position: absolute; top: 0.3em; right: 0.3em; display: grid; place-items: center;
+  width: 2.3em; height: 2.3em; min-height: 0; padding: 0; border-radius: 50%;
+}
+.report-card button:hover { background: #f1e6d2; }
+
+.report-card .stars { grid-area: stars; display: flex; margin-right: 2.2em; }
+.stars svg { display: block; width: 1.75em; height: 1.75em; fill: #f1e6d2; stroke: #b9a98d; stroke-width: 1.4; }
+.stars .earned svg { fill: #ffc400; stroke: #9a5b00; }
+
+@media (prefers-reduced-motion: no-preference) {
+  .stars .earned { animation: stick-on 0.4s 0.1s backwards cubic-bezier(0.3, 1.8, 0.6, 1); }
+  .stars :nth-child(2) { animation-delay: 0.35s; }
+  .stars :nth-child(3) { animation-delay: 0.6s; }
+}
+@keyframes stick-on { from { scale: 0; rotate: -70deg; } }
+
+/* Where there's too little sky for everything, the card takes the place of the rest. */
+@container (height < 29rem) or ((aspect-ratio > 0.85) and (height < 42rem)) {
+  @container (aspect-ratio <= 1.2) or (width < 32rem) {
+    .sky:has(.report-card) > :not(.card-place) { opacity: 0; }
+    .card-place { position: absolute; top: 0.3em; }
+  }
+}
+
+/* In a wide picture, the card goes above the toddlers, who are never lifted as high as she is. */
+@container (aspect-ratio > 1.2) and (width >= 32rem) {
+  .sky { grid-template-columns: 1fr auto 1fr; font-size: clamp(0.65rem, min(1.2cqw, 2.2cqh), 1.3rem); }
   .sky hgroup { grid-area: 1 / 2; }
   .figures { grid-area: 1 / 3; justify-self: end; }
+  .card-place { position: absolute; top: 0.7em; left: 0.7em; }
+
+  @container (width < 70rem) {
+    .sky:has(.report-card) hgroup { opacity: 0; }
+  }
 }
 
 .tray { display: grid; gap: 0.45rem; padding: 0.6rem max(0.7rem, 50% - 40rem) 0.45rem; background: inherit; }

@@ -101,6 +101,7 @@ task play {
     dunes.update(world.sand.dunes)
     scene.draw(world, dunes, framing, canvas)
     @report = Report(world)
+    scoreboard.follow(world.afternoon.card)
     @bubble = bubble_for(world, framing)
   }
 }

@@ -1,5 +1,5 @@
 import random
-import test_tabs { BrowserTab, TestColor, css, open_blank_tab, open_tab, wait }
+import test_tabs { BrowserTab, TestColor, css, open_blank_tab, open_tab, role, wait }
 import ./cast { character }
 
 with test_tabs
@@ -366,6 +366,48 @@ test "while the tea slops, the figures, the drops, the spirit level and the teac
   expect tea_in_the_air(tab) >= 2
   [in_cup, drunk, spilt, seconds] = figures(tab) else panic("there are four figures")
   expect 18 <= spilt <= 24 and drunk == 0 and in_cup == 250 - spilt and seconds == 0
+}
+
+// Whether the card is all in the picture, and above this height in the world. The camera shows 1400
+// across, and a quarter of any spare height is below the ground.
+fn is_card_above(tab: BrowserTab, height: F64) -> Bool {
+  (card, canvas) = (tab.bounding_box(css(".report-card")), tab.bounding_box(css("canvas")))
+  line = canvas.height * 0.75 + (120.0 - height) * canvas.width / 1400.0
+  card.x >= 0.0
+    and card.x + card.width <= canvas.width
+    and 0.0 <= card.y
+    and card.y + card.height <= line
+}
+
+test "left alone, the card comes with her last sip, clear of the seesaw, and stays until it's closed" {
+  set_time_limit(60m)
+  tab = open_playground()
+  wait(151s)
+  expect tab.count(css(".report-card")) == 0
+  wait(7s)
+  [in_cup, drunk, spilt, seconds] = figures(tab) else panic("there are four figures")
+  expect in_cup == 0
+    and (drunk - 146).abs() <= 3
+    and spilt == 250 - drunk
+    and (seconds - 50).abs() <= 3
+
+  shown = tab.texts(css("[role=status] .report-card dd"))
+  expect shown == ["{drunk} ml", "{seconds} s", "{drunk + seconds}"]
+  expect tab.name_of(css(".stars")) == "1 star" and tab.count(css(".earned")) == 1
+
+  // She can be lifted to 580. In a wide picture, the card is over the toddlers, who stay below 530.
+  for (width, height) in [(390, 844), (390, 664), (1280, 800)] {
+    tab.resize(width, height)
+    expect is_card_above(tab, if width == 390 { 580.0 } else { 530.0 })
+    expect not tab.overflows_horizontally(css("html"))
+  }
+
+  tab.click("Start again")
+  wait(5s)
+  expect tab.is_visible("Oh no. Not again.") and tab.texts(css(".report-card dd")) == shown
+  tab.press_in("Close the report card", "enter")
+  wait(1s)
+  expect tab.count(css(".report-card")) == 0 and tab.is_focused(role(:status))
 }
 
 test "a browser without WebGPU is told so" {
