@@ -102,7 +102,13 @@ main { display: flex; flex-direction: column; height: 100dvh; color: var(--ink);
 
 .tally { display: flex; flex-wrap: wrap; justify-content: center; gap: 0 0.5em; margin: 0; font-size: 0.78rem; }
 /* Each term has a fixed width, so that the line doesn't jiggle as the figures change. */
-.tally span { width: 22ch; text-align: center; white-space: nowrap; }
+.tally span { width: 20ch; text-align: center; white-space: nowrap; }
+
+/* The buttons share the tally's line, so that the tray takes no more from the picture. */
+@media (width >= 70rem) {
+  .tray { padding-block: 0.5rem 0.3rem; }
+  .slider { flex-basis: 21%; }
+}
 
 @media (width < 70rem) {
   .toddler { flex-direction: column; gap: 0; padding: 0.2rem 0; font-size: 0.75rem; line-height: 1.25; }

@@ -1,7 +1,7 @@
 // What weighs on the seesaw. Weights are counted in grains, so the sums are exact.
 import shading { Vec2 }
 import ./bucket { grain_offset, tipped_rim }
-import ./layout { Child, Perch, Pivot, bucket_column, child_count, column_at, seat }
+import ./layout { Child, Perch, Pivot, Shift, bucket_column, child_count, column_at, seat }
 import ./sand { Grain, Sand }
 
 pub const grains_per_kilogram = 8000
@@ -12,25 +12,28 @@ pub fn child_weight(sand: Sand, child: Child) -> Int { toddler_weight + sand.poc
 
 // How hard everything on the plank turns it. It's positive when the teacher's end is the heavier.
 // `tip` is how far she has tipped the bucket.
-pub fn moment(sand: Sand, pivot: Pivot, teacher: Perch, tip: F32) -> Int {
-  claim result == turning_force(sand, pivot, teacher, tip)
+pub fn moment(sand: Sand, shift: Shift, pivot: Pivot, teacher: Perch, tip: F32) -> Int {
+  claim result == turning_force(sand, shift, pivot, teacher, tip)
 
   var total = teacher_weight * (teacher - pivot) + bucket_moment(sand, pivot, teacher, tip)
-  for child in 0..child_count { total += child_weight(sand, child) * (seat(child) - pivot) }
+  for child in 0..child_count {
+    total += child_weight(sand, child) * (seat(child, shift) - pivot)
+  }
+
   total + sand.loose.sum(grain => grain_moment(grain, pivot))
 }
 
 // The sum of weight times distance, over the riders and every grain that they or the plank carry.
-pub spec fn turning_force(sand: Sand, pivot: Pivot, teacher: Perch, tip: F32) -> Int {
+pub spec fn turning_force(sand: Sand, shift: Shift, pivot: Pivot, teacher: Perch, tip: F32) -> Int {
   teacher_weight * (teacher - pivot)
-    + range_list(0, child_count).sum(child => rider_moment(sand, child, pivot))
+    + range_list(0, child_count).sum(child => rider_moment(sand, shift, child, pivot))
     + sand.loose.sum(grain => grain_moment(grain, pivot))
     + bucket_distances(sand, pivot, teacher, tip)
 }
 
-spec fn rider_moment(sand: Sand, child: Int, pivot: Int) -> Int {
+spec fn rider_moment(sand: Sand, shift: Shift, child: Int, pivot: Int) -> Int {
   if not (0 <= child < child_count) { return 0 }
-  distance = seat(child) - pivot
+  distance = seat(child, shift) - pivot
   toddler_weight * distance + sand.pockets[child] * distance
 }
 

@@ -10,27 +10,27 @@ import ./teacher { Teacher }
 test "one grain weighs by its distance from the pivot, wherever it goes" {
   var sand = Sand()
   sand.leak(0, Motion { at: vec2(900.5, 300), velocity: Vec2.zero() })
-  without = moment(sand, 850, 1400, 0)
-  expect moment(Sand(), 850, 1400, 0) == without - 444
+  without = moment(sand, 0, 850, 1400, 0)
+  expect moment(Sand(), 0, 850, 1400, 0) == without - 444
 
   sand.advance(0, (_, edit motion, _) => {
     motion.travel = :sliding
     :stays_loose
   })
 
-  expect moment(sand, 850, 1400, 0) == without + 50
+  expect moment(sand, 0, 850, 1400, 0) == without + 50
 
   sand.advance(0, (_, edit _, _) => :lands_in_bucket)
-  expect moment(sand, 850, 1400, 0) == without + 453
+  expect moment(sand, 0, 850, 1400, 0) == without + 453
 
   sand.pour(Motion { at: vec2(1328, 100), velocity: Vec2.zero() })
   sand.advance(0, (_, edit _, _) => :settles(1328))
-  expect moment(sand, 850, 1400, 0) == without
+  expect moment(sand, 0, 850, 1400, 0) == without
 }
 
 test "the riders' moment is what it comes to by hand" {
   // Nine toddlers of 208,000 grains sit 148 to the left on average.
-  expect moment(Sand(), 850, 1400, 0) == 480_000 * 550 - 9 * 208_000 * 148
+  expect moment(Sand(), 0, 850, 1400, 0) == 480_000 * 550 - 9 * 208_000 * 148
 }
 
 test "a child gets lighter by exactly what falls out" (count: u8) {
@@ -49,9 +49,9 @@ fn pull_of_bucket(grains: Int, pivot: Pivot, teacher: Teacher) -> Int {
     sand.leak(0, Motion { at: Vec2.zero(), velocity: Vec2.zero() })
   }
 
-  without = moment(sand, pivot, teacher.perch(), teacher.tip)
+  without = moment(sand, 0, pivot, teacher.perch(), teacher.tip)
   sand.advance(0, (_, edit _, _) => :lands_in_bucket)
-  moment(sand, pivot, teacher.perch(), teacher.tip) - without
+  moment(sand, 0, pivot, teacher.perch(), teacher.tip) - without
 }
 
 // How far from the pivot each grain in the bucket is drawn.
@@ -81,4 +81,9 @@ test "each grain in the bucket weighs where it's drawn, however she holds it" (
   weighed_at = pull_of_bucket(grains, pivot, teacher) - pull_of_bucket(grains - 1, pivot, teacher)
   drawn_at = drawn_distances(grains, pivot, teacher)[grains - 1]
   expect (F64(weighed_at) - drawn_at).abs() <= 0.501
+}
+
+test "full toddlers who are 10 widths nearer to her weigh as her sliding out by 39 does" {
+  expect moment(Sand(), 10, 855, 1440, 0) == moment(Sand(), 0, 855, 1479, 0)
+  expect moment(Sand(), 10, 855, 1440, 0) == moment(Sand(), 0, 855, 1440, 0) + 18_720_000
 }

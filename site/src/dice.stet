@@ -19,3 +19,11 @@ pub fn Dice.scatter(edit self, reach: F32) -> Vec2 {
 
 // Rounds up or down, so that the average of many calls is `amount`.
 pub fn Dice.round(edit self, amount: F32) -> Int { (amount + @roll()).to_int_clamped(0, 1_000_000) }
+
+// A whole number from `least` to `most`.
+pub fn Dice.between(edit self, least: Int, most: Int) -> Int {
+  require least <= most
+  claim least <= result <= most
+
+  least + (@roll() * F32(most - least + 1)).to_int_clamped(0, most - least)
+}

@@ -6,7 +6,7 @@ import ./dice { Dice }
 import ./dunes { Dunes }
 import ./gust
 import ./layout {
-  Column, column_at, column_count, grains_per_unit, plank_end, plank_start, step_seconds,
+  Column, Shift, column_at, column_count, grains_per_unit, plank_end, plank_start, step_seconds,
 }
 import ./sand { Fate, Motion, Sand, bucket_capacity }
 import ./seesaw { Seesaw }
@@ -21,6 +21,7 @@ const plank_pull: F32 = 1500
 // the bucket is tipped over.
 pub data Surroundings {
   seesaw: Seesaw,
+  shift: Shift = 0,
   dampness: F32 = 0,
   bucket_x: F32? = none,
   breeze: Breeze? = none,
@@ -62,7 +63,7 @@ pub fn Flow.step(edit self, edit sand: Sand, around: Surroundings) {
   @measure_heaps()
   is_bucket_full = sand.bucket.size == bucket_capacity
   sand.advance(@shade.tone(), (child, edit motion, dunes) => match motion.travel {
-    :homing => gust.fly_home(edit motion, edit @dice, child, around.seesaw)
+    :homing => gust.fly_home(edit motion, edit @dice, child, around.shift, around.seesaw)
     :blown => breeze.carry(edit motion, edit @dice, dunes, around.breeze)
     :falling | :dropping => @fall(edit motion, dunes, around)
     :sliding => @slide(edit motion, around, is_bucket_full)

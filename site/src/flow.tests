@@ -31,14 +31,14 @@ test "a grain weighs from when it lands on the plank until it slides off the end
   (tilt, start) = each((200_000, 1557), (-200_000, 362))
   var sand = Sand(), flow = Flow(1), steps_on_plank = 0
   sand.leak(0, Motion { at: leaning(tilt).top(F32(start)) + vec2(0, 58), velocity: Vec2.zero() })
-  without = moment(sand, 860, 1400, 0)
+  without = moment(sand, 0, 860, 1400, 0)
   for step in 1..=90 {
     flow.step(edit sand, Surroundings { seesaw: leaning(tilt) })
 
     // It takes half a second to fall, and lands beyond the last notch that it could spill through.
     x = sand.loose.first()?.motion.at.x else 0
     is_on_plank = step >= 30 and 360 <= x <= 1560
-    expect moment(sand, 860, 1400, 0) - without
+    expect moment(sand, 0, 860, 1400, 0) - without
       == (if is_on_plank { column_at(x) - 860 } else { 0 })
     steps_on_plank += Int(is_on_plank)
   }
@@ -60,11 +60,11 @@ test "a plank that swings up fast catches the grains above it, and not those bel
 test "a plank that swings down fast doesn't scoop up the sand that's falling beneath it" {
   var sand = Sand(), flow = Flow(1)
   sand.leak(0, Motion { at: leaning(0).top(1460) - vec2(0, 7), velocity: Vec2.zero() })
-  without = moment(sand, 860, 1400, 0)
+  without = moment(sand, 0, 860, 1400, 0)
 
   // It drops by 3 in one step, as it does when the pivot is shifted.
   for tilt in [0, 5000] { flow.step(edit sand, Surroundings { seesaw: leaning(tilt) }) }
-  expect moment(sand, 860, 1400, 0) == without
+  expect moment(sand, 0, 860, 1400, 0) == without
 }
 
 // The plank's tilt changes by up to this much in a step, when the controls are thrown about.

@@ -2,7 +2,7 @@
 // Starting again this way means that no sand has to appear or vanish.
 import shading { Vec2, vec2 }
 import ./dice { Dice }
-import ./layout { Child, Column, column_count, seat, step_seconds }
+import ./layout { Child, Column, Shift, column_count, seat, step_seconds }
 import ./sand { Fate, Motion, Sand }
 import ./seesaw { Seesaw }
 
@@ -43,8 +43,14 @@ fn next_sand(sand: Sand, from: Size) -> Column? {
 pub fn lifted(at: Vec2) -> Motion { Motion { at, velocity: Vec2.zero(), travel: :homing } }
 
 // The hood moves with the plank, so the grain takes aim again at every step.
-pub fn fly_home(edit motion: Motion, edit dice: Dice, child: Child, seesaw: Seesaw) -> Fate {
-  to_hood = seesaw.top(F32(seat(child))) + vec2(0, hood_height) - motion.at
+pub fn fly_home(
+  edit motion: Motion,
+  edit dice: Dice,
+  child: Child,
+  shift: Shift,
+  seesaw: Seesaw,
+) -> Fate {
+  to_hood = seesaw.top(F32(seat(child, shift))) + vec2(0, hood_height) - motion.at
   if motion.velocity == Vec2.zero() {
     climb = max(to_hood.y + arc_height + dice.spread(20), 1)
     motion.velocity.y = (2 * homing_gravity * climb).sqrt()

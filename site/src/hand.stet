@@ -70,7 +70,8 @@ fn target_at(world: World, at: Vec2) -> Target? {
   if is_in_box(at, world.teacher.bucket(seesaw).point(0, -30), 37, 42) { return :bucket }
   if is_in_box(at, seesaw.top(world.teacher.x) + vec2(0, 45), 55, 130) { return :teacher }
   for child in 0..child_count {
-    if is_in_box(at, seesaw.top(F32(seat(child))) + vec2(0, 35), 37, 80) { return :toddler(child) }
+    middle = seesaw.top(F32(seat(child, world.row.shift))) + vec2(0, 35)
+    if is_in_box(at, middle, 37, 80) { return :toddler(child) }
   }
 
   if is_in_box(at, vec2(F32(seesaw.pivot), axle_height / 2), 65, 110) { :stand } else { none }

@@ -24,3 +24,16 @@ test "pressing the bucket empties it, and pressing the sky does nothing" {
   expect hand.follow(:press, vec2(1368, 170), World(1)) is some(:empty_bucket)
   expect hand.follow(:press, vec2(1100, 500), World(1)) is none
 }
+
+test "a toddler is tickled where it has scooted to" {
+  set_time_limit(20m)
+  var world = World(1), hand = Hand()
+  world.obey(:wriggle(true))
+  while world.row.shift.abs() < 20 and world.time() < 120 { world.step() }
+  expect world.row.shift.abs() == 20
+  for child in 0..9 {
+    x = 406 + child * 74 + world.row.shift + world.row.shift / 20 * 25
+    expect hand.follow(:press, world.seesaw.top(F32(x)) + vec2(0, 35), world)
+      == Command.tickle(child)
+  }
+}

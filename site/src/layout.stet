@@ -30,7 +30,15 @@ pub const first_perch = 1150
 pub const last_perch = 1520
 pub type Perch = Int where first_perch <= it <= last_perch
 
-pub fn seat(child: Child) -> Column { plank_start + 46 + child * 74 }
+// How far the toddlers have scooted from their usual seats, toward the teacher.
+pub const most_shift = 20
+pub type Shift = Int where -most_shift <= it <= most_shift
+
+pub fn seat(child: Child, shift: Shift) -> Column {
+  claim result == 406 + child * 74 + shift
+
+  plank_start + 46 + child * 74 + shift
+}
 
 // She holds the bucket out on the toddlers' side, where the sand comes from.
 pub fn bucket_column(teacher: Perch) -> Column { teacher - 72 }

@@ -133,7 +133,9 @@ fn Play.start_again(edit self) {
 
 test "random play goes through tall dunes, a full bucket, teatime and a gust" {
   set_time_limit(20m)
-  var play = Play(u32(each(1, 2, 3)))
+  seed = each(1, 2, 3, 4)
+  var play = Play(u32(seed))
+  play.world.obey(:wriggle(seed == 4))
   play.until(420, world => world.teacher.tea.is_finished())
   play.start_again()
 
@@ -151,12 +153,14 @@ test "starting again gathers up the sand in a full bucket, or one that's being t
 
 test "wherever the controls are left, she has her tea within two minutes of the sand running out" {
   set_time_limit(20m)
-  var play = Play(u32(each(1..=10)))
+  seed = each(1..=15)
+  var play = Play(u32(seed))
   for command in [
     Command.shift_pivot(780 + play.luck.below(201)),
     :slide_teacher(1150 + play.luck.below(371)),
     :sit_still(play.luck.below(2) == 0),
     :dampen(play.luck.below(101)),
+    :wriggle(seed > 10),
   ] {
     play.world.obey(command)
   }

@@ -3,6 +3,7 @@ import shading { Vec2, direction, mix, random, saturate, sin, smoothstep, vec2 }
 import ./dice { Dice }
 import ./layout { Child, child_count, seat, step_seconds }
 import ./placement { Placement, sides }
+import ./row { Row }
 import ./sand { Motion, Sand }
 import ./seesaw { Seesaw }
 
@@ -31,10 +32,10 @@ pub data Toddler {
 // the boots that are drawn.
 pub data Pose { body: Placement, head: Placement, hands: [Vec2; 2], boots: [Placement; 2] }
 
-pub fn Toddler.pose(self, seesaw: Seesaw, time: F32) -> Pose {
+pub fn Toddler.pose(self, row: Row, seesaw: Seesaw, time: F32) -> Pose {
   beat = time * (2.2 + random(@child) * 1.4) + F32(@child) * 2.1
   (alert, wriggle) = (1 - @drowsiness, sin(time * 21) * @giggle)
-  seated = Placement { origin: seesaw.top(F32(seat(@child))) }
+  seated = Placement { origin: seesaw.top(F32(seat(@child, row.shift))) }
   body = seated.moved(0, wriggle.abs() * 5)
     .turned(seesaw.angle() * 0.7 + seesaw.spin * 0.8 + sin(beat * 0.4) * 0.04 + wriggle * 0.1)
   nod = (random(@child + 30) - 0.5) * 1.1 * @drowsiness
@@ -75,6 +76,7 @@ pub fn Toddler.step(
   edit self,
   edit sand: Sand,
   edit dice: Dice,
+  row: Row,
   seesaw: Seesaw,
   time: F32,
   dampness: F32,
@@ -91,7 +93,7 @@ pub fn Toddler.step(
   @drowsiness =
     saturate(@drowsiness + step_seconds * (if is_empty and @giggle == 0 { 0.2 } else { -3 }))
 
-  pose = @pose(seesaw, time)
+  pose = @pose(row, seesaw, time)
   @leak(edit sand, edit dice, pose, time, mix(1, 0.55, dampness))
   @burst(edit sand, edit dice, pose, time)
   @unspilled = min(@unspilled, sand.pockets[@child])

@@ -4,7 +4,14 @@ fn left_after_play(take toddler: Toddler, dampness: F32 = 0) -> Int {
   for step in 0..120 {
     // Each step has its own dice, so that a burst doesn't change the trickle's luck.
     var dice = Dice { seed: u32(step * 10_000) }
-    toddler.step(edit sand, edit dice, Seesaw { pivot: 860 }, F32(step) * step_seconds, dampness)
+    toddler.step(
+      edit sand,
+      edit dice,
+      Row(1),
+      Seesaw { pivot: 860 },
+      F32(step) * step_seconds,
+      dampness,
+    )
   }
 
   sand.pockets[toddler.child]
@@ -27,7 +34,7 @@ test "an empty toddler soon stops giggling, however much it was tickled" {
 
   // Twelve pocketfuls take 16 seconds to fly out.
   for _ in 0..17 * 60 {
-    toddler.step(edit sand, edit dice, Seesaw { pivot: 860 }, 0, 0)
+    toddler.step(edit sand, edit dice, Row(1), Seesaw { pivot: 860 }, 0, 0)
   }
 
   expect sand.pockets[3] == 0 and toddler.giggle == 0

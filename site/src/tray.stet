@@ -33,19 +33,20 @@ pub view Tray(report: Report, on.command: Command) {
         setting={report.wishes.dampness}
         on.slide={on.command(:dampen(value))}
       />
-      <label>
-        <input
-          type="checkbox"
-          role="switch"
-          checked={report.wishes.sits_still}
-          on.change={on.command(:sit_still(checked))}
-        />
-        "Teacher sits still"
-      </label>
+      <Switch
+        label="Teacher sits still"
+        is_on={report.wishes.sits_still}
+        on.flip={on.command(:sit_still(value))}
+      />
+      <Switch
+        label="Wriggly toddlers"
+        is_on={report.wishes.is_wriggly}
+        on.flip={on.command(:wriggle(value))}
+      />
       <button class="small" on.click={on.command(:empty_bucket)}>"Tip the bucket"</button>
       <button class="small" on.click={on.command(:start_again)}>"Start again"</button>
+      <Sum tally={report.tally}/>
     </div>
-    <Sum tally={report.tally}/>
   </footer>
 }
 
@@ -67,6 +68,13 @@ view Slider(label: Str, low: Int, high: Int, setting: Int, on.slide: Int) {
   <label class="slider">
     {label}
     <input type="range" min={low} max={high} value={setting} on.input={on.slide(value)}/>
+  </label>
+}
+
+view Switch(label: Str, is_on: Bool, on.flip: Bool) {
+  <label>
+    <input type="checkbox" role="switch" checked={is_on} on.change={on.flip(checked)}/>
+    {label}
   </label>
 }
 

@@ -7,8 +7,9 @@ import ./drops { Drops }
 import ./flow { Flow, Surroundings }
 import ./gust { Gust }
 import ./layout {
-  Child, Perch, Pivot, child_count, grains_per_child, plank_end, plank_start, step_seconds,
+  Child, Perch, Pivot, Shift, child_count, grains_per_child, plank_end, plank_start, step_seconds,
 }
+import ./row { Row }
 import ./sand { Sand }
 import ./seesaw { Seesaw, clears, clears_all, is_heavier_end_on_dune, lean_of }
 import ./tea { Tea, units_per_ml }
@@ -31,14 +32,21 @@ pub type Command =
   | dampen(Percent)
   | empty_bucket
   | sit_still(Bool)
+  | wriggle(Bool)
   | start_again
 
 // What has been asked for. The stand takes a moment to roll there, and the sand to soak or dry.
-pub data Wishes { pivot: Pivot = 855, dampness: Percent = 30, sits_still: Bool = false }
+pub data Wishes {
+  pivot: Pivot = 855,
+  dampness: Percent = 30,
+  sits_still: Bool = false,
+  is_wriggly: Bool = false,
+}
 
 pub type World {
   pub readonly sand: Sand,
   pub readonly toddlers: List<Toddler>,
+  pub readonly row: Row,
   pub readonly seesaw: Seesaw,
   pub readonly teacher: Teacher = Teacher {},
   pub readonly drops: Drops = Drops {},
@@ -77,6 +85,7 @@ pub fn World.new(seed: u32) -> World {
     dampness: F32(wishes.dampness) / 100,
     sand: Sand(),
     toddlers: List.filled_by(child_count, child => Toddler { child }),
+    row: Row(seed +% 0x8000_0000),
     flow: Flow(seed),
     dice: Dice { seed: ~seed },
   }
@@ -90,7 +99,8 @@ pub fn World.share_fallen(self) -> F32 {
 }
 
 pub fn World.obey(edit self, command: Command) {
-  // A command only asks. It takes a step to move the sand, the plank, the teacher or the tea.
+  // A command only asks. It takes a step to move the sand, the plank, the riders or the tea.
+  claim @row.shift == old @row.shift
   claim identical(@sand, old @sand) and identical(@seesaw, old @seesaw)
   claim identical(@teacher.x, old @teacher.x) and identical(@teacher.tea, old @teacher.tea)
   claim @afternoon.card == old @afternoon.card
@@ -105,6 +115,7 @@ pub fn World.obey(edit self, command: Command) {
     :dampen(percent) => @wishes.dampness = percent
     :empty_bucket => @teacher.is_emptying = true
     :sit_still(sits_still) => @wishes.sits_still = sits_still
+    :wriggle(is_wriggly) => @wishes.is_wriggly = is_wriggly
     :start_again => (@breeze, @gust) = (none, @gust else Gust {})
   }
 }
@@ -124,11 +135,11 @@ pub fn World.step(edit self) {
     @sand.dunes.keep_stripes_of(old @sand.dunes, @flow.shade.tone())
   }
 
-  // The plank is turned once, by the sand, the bucket and the pivot as they now are, and by the
-  // teacher from where she sat before she shuffled.
+  // The plank is turned once, by the sand, the toddlers, the bucket and the pivot as they now are,
+  // and by the teacher from where she sat before she shuffled.
   claim identical(
     @seesaw,
-    turned(old @seesaw, @seesaw.pivot, @sand, (old @teacher).perch(), @teacher.tip),
+    turned(old @seesaw, @seesaw.pivot, @sand, @row.shift, (old @teacher).perch(), @teacher.tip),
   )
 
   // The plank ends up clear of the ground and the dunes.
@@ -150,7 +161,7 @@ pub fn World.step(edit self) {
     before = old @teacher.tea
     @teacher.tea.drunk >= before.drunk
       and (@teacher.tea.drunk == before.drunk
-        or is_level_on_dune(@seesaw, @sand, (old @teacher).perch(), @teacher.tip))
+        or is_level_on_dune(@seesaw, @sand, @row.shift, (old @teacher).perch(), @teacher.tip))
       and @teacher.tea.spilt
         == (if old @gust is none { slopped(before, @seesaw) } else { before }).spilt
   }
@@ -193,16 +204,18 @@ pub fn World.step(edit self) {
   claim (@breeze is not none) == (@steps_empty > 240 and is_tea_stranded(@sand, @teacher, @seesaw))
   claim if @breeze is some(breeze) {
     (breeze.crest < @seesaw.pivot)
-      == (turning_force(@sand, @seesaw.pivot, (old @teacher).perch(), @teacher.tip) < 0)
+      == (turning_force(@sand, @row.shift, @seesaw.pivot, (old @teacher).perch(), @teacher.tip) < 0)
   }
 
   breeze = @breeze.take()
   @steps += 1
   @seesaw.pivot += (@wishes.pivot - @seesaw.pivot).clamp(-4, 4)
   @dampness += (F32(@wishes.dampness) / 100 - @dampness).clamp(-0.01, 0.01)
+  may_scoot = not @seesaw.is_propped_level() and @sand.pockets.sum() > 0
+  @row.step(@wishes.is_wriggly and @gust is none, may_scoot)
   @move_sand(breeze)
 
-  moment = balance.moment(@sand, @seesaw.pivot, @teacher.perch(), @teacher.tip)
+  moment = balance.moment(@sand, @row.shift, @seesaw.pivot, @teacher.perch(), @teacher.tip)
   unturned = @seesaw
   @seesaw.step(moment, @sand.dunes.heights, step_seconds)
   @sand.lift_sliding(x => @seesaw.top(x).y - unturned.top(x).y)
@@ -213,9 +226,16 @@ pub fn World.step(edit self) {
   @mind_breeze(moment)
 }
 
-spec fn turned(before: Seesaw, pivot: Pivot, sand: Sand, teacher: Perch, tip: F32) -> Seesaw {
+spec fn turned(
+  before: Seesaw,
+  pivot: Pivot,
+  sand: Sand,
+  shift: Shift,
+  teacher: Perch,
+  tip: F32,
+) -> Seesaw {
   var after = Seesaw { ..before, pivot }
-  after.step(turning_force(sand, pivot, teacher, tip), sand.dunes.heights, step_seconds)
+  after.step(turning_force(sand, shift, pivot, teacher, tip), sand.dunes.heights, step_seconds)
   after
 }
 
@@ -225,8 +245,14 @@ spec fn slopped(before: Tea, seesaw: Seesaw) -> Tea {
   after
 }
 
-spec fn is_level_on_dune(seesaw: Seesaw, sand: Sand, teacher: Perch, tip: F32) -> Bool {
-  moment = turning_force(sand, seesaw.pivot, teacher, tip)
+spec fn is_level_on_dune(
+  seesaw: Seesaw,
+  sand: Sand,
+  shift: Shift,
+  teacher: Perch,
+  tip: F32,
+) -> Bool {
+  moment = turning_force(sand, shift, seesaw.pivot, teacher, tip)
   seesaw.tilt == 0 and is_heavier_end_on_dune(sand.dunes.heights, seesaw.pivot, moment)
 }
 
@@ -287,7 +313,7 @@ fn World.move_sand(edit self, breeze: Breeze?) {
     for edit toddler in @toddlers { toddler.fill_up() }
   } else {
     for edit toddler in @toddlers {
-      toddler.step(edit @sand, edit @dice, @seesaw, time, @dampness)
+      toddler.step(edit @sand, edit @dice, @row, @seesaw, time, @dampness)
     }
   }
 
@@ -296,6 +322,7 @@ fn World.move_sand(edit self, breeze: Breeze?) {
   bucket_x = if @teacher.tip == 0 { some(@teacher.bucket(@seesaw).origin.x) } else { none }
   @flow.step(edit @sand, Surroundings {
     seesaw: @seesaw,
+    shift: @row.shift,
     dampness: @dampness,
     bucket_x,
     breeze,

@@ -383,3 +383,47 @@ test "there's no card if the gust is called during her last sip, though she drai
 
   expect has_drained_it and world.teacher.tea == Tea()
 }
+
+fn wriggly_afternoon(seed: u32) -> World {
+  var world = World(seed)
+  run_for(edit world, 5)
+  world.obey(:wriggle(true))
+  world
+}
+
+test "wriggly toddlers scoot until the plank is propped, and she still finishes her tea" {
+  set_time_limit(20m)
+  var world = wriggly_afternoon(u32(each(1, 2))), scoots = 0, empty_steps = 0
+  while not world.teacher.tea.is_finished() or not is_empty(world) {
+    (goal, may_scoot) =
+      (world.row.goal, not world.seesaw.is_propped_level() and not is_empty(world))
+    world.step()
+    scoots += Int(world.row.goal != goal)
+    empty_steps += Int(is_empty(world))
+    expect (may_scoot or world.row.goal == goal) and empty_steps <= 120 * 60
+  }
+
+  expect scoots >= 8 and Report(world).tally.total() == 864_000
+}
+
+test "starting again in mid-scoot brings them home and full, however soon it is" {
+  set_time_limit(20m)
+  var world = World(u32(each(1..=6)))
+  for command in [Command.wriggle(true), :dampen(100)] { world.obey(command) }
+  run_until(edit world, 17, now => now.row.shift.abs() == now.row.goal.abs() - 1 > 0)
+  world.obey(:start_again)
+  run_until(edit world, 45, now => now.gust is none)
+  expect world.row.shift == 0 and world.sand.pockets == [96_000; 9] and world.wishes.is_wriggly
+}
+
+test "a toddler's sand comes from where it has scooted to" {
+  var home = World(1), away = World(1)
+  while away.row.shift.abs() < 20 { away.row.step(true, true) }
+  home.step()
+  away.wishes.is_wriggly = true
+  away.step()
+  expect home.sand.loose.size == away.sand.loose.size > 20
+  for k, grain in away.sand.loose {
+    expect (grain.motion.at.x - home.sand.loose[k].motion.at.x - F32(away.row.shift)).abs() < 3
+  }
+}

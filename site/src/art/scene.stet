@@ -38,7 +38,7 @@ fn seesaw_and_riders(world: World) -> Sketch {
   seesaw_art.add_stand(edit sketch, world.seesaw, world.drops.slopped_for)
   for toddler in world.toddlers {
     fullness = F32(world.sand.pockets[toddler.child]) / grains_per_child
-    toddler_art.add_toddler(edit sketch, toddler, fullness, world.seesaw, world.time())
+    toddler_art.add_toddler(edit sketch, toddler, fullness, world.row, world.seesaw, world.time())
   }
 
   bucket_art.add_back(edit sketch, world.teacher.bucket(world.seesaw))

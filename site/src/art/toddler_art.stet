@@ -2,6 +2,7 @@
 import shading { Rgb, fract, mix, sign, sin, srgb, vec2, white }
 import ../cast { character }
 import ../placement { Placement, sides }
+import ../row { Row }
 import ../seesaw { Seesaw }
 import ../toddlers { Pose, Toddler, whose_turn }
 import ./costume_art
@@ -16,10 +17,11 @@ pub fn add_toddler(
   edit sketch: Sketch,
   toddler: Toddler,
   fullness: F32,
+  row: Row,
   seesaw: Seesaw,
   time: F32,
 ) {
-  pose = toddler.pose(seesaw, time)
+  pose = toddler.pose(row, seesaw, time)
   coat = color_of(toddler.child).mix(white, 0.08)
   for boot in pose.boots { add_leg(edit sketch, boot, coat) }
   add_coat(edit sketch, pose.body, coat, fullness)
