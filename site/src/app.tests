@@ -410,6 +410,56 @@ test "left alone, the card comes with her last sip, clear of the seesaw, and sta
   expect tab.count(css(".report-card")) == 0 and tab.is_focused(role(:status))
 }
 
+// The plank's top, when her end is on the ground and the pivot is at 800.
+fn grounded_top(x: Int) -> Int { 204 - (x - 800) / 4 }
+
+// The middle of Poppy's legs, which are the first trousers along the plank.
+fn poppys_seat(tab: BrowserTab) -> Int {
+  legs = List
+    .filled_by(90, k => 362 + k)
+    .filter(x => is_near(color_at(tab, x, grounded_top(406) - 12), 0x4a4a78, slack: 20))
+  ((legs.first() else panic("she has legs")) + (legs.last() else 0)) / 2
+}
+
+// How thick the first arrow is at this x.
+fn arrow_at(tab: BrowserTab, x: Int) -> Int {
+  List
+    .filled_by(20, k => color_at(tab, x, grounded_top(x) + 142 + k * 4))
+    .count(color => is_near(color, 0xe02f7a))
+}
+
+test "wriggly toddlers are seen to show which way, and then to scoot that way" {
+  set_time_limit(20m)
+  tab = open_playground()
+  tab.click("Teacher sits still")
+  tab.type("Slide the teacher", "1520")
+  tab.type("Shift the pivot", "800")
+  tab.type("Dampen the sand", "100")
+  expect not tab.is_checked("Wriggly toddlers")
+  tab.press_in("Wriggly toddlers", "space")
+  play_for(tab, 6s)
+  expect tab.is_checked("Wriggly toddlers") and arrow_at(tab, 480) == 0
+  home = poppys_seat(tab)
+
+  for _ in 0..7 {
+    if arrow_at(tab, 480) == 0 { play_for(tab, 1s) }
+  }
+
+  // Its head is thicker than its tail.
+  way = if arrow_at(tab, 496) > arrow_at(tab, 464) { 1 } else { -1 }
+  expect arrow_at(tab, 480) > 0 and (poppys_seat(tab) - home).abs() <= 2
+  play_for(tab, 4.2s)
+  seat = poppys_seat(tab)
+  expect 9 <= (seat - home) * way <= 21 and arrow_at(tab, 480) == 0
+
+  // From her usual seat, that would be out of reach.
+  before = kilograms(tab)[0]
+  x = 406 + seat - home + way * 33
+  drag(tab, x, x, grounded_top(x) + 35)
+  wait(1.4s)
+  expect 0.9 < before - kilograms(tab)[0] < 1.4
+}
+
 test "a browser without WebGPU is told so" {
   expect open_tab("/").is_visible("This page needs WebGPU.")
 }

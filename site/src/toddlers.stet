@@ -19,13 +19,14 @@ const turn_seconds: F32 = 3.2
 const burst_size = 50
 
 // `gush`, `giggle` and `drowsiness` run from 0.0 to 1.0. `unspilled` is how many grains tickling
-// has shaken loose that have yet to fly out.
+// has shaken loose that have yet to fly out. `lean` runs from -1.0 to 1.0, the way of a scoot.
 pub data Toddler {
   child: Child,
   gush: F32 = 0,
   giggle: F32 = 0,
   drowsiness: F32 = 0,
   unspilled: Int = 0,
+  lean: F32 = 0,
 }
 
 // Where a toddler's parts are. Both the drawing and the sand go by this, so the sand comes out of
@@ -36,8 +37,9 @@ pub fn Toddler.pose(self, row: Row, seesaw: Seesaw, time: F32) -> Pose {
   beat = time * (2.2 + random(@child) * 1.4) + F32(@child) * 2.1
   (alert, wriggle) = (1 - @drowsiness, sin(time * 21) * @giggle)
   seated = Placement { origin: seesaw.top(F32(seat(@child, row.shift))) }
-  body = seated.moved(0, wriggle.abs() * 5)
-    .turned(seesaw.angle() * 0.7 + seesaw.spin * 0.8 + sin(beat * 0.4) * 0.04 + wriggle * 0.1)
+  hop = if row.shift == row.goal { 0 } else { sin(time * 12).abs() * 6 }
+  sway = seesaw.angle() * 0.7 + seesaw.spin * 0.8 + sin(beat * 0.4) * 0.04 + wriggle * 0.1
+  body = seated.moved(0, wriggle.abs() * 5 + hop).turned(sway - @lean * 0.24)
   nod = (random(@child + 30) - 0.5) * 1.1 * @drowsiness
   head =
     body.moved(0, 52 - @drowsiness * 4).turned(sin(beat * 0.5) * 0.09 * alert + nod).moved(0, 20)
@@ -47,7 +49,7 @@ pub fn Toddler.pose(self, row: Row, seesaw: Seesaw, time: F32) -> Pose {
   for k, side in sides {
     raised = mix(-0.95 - @drowsiness * 0.4, 0.55, excitement)
       + sin(beat * 1.5 + side) * (0.1 + excitement * 0.35) * alert
-    reach = direction(raised) * 23
+    reach = direction(mix(raised, 0.6, saturate(@lean * side))) * 23
     hands[k] = body.point(side * (17 + reach.x), 41 + reach.y)
     kick = sin(beat + side * 1.4) * (0.25 + excitement * 0.3) * alert + wriggle * 0.4
     boots[k] =
@@ -93,6 +95,8 @@ pub fn Toddler.step(
   @drowsiness =
     saturate(@drowsiness + step_seconds * (if is_empty and @giggle == 0 { 0.2 } else { -3 }))
 
+  @lean += (F32(row.heading()) - @lean).clamp(-0.1, 0.1)
+
   pose = @pose(row, seesaw, time)
   @leak(edit sand, edit dice, pose, time, mix(1, 0.55, dampness))
   @burst(edit sand, edit dice, pose, time)
@@ -113,11 +117,11 @@ fn Toddler.leak(self, edit sand: Sand, edit dice: Dice, pose: Pose, time: F32, r
 // Where sand leaves the hood, the cuffs and the boots, and how fast.
 fn Toddler.spouts(self, pose: Pose, time: F32) -> List<Motion> {
   force = smoothstep(0, 1, @gush)
-  lean: F32 = if @child % 2 == 0 { 1 } else { -1 }
+  slant: F32 = if @child % 2 == 0 { 1 } else { -1 }
   var spouts: List<Motion> = [
     Motion {
-      at: pose.head.point(lean * mix(25, 0, force), mix(12, 28, force)),
-      velocity: vec2(lean * 24, 10).mix(vec2(40 + sin(time * 2.3) * 130, 350), force),
+      at: pose.head.point(slant * mix(25, 0, force), mix(12, 28, force)),
+      velocity: vec2(slant * 24, 10).mix(vec2(40 + sin(time * 2.3) * 130, 350), force),
     },
   ]
   for k, side in sides {

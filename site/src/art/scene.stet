@@ -55,6 +55,7 @@ fn grains(world: World) -> List<sand_art.Dot> {
 fn foreground(world: World) -> Sketch {
   var sketch = Sketch {}
   bucket_art.add_front(edit sketch, world.teacher.bucket(world.seesaw))
+  toddler_art.add_arrows(edit sketch, world.row, world.seesaw, world.time())
   for drop in world.drops.falling { teacher_art.add_drop(edit sketch, drop) }
   sketch
 }

@@ -1,6 +1,7 @@
 // Draws a toddler in a raincoat and boots.
 import shading { Rgb, fract, mix, sign, sin, srgb, vec2, white }
 import ../cast { character }
+import ../layout { seat }
 import ../placement { Placement, sides }
 import ../row { Row }
 import ../seesaw { Seesaw }
@@ -11,6 +12,7 @@ import ./sand_art { color_of }
 import ./sketch { Sketch, flat, inked }
 
 const trousers = srgb(0x4a4a78)
+const arrow_color = srgb(0xe02f7a)
 
 // `fullness` is the share of its sand that the toddler still holds.
 pub fn add_toddler(
@@ -106,6 +108,10 @@ fn expression(toddler: Toddler, seesaw: Seesaw, time: F32) -> Face {
   if toddler.giggle > 0 { return Face { eyes: :merry, mouth: :laugh } }
   if toddler.drowsiness > 0.7 { return Face { eyes: :shut, mouth: :smile } }
   if toddler.drowsiness > 0.3 { return Face { eyes: :shut, mouth: :gasp } }
+  if toddler.lean != 0 {
+    return Face { eyes: :open, mouth: :laugh, gaze: vec2(toddler.lean, 0) }
+  }
+
   if toddler.gush > 0.3 { return Face { eyes: :wide, mouth: :gasp, gaze: vec2(0, 1) } }
 
   is_blinking = fract(time * 0.27 + F32(toddler.child) * 0.37) < 0.035
@@ -129,5 +135,25 @@ fn add_snores(edit sketch: Sketch, head: Placement, time: F32) {
     sketch.line(letter.point(-4, 4), letter.point(4, 4), 2.2, paint)
     sketch.line(letter.point(4, 4), letter.point(-4, -4), 2.2, paint)
     sketch.line(letter.point(-4, -4), letter.point(4, -4), 2.2, paint)
+  }
+}
+
+// Three arrows nudge along above the row, from when they show which way until they get there.
+pub fn add_arrows(edit sketch: Sketch, row: Row, seesaw: Seesaw, time: F32) {
+  if row.heading() == 0 { return }
+  for child in [1, 4, 7] {
+    above = Placement { origin: seesaw.top(F32(seat(child, row.shift))) + vec2(0, 180) }
+    arrow = above.turned(seesaw.angle() - F32(row.heading()) * 1.5708).moved(0, sin(time * 9) * 7)
+    for (rim, color) in [(F32(10), white), (F32(0), arrow_color)] {
+      sketch.slab(arrow.moved(0, -24), 24 + rim, 72 + rim, flat(color), corner: 5)
+      sketch.slab(
+        arrow.moved(0, 32 + rim * 0.2),
+        66 + rim * 1.9,
+        50 + rim * 1.4,
+        flat(color),
+        corner: 2,
+        taper: 0.96,
+      )
+    }
   }
 }
