@@ -25,8 +25,12 @@ main { display: flex; flex-direction: column; height: 100dvh; color: var(--ink);
 .sky dt { font-size: 0.74em; font-weight: 400; }
 .sky dd { font-weight: 800; }
 
-.figures { padding: 0.25em 0.3em; border-radius: var(--radius); background: #fff7e8e6; }
+.scores { padding: 0.25em 0.3em; border-radius: var(--radius); background: #fff7e8e6; }
 .figures div { width: 5em; }
+.sky .bests { justify-content: space-evenly; margin-top: 0.2em; padding-top: 0.15em; border-top: 1px solid #33243a30; }
+.bests div { display: flex; align-items: baseline; gap: 0.4em; }
+.bests dd { font-size: 0.85em; }
+.scores p { margin: 0; color: #b53a26; font-size: 0.74em; text-align: center; }
 
 .card-place { outline: none; }
 .report-card {
@@ -44,6 +48,7 @@ main { display: flex; flex-direction: column; height: 100dvh; color: var(--ink);
 .report-card dl div:last-child { margin-left: 1em; border-radius: 0.6em; background: #2c6e7f; color: #fffdf6; }
 .report-card dl div:last-child::before { content: "=" / ""; left: -1.45em; color: var(--ink); }
 .report-card .verdict { grid-area: verdict; font-size: 0.8em; text-align: center; }
+.verdict strong { margin-right: 0.3em; padding: 0.1em 0.7em; border-radius: 1em; background: #b53a26; color: #fffdf6; }
 .report-card button {
   position: absolute; top: 0.3em; right: 0.3em; display: grid; place-items: center;
   width: 2.3em; height: 2.3em; min-height: 0; padding: 0; border-radius: 50%;
@@ -73,7 +78,7 @@ main { display: flex; flex-direction: column; height: 100dvh; color: var(--ink);
 @container (aspect-ratio > 1.2) and (width >= 32rem) {
   .sky { grid-template-columns: 1fr auto 1fr; font-size: clamp(0.65rem, min(1.2cqw, 2.2cqh), 1.3rem); }
   .sky hgroup { grid-area: 1 / 2; }
-  .figures { grid-area: 1 / 3; justify-self: end; }
+  .scores { grid-area: 1 / 3; justify-self: end; }
   .card-place { position: absolute; top: 0.7em; left: 0.7em; }
 
   @container (width < 70rem) {

@@ -1,5 +1,5 @@
 import random
-import test_tabs { BrowserTab, TestColor, css, open_blank_tab, open_tab, role, wait }
+import test_tabs { BrowserTab, TestColor, becomes_true, css, open_blank_tab, open_tab, role, wait }
 import ./cast { character }
 
 with test_tabs
@@ -393,6 +393,7 @@ test "left alone, the card comes with her last sip, clear of the seesaw, and sta
 
   shown = tab.texts(css("[role=status] .report-card dd"))
   expect shown == ["{drunk} ml", "{seconds} s", "{drunk + seconds}"]
+  expect tab.is_visible("A new calm best!") and bests(tab) == ["{drunk + seconds}", "none"]
   expect tab.name_of(css(".stars")) == "1 star" and tab.count(css(".earned")) == 1
 
   // She can be lifted to 580. In a wide picture, the card is over the toddlers, who stay below 530.
@@ -408,6 +409,57 @@ test "left alone, the card comes with her last sip, clear of the seesaw, and sta
   tab.press_in("Close the report card", "enter")
   wait(1s)
   expect tab.count(css(".report-card")) == 0 and tab.is_focused(role(:status))
+
+  tab.reload()
+  expect bests(tab) == ["{drunk + seconds}", "none"]
+}
+
+fn bests(tab: BrowserTab) -> List<Text> { tab.texts(css(".bests dd")) }
+
+test "a score that doesn't beat another tab's isn't a new best, and its card goes with the gust" {
+  set_time_limit(60m)
+  tab = open_playground()
+  tab.click("Teacher sits still")
+  tab.type("Slide the teacher", "1150")
+  tab.store(:local, "bests", `{"calm":196,"wriggly":120}`, is_heard: false)
+  expect becomes_true(200s, () => tab.count(css(".report-card")) == 1)
+  expect tab.texts(css(".report-card dd")) == ["50 ml", "0 s", "50"]
+  expect tab.texts(css(".verdict")) == ["Two stars from 270."] and bests(tab) == ["196", "120"]
+  expect tab.stored(:local, "bests") == `{"calm":196,"wriggly":120}`
+
+  tab.type("Slide the teacher", "1450")
+  tab.click("Start again")
+  expect becomes_true(45s, () => tab.count(css(".report-card")) == 0)
+  expect figures(tab) == [250, 0, 0, 0] and bests(tab) == ["196", "120"]
+}
+
+test "a wriggly afternoon sets only the wriggly best, even if it can't be saved" {
+  set_time_limit(60m)
+  tab = open_playground()
+  tab.set_storage_full(true)
+  tab.click("Teacher sits still")
+  tab.type("Slide the teacher", "1150")
+  wait(5s)
+  tab.click("Wriggly toddlers")
+  expect becomes_true(200s, () => tab.count(css(".report-card")) == 1)
+  expect tab.is_visible("A new wriggly best!") and bests(tab) == ["none", "50"]
+  expect tab.is_visible("This browser won't save them.") and tally(tab)[4] == 864_000
+
+  in_toddlers = tally(tab)[0]
+  wait(1s)
+  expect tally(tab)[0] < in_toddlers
+}
+
+test "the page opens with the bests that were saved, or with none if they're rubbish, and plays" {
+  set_time_limit(20m)
+  tab = open_playground()
+  for saved in [`{"calm":196}`, "rubbish", "196", `{"calm":-5}`, `{"calm":"x","wriggly":1.5}`] {
+    tab.store(:local, "bests", saved)
+    tab.reload()
+    wait(0.5s)
+    expect bests(tab) == [if saved == `{"calm":196}` { "196" } else { "none" }, "none"]
+    expect tally(tab)[0] < 864_000
+  }
 }
 
 // The plank's top, when her end is on the ground and the pivot is at 800.

@@ -54,7 +54,7 @@ pub type World {
   pub readonly wishes: Wishes,
   pub readonly breeze: Breeze? = none,
   pub readonly gust: Gust? = none,
-  pub readonly afternoon: Afternoon = Afternoon(),
+  pub readonly afternoon: Afternoon = Afternoon(false),
   steps_empty: Int = 0,
   napped_for: F32 = 0,
   steps: Int = 0,
@@ -115,7 +115,10 @@ pub fn World.obey(edit self, command: Command) {
     :dampen(percent) => @wishes.dampness = percent
     :empty_bucket => @teacher.is_emptying = true
     :sit_still(sits_still) => @wishes.sits_still = sits_still
-    :wriggle(is_wriggly) => @wishes.is_wriggly = is_wriggly
+    :wriggle(is_wriggly) => {
+      @wishes.is_wriggly = is_wriggly
+      @afternoon.follow_switch(is_wriggly)
+    }
     :start_again => (@breeze, @gust) = (none, @gust else Gust {})
   }
 }
@@ -269,7 +272,7 @@ fn World.mind_nap(edit self) {
   @napped_for = if is_all_done { @napped_for + step_seconds } else { 0 }
   if @napped_for > nap_seconds { @obey(:start_again) }
   if @gust is not none and pocketed == child_count * grains_per_child {
-    (@gust, @teacher.tea, @afternoon) = (none, Tea(), Afternoon())
+    (@gust, @teacher.tea, @afternoon) = (none, Tea(), Afternoon(@wishes.is_wriggly))
   }
 }
 

@@ -404,6 +404,7 @@ test "wriggly toddlers scoot until the plank is propped, and she still finishes 
   }
 
   expect scoots >= 8 and Report(world).tally.total() == 864_000
+  expect card_after(edit world).is_wriggly
 }
 
 test "starting again in mid-scoot brings them home and full, however soon it is" {
@@ -413,7 +414,7 @@ test "starting again in mid-scoot brings them home and full, however soon it is"
   run_until(edit world, 17, now => now.row.shift.abs() == now.row.goal.abs() - 1 > 0)
   world.obey(:start_again)
   run_until(edit world, 45, now => now.gust is none)
-  expect world.row.shift == 0 and world.sand.pockets == [96_000; 9] and world.wishes.is_wriggly
+  expect world.row.shift == 0 and world.sand.pockets == [96_000; 9] and world.afternoon.is_wriggly
 }
 
 test "a toddler's sand comes from where it has scooted to" {
@@ -426,4 +427,15 @@ test "a toddler's sand comes from where it has scooted to" {
   for k, grain in away.sand.loose {
     expect (grain.motion.at.x - home.sand.loose[k].motion.at.x - F32(away.row.shift)).abs() < 3
   }
+}
+
+test "an afternoon is calm if the switch goes on late, or is off for a moment" {
+  set_time_limit(20m)
+  (on_at, is_interrupted) = each((15, false), (5, true))
+  var world = World(1)
+  run_for(edit world, on_at)
+  world.obey(:wriggle(true))
+  run_for(edit world, 60 - on_at)
+  for is_on in [not is_interrupted, true] { world.obey(:wriggle(is_on)) }
+  expect not card_after(edit world).is_wriggly
 }
