@@ -396,7 +396,8 @@ test "left alone, the card comes with her last sip, clear of the seesaw, and sta
   expect tab.is_visible("A new calm best!") and bests(tab) == ["{drunk + seconds}", "none"]
   expect tab.name_of(css(".stars")) == "1 star" and tab.count(css(".earned")) == 1
 
-  // She can be lifted to 580. In a wide picture, the card is over the toddlers, who stay below 530.
+  // With the toddlers' end grounded, she can sit as high as 580. In a wide picture the card is over
+  // the toddlers, who stay below 530.
   for (width, height) in [(390, 844), (390, 664), (1280, 800)] {
     tab.resize(width, height)
     expect is_card_above(tab, if width == 390 { 580.0 } else { 530.0 })

@@ -3,8 +3,9 @@ import shading { Vec2, random, sign, vec2 }
 import ./dunes { Dunes }
 import ./flow { gravity }
 import ./layout { column_at, step_seconds }
-import ./placement { Placement }
+import ./seesaw { Seesaw }
 import ./tea { units_per_ml }
+import ./teacher { Teacher }
 
 const drop_size = units_per_ml / 6
 
@@ -15,20 +16,20 @@ pub data Drops { falling: List<Drop> = [], slopped_for: Int = 0 }
 
 pub fn Drops.is_slopping(self) -> Bool { @slopped_for > 0 }
 
-// `spilt` is how much has been spilt in all, and `slopped` how much of that in this step.
-pub fn Drops.step(edit self, spilt: Size, slopped: Int, cup: Placement, slope: F32, dunes: Dunes) {
+pub fn Drops.step(edit self, teacher: Teacher, spilt_before: Size, seesaw: Seesaw, dunes: Dunes) {
   for edit drop in @falling {
     drop.velocity.y -= gravity * step_seconds
     drop.at += drop.velocity * step_seconds
   }
 
   @falling.retain(drop => drop.at.y > dunes.surface(column_at(drop.at.x)))
-  @slopped_for = if slopped > 0 { @slopped_for + 1 } else { 0 }
+  spilt = teacher.tea.spilt
+  @slopped_for = if spilt > spilt_before { @slopped_for + 1 } else { 0 }
 
   // Even the slightest slop begins with a drop. They go over the downhill side of the rim.
-  if @slopped_for == 1 or spilt / drop_size > (spilt - slopped) / drop_size {
-    (side, luck) = (sign(slope), random(spilt / drop_size))
+  if @slopped_for == 1 or spilt / drop_size > spilt_before / drop_size {
+    (side, luck) = (sign(seesaw.slope()), random(spilt / drop_size))
     velocity = vec2(side * (8 + luck * 26), 20 + random(spilt / drop_size + 5000) * 70)
-    @falling.push(Drop { at: cup.point(side * 14, 12), velocity })
+    @falling.push(Drop { at: teacher.pose(seesaw).cup.point(side * 14, 12), velocity })
   }
 }

@@ -203,3 +203,20 @@ test "a dune beside the pivot doesn't grow through the tilted plank" {
   pour(edit sand, vec2(910, 170), 96_000, Surroundings { seesaw: leaning(250_000), dampness: 1 })
   expect sand.dunes.surface(910) == 190 - 50 * 0.25
 }
+
+test "a homing grain flies to where its toddler has scooted" {
+  shift: layout.Shift = each(-20, 0, 20)
+  var sand = Sand(), flow = Flow(1), last_x: F32 = 0
+  sand.leak(3, Motion { at: vec2(700, 0), velocity: Vec2.zero() })
+  sand.advance(0, (_, edit motion, _) => {
+    motion.travel = :homing
+    :stays_loose
+  })
+
+  for _ in 0..120 {
+    last_x = sand.loose.first()?.motion.at.x else last_x
+    flow.step(edit sand, Surroundings { seesaw: leaning(0), shift, is_gusty: true })
+  }
+
+  expect sand.loose.is_empty() and (last_x - F32(628 + shift)).abs() < 3
+}

@@ -31,17 +31,18 @@ pub fn Tea.new() -> Tea {
 
 pub fn Tea.is_finished(self) -> Bool { @in_cup == 0 }
 
+// A sixtieth of 2 ml for each 0.1 of slope beyond 0.05, or else whatever there is above 50 ml.
+pub spec fn Tea.slop_at(self, tilt: Int) -> Int {
+  due = 2 * units_per_ml * max(tilt.abs() - 50_000, 0) / 100_000 / 60
+  min(due, max(@in_cup - 50 * units_per_ml, 0))
+}
+
 // One step's slopping.
 pub fn Tea.slop(edit self, seesaw: Seesaw) {
-  claim @drunk == old @drunk
+  claim @spilt == old @spilt + (old self).slop_at(seesaw.tilt) and @drunk == old @drunk
 
   // It never slops below 50 ml, or at all if there's less than that.
   claim @in_cup >= min(old @in_cup, 50 * units_per_ml)
-
-  // Until then, 60 steps slop 2 ml for each 0.1 of slope, or 100,000 of tilt, beyond 0.05.
-  spec due = 2 * units_per_ml * max(seesaw.tilt.abs() - 50_000, 0)
-  claim 0 <= (@spilt - old @spilt) * 60 * 100_000 <= due
-  claim (@spilt - old @spilt) * 60 * 100_000 == due or @in_cup <= 50 * units_per_ml
 
   lost = min(seesaw.excess_tilt(), max(@in_cup - dregs, 0))
   @in_cup -= lost

@@ -104,7 +104,10 @@ pub fn Teacher.mind_tea(edit self, seesaw: Seesaw, is_gusty: Bool) {
   claim @tea.drunk == old @tea.drunk or (seesaw.tilt == 0 and seesaw.is_resting)
 
   // Drinking never adds to it.
-  claim 0 <= @tea.in_cup <= old @tea.in_cup
+  claim 0 <= @tea.in_cup <= old @tea.in_cup and @tea.drunk >= old @tea.drunk
+
+  // It slops until the gust is called.
+  claim @tea.spilt - old @tea.spilt == (if is_gusty { 0 } else { (old @tea).slop_at(seesaw.tilt) })
 
   if not is_gusty { @tea.slop(seesaw) }
   is_calm = seesaw.is_propped_level()

@@ -70,6 +70,9 @@ pub type World {
   // Until the gust, there's a report card just when her cup is empty.
   claim @gust is not none or (@afternoon.card is not none) == (@teacher.tea.in_cup == 0)
 
+  // An afternoon isn't wriggly while the switch is off.
+  claim @wishes.is_wriggly or not @afternoon.is_wriggly
+
   // Each toddler leaks its own sand.
   claim @toddlers.size == child_count and every k, toddler in @toddlers { toddler.child == k }
 
@@ -100,12 +103,17 @@ pub fn World.share_fallen(self) -> F32 {
 
 pub fn World.obey(edit self, command: Command) {
   // A command only asks. It takes a step to move the sand, the plank, the riders or the tea.
-  claim @row.shift == old @row.shift
+  claim identical(@row, old @row)
   claim identical(@sand, old @sand) and identical(@seesaw, old @seesaw)
   claim identical(@teacher.x, old @teacher.x) and identical(@teacher.tea, old @teacher.tea)
   claim @afternoon.card == old @afternoon.card
     and @afternoon.level_steps == old @afternoon.level_steps
   claim (@gust is not none) == (old @gust is not none or command is :start_again)
+
+  // Only the switch decides whether an afternoon is wriggly, and after ten seconds it's too late.
+  claim command is :wriggle(_)
+    or (@afternoon == old @afternoon and @wishes.is_wriggly == old @wishes.is_wriggly)
+  claim if old @afternoon.steps > 10 * 60 and @afternoon.is_wriggly { old @afternoon.is_wriggly }
 
   @napped_for = 0
   match command {
@@ -165,16 +173,18 @@ pub fn World.step(edit self) {
     @teacher.tea.drunk >= before.drunk
       and (@teacher.tea.drunk == before.drunk
         or is_level_on_dune(@seesaw, @sand, @row.shift, (old @teacher).perch(), @teacher.tip))
-      and @teacher.tea.spilt
-        == (if old @gust is none { slopped(before, @seesaw) } else { before }).spilt
+      and @teacher.tea.spilt - before.spilt
+        == (if old @gust is none { before.slop_at(@seesaw.tilt) } else { 0 })
   }
 
   // Once the gust is called, nothing is counted or scored, and the next afternoon starts afresh.
   claim if old @gust is none {
-    @afternoon.level_steps
-      == old @afternoon.level_steps + Int(is_held_level(@seesaw, @sand, @teacher.tea))
+    @afternoon.steps == old @afternoon.steps + 1
+      and @afternoon.is_wriggly == old @afternoon.is_wriggly
+      and @afternoon.level_steps
+        == old @afternoon.level_steps + Int(is_held_level(@seesaw, @sand, @teacher.tea))
   } else if @gust is none {
-    @afternoon.level_steps == 0 and @afternoon.card is none
+    @afternoon.steps == 0 and @afternoon.level_steps == 0 and @afternoon.card is none
   } else {
     @afternoon == old @afternoon
   }
@@ -187,9 +197,18 @@ pub fn World.step(edit self) {
         and @teacher.tea.in_cup == 0
         and card.drunk == @teacher.tea.millilitres().drunk
         and card.seconds == @afternoon.level_steps / 60
+        and card.is_wriggly == old @afternoon.is_wriggly
     } else {
       old @afternoon.card == card
     }
+  }
+
+  // The toddlers make for home when the switch is off or the gust has been called. Otherwise no
+  // scoot begins on a plank that's propped level, or once they're all empty.
+  claim if not @wishes.is_wriggly or old @gust is not none {
+    @row.goal == 0 and @row.shift.abs() <= (old @row.shift).abs()
+  } else if (old @seesaw).is_propped_level() or (old @sand.pockets).sum() == 0 {
+    @row.goal == old @row.goal
   }
 
   // A gust only comes by itself once the toddlers and her cup are empty, and it only ends once the
@@ -223,7 +242,9 @@ pub fn World.step(edit self) {
   @seesaw.step(moment, @sand.dunes.heights, step_seconds)
   @sand.lift_sliding(x => @seesaw.top(x).y - unturned.top(x).y)
   @teacher.shuffle(lean_of(moment), @seesaw, @wishes.sits_still)
-  @mind_tea()
+  spilt_before = @teacher.tea.spilt
+  @teacher.mind_tea(@seesaw, @gust is not none)
+  @drops.step(@teacher, spilt_before, @seesaw, @sand.dunes)
   if @gust is none { @afternoon.step(@seesaw, @sand, @teacher.tea) }
   @mind_nap()
   @mind_breeze(moment)
@@ -242,12 +263,6 @@ spec fn turned(
   after
 }
 
-spec fn slopped(before: Tea, seesaw: Seesaw) -> Tea {
-  var after = before
-  after.slop(seesaw)
-  after
-}
-
 spec fn is_level_on_dune(
   seesaw: Seesaw,
   sand: Sand,
@@ -257,13 +272,6 @@ spec fn is_level_on_dune(
 ) -> Bool {
   moment = turning_force(sand, shift, seesaw.pivot, teacher, tip)
   seesaw.tilt == 0 and is_heavier_end_on_dune(sand.dunes.heights, seesaw.pivot, moment)
-}
-
-fn World.mind_tea(edit self) {
-  before = @teacher.tea.spilt
-  @teacher.mind_tea(@seesaw, @gust is not none)
-  (spilt, cup) = (@teacher.tea.spilt, @teacher.pose(@seesaw).cup)
-  @drops.step(spilt, spilt - before, cup, @seesaw.slope(), @sand.dunes)
 }
 
 fn World.mind_nap(edit self) {
@@ -288,6 +296,7 @@ fn World.mind_breeze(edit self, moment: Int) {
 fn World.move_sand(edit self, breeze: Breeze?) {
   proved require @breeze is none
   claim identical(@seesaw, old @seesaw) and (@gust is none) == (old @gust is none)
+  claim identical(@row, old @row) and @afternoon == old @afternoon and @wishes == old @wishes
   claim identical(@teacher.x, old @teacher.x) and identical(@teacher.tea, old @teacher.tea)
   claim every child in 0..child_count {
     lost = (old @sand.pockets)[child] - @sand.pockets[child]
