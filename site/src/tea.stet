@@ -60,15 +60,17 @@ pub fn Tea.drink(edit self) {
 }
 
 // What's drunk and what's spilt are each rounded to the nearest, and the cup gets the rest. Their
-// halves go opposite ways, or an empty cup could be left with -1.
+// halves go opposite ways, or an empty cup could be left with -1. The last drop in the cup
+// counts as a whole millilitre, since she may have to wait for it.
 pub fn Tea.millilitres(self) -> Millilitres {
   claim result.in_cup + result.drunk + result.spilt == 250
   claim result.in_cup >= 0 and result.drunk >= 0 and 0 <= result.spilt <= 200
-  claim (result.drunk * units_per_ml - @drunk).abs() <= units_per_ml / 2
+  claim (result.drunk * units_per_ml - @drunk).abs() <= units_per_ml / 2 or result.in_cup == 1
   claim (result.spilt * units_per_ml - @spilt).abs() <= units_per_ml / 2
-  claim if @in_cup == 0 { result.in_cup == 0 }
+  claim (result.in_cup * units_per_ml - @in_cup).abs() <= units_per_ml
+  claim (result.in_cup == 0) == (@in_cup == 0)
 
-  drunk = (@drunk + units_per_ml / 2) / units_per_ml
   spilt = (@spilt + units_per_ml / 2 - 1) / units_per_ml
+  drunk = min((@drunk + units_per_ml / 2) / units_per_ml, 250 - spilt - Int(@in_cup > 0))
   Millilitres { in_cup: 250 - drunk - spilt, drunk, spilt }
 }

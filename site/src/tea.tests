@@ -31,3 +31,8 @@ test "the figures add up when both are on a half" {
   tea = Tea { in_cup: 0, drunk: 291 * units_per_ml / 2, spilt: 209 * units_per_ml / 2 }
   expect tea.millilitres() == Millilitres { in_cup: 0, drunk: 146, spilt: 104 }
 }
+
+test "the cup doesn't read 0 until it's empty" {
+  tea = Tea { in_cup: 1, drunk: 145 * units_per_ml - 1, spilt: 105 * units_per_ml }
+  expect tea.millilitres() == Millilitres { in_cup: 1, drunk: 144, spilt: 105 }
+}
