@@ -425,7 +425,7 @@ test "a score that doesn't beat another tab's isn't a new best, and its card goe
   tab.store(:local, "bests", `{"calm":196,"wriggly":120}`, is_heard: false)
   expect becomes_true(200s, () => tab.count(css(".report-card")) == 1)
   expect tab.texts(css(".report-card dd")) == ["50 ml", "0 s", "50"]
-  expect tab.texts(css(".verdict")) == ["Two stars from 270."] and bests(tab) == ["196", "120"]
+  expect tab.texts(css(".verdict")) == ["Next star at 270."] and bests(tab) == ["196", "120"]
   expect tab.stored(:local, "bests") == `{"calm":196,"wriggly":120}`
 
   tab.type("Slide the teacher", "1450")

@@ -89,7 +89,7 @@ view ReportCard(card: Card, is_new_best: Bool, on.close) {
 }
 
 table praise(stars: Int) -> Str {
-  1    => "Two stars from 270."
-  2    => "Three stars from 360."
+  1    => "Next star at 270."
+  2    => "Next star at 360."
   else => "Top of the class!"
 }
