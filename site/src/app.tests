@@ -463,6 +463,22 @@ test "the page opens with the bests that were saved, or with none if they're rub
   }
 }
 
+test "an open page follows another tab's bests up, and never down" {
+  set_time_limit(20m)
+  tab = open_playground()
+  tab.store(:local, "bests", `{"calm":196}`)
+  tab.reload()
+  for (saved, shown) in [
+    ("rubbish", ["196", "none"]),
+    (`{"calm":50,"wriggly":120}`, ["196", "120"]),
+    (`{"calm":197}`, ["197", "120"]),
+  ] {
+    tab.store(:local, "bests", saved)
+    wait(0.2s)
+    expect bests(tab) == [shown[0], shown[1]]
+  }
+}
+
 // The plank's top, when her end is on the ground and the pivot is at 800.
 fn grounded_top(x: Int) -> Int { 204 - (x - 800) / 4 }
 

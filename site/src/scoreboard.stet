@@ -10,9 +10,11 @@ var is_closed = false
 var is_new_best = false
 
 // The page remembers the bests too, in case they can't be saved, or what was saved is spoilt.
-live saved = storage.slot("bests", Bests(), shows_notice: false)
-var remembered = Bests()
+live saved = storage.slot("bests", Bests(), shows_notice: false, on.outside_change: remember())
+var remembered = @saved.value
 live best_scores = @remembered.merged(@saved.value)
+
+fn remember() { @remembered = @best_scores }
 
 // Takes the afternoon's card on each frame, and puts it up when it first appears.
 pub fn follow(latest: Card?) {

@@ -107,6 +107,7 @@ pub fn World.obey(edit self, command: Command) {
   claim identical(@sand, old @sand) and identical(@seesaw, old @seesaw)
   claim identical(@teacher.x, old @teacher.x) and identical(@teacher.tea, old @teacher.tea)
   claim @afternoon.card == old @afternoon.card
+    and @afternoon.steps == old @afternoon.steps
     and @afternoon.level_steps == old @afternoon.level_steps
   claim (@gust is not none) == (old @gust is not none or command is :start_again)
 
