@@ -1,6 +1,6 @@
 # Nine Toddlers Full of Sand
 
-A teacher tries to hold a seesaw level while nine toddlers leak 864,000 grains of coloured sand from their boots, cuffs and hoods. The sand slides along the plank, runs into her bucket whenever her end dips, and spills into dunes. It lands pale as the toddlers' end dips and deep as hers does, so every wobble leaves a pair of stripes. After two or three minutes the dunes prop the plank level, and she drinks her tea. If the sand runs out first, a breeze heaps it under the heavier end for her. The empty toddlers nap, until a gust blows every grain back into the child that it came from.
+A teacher tries to hold a seesaw level while nine toddlers leak 864,000 grains of coloured sand from their boots, cuffs and hoods. The sand slides along the plank, runs into her bucket whenever her end dips, and spills into dunes. It lands pale as the toddlers' end dips and deep as hers does, so every wobble leaves a pair of stripes. After two or three minutes the dunes prop the plank level, and she drinks her tea. If the sand runs out first, a breeze heaps it under the heavier end for her. The empty toddlers nap, until a gust blows every grain back into the child that it came from. Your job is to mind the tea: hold the plank level, spill as little as you can, and beat your best report card.
 
     stet run    # serves it at http://127.0.0.1:8080, for a browser that has WebGPU
 
@@ -13,7 +13,7 @@ A teacher tries to hold a seesaw level while nine toddlers leak 864,000 grains o
 - **Start again** calls the gust early.
 - **Turn on "Wriggly toddlers"** for a harder afternoon.
 
-All of these are in the tray below the picture, where a keyboard can reach them. On a touch screen, each finger can do one of them.
+All of these are in the tray below the picture, where a keyboard can reach them. On a touch screen, each finger can do one of them in the picture.
 
 ## The game
 **The tea slops.** Her cup holds 250 ml. While the slope is beyond 0.05 either way, it loses 2 ml a second for each 0.1 beyond, but never slops below 50 ml. Drops fall, the spirit level warns you, and she complains, in turns with whatever else she has to say. Tea weighs nothing and wets nothing. She drinks 250 ml in 16 seconds, once a dune has propped the plank level.
@@ -22,7 +22,7 @@ All of these are in the tray below the picture, where a keyboard can reach them.
 
 **Wriggly toddlers** scoot along the plank together, once every 8 to 14 seconds, counted from the switch going on and then from the start of each scoot. They show which way for a second and a half first. They go at 8 widths a second, to a place at least 10 widths away and within 20 of their usual seats, and they weigh, leak and are tickled there. No scoot begins while the plank is propped level or once they're all empty, and one that was put off gets a whole new warning. When the switch goes off or the gust is called, they set off home at once, even on a propped plank.
 
-**The report card** comes as she finishes her cup. The score is the millilitres drunk plus the whole seconds held level, and earns one star, two from 270, or three from 360. The card stays until you close it or the next afternoon begins.
+**The report card** comes as she finishes her cup. The score is the millilitres drunk plus the whole seconds held level, and earns one star, two from 270, or three from 360. The card stays until you close it or the next afternoon begins. In a window that has little sky, it stands in for the title while it's up, and on a short upright phone for the figures too.
 
 **Best scores** are kept in the browser, one for calm afternoons and one for wriggly. An afternoon is wriggly only if the switch was on from ten seconds in until the last sip. The first score of each kind is a new best, and a tie isn't. If they can't be read, the page opens with none, and if they can't be saved, they last until it's closed.
 
@@ -35,20 +35,25 @@ These are proved, by `stet prove --thorough`. A proof covers each step that ends
 - **A child gets lighter by exactly what falls out.** Each grain that a toddler loses becomes one falling grain of its colour (toddlers.stet). Without a gust, no grain goes back or is on its way back, and during one, no child gets lighter (flow.stet, world.stet). That they leak at all, how fast, and the size of a pocketful are only tested.
 - **Unless it's called, a gust only comes once every toddler and her cup are empty,** and it ends just when the toddlers are all full (world.stet). That it does come, after a nap of 25 seconds, and does fill them, is only tested.
 - **The breeze blows just when she needs it:** the toddlers have been empty for four seconds, there's tea left, the plank isn't propped level, and no gust has been called. It's aimed at whichever end is now the heavier (world.stet). It takes at most one grain from the top of a column in a step, takes none once that end's tallest dune reaches the axle, and only takes from the crest of either end's tallest dune while that's above the axle (breeze.stet). That its grains reach the heap, and that it takes little more than the heap needs, are only tested.
-- **Every grain weighs by its distance from the pivot.** The turning force is exactly the sum of weight times distance, over the riders and each grain that's pocketed, sliding on the plank or in the bucket. Other sand adds nothing, and sand in the bucket only ever pulls the teacher's end down (balance.stet). Distances are in whole grains' widths. A sliding grain counts at the column that it's in (layout.stet, whose claim covers the CPU and not a shader), and rounding the other places is only tested.
-- **A sliding grain is always between the plank's ends** (sand.stet). A falling grain only starts to slide at the plank's surface, and always does if it comes to that from above. One that has left the plank, or is beneath it, drops past it however it swings. A sliding one only goes into the bucket when it's at the bucket, and one that's falling or tumbling never does (flow.stet, world.stet). That the teacher and each grain in the bucket weigh where they're drawn, and that a heap on the plank is no taller than its grains make it, are only tested.
-- **Each step turns the plank once, by that force,** from the sand and the pivot as the step leaves them, and the teacher as it found her. A command moves none of them until the next step (world.stet). From level and still, an end that's heavier by a million goes down, unless a dune holds it (seesaw.stet). A million is about what she adds by sliding two widths. How far and how fast the plank swings is only tested.
+- **Every grain weighs by its distance from the pivot.** The turning force is exactly the sum of weight times distance, over the riders and each grain that's pocketed, sliding on the plank or in the bucket. The toddlers count wherever they've scooted to. Other sand adds nothing, and sand in the bucket only ever pulls the teacher's end down (balance.stet). Distances are in whole grains' widths. A sliding grain counts at the column that it's in (layout.stet, whose claim covers the CPU and not a shader), and rounding the other places is only tested.
+- **A sliding grain is always between the plank's ends** (sand.stet). A falling grain only starts to slide at the plank's surface, and always does if it comes to that from above. One that has left the plank, or is beneath it, drops past it however it swings. A sliding one only goes into the bucket when it's at the bucket, and one that's falling or tumbling never does (flow.stet, world.stet). That the riders and each grain in the bucket weigh where they're drawn, and that a heap on the plank is no taller than its grains make it, are only tested.
+- **Each step turns the plank once, by that force,** from the sand, the toddlers and the pivot as the step leaves them, and the teacher as it found her. A command moves none of them until the next step (world.stet). From level and still, an end that's heavier by a million goes down, unless a dune holds it (seesaw.stet). A million is about what she adds by sliding two widths. How far and how fast the plank swings is only tested.
 - **The plank never ends a step sunk into the ground or a dune** (world.stet), and the dunes never block it from coming level (seesaw.stet). That leaves out sand that's higher than the axle or within 90 widths of the pivot. The plank can swing into that sand, and has pushed it aside a step later (world.stet).
-- **Tea is only drunk while the plank is exactly level, with a dune under its heavier end.** That dune is as tall as the axle, and at least 90 widths from the pivot. Drinking never adds to it (teacher.stet), and at any other time its only change is a refill when a gust ends (world.stet).
+- **Tea is only drunk while the plank is exactly level, with a dune under its heavier end.** That dune is as tall as the axle, and at least 90 widths from the pivot. A step of drinking takes a 960th of a cupful, or all that's left (tea.stet, world.stet). That she does drink, once in each step, is only tested.
+- **Tea never appears or vanishes.** Cup, drunk and spilt always make 250 ml, and no more than 200 is ever spilt. That also holds for the whole millilitres that are handed to the page, where the cup only reads 0 when it's empty (tea.stet, report.stet). Each step slops exactly what the rule above says, until the gust is called, and then nothing. The cup is only refilled when a gust ends (world.stet).
+- **A step counts as held level just when the rule above says,** and never once the gust is called. Each afternoon starts from none (world.stet). That the plank knows when it's resting is only proved for a level one.
+- **A card comes just when she finishes her cup before the gust,** with that step's figures, and doesn't change until the next afternoon begins (world.stet). Its stars go by 270 and 360 (afternoon.stet). It's never a wriggly one if the switch was off at any time after the first ten seconds (world.stet). That it is one otherwise is only tested.
+- **A best score never goes down.** Only a card raises it, and just when the card is of that kind and scores more. Adding what another tab has saved gives the better of the two (bests.stet). That the page hands each card over, and saves and reloads the bests, is only tested.
+- **A scoot begins only after its warning,** to the place that was shown, which is at least 10 widths away and within 20 of home. The next is due 8 to 14 seconds later, and is only put off while none may begin (row.stet). None begins on a plank that's propped level or once they're all empty, except for going home, which they make for whenever the switch is off or the gust has been called (world.stet). Their speed, that they get there, and that they leak and are tickled there are only tested.
 - **Dunes have no holes and no floating grains, and they keep their stripes.** A grain lands on top with its colour and tone, and changes none below it (dunes.stet). A tumbling grain only settles on the column that it's over (flow.stet). In a step with no gust, each grain in a dune stays as it is or comes off the top, and each new one has that step's tone (world.stet). That a dune at rest doesn't crumble is only tested.
 - **Every wobble shows, however far from level it is.** If the slope changes by 0.05 or more and comes back, taking up to five seconds each way, the tone for landing sand ranges over at least a third of the way from palest to deepest. While an end dips by 0.006 a second or more, the tone only moves that end's way, which is paler for the toddlers' and deeper for hers (shade.stet). The tone follows the plank once in each step (world.stet). That sand does land meanwhile, and that an afternoon left alone has bold, clean stripes, are only tested.
 - **A plank that has been still for ten seconds lays one even tone,** which depends on nothing but its tilt (shade.stet). That it's deeper the further her end is down is only tested.
 
 The rest is only tested, by `stet test --thorough --scripts`: how grains move, what dampness does, what the teacher chooses to do, the controls, and all of the drawing.
 
-- **Random play** goes through three whole afternoons, with commands given amid tall dunes, a full bucket, a tipped one, teatime and the gust. As it goes, it looks at where the grains, the teacher and the bucket are (play.tests).
-- **Wherever the controls are left, her cup is empty within two minutes** of the last toddler emptying or the last command, whichever is later. That's tested for eight settings that need the breeze, and after ten random plays. Left wholly alone, she needs no breeze.
-- **Tests in a browser** look in the picture for the toddlers, the teacher, her cup and bucket, the plank, the stand, running sand, the breeze's sand, striped dunes and the playground, and read back the figures and some of her remarks. They also use three fingers at once, and lose the GPU in the middle of a drag. Their GPU is software, so the frame rate on a real one hasn't been measured.
+- **Random play** goes through four whole afternoons, one of them wriggly, with commands given amid tall dunes, a full bucket, a tipped one, teatime and the gust. As it goes, it looks at where the grains, the teacher and the bucket are (play.tests).
+- **Wherever the controls are left, her cup is empty within two minutes** of the last toddler emptying or the last command, whichever is later. That's tested for ten settings, eight of which need the breeze, for two wriggly afternoons, and after fifteen random plays, five of them wriggly. Left wholly alone, she needs no breeze.
+- **Tests in a browser** look in the picture for the toddlers, the teacher, her cup and bucket, the plank, the stand, running sand, the breeze's sand, striped dunes, drops of tea, the spirit level's warning, a scoot with its arrows, and the playground. They read back the figures, the card, the bests and some of her remarks, and check that the card is clear of the riders at three window sizes. The card is in a live region, but no real screen reader has been tried. They also use three fingers at once, and lose the GPU in the middle of a drag. Their GPU is software, so the frame rate on a real one hasn't been measured.
 
 ## Liberties
 - The pivot has a weak spring, so a small imbalance leans the plank without grounding it.
@@ -56,13 +61,15 @@ The rest is only tested, by `stet test --thorough --scripts`: how grains move, w
 - A plank that stalls with its heavier end a few millionths above level is helped the rest of the way.
 - Sand runs along the plank more eagerly than gravity would pull it.
 - Sand also spills over the plank's side, which looks like falling through it.
-- Pocketed sand weighs at its toddler's seat, however the child leans or wriggles.
+- Pocketed sand weighs at its toddler's seat, however the child leans or giggles.
+- The toddlers scoot a whole width at a time, so that they weigh just where they're drawn.
+- Drops of tea pass in front of everything, and are gone when they reach the dunes or the ground.
 - Only the plank meets the dunes and the ground. Legs and the bucket pass in front of them.
 - The breeze blows toward its heap from both sides, and its sand passes in front of the plank and the bucket.
 - Sand stops at the edges of the ground, and no dune grows more than 50 widths above the axle.
 - A pixel of dune covers several grains, and shows the colour that most of them have, if there is one.
 
 ## The code
-It's all in site/src. Start with world.stet, which steps everything. flow.stet, breeze.stet and gust.stet move the grains, and toddlers.stet and teacher.stet the people. shade.stet gives the grains their tone. They run on the CPU, so that the grains that are proved about are the ones that are drawn. art/ draws them with the GPU, starting from art/scene.stet. There are no images: each figure is a list of ovals, slabs and arcs. app.stet, hand.stet and tray.stet are the page.
+It's all in site/src. Start with world.stet, which steps everything. flow.stet, breeze.stet and gust.stet move the grains, and toddlers.stet, row.stet and teacher.stet the people. tea.stet, afternoon.stet and bests.stet keep the score. shade.stet gives the grains their tone. They run on the CPU, so that the grains that are proved about are the ones that are drawn. art/ draws them with the GPU, starting from art/scene.stet. There are no images: each figure is a list of ovals, slabs and arcs. app.stet, hand.stet, tray.stet and scoreboard.stet are the page.
 
-The tray uses Stet's look and the browser's own sliders. Her remarks aren't widgets/toasts, since they have to follow her head and last as long as their cause does.
+The tray uses Stet's look and the browser's own sliders. Her remarks aren't widgets/toasts, since they have to follow her head and last as long as their cause does. The report card isn't widgets/dialog, which would block the page, or a toast, which is a line of text in a corner of the window.
