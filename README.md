@@ -44,7 +44,7 @@ These are proved, by `stet prove --thorough`. A proof covers each step that ends
 - **A step counts as held level just when the rule above says,** and never once the gust is called. Each afternoon starts from none (world.stet). That the plank knows when it's resting is only proved for a level one.
 - **A card comes just when she finishes her cup before the gust,** with that step's figures, and doesn't change until the next afternoon begins (world.stet). Its stars go by 270 and 360 (afternoon.stet). It's never a wriggly one if the switch was off at any time after the first ten seconds (world.stet). That it is one otherwise is only tested.
 - **A best score never goes down.** Only a card raises it, and just when the card is of that kind and scores more. Adding what another tab has saved gives the better of the two (bests.stet). That the page hands each card over, and saves and reloads the bests, is only tested.
-- **A scoot begins only after its warning,** to the place that was shown, which is at least 10 widths away and within 20 of home. The next is due 8 to 14 seconds later, and is only put off while none may begin (row.stet). None begins on a plank that's propped level or once they're all empty, except for going home, which they make for whenever the switch is off or the gust has been called (world.stet). Their speed, that they get there, and that they leak and are tickled there are only tested.
+- **A scoot begins only after its warning,** to the place that was shown, which is at least 10 widths away and within 20 of home. The next is due 8 to 14 seconds later, and is only put off while none may begin (row.stet). None begins on a plank that's propped level or once they're all empty. All that leaves out going home, which they make for whenever the switch is off or the gust has been called (world.stet). Their speed, that they get there, and that they leak and are tickled there are only tested.
 - **Dunes have no holes and no floating grains, and they keep their stripes.** A grain lands on top with its colour and tone, and changes none below it (dunes.stet). A tumbling grain only settles on the column that it's over (flow.stet). In a step with no gust, each grain in a dune stays as it is or comes off the top, and each new one has that step's tone (world.stet). That a dune at rest doesn't crumble is only tested.
 - **Every wobble shows, however far from level it is.** If the slope changes by 0.05 or more and comes back, taking up to five seconds each way, the tone for landing sand ranges over at least a third of the way from palest to deepest. While an end dips by 0.006 a second or more, the tone only moves that end's way, which is paler for the toddlers' and deeper for hers (shade.stet). The tone follows the plank once in each step (world.stet). That sand does land meanwhile, and that an afternoon left alone has bold, clean stripes, are only tested.
 - **A plank that has been still for ten seconds lays one even tone,** which depends on nothing but its tilt (shade.stet). That it's deeper the further her end is down is only tested.
