@@ -111,7 +111,7 @@ main { display: flex; flex-direction: column; height: 100dvh; color: var(--ink);
 
 /* The buttons share the tally's line, so that the tray takes no more from the picture. */
 @media (width >= 70rem) {
-  .tray { padding-block: 0.5rem 0.3rem; }
+  .tray { padding-block: 0.5rem 0.3125rem; }
   .slider { flex-basis: 21%; }
 }
 
