@@ -10,6 +10,7 @@ A teacher tries to hold a seesaw level while nine toddlers leak 864,000 grains o
 - **Drag the stand** to shift the pivot. Its spirit level shows how you're doing.
 - **Dampen the sand.** Damp sand leaks slowly, clings to the plank and builds spires, which slump when they dry.
 - **Press the bucket** to tip it out. She does that herself when it overflows.
+- **Press a dune** to dig a spadeful into her bucket. "Dig" in the tray digs at the tallest point.
 - **Start again** calls the gust early.
 - **Turn on "Wriggly toddlers"** for a harder afternoon.
 
@@ -22,11 +23,15 @@ All of these are in the tray below the picture, where a keyboard can reach them.
 
 **Wriggly toddlers** scoot along the plank together, once every 8 to 14 seconds, counted from the switch going on and then from the start of each scoot. They show which way for a second and a half first. They go at 8 widths a second, to a place at least 10 widths away and within 20 of their usual seats, and they weigh, leak and are tickled there. No scoot begins while the plank is propped level or once they're all empty, and one that was put off gets a whole new warning. When the switch goes off or the gust is called, they set off home at once, even on a propped plank.
 
+**Each press on a dune digs one spadeful,** however quickly it follows the last. Holding or dragging digs no more, and nor does holding a key down on "Dig". The toddlers, the teacher, the bucket and the stand keep their presses, even with a dune behind them. "Dig" digs at the tallest point of the dunes, or the leftmost of those that tie, and does nothing if there are none. Digging restarts the nap's 25 seconds, and an afternoon with digging is scored like any other.
+
+**A spadeful** is 4,000 grains, or half a kilogram. It comes off the top of a strip 50 widths wide, centred on the press and cut short by the edge of the ground. Each column gives the same, to within a grain, unless it runs out, and a strip that holds less gives what it has. The sides then slump. The sand reaches her bucket within two seconds, wherever that has moved to, and weighs nothing on the way. A bucket still holds only 16,000 grains, and none while it's tipped, so what it can't take falls to the dunes below it.
+
 **The report card** comes as she finishes her cup. The score is the millilitres drunk plus the whole seconds held level, and earns one star, two from 270, or three from 360. The card stays until you close it or the next afternoon begins. In a window that has little sky, it stands in for the title while it's up, and on a short upright phone for the figures too.
 
 **Best scores** are kept in the browser, one for calm afternoons and one for wriggly. An afternoon is wriggly only if the switch was on from ten seconds in until the last sip. The first score of each kind is a new best, and a tie isn't. If they can't be read, the page opens with none, and if they can't be saved, they last until it's closed.
 
-**Once the gust is called,** nothing more is spilt, counted or scored, though she may go on drinking. The next afternoon begins when it ends, with 250 ml and no seconds.
+**Once the gust is called,** nothing more is dug, spilt, counted or scored, though she may go on drinking, and sand that's already tossed flies on. The next afternoon begins when it ends, with 250 ml and no seconds.
 
 ## Its rules
 These are proved, by `stet prove --thorough`. A proof covers each step that ends, so that a step never panics is only tested.
