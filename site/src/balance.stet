@@ -45,7 +45,7 @@ fn grain_moment(grain: Grain, pivot: Pivot) -> Int {
 
   match grain.motion.travel {
     :sliding => column_at(grain.motion.at.x) - pivot
-    :falling | :dropping | :tumbling | :blown | :homing => 0
+    :falling | :dropping | :tumbling | :blown | :tossed(_) | :homing => 0
   }
 }
 

@@ -11,6 +11,7 @@ import ./layout {
 import ./sand { Fate, Motion, Sand, bucket_capacity }
 import ./seesaw { Seesaw }
 import ./shade { Shade }
+import ./toss
 
 pub const gravity: F32 = 460
 
@@ -18,12 +19,13 @@ pub const gravity: F32 = 460
 const plank_pull: F32 = 1500
 
 // What the grains meet in one step. `dampness` runs from 0.0 to 1.0, and `bucket_x` is none while
-// the bucket is tipped over.
+// the bucket is tipped over. `rim` is the middle of its rim, tipped or not.
 pub data Surroundings {
   seesaw: Seesaw,
   shift: Shift = 0,
   dampness: F32 = 0,
   bucket_x: F32? = none,
+  rim: Vec2 = Vec2.zero(),
   breeze: Breeze? = none,
   is_gusty: Bool = false,
 }
@@ -65,6 +67,8 @@ pub fn Flow.step(edit self, edit sand: Sand, around: Surroundings) {
   sand.advance(@shade.tone(), (child, edit motion, dunes) => match motion.travel {
     :homing => gust.fly_home(edit motion, edit @dice, child, around.shift, around.seesaw)
     :blown => breeze.carry(edit motion, edit @dice, dunes, around.breeze)
+    :tossed(steps_left) =>
+      toss.fly(edit motion, edit @dice, steps_left, around.rim, around.bucket_x is not none)
     :falling | :dropping => @fall(edit motion, dunes, around)
     :sliding => @slide(edit motion, around, is_bucket_full)
     :tumbling => @tumble(edit motion, dunes, around)

@@ -8,9 +8,12 @@ import ./layout { Child, Column, child_count, grains_per_child, plank_end, plank
 pub const bucket_capacity = 16_000
 
 // A loose grain falls through the air, slides on the plank, tumbles down the dunes, is blown across
-// them by the breeze, or is homing back to its toddler. Once it's falling beneath or past the
-// plank, it's dropping, and misses it.
-pub type Travel = falling | dropping | sliding | tumbling | blown | homing
+// them by the breeze, is tossed to the bucket by the spade, or is homing back to its toddler. Once
+// it's falling beneath or past the plank, it's dropping, and misses it.
+pub type Travel = falling | dropping | sliding | tumbling | blown | tossed(Countdown) | homing
+
+// The steps until a tossed grain reaches the bucket, which it has to do within two seconds.
+pub type Countdown = Int where 1 <= it < 2 * 60
 
 pub data Motion { at: Vec2, velocity: Vec2, travel: Travel = :falling }
 pub data Grain { child: Child, motion: Motion }

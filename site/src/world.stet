@@ -317,6 +317,7 @@ fn World.move_sand(edit self, breeze: Breeze?) {
   claim every Flow.step(_, _, around) returned _ {
     rim = @teacher.bucket(@seesaw).origin
     identical(around.seesaw, @seesaw)
+      and identical(around.rim, rim)
       and identical(around.bucket_x, if @teacher.tip == 0 { some(rim.x) } else { none })
   }
 
@@ -332,12 +333,14 @@ fn World.move_sand(edit self, breeze: Breeze?) {
 
   @teacher.mind_bucket(edit @sand, edit @dice, @seesaw)
 
-  bucket_x = if @teacher.tip == 0 { some(@teacher.bucket(@seesaw).origin.x) } else { none }
+  rim = @teacher.bucket(@seesaw).origin
+  bucket_x = if @teacher.tip == 0 { some(rim.x) } else { none }
   @flow.step(edit @sand, Surroundings {
     seesaw: @seesaw,
     shift: @row.shift,
     dampness: @dampness,
     bucket_x,
+    rim,
     breeze,
     is_gusty: @gust is not none,
   })
