@@ -47,7 +47,8 @@ pub fn Breeze.new(heights: [Height], pivot: Pivot, moment: Int) -> Breeze {
   }
 }
 
-fn tallest(heights: [Height], first: Column, last: Column) -> Column {
+// The leftmost, if several tie.
+pub fn tallest(heights: [Height], first: Column, last: Column) -> Column {
   require first <= last < heights.size
   claim first <= result <= last
   claim every column in first..=last { heights[column] <= heights[result] }

@@ -1,4 +1,7 @@
+import shading { Vec2 }
 import ./dunes { Dunes, Tone, row_count, tone_of }
+import ./layout { Child, Column }
+import ./sand { Motion, Sand }
 
 // The tones of the grains that have landed since the first columns had these heights.
 pub fn tones_landed(dunes: Dunes, heights_before: [Int]) -> Set<Tone> {
@@ -21,4 +24,11 @@ pub fn tone_range(steps: [Set<Tone>]) -> Int {
   }
 
   deepest - palest
+}
+
+// Lays some of a child's sand on a column, at rest.
+pub fn lay(edit sand: Sand, column: Column, child: Child, grains: Int) {
+  for _ in 0..grains { sand.leak(child, Motion { at: Vec2.zero(), velocity: Vec2.zero() }) }
+  expect sand.loose.size == max(grains, 0)
+  sand.advance(0, (_, edit _, _) => :settles(column))
 }

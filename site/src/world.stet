@@ -12,6 +12,7 @@ import ./layout {
 import ./row { Row }
 import ./sand { Sand }
 import ./seesaw { Seesaw, clears, clears_all, is_heavier_end_on_dune, lean_of }
+import ./spade { Spade, Spot }
 import ./tea { Tea, units_per_ml }
 import ./teacher { Teacher }
 import ./toddlers { Toddler }
@@ -30,6 +31,7 @@ pub type Command =
   | slide_teacher(Perch)
   | shift_pivot(Pivot)
   | dampen(Percent)
+  | dig(Spot)
   | empty_bucket
   | sit_still(Bool)
   | wriggle(Bool)
@@ -50,6 +52,7 @@ pub type World {
   pub readonly seesaw: Seesaw,
   pub readonly teacher: Teacher = Teacher {},
   pub readonly drops: Drops = Drops {},
+  pub readonly spade: Spade = Spade(),
   pub readonly dampness: F32,
   pub readonly wishes: Wishes,
   pub readonly breeze: Breeze? = none,
@@ -122,13 +125,17 @@ pub fn World.obey(edit self, command: Command) {
     :slide_teacher(perch) => @teacher.slide_to(perch)
     :shift_pivot(pivot) => @wishes.pivot = pivot
     :dampen(percent) => @wishes.dampness = percent
+    :dig(spot) => if @gust is none { @spade.ask(spot) }
     :empty_bucket => @teacher.is_emptying = true
     :sit_still(sits_still) => @wishes.sits_still = sits_still
     :wriggle(is_wriggly) => {
       @wishes.is_wriggly = is_wriggly
       @afternoon.follow_switch(is_wriggly)
     }
-    :start_again => (@breeze, @gust) = (none, @gust else Gust {})
+    :start_again => {
+      @spade.forget()
+      (@breeze, @gust) = (none, @gust else Gust {})
+    }
   }
 }
 
@@ -346,4 +353,5 @@ fn World.move_sand(edit self, breeze: Breeze?) {
   })
 
   if breeze is some(blowing) { blowing.blow(edit @sand, edit @dice, @dampness) }
+  @spade.step(edit @sand, edit @dice)
 }

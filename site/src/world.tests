@@ -1,6 +1,6 @@
 import ./afternoon { Card }
 import ./dunes { Tone }
-import ./helpers { tone_range, tones_landed }
+import ./helpers { lay, tone_range, tones_landed }
 import ./remarks { Remark, remark_on }
 import ./report { Report }
 
@@ -438,4 +438,223 @@ test "an afternoon is calm if the switch goes on late, or is off for a moment" {
   run_for(edit world, 60 - on_at)
   for is_on in [not is_interrupted, true] { world.obey(:wriggle(is_on)) }
   expect not card_after(edit world).is_wriggly
+}
+
+// The toddlers still weigh, but have no turn to leak. She sits still at 1440.
+fn quiet_afternoon(sand: Sand) -> World {
+  var world = afternoon_with([:sit_still(true)])
+  (world.sand, world.toddlers) = (sand, [])
+  run_for(edit world, 1)
+  expect world.sand.loose.is_empty() and world.sand.dunes.heights == sand.dunes.heights
+  world
+}
+
+// It's 100 widths deep from 900 to 1400, with gentle sides, and its top 20 widths are Poppy's. Otto
+// hasn't enough for all the rest, so his is only under the part that's dug.
+fn flat_bed() -> World {
+  var sand = Sand()
+  for column in 500..1800 {
+    depth = min(min(column - 500, 1800 - column), 400)
+    lay(edit sand, column, if 1030 <= column < 1320 { 5 } else { 1 + column % 4 }, min(depth, 320))
+    lay(edit sand, column, 0, depth - 320)
+  }
+
+  quiet_afternoon(sand)
+}
+
+fn heights_of(world: World) -> List<Int> { world.sand.dunes.heights.map(height => Int(height)) }
+
+fn settle(edit world: World) {
+  world.step()
+  run_until(edit world, 30, now => now.sand.loose.is_empty())
+}
+
+fn force_on(world: World) -> Int { balance.moment(world.sand, 0, 855, 1440, world.teacher.tip) }
+
+test "a dig takes 80 grains from each of 50 columns, and they soon weigh in her bucket" {
+  var world = flat_bed()
+  (before, force) = (heights_of(world), force_on(world))
+  world.obey(:dig(:column(1100)))
+  world.step()
+  for column, height in heights_of(world) {
+    expect before[column] - height == (if 1075 <= column < 1125 { 80 } else { 0 })
+  }
+
+  for _ in 1..120 { world.step() }
+  expect world.sand.bucket == List.filled(4000, 0)
+  settle(edit world)
+  expect world.sand.bucket.size == 4000 and heights_of(world).sum() == before.sum() - 4000
+  expect (force_on(world) - force - 4000 * 513).abs() <= 40 * 513
+}
+
+test "two digs put 8,000 red grains in the bucket, however close together they come" {
+  var world = flat_bed()
+  world.obey(:dig(:column(1100)))
+  for _ in 0..each(6, 0) { world.step() }
+  world.obey(:dig(:column(1250)))
+  settle(edit world)
+  expect world.sand.bucket == List.filled(8000, 0)
+}
+
+test "the sides of a hole slump, and dry ones slump further" {
+  (dampness, least, most) = each((Command.dampen(0), 2, 6), (Command.dampen(100), 7, 12))
+  var world = flat_bed()
+  world.obey(dampness)
+  run_for(edit world, 2)
+  world.obey(:dig(:column(1100)))
+  settle(edit world)
+  heights = heights_of(world)
+  drops = List.filled_by(200, k => (heights[1000 + k] - heights[1001 + k]).abs())
+  expect least <= (drops.max() else 0) <= most
+}
+
+fn little_heap() -> World {
+  var sand = Sand()
+  for k in 0..40 { lay(edit sand, 1080 + k, 2, min(min(k, 39 - k) * 2 + 1, 20)) }
+  quiet_afternoon(sand)
+}
+
+test "a heap that's less than a spadeful is taken whole" {
+  var world = little_heap()
+  for _ in 0..2 {
+    world.obey(:dig(:column(1100)))
+    settle(edit world)
+    expect world.sand.bucket.size == 600 and heights_of(world).sum() == 0
+  }
+}
+
+// They peak at 600 and at 1100, and are 120 widths tall.
+fn twin_dunes() -> World {
+  var sand = Sand()
+  for column in 0..1920 {
+    from_peak = min((column - 600).abs(), (column - 1100).abs())
+    lay(edit sand, column, column % 9, 480 - from_peak * 2)
+  }
+
+  quiet_afternoon(sand)
+}
+
+fn twin_sizes(world: World) -> (Int, Int) {
+  (heights_of(world)[..850].sum(), heights_of(world)[850..].sum())
+}
+
+test "the tallest point is dug, or the leftmost of two, and then the other" {
+  var world = twin_dunes()
+  (left, right) = twin_sizes(world)
+  world.obey(:dig(:tallest))
+  if each(true, false) {
+    settle(edit world)
+    expect twin_sizes(world) == (left - 4000, right)
+  }
+
+  world.obey(:dig(:tallest))
+  settle(edit world)
+  expect twin_sizes(world) == (left - 4000, right - 4000) and world.sand.bucket.size == 8000
+}
+
+test "a dig before any sand has landed does nothing, then or later" {
+  var world = World(1), undug = World(1)
+  world.obey(:dig(:tallest))
+  run_for(edit world, 3)
+  run_for(edit undug, 3)
+  expect world.sand.bucket == undug.sand.bucket and world.sand.dunes.cells == undug.sand.dunes.cells
+}
+
+fn tossed_grains(world: World) -> Int {
+  world.sand.loose.count(grain => grain.motion.travel is :tossed(_))
+}
+
+test "nothing is dug from when the gust is called until it has ended" {
+  set_time_limit(20m)
+  var world = World(1)
+  run_for(edit world, 20)
+  for command in [Command.dig(:tallest), :start_again] { world.obey(command) }
+  while world.gust is not none and world.time() < 65 {
+    for command in [Command.dig(:tallest), :dig(:column(600))] { world.obey(command) }
+    world.step()
+    expect tossed_grains(world) == 0
+  }
+
+  run_for(edit world, 5)
+  expect world.sand.bucket.is_empty()
+  world.obey(:dig(:tallest))
+  world.step()
+  expect tossed_grains(world) > 0
+}
+
+test "the gust gathers up sand that was in mid-toss" {
+  set_time_limit(20m)
+  var world = World(1)
+  run_for(edit world, 20)
+  world.obey(:dig(:tallest))
+  for _ in 0..30 { world.step() }
+  expect tossed_grains(world) == 4000
+  world.obey(:start_again)
+  run_until(edit world, 45, now => now.gust is none)
+  expect world.sand.pockets == [96_000; 9]
+}
+
+test "digging out the dune that props the plank sets the seconds going, and she's still scored" {
+  set_time_limit(20m)
+  var world = World(1)
+  run_until(edit world, 160, now => now.teacher.tea.drunk > 0)
+  (steps, drunk) = (world.afternoon.level_steps, world.teacher.tea.drunk)
+  for _ in 0..6 { world.obey(:dig(:tallest)) }
+  run_for(edit world, 1)
+  expect world.afternoon.level_steps > steps + 50 and world.teacher.tea.drunk == drunk
+
+  card = card_after(edit world)
+  expect card.drunk == Report(world).tea.drunk and card.seconds == world.afternoon.level_steps / 60
+}
+
+test "a dig restarts the nap's 25 seconds" {
+  set_time_limit(20m)
+  var world = World(1)
+  run_until(edit world, 210, now => remark_on(now) == Remark.nap)
+  world.obey(:empty_bucket)
+  run_for(edit world, 20)
+  expect world.sand.bucket.is_empty() and world.teacher.tip == 0
+  world.obey(:dig(:tallest))
+  run_for(edit world, 2)
+  expect world.sand.bucket.size == 4000
+  run_for(edit world, 22)
+  expect world.gust is none
+  run_for(edit world, 2)
+  expect world.gust is not none
+}
+
+fn fingerprint(world: World) -> u32 {
+  var hash = u32.wrap(world.seesaw.tilt) +% u32(world.sand.loose.size)
+  for cell in world.sand.dunes.cells { hash = hash *% 31 +% u32(cell) }
+  for child in world.sand.bucket { hash = hash *% 31 +% u32(child) }
+  hash
+}
+
+// The fingerprints were taken every 40 seconds, from the program as it was before it had a spade.
+fn expect_as_before(commands: [Command], fingerprints: [u32]) {
+  var world = afternoon_with(commands)
+  for expected in fingerprints {
+    run_for(edit world, 40)
+    expect fingerprint(world) == expected
+  }
+}
+
+test "left alone, an afternoon goes grain for grain as it did before there was a spade" {
+  set_time_limit(20m)
+  expect_as_before(
+    [],
+    [1878110261, 199688385, 1503426572, 1643214323, 224583717, 2815979087, 3887021225],
+  )
+}
+
+test "so does one that needs the breeze, and a dry and wriggly one" {
+  set_time_limit(20m)
+  expect_as_before(
+    [:sit_still(true), :slide_teacher(1300)],
+    [1009325334, 1053671471, 4220198160, 3388719906, 1049542851, 2943758572, 2611217118],
+  )
+  expect_as_before(
+    [:sit_still(true), :slide_teacher(1300), :wriggle(true), :dampen(0), :tickle(4)],
+    [1261238399, 2130401319, 1261491257, 891487495, 3656251205, 3517176016, 1756009077],
+  )
 }

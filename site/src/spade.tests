@@ -1,0 +1,45 @@
+import ./dunes { Height, owner }
+import ./helpers { lay }
+
+// What each column would give, if a grain were always taken from the one that has given least.
+fn fair_shares(heights: [Height], middle: Int) -> List<Int> {
+  var shares = List.filled(1920, 0)
+  strip = List.filled_by(50, k => middle - 25 + k).filter(column => 0 <= column < 1920)
+  for _ in 0..4000 {
+    left = strip.filter(column => shares[column] < heights[column])
+    shares[left.min_by(column => shares[column]) else break] += 1
+  }
+
+  shares
+}
+
+test "a dig shares a spadeful out over its strip, and tosses the top grains" (
+  depths: [u8; 7],
+  anywhere: Column,
+) {
+  set_time_limit(5m)
+  middle = each(0, anywhere, 1919)
+  var sand = Sand(), dice = Dice { seed: 1 }
+  for column in max(middle - 30, 0)..min(middle + 30, 1920) {
+    lay(edit sand, column, 1, Int(depths[column % 7]) / 2)
+    lay(edit sand, column, 2, Int(depths[column % 5]) / 2)
+  }
+
+  before = sand.dunes
+  dig(edit sand, edit dice, middle)
+  var tops = List<Int>()
+  for column, share in fair_shares(before.heights, middle) {
+    expect before.heights[column] - sand.dunes.heights[column] == share
+    top = column * row_count + before.heights[column]
+    tops.extend(before.cells[top - share..top].map(owner))
+  }
+
+  expect sand.loose.map(grain => Int(grain.child)).sorted() == tops.sorted()
+}
+
+test "a strip with a few tall columns gives all of them" {
+  var sand = Sand(), dice = Dice { seed: 1 }
+  for column in [574, 575, 600, 624, 625] { lay(edit sand, column, 0, 960) }
+  dig(edit sand, edit dice, 600)
+  expect sand.loose.size == 3 * 960 and sand.dunes.heights[575..625].sum() == 0
+}
