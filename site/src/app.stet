@@ -122,7 +122,7 @@ view Stage() {
       aria-label="Nine toddlers leak coloured sand on a seesaw, and it builds striped dunes below. Their teacher sits at the far end, with a bucket and a cup of tea."
       on.mount={@screen = element}
       class.can-drag={@pointed_at is some(:teacher | :stand)}
-      class.can-press={@pointed_at is some(:toddler(_) | :bucket)}
+      class.can-press={@pointed_at is some(:toddler(_) | :bucket | :dune)}
       on.pointerdown={if event.button == 0 { touch(event, :press) }}
       on.pointermove={touch(event, :move)}
       on.pointerup={touch(event, :release)}
@@ -135,7 +135,7 @@ view Stage() {
         if @has_gpu == false {
           <p role="alert">"This page needs WebGPU."</p>
         } else {
-          <p>"Tickle a toddler, or drag the teacher or the stand."</p>
+          <p>"Tickle a toddler, dig a dune, drag teacher or stand."</p>
         }
       </hgroup>
       if @has_gpu != false { <Scoreboard report={@report}/> }

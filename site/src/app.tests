@@ -529,6 +529,58 @@ test "wriggly toddlers are seen to show which way, and then to scoot that way" {
   expect 0.9 < before - kilograms(tab)[0] < 1.4
 }
 
+// Whether this many spadefuls have come off the dunes, less the little that lands meanwhile.
+fn has_dug(tab: BrowserTab, spadefuls: Int, steps: fn()) -> Bool {
+  wait(140ms)
+  before = tally(tab)[3]
+  steps()
+  wait(140ms)
+  -100 <= spadefuls * 4000 - (before - tally(tab)[3]) < 2000
+}
+
+fn can_press(tab: BrowserTab, x: Int, y: Int) -> Bool {
+  point_at(tab, x, y)
+  wait(140ms)
+  tab.count(css("canvas.can-press")) == 1
+}
+
+test "two minutes in, only a press on a dune digs, by mouse or by finger, and not in the gust" {
+  set_time_limit(40m)
+  tab = open_playground()
+  expect tab.has_text(css("hgroup"), "dig a dune") and not can_press(tab, 600, 50)
+  play_for(tab, 120s)
+
+  // There's a dune behind the stand, where the dark hedge was.
+  expect color_at(tab, 855, 45).b > 120
+  expect has_dug(tab, 0, () => drag(tab, 855, 860, 45)) and tab.value("Shift the pivot") == "860"
+  for (x, y) in [(600, 500), (600, -20), (1250, 110)] {
+    expect not can_press(tab, x, y) and has_dug(tab, 0, () => drag(tab, x, x, y))
+  }
+
+  expect can_press(tab, 600, 50) and has_dug(tab, 1, () => tab.pointer_down())
+  for k in 0..10 {
+    expect has_dug(tab, 0, () => point_at(tab, 600 + k / 5 * 100, 50))
+  }
+
+  expect has_dug(tab, 0, () => tab.pointer_up())
+  expect has_dug(tab, 2, () => {
+    for _ in 0..2 { drag(tab, 500, 500, 50) }
+  })
+
+  expect has_dug(tab, 3, () => {
+    for finger in 1..=3 { finger_down(tab, finger, 350 + finger * 100, 50) }
+    for finger in 1..=3 { tab.finger_up(finger: finger) }
+  })
+
+  otto = kilograms(tab)[5]
+  expect has_dug(tab, 0, () => drag(tab, 776, 776, 240))
+  wait(1.4s)
+  expect otto - kilograms(tab)[5] > 0.9
+
+  tab.click("Start again")
+  expect not can_press(tab, 700, 50)
+}
+
 test "a browser without WebGPU is told so" {
   expect open_tab("/").is_visible("This page needs WebGPU.")
 }

@@ -1,11 +1,13 @@
 // Turns the pointer's presses and drags into commands.
 import shading { Vec2, vec2 }
+import ./dunes { Dunes }
 import ./layout {
-  Child, axle_height, child_count, first_perch, first_pivot, last_perch, last_pivot, seat,
+  Child, axle_height, child_count, column_at, column_count, first_perch, first_pivot, last_perch,
+  last_pivot, seat,
 }
 import ./world { Command, World }
 
-pub type Target = toddler(Child) | teacher | bucket | stand
+pub type Target = toddler(Child) | teacher | bucket | stand | dune
 
 // `hold` is how far the held thing's middle is from the pointer, so that it doesn't jump when
 // grabbed.
@@ -37,6 +39,8 @@ fn Hand.grab(edit self, at: Vec2, world: World) -> Command? {
   match try @held {
     :toddler(child) => return :tickle(child)
     :bucket => return :empty_bucket
+    // The strip is centered on the nearest line between two columns.
+    :dune => return :dig(:column(column_at(at.x + 0.5)))
     :teacher => @hold = world.teacher.x - at.x
     :stand => @hold = F32(world.seesaw.pivot) - at.x
   }
@@ -61,7 +65,7 @@ pub fn Hand.pull(self) -> Command? {
   match try @held {
     :teacher => :slide_teacher(x.to_int_clamped(first_perch, last_perch))
     :stand => :shift_pivot(x.to_int_clamped(first_pivot, last_pivot))
-    :toddler(_) | :bucket => none
+    :toddler(_) | :bucket | :dune => none
   }
 }
 
@@ -74,7 +78,12 @@ fn target_at(world: World, at: Vec2) -> Target? {
     if is_in_box(at, middle, 37, 80) { return :toddler(child) }
   }
 
-  if is_in_box(at, vec2(F32(seesaw.pivot), axle_height / 2), 65, 110) { :stand } else { none }
+  if is_in_box(at, vec2(F32(seesaw.pivot), axle_height / 2), 65, 110) { return :stand }
+  if world.gust is none and is_on_dune(world.sand.dunes, at) { :dune } else { none }
+}
+
+fn is_on_dune(dunes: Dunes, at: Vec2) -> Bool {
+  0 <= at.x < column_count and 0 <= at.y < dunes.surface(column_at(at.x))
 }
 
 fn is_in_box(at: Vec2, center: Vec2, half_width: F32, half_height: F32) -> Bool {

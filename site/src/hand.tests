@@ -1,3 +1,6 @@
+import ./helpers { lay }
+import ./sand { Sand }
+
 test "a finger run along the row tickles each toddler once" {
   world = World(1)
   var hand = Hand()
@@ -36,4 +39,82 @@ test "a toddler is tickled where it has scooted to" {
     expect hand.follow(:press, world.seesaw.top(F32(x)) + vec2(0, 35), world)
       == Command.tickle(child)
   }
+}
+
+fn dig_at(column: layout.Column) -> Command { :dig(:column(column)) }
+
+fn after_seconds(seconds: Int) -> World {
+  var world = World(1)
+  for _ in 0..seconds * 60 { world.step() }
+  world
+}
+
+test "each press on a dune digs once, and holding or dragging digs no more" {
+  set_time_limit(20m)
+  world = after_seconds(40)
+  var hand = Hand()
+  expect hand.follow(:move, vec2(600, 5), world) is none and hand.target(world) == Target.dune
+  expect hand.follow(:press, vec2(599.7, 5), world) == dig_at(600) and hand.pull() is none
+  for to in [vec2(700, 5), vec2(480, 240), vec2(600, 5)] {
+    expect hand.follow(:move, to, world) is none and hand.pull() is none
+  }
+
+  expect hand.follow(:release, vec2(600, 5), world) is none
+  expect hand.follow(:press, vec2(600.3, 5), world) == dig_at(600)
+
+  // Nor does a finger that slips off a toddler, or out of the sky.
+  for from in [world.seesaw.top(480), vec2(600, 550)] {
+    _ = hand.follow(:press, from, world)
+    expect hand.follow(:move, vec2(600, 5), world) is none and hand.pull() is none
+  }
+}
+
+test "a dune is only pressed where it's seen, and not once the gust is called" {
+  set_time_limit(20m)
+  var world = after_seconds(40), hand = Hand()
+  top = world.sand.dunes.surface(600)
+  expect hand.follow(:press, vec2(600, top - 0.1), world) == dig_at(600)
+  for at in [vec2(600, top + 0.1), vec2(600, -0.1), vec2(1900, 0), vec2(600, 550)] {
+    expect hand.follow(:press, at, world) is none and hand.target(world) is none
+  }
+
+  world.obey(:start_again)
+  expect hand.follow(:press, vec2(600, 5), world) is none and hand.target(world) is none
+}
+
+test "there's no dune to press beyond the edges of the ground" {
+  var sand = Sand()
+  for column in [0, 1919] { lay(edit sand, column, 0, 40) }
+  expect is_on_dune(sand.dunes, vec2(0, 5)) and is_on_dune(sand.dunes, vec2(1919.9, 5))
+  expect not is_on_dune(sand.dunes, vec2(-1, 5)) and not is_on_dune(sand.dunes, vec2(1920, 5))
+}
+
+test "the toddlers, the teacher, the bucket and the stand keep their presses in front of a dune" {
+  set_time_limit(20m)
+  var world = World(1), kept = Set<Text>()
+  for command in [Command.sit_still(true), :slide_teacher(1300)] { world.obey(command) }
+  while not world.seesaw.is_propped_level() and world.time() < 300 { world.step() }
+  for x in 0..1920 by 5 {
+    for y in 0..240 by 5 {
+      at = vec2(F32(x), F32(y))
+      if not is_on_dune(world.sand.dunes, at) { continue }
+      is_on_bucket = (x - 1228).abs() <= 34 and 140 <= y <= 204
+      is_on_teacher = (x - 1300).abs() <= 30 and y >= 125
+      is_on_toddler = 375 <= x <= 1030 and y >= 160
+      is_on_stand = (x - 855).abs() <= 60
+      var hand = Hand()
+      command = hand.follow(:press, at, world) else panic("there's at least a dune")
+      expect command is not :dig(_)
+        or not (is_on_bucket or is_on_teacher or is_on_toddler or is_on_stand)
+      kept.add(match command {
+        :tickle(_) => "toddler"
+        :slide_teacher(_) => "teacher"
+        :empty_bucket => "bucket"
+        :shift_pivot(_) => "stand"
+        else => "dune"
+      })
+    }
+  }
+
+  expect kept.size == 5
 }
