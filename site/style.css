@@ -100,14 +100,18 @@ main { display: flex; flex-direction: column; height: 100dvh; color: var(--ink);
 .fill { position: absolute; inset: 0 auto 0 0; z-index: -1; min-width: 0.4rem; opacity: 0.62; }
 .weight, .tally { font-variant-numeric: tabular-nums; }
 
-.controls { display: flex; flex-wrap: wrap; align-items: center; justify-content: center; gap: 0.3rem 1rem; }
+.controls { display: flex; flex-wrap: wrap; align-items: center; justify-content: center; gap: 0.3rem 0.7rem; }
 .controls label { margin: 0; font-size: 0.85rem; white-space: nowrap; }
 .slider { flex: 1 1 14rem; display: flex; align-items: center; gap: 0.5rem; }
 .slider input { flex: 1; width: 0; min-width: 0; }
+/* They sit close together, so that the three take no more lines than two would. */
+.buttons { display: flex; flex-wrap: wrap; justify-content: center; gap: 0.3rem; }
+.buttons button { padding-inline: 0.55rem; }
 
 .tally { display: flex; flex-wrap: wrap; justify-content: center; gap: 0 0.5em; margin: 0; font-size: 0.78rem; }
-/* Each term has a fixed width, so that the line doesn't jiggle as the figures change. */
+/* Each term that changes has a fixed width, so that the line doesn't jiggle. */
 .tally span { width: 20ch; text-align: center; white-space: nowrap; }
+.tally span:last-child { width: auto; }
 
 /* The buttons share the tally's line, so that the tray takes no more from the picture. */
 @media (width >= 70rem) {

@@ -135,7 +135,7 @@ view Stage() {
         if @has_gpu == false {
           <p role="alert">"This page needs WebGPU."</p>
         } else {
-          <p>"Tickle a toddler, dig a dune, drag teacher or stand."</p>
+          <p>"Tickle toddlers, dig dunes, drag teacher or stand."</p>
         }
       </hgroup>
       if @has_gpu != false { <Scoreboard report={@report}/> }

@@ -547,7 +547,7 @@ fn can_press(tab: BrowserTab, x: Int, y: Int) -> Bool {
 test "two minutes in, only a press on a dune digs, by mouse or by finger, and not in the gust" {
   set_time_limit(40m)
   tab = open_playground()
-  expect tab.has_text(css("hgroup"), "dig a dune") and not can_press(tab, 600, 50)
+  expect tab.has_text(css("hgroup"), "dig dunes") and not can_press(tab, 600, 50)
   play_for(tab, 120s)
 
   // There's a dune behind the stand, where the dark hedge was.
@@ -579,6 +579,57 @@ test "two minutes in, only a press on a dune digs, by mouse or by finger, and no
 
   tab.click("Start again")
   expect not can_press(tab, 700, 50)
+}
+
+test "Dig digs once for each press of a key, but not before there's a dune or during the gust" {
+  set_time_limit(20m)
+  tab = open_playground()
+  tab.type("Dampen the sand", "100")
+  tab.press_in("Dig", "enter")
+  wait(2s)
+  expect tally(tab)[2] == 0
+  wait(28s)
+
+  expect has_dug(tab, 1, () => tab.key_down("enter"))
+  expect has_dug(tab, 0, () => {
+    for _ in 0..5 { tab.key_repeat("enter") }
+    tab.key_up("enter")
+  })
+
+  expect has_dug(tab, 1, () => tab.press("space")) and tab.is_focused("Dig")
+  expect has_dug(tab, 2, () => tab.double_click("Dig"))
+
+  wait(2s)
+  expect tally(tab)[2] == 16_000 and tally(tab)[3] > 8000
+
+  // The gust drains the bucket, and nothing more comes.
+  for button in ["Start again", "Dig"] { tab.click(button) }
+  for _ in 0..14 {
+    in_bucket = tally(tab)[2]
+    wait(140ms)
+    expect 0 < tally(tab)[2] < in_bucket
+  }
+}
+
+test "the tray takes no more from the picture than it did before it had Dig" {
+  set_time_limit(20m)
+  tab = open_playground()
+  for (width, height, tray) in [
+    (320, 568, 394.4),
+    (390, 844, 327.9),
+    (480, 700, 334.5),
+    (576, 520, 184.5),
+    (728, 520, 155.7),
+    (844, 520, 137.8),
+    (1084, 600, 115.2),
+    (1120, 600, 104.1),
+    (1280, 800, 104.1),
+    (1920, 950, 104.1),
+  ] {
+    tab.resize(width, height)
+    expect tab.bounding_box(css(".tray")).height <= tray and tab.is_visible("Dig")
+    expect not tab.overflows_horizontally(css("html"))
+  }
 }
 
 test "a browser without WebGPU is told so" {

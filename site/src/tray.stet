@@ -43,8 +43,16 @@ pub view Tray(report: Report, on.command: Command) {
         is_on={report.wishes.is_wriggly}
         on.flip={on.command(:wriggle(value))}
       />
-      <button class="small" on.click={on.command(:empty_bucket)}>"Tip the bucket"</button>
-      <button class="small" on.click={on.command(:start_again)}>"Start again"</button>
+      <div class="buttons">
+        // Holding Enter down would otherwise click it again and again.
+        <button
+          class="small"
+          on.click={on.command(:dig(:tallest))}
+          on.keydown={if event.key == "Enter" and event.repeat { event.prevent_default() }}
+        >"Dig"</button>
+        <button class="small" on.click={on.command(:empty_bucket)}>"Tip the bucket"</button>
+        <button class="small" on.click={on.command(:start_again)}>"Start again"</button>
+      </div>
       <Sum tally={report.tally}/>
     </div>
   </footer>
