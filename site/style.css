@@ -100,7 +100,7 @@ main { display: flex; flex-direction: column; height: 100dvh; color: var(--ink);
 .fill { position: absolute; inset: 0 auto 0 0; z-index: -1; min-width: 0.4rem; opacity: 0.62; }
 .weight, .tally { font-variant-numeric: tabular-nums; }
 
-.controls { display: flex; flex-wrap: wrap; align-items: center; justify-content: center; gap: 0.3rem 0.7rem; }
+.controls { display: flex; flex-wrap: wrap; align-items: center; justify-content: center; gap: 0.3rem 1rem; }
 .controls label { margin: 0; font-size: 0.85rem; white-space: nowrap; }
 .slider { flex: 1 1 14rem; display: flex; align-items: center; gap: 0.5rem; }
 .slider input { flex: 1; width: 0; min-width: 0; }
@@ -141,3 +141,5 @@ main { display: flex; flex-direction: column; height: 100dvh; color: var(--ink);
   border: 2px solid; border-radius: 1em 1em 0.1em 1em; background: var(--paper);
   font-size: clamp(0.7rem, 1.15vw, 1.3rem); font-weight: 600; white-space: nowrap; pointer-events: none;
 }
+/* On a phone it covers most of the way that tossed sand flies. */
+.remark.see-through { background: none; }

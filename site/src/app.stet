@@ -26,7 +26,7 @@ var commands: List<Command> = []
 
 // Each `uv` runs from (0, 0) to (1, 1) across the canvas.
 data Touch { pointer: Int, gesture: Gesture, uv: Vec2 }
-data Bubble { remark: Remark, uv: Vec2 }
+data Bubble { remark: Remark, uv: Vec2, is_see_through: Bool }
 
 fn touch(event: PointerEvent, gesture: Gesture) {
   uv = vec2(F32(event.x / max(event.width, 1.0)), F32(event.y / max(event.height, 1.0)))
@@ -54,7 +54,11 @@ fn pass_on_input(edit world: World, edit hands: Map<Int, Hand>, framing: Camera2
 
 fn bubble_for(world: World, framing: Camera2d) -> Bubble? {
   beside_head = world.seesaw.top(world.teacher.x) + vec2(-44, 150)
-  Bubble { remark: try remark_on(world), uv: camera.to_canvas(framing, beside_head) }
+  Bubble {
+    remark: try remark_on(world),
+    uv: camera.to_canvas(framing, beside_head),
+    is_see_through: world.spade.is_at_work(),
+  }
 }
 
 // A browser may take its GPU away, as after a long sleep, and then have none for a while.
@@ -140,8 +144,15 @@ view Stage() {
       </hgroup>
       if @has_gpu != false { <Scoreboard report={@report}/> }
     </div>
-    if @bubble is some(Bubble { remark, uv }) {
-      <p class="remark" style.left="{uv.x * 100}%" style.top="{uv.y * 100}%">{remark.words}</p>
+    if @bubble is some(Bubble { remark, uv, is_see_through }) {
+      <p
+        class="remark"
+        class.see-through={is_see_through}
+        style.left="{uv.x * 100}%"
+        style.top="{uv.y * 100}%"
+      >
+        {remark.words}
+      </p>
     }
   </div>
 }

@@ -611,6 +611,55 @@ test "Dig digs once for each press of a key, but not before there's a dune or du
   }
 }
 
+// The colors along a line, in a picture of any size that shows 1400 across.
+fn colors_along(tab: BrowserTab, from: Int, to: Int, y: Int) -> List<TestColor> {
+  canvas = tab.bounding_box(css("canvas"))
+  scale = canvas.width / 1400.0
+  down = canvas.height * 0.75 + F64(120 - y) * scale
+  List.filled_by(
+    (to - from) / 8 + 1,
+    k => tab.color_at(css("canvas"), F64(from + k * 8 - 240) * scale, down),
+  )
+}
+
+// The spade's yellow, as it is at dusk, among the tops of the dunes that are left of Mabel.
+fn spade_at_dune(tab: BrowserTab) -> Int {
+  colors_along(tab, 300, 500, 192).count(color => is_near(color, 0xffbf21))
+}
+
+// Between the toddlers' heads and the bunting, there's otherwise only the red evening sky.
+fn sand_overhead(tab: BrowserTab) -> Int {
+  colors_along(tab, 600, 900, 422).count(color => color.r < 215)
+}
+
+test "a dig during the nap is seen at either size of window, and puts the gust off" {
+  set_time_limit(60m)
+  tab = open_playground()
+  expect is_near(color_at(tab, 1498, 24), 0xffcf26)
+  wait(205s)
+  expect becomes_true(10s, () => tab.is_visible("Shh. Nobody move."))
+  tab.click("Tip the bucket")
+  play_for(tab, 20s)
+  expect tally(tab)[2] == 0 and spade_at_dune(tab) == 0 and sand_overhead(tab) == 0
+
+  tab.click("Dig")
+  wait(600ms)
+  for (width, height) in [(1280, 800), (390, 844)] {
+    tab.resize(width, height)
+    play_for(tab, 0s)
+    expect spade_at_dune(tab) >= 3 and sand_overhead(tab) >= 5
+    expect colors_along(tab, 1536, 1552, 197).all(is_wood)
+    expect tab.count(css(".remark.see-through")) == 1
+  }
+
+  wait(1s)
+  expect tally(tab)[2] == 4000 and tab.count(css(".remark:not(.see-through)")) == 1
+  wait(22s)
+  expect not tab.is_visible("Oh no. Not again.")
+  wait(2s)
+  expect tab.is_visible("Oh no. Not again.")
+}
+
 test "the tray takes no more from the picture than it did before it had Dig" {
   set_time_limit(20m)
   tab = open_playground()

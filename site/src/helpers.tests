@@ -28,7 +28,10 @@ pub fn tone_range(steps: [Set<Tone>]) -> Int {
 
 // Lays some of a child's sand on a column, at rest.
 pub fn lay(edit sand: Sand, column: Column, child: Child, grains: Int) {
-  for _ in 0..grains { sand.leak(child, Motion { at: Vec2.zero(), velocity: Vec2.zero() }) }
+  for _ in 0..grains {
+    sand.leak(child, Motion { at: Vec2.zero(), velocity: Vec2.zero() })
+  }
+
   expect sand.loose.size == max(grains, 0)
   sand.advance(0, (_, edit _, _) => :settles(column))
 }

@@ -43,3 +43,13 @@ test "a strip with a few tall columns gives all of them" {
   dig(edit sand, edit dice, 600)
   expect sand.loose.size == 3 * 960 and sand.dunes.heights[575..625].sum() == 0
 }
+
+test "the spade is shown at the top of the dune for a moment, but only if it finds sand" {
+  var sand = Sand(), dice = Dice { seed: 1 }, spade = Spade()
+  lay(edit sand, 600, 0, 40)
+  for spot in [Spot.column(900), :tallest, :tallest] { spade.ask(spot) }
+  for _ in 0..60 { spade.step(edit sand, edit dice) }
+  expect spade.strokes == [Stroke { at: vec2(600, 10), age: 59 }]
+  for _ in 0..60 { spade.step(edit sand, edit dice) }
+  expect spade.strokes.is_empty()
+}

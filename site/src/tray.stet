@@ -49,7 +49,9 @@ pub view Tray(report: Report, on.command: Command) {
           class="small"
           on.click={on.command(:dig(:tallest))}
           on.keydown={if event.key == "Enter" and event.repeat { event.prevent_default() }}
-        >"Dig"</button>
+        >
+          "Dig"
+        </button>
         <button class="small" on.click={on.command(:empty_bucket)}>"Tip the bucket"</button>
         <button class="small" on.click={on.command(:start_again)}>"Start again"</button>
       </div>

@@ -5,6 +5,7 @@ import ../placement { Placement, sides }
 import ./sand_art { color_of }
 import ./sketch { Sketch, flat }
 import ./sky { Sky }
+import ./spade_art
 
 const bark = srgb(0x80604f)
 const timber = srgb(0xc79a68)
@@ -14,7 +15,7 @@ const glass = srgb(0x9cc6dc)
 const slate = srgb(0x5a6488)
 const foliage = [srgb(0x4c9770), srgb(0x69b176), srgb(0x8fc97f)]
 
-pub fn playground(sky: Sky) -> Sketch {
+pub fn playground(sky: Sky, has_spade: Bool) -> Sketch {
   var sketch = Sketch {}
   for k in 0..16 { add_cloud(edit sketch, k, sky) }
   for k in 0..4 { add_bird(edit sketch, k, sky.time) }
@@ -22,7 +23,7 @@ pub fn playground(sky: Sky) -> Sketch {
   add_bunting(edit sketch, vec2(270, 520), vec2(1600, 478), sky.time)
   add_tree(edit sketch, Placement.at(240, 16), sky.time)
   add_slide(edit sketch, Placement.at(560, 18))
-  add_sandpit(edit sketch, Placement.at(1440, 2))
+  add_sandpit(edit sketch, Placement.at(1440, 2), has_spade)
   for k in 0..120 { add_daisy(edit sketch, k) }
   sketch
 }
@@ -137,13 +138,13 @@ fn add_slide(edit sketch: Sketch, base: Placement) {
 }
 
 // There isn't a grain left in it.
-fn add_sandpit(edit sketch: Sketch, front: Placement) {
+fn add_sandpit(edit sketch: Sketch, front: Placement, has_spade: Bool) {
   sketch.slab(front.moved(0, 22), 200, 26, flat(timber), taper: 0.14)
   sketch.slab(front.moved(0, 19), 184, 20, flat(bark * 0.45), taper: 0.12)
-  spade = front.moved(55, 14).turned(-0.5)
-  sketch.line(spade.origin, spade.point(0, 42), 4.5, flat(color_of(2)))
-  sketch.arc(spade.moved(0, 48), 6, 6.28, 3.5, flat(color_of(2)))
-  sketch.slab(spade.moved(0, 6), 18, 20, flat(color_of(2)), corner: 4)
+  if has_spade {
+    spade_art.add_resting(edit sketch, front.moved(55, 14).turned(-0.5))
+  }
+
   sketch.slab(front.moved(0, 4), 204, 16, flat(timber * 1.2))
 }
 

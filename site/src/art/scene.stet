@@ -13,6 +13,7 @@ import ./seesaw_art
 import ./shapes
 import ./sketch { Sketch }
 import ./sky { Sky }
+import ./spade_art
 import ./teacher_art
 import ./toddler_art
 
@@ -24,7 +25,7 @@ pub fn draw(world: World, dunes: DunePicture, framing: Camera2d, canvas: HTMLCan
   frame.render_to_screen(white, (edit pass) => {
     pass.camera = framing
     pass.fill(pixel => sky.color_at(pixel.position_2d(), pixel_size))
-    shapes.draw(edit pass, playground(sky).shapes, light, pixel_size)
+    shapes.draw(edit pass, playground(sky, not world.spade.is_at_work()).shapes, light, pixel_size)
     dunes.draw(edit pass, light, world.dampness)
     shapes.draw(edit pass, seesaw_and_riders(world).shapes, light, pixel_size)
     sand_art.draw_dots(edit pass, grains(world), light, world.dampness, pixel_size)
@@ -54,7 +55,9 @@ fn grains(world: World) -> List<sand_art.Dot> {
 
 fn foreground(world: World) -> Sketch {
   var sketch = Sketch {}
-  bucket_art.add_front(edit sketch, world.teacher.bucket(world.seesaw))
+  rim = world.teacher.bucket(world.seesaw)
+  bucket_art.add_front(edit sketch, rim)
+  for stroke in world.spade.strokes { spade_art.add_stroke(edit sketch, stroke, rim.origin) }
   toddler_art.add_arrows(edit sketch, world.row, world.seesaw, world.time())
   for drop in world.drops.falling { teacher_art.add_drop(edit sketch, drop) }
   sketch
