@@ -25,6 +25,7 @@ type Play {
   luck: random.Rng,
   interrupted: Set<Occasion> = Set(),
   is_left_alone: Bool = false,
+  has_spade: Bool = false,
 }
 
 fn Play.new(seed: u32) -> Play { Play { world: World(seed), luck: random.new(seed) } }
@@ -51,6 +52,16 @@ fn Play.meddle(edit self) {
   if @interrupted.size > known or @luck.below(120) == 0 {
     command = @whim()
     @world.obey(command)
+  }
+
+  if @has_spade and (@interrupted.size > known or @luck.below(90) == 0) { @dig() }
+}
+
+// Digs up to three times within one step.
+fn Play.dig(edit self) {
+  for _ in 0..=@luck.below(3) {
+    column = @luck.below(1920)
+    @world.obey(:dig(if @luck.below(4) == 0 { :tallest } else { :column(column) }))
   }
 }
 
@@ -173,4 +184,56 @@ test "wherever the controls are left, she has her tea within two minutes of the 
   play.is_left_alone = true
   play.until(120, world => world.teacher.tea.is_finished() or world.gust is not none)
   expect play.world.teacher.tea.is_finished() and play.world.gust is none
+}
+
+test "random play with the spade goes through a full bucket, a tipped one, teatime and a gust" {
+  set_time_limit(20m)
+  seed = each(1, 2)
+  var play = Play(u32(seed))
+  play.has_spade = true
+  play.world.obey(:wriggle(seed == 2))
+  play.until(420, world => world.teacher.tea.is_finished())
+  play.start_again()
+  expect play.interrupted == Set.of(Occasion.all)
+}
+
+test "however the dunes are dug away, she has her tea within two minutes of the last dig" {
+  set_time_limit(20m)
+  var play = Play(u32(each(1..=4)))
+  for command in [
+    Command.shift_pivot(780 + play.luck.below(201)),
+    :slide_teacher(1150 + play.luck.below(371)),
+    :sit_still(play.luck.below(2) == 0),
+    :dampen(play.luck.below(101)),
+  ] {
+    play.world.obey(command)
+  }
+
+  play.is_left_alone = true
+  for k in 0..9 * 12 { play.world.obey(:tickle(k % 9)) }
+  play.until(120, world => world.teacher.sip == 1)
+
+  // Ten presses a second, for ten seconds.
+  for step in 0..10 * 60 {
+    if step % 6 == 0 { play.world.obey(:dig(:tallest)) }
+    play.step()
+  }
+
+  expect not play.world.teacher.tea.is_finished()
+  play.until(120, world => world.teacher.tea.is_finished() or world.gust is not none)
+  expect play.world.teacher.tea.is_finished() and play.world.gust is none
+}
+
+test "fifty digs in one step take fifty spadefuls, and she still gets her tea" {
+  set_time_limit(20m)
+  var play = Play(1)
+  play.is_left_alone = true
+  for k in 0..9 * 12 { play.world.obey(:tickle(k % 9)) }
+  play.until(120, world => world.teacher.sip == 1)
+  for _ in 0..50 { play.world.obey(:dig(:tallest)) }
+  play.step()
+  expect play.world.sand.loose.count(grain => grain.motion.travel is :tossed(_)) == 50 * 4000
+  play.until(2, world => world.sand.loose.all(grain => grain.motion.travel is not :tossed(_)))
+  play.until(120, world => world.teacher.tea.is_finished())
+  play.start_again()
 }
