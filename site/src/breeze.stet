@@ -52,6 +52,7 @@ pub fn tallest(heights: [Height], first: Column, last: Column) -> Column {
   require first <= last < heights.size
   claim first <= result <= last
   claim every column in first..=last { heights[column] <= heights[result] }
+  claim every column in first..result { heights[column] < heights[result] }
 
   var best = first
   for column in first..=last {

@@ -61,6 +61,11 @@ pub fn Flow.step(edit self, edit sand: Sand, around: Surroundings) {
     sand.is_windless() and sand.pockets == old sand.pockets
   }
 
+  // Tossed sand makes for the bucket, and is only caught while that's upright.
+  claim before toss.fly(_, _, _, rim, is_upright) {
+    identical(rim, around.rim) and is_upright == (around.bucket_x is not none)
+  }
+
   @shade = @shade.following(around.seesaw)
   @measure_heaps()
   is_bucket_full = sand.bucket.size == bucket_capacity

@@ -23,6 +23,9 @@ pub fn Hand.target(self, world: World) -> Target? {
 }
 
 pub fn Hand.follow(edit self, gesture: Gesture, at: Vec2, world: World) -> Command? {
+  // It digs just when it's pressed on a dune that has nothing in front of it.
+  claim (result is some(:dig(_))) == (gesture == :press and target_at(world, at) is some(:dune))
+
   @at = if gesture == :leave { none } else { at }
   match gesture {
     :press => @grab(at, world)
@@ -61,6 +64,8 @@ fn Hand.drag(edit self, at: Vec2, world: World) -> Command? {
 // Where the hand wants the thing that it holds. This goes on while the hand is still, or the
 // teacher would shuffle out of it.
 pub fn Hand.pull(self) -> Command? {
+  claim result is not some(:dig(_))
+
   x = ((try @at).x + @hold).round()
   match try @held {
     :teacher => :slide_teacher(x.to_int_clamped(first_perch, last_perch))

@@ -2,7 +2,7 @@
 import shading { Vec2, vec2 }
 import ./breeze { tallest }
 import ./dice { Dice }
-import ./dunes { row_count }
+import ./dunes { Height, row_count }
 import ./layout { Column, column_count }
 import ./sand { Sand }
 import ./toss { tossed }
@@ -29,6 +29,22 @@ pub fn Spade.ask(edit self, spot: Spot) { @asked.push(spot) }
 pub fn Spade.forget(edit self) { @asked.clear() }
 
 pub fn Spade.step(edit self, edit sand: Sand, edit dice: Dice) {
+  claim sand.pockets == old sand.pockets and sand.dunes.wore_from(old sand.dunes)
+  claim if (old sand).is_windless() { sand.is_windless() }
+
+  // With no press, it changes nothing else in the world, not even its luck.
+  claim if (old @asked).is_empty() { identical(sand, old sand) and dice == old dice }
+
+  // Each press digs once, and takes a spadeful at most.
+  claim @asked.is_empty() and dig.calls.size == old @asked.size
+  claim taken(old sand, sand) <= 4000 * old @asked.size
+  claim every column, height in sand.dunes.heights { height <= (old sand.dunes.heights)[column] }
+
+  // Each digs in its own place, as the earlier ones have left the dunes.
+  claim before dig(dug, _, middle) {
+    (old @asked).get(dig.calls.size) is some(spot) and is_meant_by(spot, middle, dug.dunes.heights)
+  }
+
   for edit stroke in @strokes { stroke.age += 1 }
   @strokes.retain(stroke => stroke.age < stroke_steps)
 
@@ -44,12 +60,65 @@ pub fn Spade.step(edit self, edit sand: Sand, edit dice: Dice) {
   }
 }
 
+spec fn is_meant_by(spot: Spot, middle: Int, heights: [Height]) -> Bool {
+  match spot {
+    :column(column) => middle == column
+    :tallest => 0 <= middle < heights.size and every column, height in heights {
+      height < heights[middle] or (height == heights[middle] and middle <= column)
+    }
+  }
+}
+
+spec fn taken(was: Sand, now: Sand) -> Int { was.dunes.heights.sum() - now.dunes.heights.sum() }
+
+spec fn is_in_strip(column: Int, middle: Int) -> Bool { middle - 25 <= column < middle + 25 }
+
 // Skims the strip a layer at a time, so that each column gives the same until it runs out.
 fn dig(edit sand: Sand, edit dice: Dice, middle: Column) {
+  claim sand.pockets == old sand.pockets and sand.dunes.wore_from(old sand.dunes)
+  claim if (old sand).is_windless() { sand.is_windless() }
+
+  // It only takes from its own strip.
+  spec before = old sand.dunes.heights
+  claim every column, height in sand.dunes.heights {
+    if is_in_strip(column, middle) { height <= before[column] } else { height == before[column] }
+  }
+
+  // It takes 4,000 grains, or fewer if that leaves the strip bare.
+  claim taken(old sand, sand) <= 4000
+  claim every column, height in sand.dunes.heights {
+    if is_in_strip(column, middle) and height > 0 { taken(old sand, sand) == 4000 }
+  }
+
+  // A column that has any left gave at most a grain less than any other.
+  claim every column, height in sand.dunes.heights {
+    every other, other_height in sand.dunes.heights {
+      if is_in_strip(column, middle) and height > 0 {
+        before[other] - other_height <= before[column] - height + 1
+      }
+    }
+  }
+
+  // All that it takes is tossed.
+  claim sand.loose.size == old sand.loose.size + taken(old sand, sand)
+  claim every k in old sand.loose.size..sand.loose.size {
+    sand.loose[k].motion.travel is :tossed(_)
+  }
+
   (first, end) = (max(middle - strip_width / 2, 0), min(middle + strip_width / 2, column_count))
   var room = spadeful
-  for _ in 0..row_count {
+  for layer in 0..row_count {
+    invariant 0 < room == 4000 - taken(old sand, sand)
+    invariant every k, height in sand.dunes.heights {
+      height == max(before[k] - (if first <= k < end { layer } else { 0 }), 0)
+    }
+
     for column in first..end {
+      invariant 0 < room == 4000 - taken(old sand, sand)
+      invariant every k, height in sand.dunes.heights {
+        height == max(before[k] - (if first <= k < end { layer + Int(k < column) } else { 0 }), 0)
+      }
+
       if sand.dunes.heights[column] == 0 { continue }
       sand.loosen(column, tossed(vec2(F32(column) + 0.5, sand.dunes.surface(column)), edit dice))
       room -= 1

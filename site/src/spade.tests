@@ -1,4 +1,4 @@
-import ./dunes { Height, owner }
+import ./dunes { owner }
 import ./helpers { lay }
 
 // What each column would give, if a grain were always taken from the one that has given least.

@@ -70,6 +70,9 @@ pub type World {
   // The breeze only blows while she can't get her tea without it.
   claim @breeze is none or (@gust is none and is_tea_stranded(@sand, @teacher, @seesaw))
 
+  // Once the gust is called, the spade has nothing to dig.
+  claim @gust is none or @spade.asked.is_empty()
+
   // Until the gust, there's a report card just when her cup is empty.
   claim @gust is not none or (@afternoon.card is not none) == (@teacher.tea.in_cup == 0)
 
@@ -114,6 +117,11 @@ pub fn World.obey(edit self, command: Command) {
     and @afternoon.level_steps == old @afternoon.level_steps
   claim (@gust is not none) == (old @gust is not none or command is :start_again)
 
+  // A dig asks for one spadeful, however many are waiting, and no other command asks for any.
+  claim if @gust is none {
+    @spade.asked == if command is :dig(spot) { old @spade.asked + [spot] } else { old @spade.asked }
+  }
+
   // Only the switch decides whether an afternoon is wriggly, and after ten seconds it's too late.
   claim command is :wriggle(_)
     or (@afternoon == old @afternoon and @wishes.is_wriggly == old @wishes.is_wriggly)
@@ -153,6 +161,10 @@ pub fn World.step(edit self) {
   claim if old @gust is none {
     @sand.dunes.keep_stripes_of(old @sand.dunes, @flow.shade.tone())
   }
+
+  // The spade has one turn, at the digs that have been asked for, and none is left to dig again.
+  claim Spade.step.calls.size == 1 and @spade.asked.is_empty()
+  claim before Spade.step(spade, _, _) { spade.asked == old @spade.asked }
 
   // The plank is turned once, by the sand, the toddlers, the bucket and the pivot as they now are,
   // and by the teacher from where she sat before she shuffled.
@@ -304,6 +316,7 @@ fn World.mind_breeze(edit self, moment: Int) {
 fn World.move_sand(edit self, breeze: Breeze?) {
   proved require @breeze is none
   claim identical(@seesaw, old @seesaw) and (@gust is none) == (old @gust is none)
+  claim @spade.asked.is_empty()
   claim identical(@row, old @row) and @afternoon == old @afternoon and @wishes == old @wishes
   claim identical(@teacher.x, old @teacher.x) and identical(@teacher.tea, old @teacher.tea)
   claim every child in 0..child_count {
