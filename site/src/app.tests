@@ -390,6 +390,7 @@ test "left alone, the card comes with her last sip, clear of the seesaw, and sta
     and (drunk - 146).abs() <= 3
     and spilt == 250 - drunk
     and (seconds - 50).abs() <= 3
+  expect (drunk - 145).abs() <= 3 and (seconds - 49).abs() <= 3
 
   shown = tab.texts(css("[role=status] .report-card dd"))
   expect shown == ["{drunk} ml", "{seconds} s", "{drunk + seconds}"]
