@@ -50,15 +50,20 @@ These are proved, by `stet prove --thorough`. A proof covers each step that ends
 - **A card comes just when she finishes her cup before the gust,** with that step's figures, and doesn't change until the next afternoon begins (world.stet). Its stars go by 270 and 360 (afternoon.stet). It's never a wriggly one if the switch was off at any time after the first ten seconds (world.stet). That it is one otherwise is only tested.
 - **A best score never goes down.** Only a card raises it, and just when the card is of that kind and scores more. Adding what another tab has saved gives the better of the two (bests.stet). That the page hands each card over, and saves and reloads the bests, is only tested.
 - **A scoot begins only after its warning,** to the place that was shown, which is at least 10 widths away and within 20 of home. The next is due 8 to 14 seconds later, and is only put off while none may begin (row.stet). None begins on a plank that's propped level or once they're all empty. All that leaves out going home, which they make for whenever the switch is off or the gust has been called (world.stet). Their speed, that they get there, and that they leak and are tickled there are only tested.
+- **One press digs one spadeful at most, and only from its own strip.** A hand asks to dig as it's pressed on a dune, and never as it's held, moved or lifted (hand.stet). Each dig that's asked for is done once, in the next step, unless the gust has been called (world.stet). It's at the column that was asked for, or the leftmost of the tallest. It takes 4,000 grains off the top of that strip or leaves it bare, evenly to within a grain, and tosses them all (spade.stet). What's under the pointer, that the page passes each press on just once, the slumping and the nap's restart are only tested.
+- **A tossed grain counts down fewer than 120 steps,** and is then sent into the bucket, unless that's tipped (sand.stet, toss.stet, flow.stet). Its path, and that it stays in a bucket that has room, are only tested.
+- **With no dig asked for, the spade moves no sand and uses none of the world's luck** (spade.stet). That an afternoon then goes just as it did before there was a spade is only tested, on three afternoons, by fingerprints of the dunes, the bucket and the tilt. Any change to how the sand moves will need new ones (world.tests).
 - **Dunes have no holes and no floating grains, and they keep their stripes.** A grain lands on top with its colour and tone, and changes none below it (dunes.stet). A tumbling grain only settles on the column that it's over (flow.stet). In a step with no gust, each grain in a dune stays as it is or comes off the top, and each new one has that step's tone (world.stet). That a dune at rest doesn't crumble is only tested.
 - **Every wobble shows, however far from level it is.** If the slope changes by 0.05 or more and comes back, taking up to five seconds each way, the tone for landing sand ranges over at least a third of the way from palest to deepest. While an end dips by 0.006 a second or more, the tone only moves that end's way, which is paler for the toddlers' and deeper for hers (shade.stet). The tone follows the plank once in each step (world.stet). That sand does land meanwhile, and that an afternoon left alone has bold, clean stripes, are only tested.
 - **A plank that has been still for ten seconds lays one even tone,** which depends on nothing but its tilt (shade.stet). That it's deeper the further her end is down is only tested.
 
 The rest is only tested, by `stet test --thorough --scripts`: how grains move, what dampness does, what the teacher chooses to do, the controls, and all of the drawing.
 
-- **Random play** goes through four whole afternoons, one of them wriggly, with commands given amid tall dunes, a full bucket, a tipped one, teatime and the gust. As it goes, it looks at where the grains, the teacher and the bucket are (play.tests).
-- **Wherever the controls are left, her cup is empty within two minutes** of the last toddler emptying or the last command, whichever is later. That's tested for ten settings, eight of which need the breeze, for two wriggly afternoons, and after fifteen random plays, five of them wriggly. Left wholly alone, she needs no breeze.
-- **Tests in a browser** look in the picture for the toddlers, the teacher, her cup and bucket, the plank, the stand, running sand, the breeze's sand, striped dunes, drops of tea, the spirit level's warning, a scoot with its arrows, and the playground. They read back the figures, the card, the bests and some of her remarks, and check that the card is clear of the riders at three window sizes. The card is in a live region, but no real screen reader has been tried. They also use three fingers at once, and lose the GPU in the middle of a drag. Their GPU is software, so the frame rate on a real one hasn't been measured.
+- **Random play** goes through six whole afternoons, two of them wriggly and two with digging, with commands given amid tall dunes, a full bucket, a tipped one, teatime and the gust. As it goes, it looks at where the grains, the teacher and the bucket are (play.tests).
+- **Wherever the controls are left, her cup is empty within two minutes** of the last toddler emptying or the last command, whichever is later. That's tested for ten settings, eight of which need the breeze, for two wriggly afternoons, and after fifteen random plays, five of them wriggly. It's also tested after ten digs a second for ten seconds, and after fifty at once. Left wholly alone, she needs no breeze.
+- **Tests in a browser** look in the picture for the toddlers, the teacher, her cup and bucket, the plank, the stand, running sand, the breeze's sand, striped dunes, drops of tea, the spirit level's warning, a scoot with its arrows, the spade and its sand, and the playground. They read back the figures, the card, the bests and some of her remarks, and check that the card is clear of the riders at three window sizes, and the tray's height at ten. The card is in a live region, but no real screen reader has been tried. They also use three fingers at once, and lose the GPU in the middle of a drag. Their GPU is software, so the frame rate on a real one hasn't been measured.
+
+Digging can move sand faster than the dunes can take it back. Ten digs a second put about as many grains on the move as tickling everyone does. Twenty a second, kept up for ten seconds, leave 300,000 tumbling, which take half a minute to settle, and a machine's sixty a second leave enough for minutes. The gust waits for most of them.
 
 ## Liberties
 - The pivot has a weak spring, so a small imbalance leans the plank without grounding it.
@@ -71,10 +76,12 @@ The rest is only tested, by `stet test --thorough --scripts`: how grains move, w
 - Drops of tea pass in front of everything, and are gone when they reach the dunes or the ground.
 - Only the plank meets the dunes and the ground. Legs and the bucket pass in front of them.
 - The breeze blows toward its heap from both sides, and its sand passes in front of the plank and the bucket.
+- Tossed sand steers for the bucket, and passes in front of everything on the way. Her speech bubble is see-through meanwhile.
+- The spade leaves the sandpit while it digs, and quick presses each show one.
 - Sand stops at the edges of the ground, and no dune grows more than 50 widths above the axle.
 - A pixel of dune covers several grains, and shows the colour that most of them have, if there is one.
 
 ## The code
-It's all in site/src. Start with world.stet, which steps everything. flow.stet, breeze.stet and gust.stet move the grains, and toddlers.stet, row.stet and teacher.stet the people. tea.stet, afternoon.stet and bests.stet keep the score. shade.stet gives the grains their tone. They run on the CPU, so that the grains that are proved about are the ones that are drawn. art/ draws them with the GPU, starting from art/scene.stet. There are no images: each figure is a list of ovals, slabs and arcs. app.stet, hand.stet, tray.stet and scoreboard.stet are the page.
+It's all in site/src. Start with world.stet, which steps everything. flow.stet, breeze.stet, gust.stet, spade.stet and toss.stet move the grains, and toddlers.stet, row.stet and teacher.stet the people. tea.stet, afternoon.stet and bests.stet keep the score. shade.stet gives the grains their tone. They run on the CPU, so that the grains that are proved about are the ones that are drawn. art/ draws them with the GPU, starting from art/scene.stet. There are no images: each figure is a list of ovals, slabs and arcs. app.stet, hand.stet, tray.stet and scoreboard.stet are the page.
 
 The tray uses Stet's look and the browser's own sliders. Her remarks aren't widgets/toasts, since they have to follow her head and last as long as their cause does. The report card isn't widgets/dialog, which would block the page, or a toast, which is a line of text in a corner of the window.
