@@ -109,12 +109,8 @@ fn dig(edit sand: Sand, edit dice: Dice, middle: Column) {
   var room = spadeful
   for layer in 0..row_count {
     invariant 0 < room == 4000 - taken(old sand, sand)
-    invariant every k, height in sand.dunes.heights {
-      height == max(before[k] - (if first <= k < end { layer } else { 0 }), 0)
-    }
 
     for column in first..end {
-      invariant 0 < room == 4000 - taken(old sand, sand)
       invariant every k, height in sand.dunes.heights {
         height == max(before[k] - (if first <= k < end { layer + Int(k < column) } else { 0 }), 0)
       }
