@@ -34,25 +34,25 @@ All of these are in the tray below the picture, where a keyboard can reach them.
 **Once the gust is called,** nothing more is dug, spilt, counted or scored, though she may go on drinking, and sand that's already tossed flies on. The next afternoon begins when it ends, with 250 ml and no seconds.
 
 ## Its rules
-These are proved, by `stet prove --thorough`. A proof covers each step that ends, so that a step never panics is only tested.
+These are proved, by `stet prove --thorough`. The world moves on in steps, 60 to a second. Two gaps run through them all, and are only tested: that a step never panics, and that each loose grain is moved once in each step, by the rule for what it's doing, such as falling or sliding.
 
 - **Sand never appears or vanishes.** For each colour, the grains in its toddler, on the move, in the bucket and in the dunes always add up to 96,000 (sand.stet), and the tally that's handed to the tray comes to 864,000 (report.stet).
 - **A child gets lighter by exactly what falls out.** Each grain that a toddler loses becomes one falling grain of its colour (toddlers.stet). Without a gust, no grain goes back or is on its way back, and during one, no child gets lighter (flow.stet, world.stet). That they leak at all, how fast, and the size of a pocketful are only tested.
 - **Unless it's called, a gust only comes once every toddler and her cup are empty,** and it ends just when the toddlers are all full (world.stet). That it does come, after a nap of 25 seconds, and does fill them, is only tested.
-- **The breeze blows just when she needs it:** the toddlers have been empty for four seconds, there's tea left, the plank isn't propped level, and no gust has been called. It's aimed at whichever end is now the heavier (world.stet). It takes at most one grain from the top of a column in a step, takes none once that end's tallest dune reaches the axle, and only takes from the crest of either end's tallest dune while that's above the axle (breeze.stet). That its grains reach the heap, and that it takes little more than the heap needs, are only tested.
-- **Every grain weighs by its distance from the pivot.** The turning force is exactly the sum of weight times distance, over the riders and each grain that's pocketed, sliding on the plank or in the bucket. The toddlers count wherever they've scooted to. Other sand adds nothing, and sand in the bucket only ever pulls the teacher's end down (balance.stet). Distances are in whole grains' widths. A sliding grain counts at the column that it's in (layout.stet, whose claim covers the CPU and not a shader), and rounding the other places is only tested.
+- **The breeze is on just when she needs it:** the toddlers have been empty for four seconds, there's tea left, the plank isn't propped level, and no gust has been called. It's aimed at whichever end is now the heavier (world.stet). Each puff takes at most one grain from the top of a column, and none once that end's tallest dune reaches the axle. It only lowers either end's tallest dune while that's above the axle (breeze.stet). That it puffs once a step, lifts any sand, carries it to the heap, and takes little more than the heap needs are only tested.
+- **Every grain weighs by its distance from the pivot.** The turning force is exactly the sum of weight times distance, over the riders and each grain that's pocketed, sliding on the plank or in the bucket. The toddlers count wherever they've scooted to. Other sand adds nothing, and sand in the bucket only ever pulls the teacher's end down (balance.stet). Distances are in whole grains' widths. A sliding grain counts at the column that it's in (layout.stet). That's proved for the CPU, which does the weighing, and not for the GPU. How the other distances are rounded is only tested.
 - **A sliding grain is always between the plank's ends** (sand.stet). A falling grain only starts to slide at the plank's surface, and always does if it comes to that from above. One that has left the plank, or is beneath it, drops past it however it swings. A sliding one only goes into the bucket when it's at the bucket, and one that's falling or tumbling never does (flow.stet, world.stet). That the riders and each grain in the bucket weigh where they're drawn, and that a heap on the plank is no taller than its grains make it, are only tested.
-- **Each step turns the plank once, by that force,** from the sand, the toddlers and the pivot as the step leaves them, and the teacher as it found her. A command moves none of them until the next step (world.stet). From level and still, an end that's heavier by a million goes down, unless a dune holds it (seesaw.stet). A million is about what she adds by sliding two widths. How far and how fast the plank swings is only tested.
+- **Each step turns the plank once, by that turning force.** It weighs the sand and the toddlers after they've moved, about the pivot's new place, and the teacher before she shuffles. A control moves none of them until the next step (world.stet). From level and still, the heavier end goes down unless a dune holds it, if it's heavier by at least what she adds by sliding about two widths (seesaw.stet). How far and how fast the plank swings is only tested.
 - **The plank never ends a step sunk into the ground or a dune** (world.stet), and the dunes never block it from coming level (seesaw.stet). That leaves out sand that's higher than the axle or within 90 widths of the pivot. The plank can swing into that sand, and has pushed it aside a step later (world.stet).
 - **Tea is only drunk while the plank is exactly level, with a dune under its heavier end.** That dune is as tall as the axle, and at least 90 widths from the pivot. A step of drinking takes a 960th of a cupful, or all that's left (tea.stet, world.stet). That she does drink, once in each step, is only tested.
 - **Tea never appears or vanishes.** Cup, drunk and spilt always make 250 ml, and no more than 200 is ever spilt. That also holds for the whole millilitres that are handed to the page, where the cup only reads 0 when it's empty (tea.stet, report.stet). Each step slops exactly what the rule above says, until the gust is called, and then nothing. The cup is only refilled when a gust ends (world.stet).
 - **A step counts as held level just when the rule above says,** and never once the gust is called. Each afternoon starts from none (world.stet). That the plank knows when it's resting is only proved for a level one.
 - **A card comes just when she finishes her cup before the gust,** with that step's figures, and doesn't change until the next afternoon begins (world.stet). Its stars go by 270 and 360 (afternoon.stet). It's never a wriggly one if the switch was off at any time after the first ten seconds (world.stet). That it is one otherwise is only tested.
 - **A best score never goes down.** Only a card raises it, and just when the card is of that kind and scores more. Adding what another tab has saved gives the better of the two (bests.stet). That the page hands each card over, and saves and reloads the bests, is only tested.
-- **A scoot begins only after its warning,** to the place that was shown, which is at least 10 widths away and within 20 of home. The next is due 8 to 14 seconds later, and is only put off while none may begin (row.stet). None begins on a plank that's propped level or once they're all empty. All that leaves out going home, which they make for whenever the switch is off or the gust has been called (world.stet). Their speed, that they get there, and that they leak and are tickled there are only tested.
-- **One press digs one spadeful at most, and only from its own strip.** A hand asks to dig as it's pressed on a dune, and never as it's held, moved or lifted (hand.stet). Each dig that's asked for is done once, in the next step, unless the gust has been called (world.stet). It's at the column that was asked for, or the leftmost of the tallest. It takes 4,000 grains off the top of that strip or leaves it bare, evenly to within a grain, and tosses them all (spade.stet). What's under the pointer, that the page passes each press on just once, the slumping and the nap's restart are only tested.
-- **A tossed grain counts down fewer than 120 steps,** and is then sent into the bucket, unless that's tipped (sand.stet, toss.stet, flow.stet). Its path, and that it stays in a bucket that has room, are only tested.
-- **With no dig asked for, the spade moves no sand and uses none of the world's luck** (spade.stet). That an afternoon then goes just as it did before there was a spade is only tested, on three afternoons, by fingerprints of the dunes, the bucket and the tilt. Any change to how the sand moves will need new ones (world.tests).
+- **A scoot begins only after its warning,** to the place that was shown, which is at least 10 widths away and within 20 of home. The next is due 8 to 14 seconds later (row.stet). None begins on a plank that's propped level or once they're all empty. Going home isn't a scoot: they make for it whenever the switch is off or the gust has been called (world.stet). That they do scoot when one is due, their speed, that they get there, and that they leak and are tickled there are only tested.
+- **One press digs one spadeful at most, and only from its own strip.** The mouse or a finger asks for a dig as it's pressed on a dune, and never as it's held, moved or lifted (hand.stet). Each dig that's asked for is done once, in the next step, unless the gust has been called (world.stet). It's at the column that was asked for, or the leftmost of the tallest. It takes 4,000 grains off the top of that strip or leaves it bare, evenly to within a grain, and tosses them all (spade.stet). That the column asked for is the one under the pointer is only tested. So are telling a dune from what's in front of it, that the page passes each press on just once, the slumping and the nap's restart.
+- **Tossed sand only goes into the bucket while that's upright** (toss.stet, flow.stet, world.stet). Each grain's flight is set to last under two seconds (sand.stet). That it does arrive in that time, its path, and that a bucket with room keeps it are only tested.
+- **If you don't dig, the spade moves no sand and draws no random numbers** (spade.stet). That an afternoon then goes just as it did before there was a spade is only tested, on three afternoons, by fingerprints of the dunes, the bucket and the tilt. Any change to how the sand moves will need new ones (world.tests).
 - **Dunes have no holes and no floating grains, and they keep their stripes.** A grain lands on top with its colour and tone, and changes none below it (dunes.stet). A tumbling grain only settles on the column that it's over (flow.stet). In a step with no gust, each grain in a dune stays as it is or comes off the top, and each new one has that step's tone (world.stet). That a dune at rest doesn't crumble is only tested.
 - **Every wobble shows, however far from level it is.** If the slope changes by 0.05 or more and comes back, taking up to five seconds each way, the tone for landing sand ranges over at least a third of the way from palest to deepest. While an end dips by 0.006 a second or more, the tone only moves that end's way, which is paler for the toddlers' and deeper for hers (shade.stet). The tone follows the plank once in each step (world.stet). That sand does land meanwhile, and that an afternoon left alone has bold, clean stripes, are only tested.
 - **A plank that has been still for ten seconds lays one even tone,** which depends on nothing but its tilt (shade.stet). That it's deeper the further her end is down is only tested.
