@@ -7,7 +7,7 @@
 - *Input:* open the page, set "Dampen the sand" to 0, and leave it for 120 s. Press the dune at 600, 50 above the ground (below Mabel and Kenji), ten times at two presses a second. Press "Start again".
 - *Right answer:* the next afternoon begins in about 21 s, as it does in the same run without the presses. Only 40,000 grains were dug, at a pace that any hand can give. README.md warns of half a minute only at twenty digs a second, and of minutes only at "a machine's sixty a second".
 - *What it did:* in the browser, the gust took 147 s. For at least the first 50 s no dune sand went back: "in toddlers" stayed at 260,933. From 110 s on it was waiting for the last 6,400 grains. Nothing can be dug or scored meanwhile.
-- *Also:* at the default dampness, the same ten presses at 200 s, in the nap, made the gust take 75 s in the browser, against 26 s undug. "On the move" still read 120,268 ten seconds after the last press. With the world's code built natively, `World(1)` and ten `:dig(:column(600))` 30 steps apart gave 180 s for dry sand at 120 s, 224 s for dry sand at 170 s, and 193 s for dampness 10 at 160 s. Five digs gave 35 to 54 s. The gust that comes by itself after the nap stalls in the same way.
+- *Also:* at the default dampness, the same ten presses at 200 s, in the nap, made the gust take 75 s in the browser, where an undug one, run natively, takes 26 s. "On the move" still read 120,268 ten seconds after the last press. With the world's code built natively, `World(1)` and ten `:dig(:column(600))` 30 steps apart gave 180 s for dry sand at 120 s, 224 s for dry sand at 170 s, and 193 s for dampness 10 at 160 s. Five digs gave 35 to 54 s. The gust that comes by itself after the nap stalls in the same way.
 
 **2. "Dig" can dig outside the picture, so the spade isn't seen.** This is minor. The last closing note mentioned it, but README.md doesn't.
 - *Input:* at 1280 by 800, turn on "Teacher sits still", slide her to 1300, and set the dampness to 0. After 15 s, press "Dig".
@@ -19,6 +19,6 @@
 - **A spadeful doesn't always reach the bucket.** The ticket says that it's there within two seconds. README.md makes an exception for a full or tipped bucket, and four spadefuls fill it, so a fifth quick dig falls to the dunes beneath her end.
 
 ### What was tried
-- **Whole afternoons, natively:** 272 with random controls. They included the extremes, tickling everyone empty, changing everything once the sand had run out, a teacher who just balances the empty toddlers, and 60 to 260 digs at a human pace. None panicked, and every gust ended. Where the gust wasn't called early, her cup was empty within 40 s of the sand running out or the last command. Twelve afternoons in a row, left alone, gave 141 to 154 ml and needed no breeze.
+- **Whole afternoons, natively:** 272 with random controls. They included the extremes, tickling everyone empty, changing everything once the sand had run out, a teacher who just balances the empty toddlers, and 60 to 260 digs at a human pace. None panicked, and every gust ended. Where the gust wasn't called early, her cup was empty within about 40 s of the sand running out or the last command. Twelve afternoons in a row, left alone, gave 141 to 154 ml and needed no breeze.
 - **In the browser:** the card left alone (145 ml and 49 s), a new best saved over rubbish and reloaded, a finger run along the row at a phone's size, presses at the edges of the toddlers and the stand, and 300 random steps. The GPU was software, so no frame rate was measured.
 - **The claims,** read against README.md. A scratch copy still proved with four slips in it: a press that digs 300 widths from the pointer, tossed sand that never lands, toddlers that never scoot, and a breeze that lifts nothing. README.md now says that those are only tested.
