@@ -22,3 +22,26 @@
 - **Whole afternoons, natively:** 272 with random controls. They included the extremes, tickling everyone empty, changing everything once the sand had run out, a teacher who just balances the empty toddlers, and 60 to 260 digs at a human pace. None panicked, and every gust ended. Where the gust wasn't called early, her cup was empty within about 40 s of the sand running out or the last command. Twelve afternoons in a row, left alone, gave 141 to 154 ml and needed no breeze.
 - **In the browser:** the card left alone (145 ml and 49 s), a new best saved over rubbish and reloaded, a finger run along the row at a phone's size, presses at the edges of the toddlers and the stand, and 300 random steps. The GPU was software, so no frame rate was measured.
 - **The claims,** read against README.md. A scratch copy still proved with four slips in it: a press that digs 300 widths from the pointer, tossed sand that never lands, toddlers that never scoot, and a breeze that lifts nothing. README.md now says that those are only tested.
+
+## 2027-01-08, a second look, at 48fd96f
+The code is as it was for the review above, whose two bugs are still open.
+
+### Bugs
+**1. After half a minute of digging dry sand, she waits three minutes for her tea.** It may share a cause with the stalled gust above, but it breaks another rule, so check both after a fix.
+- *Input:* open the page, turn on "Teacher sits still", slide her to 1300, and set "Dampen the sand" to 0. From 165 s, press the foot of the dunes three times a second for 30 s: five times at 1100, five at 600, and so on. Then touch nothing.
+- *Right answer:* "Wherever the controls are left, her cup is empty within two minutes of the last toddler emptying or the last command" (README.md, and the ticket in d49005f). README.md says that this holds even after ten digs a second. Undug, her cup is empty 23 s after the toddlers are.
+- *What it did:* with the world's code built natively, her cup was empty 186 s after the last dig for `World(1)`, and 182 s after it for `World(2)`. The digs were `:dig(:column(…))`, 20 steps apart, from step 9,900. The first 60 of them alone gave 127 s. At the default dampness, from 194 s, the 90 gave 22 s.
+- *In the browser:* 446,944 grains, over half of all the sand, were "on the move" at the last press. After 92 s more, 334,443 still were, she hadn't had a sip, and she was still saying "What a helpful breeze!". That run then reached my limit of an hour, so the times beyond two minutes are native only.
+
+**2. On a small upright phone, her speech bubble covers the figures, and the figures cover her.** This is minor.
+- *Input:* open the page at 375 by 553, which is about what a small phone's browser leaves. Turn on "Teacher sits still", slide her to 1330, and wait 5 s.
+- *Right answer:* the teacher and the tea's figures can both be seen. The ticket in dcd4d0f puts the figures in the empty sky, and README.md only has them hidden by the card.
+- *What it did:* the figures' panel hid her from the waist up, with her face and cup. "Put me down, please!" lay over "Drunk" and "Spilt", so neither could be read, just while the tea was spilling.
+- *Also:* with nothing touched, the greeting already lies across both best scores. Looking once a second for 100 s, the bubble overlapped the panel 29 times at that size, and 67 times at 360 by 560. It never did at 360 by 640, 390 by 664 or 390 by 844.
+
+### What was tried
+- **Afternoons with no digging, natively:** 135, over a grid of pivots, seats and dampness, with spires dried all at once, the stand rolled through tall dunes, and everyone tickled empty. No gust took over 30 s, and her cup was empty within 41 s of the sand running out, unless the gust was called first.
+- **Afternoons with digging, natively:** 65. Thirty presses of "Dig" didn't stall the gust. Sixty-four digs in dry sand, at four a second in two to four places, made it take up to 334 s.
+- **README.md's gap on resting:** in none of those 200 did a plank that leaned on a dune earn a whole second as held level.
+- **In the browser, with nothing wrong:** 24 to 240 frames a second gave the same pace, and 10 gave slow motion. I also tried a hidden tab, a lost GPU with the card closed, arrow keys on a slider at 15 to 60 frames a second, a drag that leaves the picture, "Start again" twice, two cards in a row, and bests that were erased under an open page. The card fitted the window at nine sizes, from 320 by 568 to 2560 by 700.
+- **Too slight to count:** on a steep plank, a press on the downhill rim of a hood tickles the next toddler. Two clicks on a switch within one frame count as one. At 320 wide, the end of "Winnie 14.0 kg" is cut off.
