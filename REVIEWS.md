@@ -29,7 +29,7 @@ The code is as it was for the review above, whose two bugs are still open.
 ### Bugs
 **1. After half a minute of digging dry sand, she waits three minutes for her tea.** It may share a cause with the stalled gust above, but it breaks another rule, so check both after a fix.
 - *Input:* open the page, turn on "Teacher sits still", slide her to 1300, and set "Dampen the sand" to 0. From 165 s, press the foot of the dunes three times a second for 30 s: five times at 1100, five at 600, and so on. Then touch nothing.
-- *Right answer:* "Wherever the controls are left, her cup is empty within two minutes of the last toddler emptying or the last command" (README.md, and the ticket in d49005f). README.md says that this holds even after ten digs a second. Undug, her cup is empty 23 s after the toddlers are.
+- *Right answer:* "Wherever the controls are left, her cup is empty within two minutes of the last toddler emptying or the last command" (README.md, and the ticket in d49005f). README.md says that this is tested even after ten digs a second for ten seconds. Undug, her cup is empty 23 s after the toddlers are.
 - *What it did:* with the world's code built natively, her cup was empty 186 s after the last dig for `World(1)`, and 182 s after it for `World(2)`. The digs were `:dig(:column(…))`, 20 steps apart, from step 9,900. The first 60 of them alone gave 127 s. At the default dampness, from 194 s, the 90 gave 22 s.
 - *In the browser:* 446,944 grains, over half of all the sand, were "on the move" at the last press. After 92 s more, 334,443 still were, she hadn't had a sip, and she was still saying "What a helpful breeze!". That run then reached my limit of an hour, so the times beyond two minutes are native only.
 
