@@ -623,6 +623,47 @@ test "a dig restarts the nap's 25 seconds" {
   expect world.gust is not none
 }
 
+// Ten presses at 600, two a second.
+fn dig_ten_times(edit world: World) {
+  for _ in 0..10 {
+    world.obey(:dig(:column(600)))
+    for _ in 0..30 { world.step() }
+  }
+}
+
+fn expect_gust_to_end(edit world: World) {
+  expect world.gust is not none
+  run_until(edit world, 40, now => now.gust is none)
+  expect world.sand.pockets == [96_000; 9]
+  expect Report(world).children.all(child => child.kilograms == "26.0")
+}
+
+fn start_again(take world: World) {
+  world.obey(:start_again)
+  expect_gust_to_end(edit world)
+}
+
+test "after ten digs in dry sand, starting again takes at most 40 seconds" {
+  set_time_limit(20m)
+  var world = afternoon_with([:dampen(0)])
+  for seconds in [120, 50] {
+    run_for(edit world, seconds)
+    var dug = copy world
+    dig_ten_times(edit dug)
+    start_again(dug)
+  }
+}
+
+test "after ten digs in the nap, the gust takes at most 40 seconds, called or not" {
+  set_time_limit(20m)
+  var world = World(1)
+  run_for(edit world, 200)
+  dig_ten_times(edit world)
+  start_again(world)
+  run_until(edit world, 26, now => now.gust is not none)
+  expect_gust_to_end(edit world)
+}
+
 fn fingerprint(world: World) -> u32 {
   var hash = u32.wrap(world.seesaw.tilt) +% u32(world.sand.loose.size)
   for cell in world.sand.dunes.cells { hash = hash *% 31 +% u32(cell) }
