@@ -226,7 +226,12 @@ pub fn repose(dampness: F32) -> F32 { mix(1.25, 5.6, dampness * dampness) }
 // A grain skids until friction stops it, and then tumbles downhill until it finds a place to rest.
 // Each tumble takes it lower, so it can't go back and forth for ever.
 fn Flow.tumble(edit self, edit motion: Motion, dunes: Dunes, around: Surroundings) -> Fate {
-  claim motion.travel == old motion.travel
+  // A gust doesn't wait for it to come to rest.
+  claim if around.is_gusty {
+    motion.travel == :homing and result is :stays_loose
+  } else {
+    motion.travel == old motion.travel
+  }
 
   // It only ever comes to rest on the column that it's over.
   claim result is :stays_loose or result == :settles(column_at(old motion.at.x))

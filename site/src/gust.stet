@@ -17,13 +17,15 @@ const homing_gravity: F32 = 3600
 const arc_height: F32 = 190
 const hood_height: F32 = 98
 
-// It sweeps from left to right, again and again. `front` is its leading edge.
-pub data Gust { front: Column = 0 }
+// It sweeps from left to right, again and again. `front` is its leading edge, and `age` is in
+// steps.
+pub data Gust { front: Column = 0, age: Int = 0 }
 
 pub fn Gust.blow(edit self, edit sand: Sand, edit dice: Dice, bucket: Vec2) {
   claim sand.dunes.wore_from(old sand.dunes)
   claim sand.pockets == old sand.pockets
 
+  @age += 1
   for _ in 0..40 { sand.pour(lifted(bucket + dice.scatter(16))) }
   if sand.loose.size > most_airborne { return }
 

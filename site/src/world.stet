@@ -67,6 +67,9 @@ pub type World {
   // Only a gust sends grains back to their toddlers.
   claim @gust is not none or @sand.is_windless()
 
+  // Nothing holds a gust up. After 35 seconds it has left no dunes at all.
+  claim if @gust is some(gust) and gust.age >= 35 * 60 { @sand.dunes.are_bare() }
+
   // The breeze only blows while she can't get her tea without it.
   claim @breeze is none or (@gust is none and is_tea_stranded(@sand, @teacher, @seesaw))
 
@@ -116,6 +119,9 @@ pub fn World.obey(edit self, command: Command) {
     and @afternoon.steps == old @afternoon.steps
     and @afternoon.level_steps == old @afternoon.level_steps
   claim (@gust is not none) == (old @gust is not none or command is :start_again)
+
+  // A gust's time runs from when it's first called.
+  claim if @gust is some(gust) { gust.age == ((old @gust)?.age else 0) }
 
   // A dig asks for one spadeful, however many are waiting, and no other command asks for any.
   claim if @gust is none {
@@ -238,6 +244,10 @@ pub fn World.step(edit self) {
   }
 
   claim if old @gust is not none { (@gust is none) == (@sand.pockets.sum() == 864_000) }
+
+  // Each step of a gust counts toward its age, and no dune grows in it.
+  claim if @gust is some(gust) { gust.age == ((old @gust)?.age else -1) + 1 }
+  claim if old @gust is not none { @sand.dunes.wore_from(old @sand.dunes) }
 
   // Once the toddlers have been empty for four seconds, the breeze blows whenever she needs it, and
   // toward whichever end is now the heavier.
