@@ -31,14 +31,15 @@ All of these are in the tray below the picture, where a keyboard can reach them.
 
 **Best scores** are kept in the browser, one for calm afternoons and one for wriggly. An afternoon is wriggly only if the switch was on from ten seconds in until the last sip. The first score of each kind is a new best, and a tie isn't. If they can't be read, the page opens with none, and if they can't be saved, they last until it's closed.
 
-**Once the gust is called,** nothing more is dug, spilt, counted or scored, though she may go on drinking, and sand that's already tossed flies on. The next afternoon begins when it ends, with 250 ml and no seconds.
+**Once the gust is called,** nothing more is dug, spilt, counted or scored, though she may go on drinking, and sand that's already tossed flies on. However you've played, it's over within 40 seconds, whether it was called or came by itself. The next afternoon begins when it ends, with 250 ml and no seconds.
 
 ## Its rules
 These are proved, by `stet prove --thorough`. The world moves on in steps, 60 to a second. Two gaps run through them all, and are only tested: that a step never panics, and that each loose grain is moved once in each step, by the rule for what it's doing, such as falling or sliding.
 
 - **Sand never appears or vanishes.** For each colour, the grains in its toddler, on the move, in the bucket and in the dunes always add up to 96,000 (sand.stet), and the tally that's handed to the tray comes to 864,000 (report.stet).
 - **A child gets lighter by exactly what falls out.** Each grain that a toddler loses becomes one falling grain of its colour (toddlers.stet). Without a gust, no grain goes back or is on its way back, and during one, no child gets lighter (flow.stet, world.stet). That they leak at all, how fast, and the size of a pocketful are only tested.
-- **Unless it's called, a gust only comes once every toddler and her cup are empty,** and it ends just when the toddlers are all full (world.stet). That it does come, after a nap of 25 seconds, and does fill them, is only tested.
+- **Unless it's called, a gust only comes once every toddler and her cup are empty,** and it ends just when the toddlers are all full (world.stet). That it does come, after a nap of 25 seconds, is only tested.
+- **No dune grows in a gust, and 35 seconds after it's called there are none left,** however much sand is on the move (world.stet). A sliding or tumbling grain is sent home as soon as it's next moved (flow.stet). That the bucket is emptied, and that every grain is home within 40 seconds, are only tested.
 - **The breeze is on just when she needs it:** the toddlers have been empty for four seconds, there's tea left, the plank isn't propped level, and no gust has been called. It's aimed at whichever end is now the heavier (world.stet). Each puff takes at most one grain from the top of a column, and none once that end's tallest dune reaches the axle. It only lowers either end's tallest dune while that's above the axle (breeze.stet). That it puffs once a step, lifts any sand, carries it to the heap, and takes little more than the heap needs are only tested.
 - **Every grain weighs by its distance from the pivot.** The turning force is exactly the sum of weight times distance, over the riders and each grain that's pocketed, sliding on the plank or in the bucket. The toddlers count wherever they've scooted to. Other sand adds nothing, and sand in the bucket only ever pulls the teacher's end down (balance.stet). Distances are in whole grains' widths. A sliding grain counts at the column that it's in (layout.stet). That's proved for the CPU, which does the weighing, and not for the GPU. How the other distances are rounded is only tested.
 - **A sliding grain is always between the plank's ends** (sand.stet). A falling grain only starts to slide at the plank's surface, and always does if it comes to that from above. One that has left the plank, or is beneath it, drops past it however it swings. A sliding one only goes into the bucket when it's at the bucket, and one that's falling or tumbling never does (flow.stet, world.stet). That the riders and each grain in the bucket weigh where they're drawn, and that a heap on the plank is no taller than its grains make it, are only tested.
@@ -52,7 +53,7 @@ These are proved, by `stet prove --thorough`. The world moves on in steps, 60 to
 - **A scoot begins only after its warning,** to the place that was shown, which is at least 10 widths away and within 20 of home. The next is due 8 to 14 seconds later (row.stet). None begins on a plank that's propped level or once they're all empty. Going home isn't a scoot: they make for it whenever the switch is off or the gust has been called (world.stet). That they do scoot when one is due, their speed, that they get there, and that they leak and are tickled there are only tested.
 - **One press digs one spadeful at most, and only from its own strip.** The mouse or a finger asks for a dig as it's pressed on a dune, and never as it's held, moved or lifted (hand.stet). Each dig that's asked for is done once, in the next step, unless the gust has been called (world.stet). It's at the column that was asked for, or the leftmost of the tallest. It takes 4,000 grains off the top of that strip or leaves it bare, evenly to within a grain, and tosses them all (spade.stet). That the column asked for is the one under the pointer is only tested. So are telling a dune from what's in front of it, that the page passes each press on just once, the slumping and the nap's restart.
 - **Tossed sand only goes into the bucket while that's upright** (toss.stet, flow.stet, world.stet). Each grain's flight is set to last under two seconds (sand.stet). That it does arrive in that time, its path, and that a bucket with room keeps it are only tested.
-- **If you don't dig, the spade moves no sand and draws no random numbers** (spade.stet). That an afternoon then goes just as it did before there was a spade is only tested, on three afternoons, by fingerprints of the dunes, the bucket and the tilt. Any change to how the sand moves will need new ones (world.tests).
+- **If you don't dig, the spade moves no sand and draws no random numbers** (spade.stet). That an afternoon then looks and scores as it did before there was a spade is only tested, on three afternoons, by the dunes' outline, the boldness of their stripes, the card and the length of the gust (world.tests).
 - **Dunes have no holes and no floating grains, and they keep their stripes.** A grain lands on top with its colour and tone, and changes none below it (dunes.stet). A tumbling grain only settles on the column that it's over (flow.stet). In a step with no gust, each grain in a dune stays as it is or comes off the top, and each new one has that step's tone (world.stet). That a dune at rest doesn't crumble is only tested.
 - **Every wobble shows, however far from level it is.** If the slope changes by 0.05 or more and comes back, taking up to five seconds each way, the tone for landing sand ranges over at least a third of the way from palest to deepest. While an end dips by 0.006 a second or more, the tone only moves that end's way, which is paler for the toddlers' and deeper for hers (shade.stet). The tone follows the plank once in each step (world.stet). That sand does land meanwhile, and that an afternoon left alone has bold, clean stripes, are only tested.
 - **A plank that has been still for ten seconds lays one even tone,** which depends on nothing but its tilt (shade.stet). That it's deeper the further her end is down is only tested.
@@ -63,7 +64,7 @@ The rest is only tested, by `stet test --thorough --scripts`: how grains move, w
 - **Wherever the controls are left, her cup is empty within two minutes** of the last toddler emptying or the last command, whichever is later. That's tested for ten settings, eight of which need the breeze, for two wriggly afternoons, and after fifteen random plays, five of them wriggly. It's also tested after ten digs a second for ten seconds, and after fifty at once. Left wholly alone, she needs no breeze.
 - **Tests in a browser** look in the picture for the toddlers, the teacher, her cup and bucket, the plank, the stand, running sand, the breeze's sand, striped dunes, drops of tea, the spirit level's warning, a scoot with its arrows, the spade and its sand, and the playground. They read back the figures, the card, the bests and some of her remarks, and check that the card is clear of the riders at three window sizes, and the tray's height at ten. The card is in a live region, but no real screen reader has been tried. They also use three fingers at once, and lose the GPU in the middle of a drag. Their GPU is software, so the frame rate on a real one hasn't been measured.
 
-Digging can move sand faster than the dunes can take it back. Ten digs a second put about as many grains on the move as tickling everyone does. Twenty a second, kept up for ten seconds, leave 300,000 tumbling, which take half a minute to settle, and a machine's sixty a second leave enough for minutes. The gust waits for most of them.
+Digging can move sand faster than the dunes can take it back. Ten digs a second put about as many grains on the move as tickling everyone does. Twenty a second, kept up for ten seconds, leave 300,000 tumbling, which take half a minute to settle, and a machine's sixty a second leave enough for minutes.
 
 ## Liberties
 - The pivot has a weak spring, so a small imbalance leans the plank without grounding it.

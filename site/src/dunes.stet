@@ -55,7 +55,9 @@ pub fn Dunes.new() -> Dunes {
 // How many of the grains are this child's.
 pub fn Dunes.count(self, child: Int) -> Int { @cells.count(cell => owner(cell) == child) }
 
-pub spec fn Dunes.are_bare(self) -> Bool { every height in @heights { height == 0 } }
+pub spec fn Dunes.are_bare(self) -> Bool {
+  every height in @heights { height == 0 }
+}
 
 // Whether every grain is where it was, with its color and its tone, and any new ones have `tone`.
 pub spec fn Dunes.grew_from(self, before: Dunes, tone: Int) -> Bool {

@@ -61,6 +61,12 @@ pub fn Flow.step(edit self, edit sand: Sand, around: Surroundings) {
     sand.is_windless() and sand.pockets == old sand.pockets
   }
 
+  // In a gust, no dune grows.
+  claim if around.is_gusty { sand.dunes.wore_from(old sand.dunes) }
+  claim every column, height in sand.dunes.heights {
+    if around.is_gusty { height <= (old sand.dunes.heights)[column] }
+  }
+
   // Tossed sand makes for the bucket, and is only caught while that's upright.
   claim before toss.fly(_, _, _, rim, is_upright) {
     identical(rim, around.rim) and is_upright == (around.bucket_x is not none)
@@ -235,6 +241,11 @@ fn Flow.tumble(edit self, edit motion: Motion, dunes: Dunes, around: Surrounding
 
   // It only ever comes to rest on the column that it's over.
   claim result is :stays_loose or result == :settles(column_at(old motion.at.x))
+
+  if around.is_gusty {
+    motion = gust.lifted(motion.at)
+    return :stays_loose
+  }
 
   column = column_at(motion.at.x)
   slope = repose(around.dampness)

@@ -9,8 +9,12 @@ import ./seesaw { Seesaw }
 const width = 120
 const pace = 7
 
-// It waits while this many grains are in the air, so that the page keeps its frame rate.
+// Its sweep waits while this many grains are loose, so that the page keeps its frame rate.
 const most_airborne = 30_000
+
+// However the sweep is getting on, the dunes are gone by this step. That leaves five seconds for
+// the last grains to fly home.
+const deadline = 35 * 60
 
 // Homing grains fly quick, steep arcs, which peak this far above a hood.
 const homing_gravity: F32 = 3600
@@ -24,18 +28,29 @@ pub data Gust { front: Column = 0, age: Int = 0 }
 pub fn Gust.blow(edit self, edit sand: Sand, edit dice: Dice, bucket: Vec2) {
   claim sand.dunes.wore_from(old sand.dunes)
   claim sand.pockets == old sand.pockets
+  claim @age == old @age + 1
+  claim if @age >= 35 * 60 { sand.dunes.are_bare() }
 
   @age += 1
   for _ in 0..40 { sand.pour(lifted(bucket + dice.scatter(16))) }
+
+  // No column keeps more grains than there are steps left, so a late dune wears down evenly.
+  steps_left = max(deadline - @age, 0)
+  for column in 0..column_count {
+    while sand.dunes.heights[column] > steps_left { lift(edit sand, edit dice, column) }
+  }
+
   if sand.loose.size > most_airborne { return }
 
   ahead = min(@front + pace, column_count)
   @front = next_sand(sand, ahead) else next_sand(sand, 0) else 0
   for column in max(@front - width, 0)..min(@front + pace, column_count) {
-    for _ in 0..5 {
-      sand.loosen(column, lifted(vec2(F32(column), sand.dunes.surface(column)) + dice.scatter(12)))
-    }
+    for _ in 0..5 { lift(edit sand, edit dice, column) }
   }
+}
+
+fn lift(edit sand: Sand, edit dice: Dice, column: Column) {
+  sand.loosen(column, lifted(vec2(F32(column), sand.dunes.surface(column)) + dice.scatter(12)))
 }
 
 fn next_sand(sand: Sand, from: Size) -> Column? {

@@ -137,7 +137,7 @@ fn underside(seesaw: Seesaw, x: F32) -> F32 {
 
 fn Play.start_again(edit self) {
   @world.obey(:start_again)
-  @until(45, world => world.gust is none)
+  @until(40, world => world.gust is none)
   expect @world.sand.pockets == [96_000; 9] and @world.teacher.tea == Tea()
   @until(10, world => world.share_fallen() > 0.01)
 }

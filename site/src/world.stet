@@ -169,7 +169,8 @@ pub fn World.step(edit self) {
   }
 
   // The spade has one turn, at the digs that have been asked for, and none is left to dig again.
-  claim Spade.step.calls.size == 1 and @spade.asked.is_empty()
+  claim Spade.step.calls.size == 1
+  claim @spade.asked.is_empty()
   claim before Spade.step(spade, _, _) { spade.asked == old @spade.asked }
 
   // The plank is turned once, by the sand, the toddlers, the bucket and the pivot as they now are,
@@ -326,6 +327,7 @@ fn World.mind_breeze(edit self, moment: Int) {
 fn World.move_sand(edit self, breeze: Breeze?) {
   proved require @breeze is none
   claim identical(@seesaw, old @seesaw) and (@gust is none) == (old @gust is none)
+  claim if @gust is some(gust) { gust.age == ((old @gust)?.age else -1) + 1 }
   claim @spade.asked.is_empty()
   claim identical(@row, old @row) and @afternoon == old @afternoon and @wishes == old @wishes
   claim identical(@teacher.x, old @teacher.x) and identical(@teacher.tea, old @teacher.tea)
@@ -337,6 +339,8 @@ fn World.move_sand(edit self, breeze: Breeze?) {
   claim @flow.shade == (old @flow.shade).following(@seesaw)
   claim if @gust is none {
     @sand.dunes.keep_stripes_of(old @sand.dunes, @flow.shade.tone())
+  } else {
+    @sand.dunes.wore_from(old @sand.dunes)
   }
 
   claim every column in 0..layout.column_count {

@@ -1,7 +1,7 @@
 import random
 import shading { Vec2, vec2 }
 import ./afternoon { Card }
-import ./dunes { Tone }
+import ./dunes { Tone, owner, tone_of }
 import ./helpers { lay, tone_range, tones_landed }
 import ./remarks { Remark, remark_on }
 import ./report { Report }
@@ -93,7 +93,7 @@ test "after the nap, a gust puts every grain back, and there's fresh tea" {
   expect world.sand.pockets == [0; 9] and world.teacher.tea.is_finished()
   expect world.toddlers.all(toddler => toddler.drowsiness == 1)
 
-  deadline = world.time() + 45
+  deadline = world.time() + 40
   while world.gust is not none and world.time() < deadline { world.step() }
   expect world.sand.pockets == [96_000; 9] and world.teacher.tea == Tea()
 }
@@ -204,7 +204,7 @@ test "starting again stops the breeze, and the next afternoon begins without it"
   world.step()
   expect world.breeze is none and blown_grains(world) == 0
 
-  run_until(edit world, 45, now => now.gust is none or now.breeze is not none)
+  run_until(edit world, 40, now => now.gust is none or now.breeze is not none)
   expect world.sand.pockets == [96_000; 9] and world.teacher.tea == Tea()
   run_for(edit world, 6)
   expect world.breeze is none and blown_grains(world) == 0
@@ -416,7 +416,7 @@ test "starting again in mid-scoot brings them home and full, however soon it is"
   for command in [Command.wriggle(true), :dampen(100)] { world.obey(command) }
   run_until(edit world, 17, now => now.row.shift.abs() == now.row.goal.abs() - 1 > 0)
   world.obey(:start_again)
-  run_until(edit world, 45, now => now.gust is none)
+  run_until(edit world, 40, now => now.gust is none)
   expect world.row.shift == 0 and world.sand.pockets == [96_000; 9] and world.afternoon.is_wriggly
 }
 
@@ -593,7 +593,7 @@ test "the gust gathers up sand that was in mid-toss" {
   for _ in 0..30 { world.step() }
   expect tossed_grains(world) == 4000
   world.obey(:start_again)
-  run_until(edit world, 45, now => now.gust is none)
+  run_until(edit world, 40, now => now.gust is none)
   expect world.sand.pockets == [96_000; 9]
 }
 
@@ -696,38 +696,61 @@ test "a gust takes at most 40 seconds, whatever the dunes are like and however m
   start_again(world)
 }
 
-fn fingerprint(world: World) -> u32 {
-  var hash = u32.wrap(world.seesaw.tilt) +% u32(world.sand.loose.size)
-  for cell in world.sand.dunes.cells { hash = hash *% 31 +% u32(cell) }
-  for child in world.sand.bucket { hash = hash *% 31 +% u32(child) }
-  hash
-}
+// At 200 seconds, `outline` is the dunes' mean height in each 120 widths, and `bold_percent` is how
+// much of them has one of the two palest or two deepest tones.
+data Likeness { outline: [Int; 16], bold_percent: Int, drunk: Int, seconds: Int, gust_seconds: F32 }
 
-// The fingerprints were taken every 40 seconds, from the program as it was before it had a spade.
-fn expect_as_before(commands: [Command], fingerprints: [u32]) {
+// The figures are from the program as it was while an afternoon with no digging still went grain
+// for grain as it had before there was a spade.
+fn expect_as_before(commands: [Command], before: Likeness) {
   var world = afternoon_with(commands)
-  for expected in fingerprints {
-    run_for(edit world, 40)
-    expect fingerprint(world) == expected
+  run_for(edit world, 200)
+  heights = heights_of(world)
+  for k, height in before.outline {
+    expect (heights[k * 120..(k + 1) * 120].sum() / (120 * 4) - height).abs() <= 6
   }
+
+  bold = world.sand.dunes.cells.count(cell => owner(cell) >= 0 and not (1 < tone_of(cell) < 14))
+  expect (bold * 100 / heights.sum() - before.bold_percent).abs() <= 1
+
+  card = card_after(edit world)
+  expect (card.drunk - before.drunk).abs() <= 1 and (card.seconds - before.seconds).abs() <= 1
+
+  run_until(edit world, 30, now => now.gust is not none)
+  called_at = world.time()
+  expect_gust_to_end(edit world)
+  expect (world.time() - called_at - before.gust_seconds).abs() <= 1
 }
 
-test "left alone, an afternoon goes grain for grain as it did before there was a spade" {
+test "left alone, an afternoon looks and scores as it did before there was a spade" {
   set_time_limit(20m)
-  expect_as_before(
-    [],
-    [1878110261, 199688385, 1503426572, 1643214323, 224583717, 2815979087, 3887021225],
-  )
+  outline = [21, 88, 158, 184, 189, 190, 190, 189, 188, 174, 117, 48, 1, 0, 0, 0]
+  expect_as_before([], Likeness {
+    outline,
+    bold_percent: 62,
+    drunk: 145,
+    seconds: 48,
+    gust_seconds: 26.7,
+  })
 }
 
-test "so does one that needs the breeze, and a dry and wriggly one" {
+test "an afternoon that needs the breeze looks and scores as it did" {
   set_time_limit(20m)
-  expect_as_before(
-    [:sit_still(true), :slide_teacher(1300)],
-    [1009325334, 1053671471, 4220198160, 3388719906, 1049542851, 2943758572, 2611217118],
-  )
+  outline = [45, 110, 177, 205, 209, 215, 202, 178, 131, 106, 104, 40, 3, 2, 16, 5]
+  expect_as_before([:sit_still(true), :slide_teacher(1300)], Likeness {
+    outline,
+    bold_percent: 77,
+    drunk: 50,
+    seconds: 13,
+    gust_seconds: 27.6,
+  })
+}
+
+test "a dry and wriggly afternoon looks and scores as it did" {
+  set_time_limit(20m)
+  outline = [67, 109, 159, 181, 189, 189, 189, 185, 162, 135, 107, 57, 14, 5, 15, 12]
   expect_as_before(
     [:sit_still(true), :slide_teacher(1300), :wriggle(true), :dampen(0), :tickle(4)],
-    [1261238399, 2130401319, 1261491257, 891487495, 3656251205, 3517176016, 1756009077],
+    Likeness { outline, bold_percent: 62, drunk: 50, seconds: 26, gust_seconds: 27.5 },
   )
 }
