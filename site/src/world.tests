@@ -626,11 +626,15 @@ test "a dig restarts the nap's 25 seconds" {
   expect world.gust is not none
 }
 
-// Ten presses at 600, two a second.
+// Ten presses at 600, two a second, each of which digs a whole spadeful.
 fn dig_ten_times(edit world: World) {
   for _ in 0..10 {
+    var undug = copy world
+    undug.step()
     world.obey(:dig(:column(600)))
-    for _ in 0..30 { world.step() }
+    world.step()
+    expect tossed_grains(world) - tossed_grains(undug) == 4000
+    for _ in 1..30 { world.step() }
   }
 }
 
@@ -665,6 +669,24 @@ test "after ten digs in the nap, the gust takes at most 40 seconds, called or no
   start_again(world)
   run_until(edit world, 26, now => now.gust is not none)
   expect_gust_to_end(edit world)
+}
+
+test "after 90 digs in dry sand, it settles and she has her tea, or the gust takes 40 seconds" {
+  set_time_limit(20m)
+  var world = afternoon_with([:sit_still(true), :slide_teacher(1300), :dampen(0)])
+  run_for(edit world, 165)
+  for step in 0..=89 * 20 {
+    if step % 20 == 0 {
+      world.obey(:dig(:column(if step / 100 % 2 == 0 { 1100 } else { 600 })))
+    }
+
+    world.step()
+    expect Report(world).tally.total() == 864_000
+  }
+
+  start_again(world)
+  run_until(edit world, 120, now => now.teacher.tea.is_finished() and now.sand.loose.size < 20_000)
+  expect world.gust is none and Report(world).tally.total() == 864_000
 }
 
 // Up to a dozen dunes, of any size and steepness, with so many grains tumbling on one column.
