@@ -1,6 +1,6 @@
 import ./balance { moment }
 import ./dunes { Tone, row_count, tone_of }
-import ./helpers { tone_range, tones_landed }
+import ./helpers { drawn_sand, lay, tone_range, tones_landed }
 import ./seesaw { level_height }
 
 fn leaning(tilt: Int) -> Seesaw { Seesaw { pivot: 860, tilt } }
@@ -202,6 +202,38 @@ test "a dune beside the pivot doesn't grow through the tilted plank" {
   var sand = Sand()
   pour(edit sand, vec2(910, 170), 96_000, Surroundings { seesaw: leaning(250_000), dampness: 1 })
   expect sand.dunes.surface(910) == 190 - 50 * 0.25
+}
+
+fn expect_to_settle(edit sand: Sand, around: Surroundings) {
+  var flow = Flow(1)
+  for _ in 0..30 * 60 {
+    flow.step(edit sand, around)
+    if sand.loose.is_empty() { break }
+  }
+
+  expect sand.loose.size == 0
+}
+
+test "sand settles within 30 seconds, whatever the dunes are like and however much is tumbling" {
+  set_time_limit(20m)
+  seed = each(0..8)
+  var sand = drawn_sand(seed, seed * seed * 9000)
+  expect_to_settle(edit sand, Surroundings { seesaw: leaning(0), dampness: F32(seed % 3) / 2 })
+}
+
+test "sand that finds no room at either edge of the ground settles elsewhere" {
+  set_time_limit(5m)
+  edge = each(0, 1919)
+  var sand = Sand()
+  for column in 0..1920 {
+    lay(edit sand, column, column % 9, min(1400 - (column - edge).abs() * 4, 960))
+  }
+
+  for _ in 0..500 {
+    sand.leak(0, Motion { at: vec2(F32(edge), 0), velocity: Vec2.zero() })
+  }
+
+  expect_to_settle(edit sand, Surroundings { seesaw: leaning(0), dampness: 1 })
 }
 
 test "a homing grain flies to where its toddler has scooted" {

@@ -1,4 +1,5 @@
-import shading { Vec2 }
+import random
+import shading { Vec2, vec2 }
 import ./dunes { Dunes, Tone, row_count, tone_of }
 import ./layout { Child, Column }
 import ./sand { Motion, Sand }
@@ -34,4 +35,24 @@ pub fn lay(edit sand: Sand, column: Column, child: Child, grains: Int) {
 
   expect sand.loose.size == max(grains, 0)
   sand.advance(0, (_, edit _, _) => :settles(column))
+}
+
+// Up to a dozen dunes, of any size and steepness, with so many grains tumbling on one column.
+pub fn drawn_sand(seed: Size, tumbling: Int) -> Sand {
+  var luck = random.new(seed), sand = Sand(), heights = List.filled(1920, 0)
+  for _ in 0..=luck.below(12) {
+    (middle, peak, steepness) = (luck.below(1920), luck.below(1500), 1 + luck.below(7))
+    for column in 0..1920 {
+      heights[column] = max(heights[column], min(peak - (column - middle).abs() * steepness, 960))
+    }
+  }
+
+  for column, height in heights {
+    child = column % 9
+    lay(edit sand, column, child, min(height, sand.pockets[child] - tumbling / 9))
+  }
+
+  at = vec2(F32(luck.below(1920)), 0)
+  for k in 0..tumbling { sand.leak(k % 9, Motion { at, velocity: Vec2.zero() }) }
+  sand
 }

@@ -237,3 +237,35 @@ test "fifty digs in one step take fifty spadefuls, and she still gets her tea" {
   play.until(120, world => world.teacher.tea.is_finished())
   play.start_again()
 }
+
+test "after deep holes are dug anywhere, at any pace, she has her tea or the gust comes in time" {
+  set_time_limit(20m)
+  gap = each(1, 4, 9, 16)
+  var play = Play(u32(gap))
+  play.is_left_alone = true
+  for k in 0..9 * 12 { play.world.obey(:tickle(k % 9)) }
+  play.until(16, world => world.sand.pockets == [0; 9])
+
+  // The drier the sand, the more of it slumps into a hole.
+  for command in [
+    Command.shift_pivot(780 + play.luck.below(201)),
+    :slide_teacher(1150 + play.luck.below(371)),
+    :sit_still(play.luck.below(2) == 0),
+    :dampen(play.luck.below(31)),
+  ] {
+    play.world.obey(command)
+  }
+
+  holes = List.filled_by(1 + play.luck.below(3), _ => 300 + play.luck.below(900))
+  for _ in 0..50 {
+    play.world.obey(:dig(:column(holes[play.luck.below(holes.size)])))
+    for _ in 0..gap { play.step() }
+  }
+
+  var impatient = copy play
+  impatient.start_again()
+
+  expect not play.world.teacher.tea.is_finished()
+  play.until(120, world => world.teacher.tea.is_finished())
+  expect play.world.sand.loose.size < 20_000 and play.world.gust is none
+}

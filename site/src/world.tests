@@ -1,11 +1,9 @@
 import random
-import shading { Vec2, vec2 }
 import ./afternoon { Card }
 import ./dunes { Tone, owner, tone_of }
-import ./helpers { lay, tone_range, tones_landed }
+import ./helpers { drawn_sand, lay, tone_range, tones_landed }
 import ./remarks { Remark, remark_on }
 import ./report { Report }
-import ./sand { Motion }
 
 test "left alone, the plank wobbles until the dunes prop it level and the tea is drunk" {
   set_time_limit(20m)
@@ -689,32 +687,12 @@ test "after 90 digs in dry sand, it settles and she has her tea, or the gust tak
   expect world.gust is none and Report(world).tally.total() == 864_000
 }
 
-// Up to a dozen dunes, of any size and steepness, with so many grains tumbling on one column.
-fn drawn_sand(edit luck: random.Rng, tumbling: Int) -> Sand {
-  var sand = Sand(), heights = List.filled(1920, 0)
-  for _ in 0..=luck.below(12) {
-    (middle, peak, steepness) = (luck.below(1920), luck.below(1500), 1 + luck.below(7))
-    for column in 0..1920 {
-      heights[column] = max(heights[column], min(peak - (column - middle).abs() * steepness, 960))
-    }
-  }
-
-  for column, height in heights {
-    child = column % 9
-    lay(edit sand, column, child, min(height, sand.pockets[child] - tumbling / 9))
-  }
-
-  at = vec2(F32(luck.below(1920)), 0)
-  for k in 0..tumbling { sand.leak(k % 9, Motion { at, velocity: Vec2.zero() }) }
-  sand
-}
-
 test "a gust takes at most 40 seconds, whatever the dunes are like and however much is tumbling" {
   set_time_limit(20m)
   seed = each(0..6)
   var luck = random.new(seed)
   var world = afternoon_with([:dampen(luck.below(101)), :shift_pivot(780 + luck.below(201))])
-  world.sand = drawn_sand(edit luck, seed * seed * 18_000)
+  world.sand = drawn_sand(seed, seed * seed * 18_000)
   start_again(world)
 }
 
