@@ -54,17 +54,16 @@ These are proved, by `stet prove --thorough`. The world moves on in steps, 60 to
 - **One press digs one spadeful at most, and only from its own strip.** The mouse or a finger asks for a dig as it's pressed on a dune, and never as it's held, moved or lifted (hand.stet). Each dig that's asked for is done once, in the next step, unless the gust has been called (world.stet). It's at the column that was asked for, or the leftmost of the tallest. It takes 4,000 grains off the top of that strip or leaves it bare, evenly to within a grain, and tosses them all (spade.stet). That the column asked for is the one under the pointer is only tested. So are telling a dune from what's in front of it, that the page passes each press on just once, the slumping and the nap's restart.
 - **Tossed sand only goes into the bucket while that's upright** (toss.stet, flow.stet, world.stet). Each grain's flight is set to last under two seconds (sand.stet). That it does arrive in that time, its path, and that a bucket with room keeps it are only tested.
 - **If you don't dig, the spade moves no sand and draws no random numbers** (spade.stet). That an afternoon then looks and scores as it did before there was a spade is only tested, on three afternoons, by the dunes' outline, the boldness of their stripes, the card and the length of the gust (world.tests).
-- **Dunes have no holes and no floating grains, and they keep their stripes.** A grain lands on top with its colour and tone, and changes none below it (dunes.stet). A tumbling grain only settles on the column that it's over (flow.stet). In a step with no gust, each grain in a dune stays as it is or comes off the top, and each new one has that step's tone (world.stet). That a dune at rest doesn't crumble is only tested.
+- **Dunes have no holes and no floating grains, and they keep their stripes.** A grain lands on top with its colour and tone, and changes none below it (dunes.stet). A tumbling grain only settles on the column that it's over, or in a crowd, up to four columns on for each 32 grains that have left that column ahead of it in the step (flow.stet). In a step with no gust, each grain in a dune stays as it is or comes off the top, and each new one has that step's tone (world.stet). That a dune at rest doesn't crumble is only tested.
 - **Every wobble shows, however far from level it is.** If the slope changes by 0.05 or more and comes back, taking up to five seconds each way, the tone for landing sand ranges over at least a third of the way from palest to deepest. While an end dips by 0.006 a second or more, the tone only moves that end's way, which is paler for the toddlers' and deeper for hers (shade.stet). The tone follows the plank once in each step (world.stet). That sand does land meanwhile, and that an afternoon left alone has bold, clean stripes, are only tested.
 - **A plank that has been still for ten seconds lays one even tone,** which depends on nothing but its tilt (shade.stet). That it's deeper the further her end is down is only tested.
 
 The rest is only tested, by `stet test --thorough --scripts`: how grains move, what dampness does, what the teacher chooses to do, the controls, and all of the drawing.
 
 - **Random play** goes through six whole afternoons, two of them wriggly and two with digging, with commands given amid tall dunes, a full bucket, a tipped one, teatime and the gust. As it goes, it looks at where the grains, the teacher and the bucket are (play.tests).
-- **Wherever the controls are left, her cup is empty within two minutes** of the last toddler emptying or the last command, whichever is later. That's tested for ten settings, eight of which need the breeze, for two wriggly afternoons, and after fifteen random plays, five of them wriggly. It's also tested after ten digs a second for ten seconds, and after fifty at once. Left wholly alone, she needs no breeze.
+- **However you've dug, and wherever the controls are left, her cup is empty within two minutes** of the last toddler emptying or the last command, whichever is later, unless you call the gust. That's tested for ten settings, eight of which need the breeze, for two wriggly afternoons, and after fifteen random plays, five of them wriggly. It's also tested after ten digs a second for ten seconds, fifty at once, ninety in dry sand, and four plays that dig deep holes. Left wholly alone, she needs no breeze.
+- **Tumbling sand settles, and a gust is over within 40 seconds.** Both are tested on drawn dunes with up to half of all the sand tumbling, which settles within 30 seconds. The gust is also timed after digging, and after each afternoon of random play.
 - **Tests in a browser** look in the picture for the toddlers, the teacher, her cup and bucket, the plank, the stand, running sand, the breeze's sand, striped dunes, drops of tea, the spirit level's warning, a scoot with its arrows, the spade and its sand, and the playground. They read back the figures, the card, the bests and some of her remarks, and check that the card is clear of the riders at three window sizes, and the tray's height at ten. The card is in a live region, but no real screen reader has been tried. They also use three fingers at once, and lose the GPU in the middle of a drag. Their GPU is software, so the frame rate on a real one hasn't been measured.
-
-Digging can move sand faster than the dunes can take it back. Ten digs a second put about as many grains on the move as tickling everyone does. Twenty a second, kept up for ten seconds, leave 300,000 tumbling, which take half a minute to settle, and a machine's sixty a second leave enough for minutes.
 
 ## Liberties
 - The pivot has a weak spring, so a small imbalance leans the plank without grounding it.
@@ -79,7 +78,8 @@ Digging can move sand faster than the dunes can take it back. Ten digs a second 
 - The breeze blows toward its heap from both sides, and its sand passes in front of the plank and the bucket.
 - Tossed sand steers for the bucket, and passes in front of everything on the way. Her speech bubble is see-through meanwhile.
 - The spade leaves the sandpit while it digs, and quick presses each show one.
-- Sand stops at the edges of the ground, and no dune grows more than 50 widths above the axle.
+- Sand tumbles faster in a crowd.
+- Sand stops at the edges of the ground, or turns back if there's no room, and no dune grows more than 50 widths above the axle.
 - A pixel of dune covers several grains, and shows the colour that most of them have, if there is one.
 
 ## The code

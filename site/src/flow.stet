@@ -31,11 +31,13 @@ pub data Surroundings {
 }
 
 // `depths` counts the grains on each column of the plank, and `banks` is the slope of those heaps.
+// `crowds` counts the grains that have tumbled from each column of the dunes in this step.
 // `last_seesaw` is the plank that the grains met a step ago.
 pub type Flow {
   dice: Dice,
   depths: List<F32>,
   banks: List<F32>,
+  crowds: List<Size>,
   last_seesaw: Seesaw,
   pub readonly shade: Shade,
 }
@@ -43,7 +45,14 @@ pub type Flow {
 pub fn Flow.new(seed: u32) -> Flow {
   flat = List.filled(column_count, F32(0))
   level = Seesaw { pivot: layout.first_pivot }
-  Flow { dice: Dice { seed }, depths: flat, banks: flat, last_seesaw: level, shade: Shade() }
+  Flow {
+    dice: Dice { seed },
+    depths: flat,
+    banks: flat,
+    crowds: List.filled(column_count, 0),
+    last_seesaw: level,
+    shade: Shade(),
+  }
 }
 
 pub fn Flow.step(edit self, edit sand: Sand, around: Surroundings) {
@@ -74,6 +83,7 @@ pub fn Flow.step(edit self, edit sand: Sand, around: Surroundings) {
 
   @shade = @shade.following(around.seesaw)
   @measure_heaps()
+  @crowds.fill(0)
   is_bucket_full = sand.bucket.size == bucket_capacity
   sand.advance(@shade.tone(), (child, edit motion, dunes) => match motion.travel {
     :homing => gust.fly_home(edit motion, edit @dice, child, around.shift, around.seesaw)
@@ -229,6 +239,11 @@ fn Flow.spill(edit self, edit motion: Motion) {
 // The slope that the sand will stand at, in grains for each column.
 pub fn repose(dampness: F32) -> F32 { mix(1.25, 5.6, dampness * dampness) }
 
+// A deep stream runs faster: a grain takes one more tumble in a step for each so many that have
+// gone ahead of it. Otherwise a crowd would all make for a hollow that the first few fill, and then
+// all for the next, and take minutes to settle.
+const crowd_per_tumble = 32
+
 // A grain skids until friction stops it, and then tumbles downhill until it finds a place to rest.
 // Each tumble takes it lower, so it can't go back and forth for ever.
 fn Flow.tumble(edit self, edit motion: Motion, dunes: Dunes, around: Surroundings) -> Fate {
@@ -239,8 +254,10 @@ fn Flow.tumble(edit self, edit motion: Motion, dunes: Dunes, around: Surrounding
     motion.travel == old motion.travel
   }
 
-  // It only ever comes to rest on the column that it's over.
-  claim result is :stays_loose or result == :settles(column_at(old motion.at.x))
+  // It comes to rest on the column that it's over, or four further for each 32 grains ahead of it.
+  spec from = column_at(old motion.at.x)
+  claim result is :stays_loose | :settles(_)
+  claim if result is :settles(place) { (place - from).abs() <= (old @crowds)[from] / 32 * 4 }
 
   if around.is_gusty {
     motion = gust.lifted(motion.at)
@@ -255,11 +272,21 @@ fn Flow.tumble(edit self, edit motion: Motion, dunes: Dunes, around: Surrounding
 
   if dunes.heights[column] >= around.seesaw.ceiling(column) {
     // There's no room here, so it carries on until it finds some.
-    speed = sign(motion.velocity.x + @dice.spread(1)) * 240
+    speed = way_on(column, motion.velocity.x + @dice.spread(1)) * 240
   } else if speed == 0 {
-    hollow = hollow_near(dunes, column, slope * (0.8 + @dice.roll() * 0.5), 0.7)
-    if hollow == column { return :settles(column) }
-    x = F32(hollow) + 0.5
+    ahead = @crowds[column]
+    @crowds[column] = ahead + 1
+    var place = column
+    for tumbles in 0..=ahead / crowd_per_tumble {
+      invariant (place - column).abs() <= tumbles * 4
+
+      hollow = hollow_near(dunes, place, slope * (0.8 + @dice.roll() * 0.5), 0.7)
+      if hollow == place { return :settles(place) }
+      place = hollow
+      if dunes.heights[place] >= around.seesaw.ceiling(place) { break }
+    }
+
+    x = F32(place) + 0.5
   }
 
   x = fenced(x + speed * step_seconds)
@@ -268,9 +295,16 @@ fn Flow.tumble(edit self, edit motion: Motion, dunes: Dunes, around: Surrounding
   :stays_loose
 }
 
+// Which way a grain runs on, as -1.0 or 1.0. At the edges of the ground, it turns back.
+fn way_on(column: Column, speed: F32) -> F32 {
+  if column == 0 { 1 } else if column == column_count - 1 { -1 } else { sign(speed) }
+}
+
 // The nearby column that's furthest below a slope running down from this one, if any is more than
 // `slack` grains below it. Otherwise it's the column itself.
 fn hollow_near(dunes: Dunes, column: Column, slope: F32, slack: F32) -> Column {
+  claim (result - column).abs() <= 4
+
   var hollow = column, lowest = F32(dunes.heights[column]) - slack
   for other in max(column - 4, 0)..min(column + 5, column_count) {
     level = F32(dunes.heights[other]) + slope * F32((other - column).abs())
