@@ -1,6 +1,11 @@
 import random
-import test_tabs { BrowserTab, TestColor, becomes_true, css, open_blank_tab, open_tab, role, wait }
+import shading { Vec2 }
+import test_tabs {
+  BoundingBox, BrowserTab, TestColor, becomes_true, css, open_blank_tab, open_tab, role, wait,
+}
 import ./cast { character }
+import ./seesaw { Seesaw }
+import ./teacher { Teacher }
 
 with test_tabs
 
@@ -679,6 +684,78 @@ test "the tray takes no more from the picture than it did before it had Dig" {
     tab.resize(width, height)
     expect tab.bounding_box(css(".tray")).height <= tray and tab.is_visible("Dig")
     expect not tab.overflows_horizontally(css("html"))
+  }
+}
+
+// Where a square of the world is in the window.
+fn box_around(canvas: BoundingBox, middle: Vec2, reach: F32) -> BoundingBox {
+  framing = camera.framing(F32(canvas.width / canvas.height))
+  corner = camera.to_canvas(framing, middle + vec2(-reach, reach))
+  side = F64(2 * reach / framing.size.x) * canvas.width
+  BoundingBox {
+    x: canvas.x + F64(corner.x) * canvas.width,
+    y: canvas.y + F64(corner.y) * canvas.height,
+    width: side,
+    height: side,
+  }
+}
+
+fn is_inside(inner: BoundingBox, outer: BoundingBox) -> Bool {
+  outer.x <= inner.x <= outer.x + outer.width - inner.width
+    and outer.y <= inner.y <= outer.y + outer.height - inner.height
+}
+
+fn expect_words_clear_of_figures(tab: BrowserTab) {
+  if tab.count(css(".remark")) == 0 { return }
+  words = tab.bounding_box(css(".remark"))
+  expect not words.overlaps(tab.bounding_box(css(".scores")))
+  expect is_inside(words, tab.bounding_box(css("canvas")))
+}
+
+// She's sitting at `x`, and the plank has come to rest at this tilt.
+fn expect_face_and_cup_to_show(tab: BrowserTab, x: F32, tilt: Int) {
+  canvas = tab.bounding_box(css("canvas"))
+  pose = Teacher { x }.pose(Seesaw { pivot: 855, tilt })
+  for part in [box_around(canvas, pose.head.origin, 26), box_around(canvas, pose.cup.origin, 20)] {
+    expect is_inside(part, canvas) and not part.overlaps(tab.bounding_box(css(".scores")))
+    expect not part.overlaps(tab.bounding_box(css(".remark")))
+  }
+}
+
+const small_phones = [(375, 553), (360, 560), (320, 568)]
+
+test "on a small phone, her face, her cup, her words and the figures all show, aloft or grounded" {
+  set_time_limit(20m)
+  (width, height) = each(small_phones)
+  tab = open_playground()
+  tab.resize(width, height)
+
+  // The plank still runs from 360 to 1560, in a picture that shows 1400 across.
+  play_for(tab, 0s)
+  expect colors_along(tab, 368, 368, 197).all(is_wood)
+    and colors_along(tab, 1536, 1552, 198).all(is_wood)
+
+  tab.click("Teacher sits still")
+  for (perch, tilt) in [(1330, -380_000), (1520, 265_000)] {
+    tab.type("Slide the teacher", "{perch}")
+    for _ in 0..25 {
+      wait(200ms)
+      expect_words_clear_of_figures(tab)
+    }
+
+    expect_face_and_cup_to_show(tab, F32(perch), tilt)
+  }
+}
+
+test "on a small phone, her words cover no figure in the first 100 seconds" {
+  set_time_limit(40m)
+  tab = open_playground()
+  for _ in 0..100 {
+    for (width, height) in small_phones {
+      tab.resize(width, height)
+      wait(334ms)
+      expect_words_clear_of_figures(tab)
+    }
   }
 }
 
