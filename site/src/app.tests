@@ -455,6 +455,13 @@ test "a wriggly afternoon sets only the wriggly best, even if it can't be saved"
   in_toddlers = tally(tab)[0]
   wait(1s)
   expect tally(tab)[0] < in_toddlers
+
+  // That warning makes the figures taller.
+  tab.click("Close the report card")
+  for (width, height) in [(320, 550), (375, 553), (540, 560), (390, 844)] {
+    tab.resize(width, height)
+    expect_figures_clear_of_riders(tab)
+  }
 }
 
 test "the page opens with the bests that were saved, or with none if they're rubbish, and plays" {
@@ -757,6 +764,72 @@ test "on a small phone, her words cover no figure in the first 100 seconds" {
       expect_words_clear_of_figures(tab)
     }
   }
+}
+
+// Wherever they sit, and however far the plank can tilt. The squares take in her bun, her cup and
+// the toddlers' ears.
+fn expect_figures_clear_of_riders(tab: BrowserTab) {
+  (canvas, scores) = (tab.bounding_box(css("canvas")), tab.bounding_box(css(".scores")))
+  expect is_inside(scores, canvas) and not tab.overflows_horizontally(css(".scores"))
+  for pivot in 780..=980 by 50 {
+    for tilt in [-190_000_000 / (pivot - 360), 0, 190_000_000 / (1560 - pivot)] {
+      seesaw = Seesaw { pivot, tilt }
+      for x in 1150..=1520 by 74 {
+        pose = Teacher { x: F32(x) }.pose(seesaw)
+        expect not scores.overlaps(box_around(canvas, pose.head.origin, 56))
+        expect not scores.overlaps(box_around(canvas, pose.cup.origin, 20))
+      }
+
+      for x in 386..=1018 by 79 {
+        expect not scores.overlaps(box_around(canvas, seesaw.top(F32(x)) + vec2(0, 72), 76))
+      }
+    }
+  }
+}
+
+test "in any upright window, the figures cover no rider, and her words cover no figure" {
+  set_time_limit(40m)
+  tab = open_playground()
+
+  // This is about as high as she can stay.
+  tab.click("Teacher sits still")
+  tab.type("Shift the pivot", "900")
+  tab.type("Slide the teacher", "1520")
+  tab.type("Dampen the sand", "100")
+  wait(3s)
+  var luck = random.new(1)
+  for width in [320, 344, 375, 390, 430, 480, 511, 512, 549, 575, 576, 640, 728, 850, 1120] {
+    for spare in 0..10 {
+      tab.resize(width, max(width, 550) + max(spare * 40 - luck.below(40), 0))
+      wait(70ms)
+      expect tab.count(css(".remark")) == 1
+      expect_figures_clear_of_riders(tab)
+      expect_words_clear_of_figures(tab)
+    }
+  }
+}
+
+test "when she's flung as high as she'll go, her words stop short of the figures" {
+  set_time_limit(20m)
+  tab = open_playground()
+  tab.resize(each(375, 540), 553)
+  tab.click("Teacher sits still")
+  var least_gap = 100.0
+  for (pivot, perch, frames) in [
+    (780, 1150, 5), (812, 1450, 23), (780, 1150, 14), (928, 1434, 11), (780, 1520, 22),
+  ] {
+    tab.type("Shift the pivot", "{pivot}")
+    tab.type("Slide the teacher", "{perch}")
+    for _ in 0..frames {
+      wait(67ms)
+      expect_words_clear_of_figures(tab)
+      if tab.count(css(".remark")) == 0 { continue }
+      scores = tab.bounding_box(css(".scores"))
+      least_gap = min(least_gap, tab.bounding_box(css(".remark")).y - scores.y - scores.height)
+    }
+  }
+
+  expect least_gap < 5.0
 }
 
 test "a browser without WebGPU is told so" {
