@@ -29,6 +29,8 @@ All of these are in the tray below the picture, where a keyboard can reach them.
 
 **The report card** comes as she finishes her cup. The score is the millilitres drunk plus the whole seconds held level, and earns one star, two from 270, or three from 360. The card stays until you close it or the next afternoon begins. In a window that has little sky, it stands in for the title while it's up, and on a short upright phone for the figures too.
 
+**In an upright window** that's at least 320 wide and 550 tall, the figures cover no rider at any tilt, and her speech bubble covers no figure. Where there's little sky, the figures make a bar along the top, and the hint moves down to the grass. Her bubble stops short of the figures, and wraps at the window's left edge. A short window that's wider than 375 may get a taller picture, so that more of the tray has to be scrolled to.
+
 **Best scores** are kept in the browser, one for calm afternoons and one for wriggly. An afternoon is wriggly only if the switch was on from ten seconds in until the last sip. The first score of each kind is a new best, and a tie isn't. If they can't be read, the page opens with none, and if they can't be saved, they last until it's closed.
 
 **Once the gust is called,** nothing more is dug, spilt, counted or scored, though she may go on drinking, and sand that's already tossed flies on. However you've played, it's over within 40 seconds, whether it was called or came by itself. The next afternoon begins when it ends, with 250 ml and no seconds.
@@ -63,7 +65,7 @@ The rest is only tested, by `stet test --thorough --scripts`: how grains move, w
 - **Random play** goes through six whole afternoons, two of them wriggly and two with digging, with commands given amid tall dunes, a full bucket, a tipped one, teatime and the gust. As it goes, it looks at where the grains, the teacher and the bucket are (play.tests).
 - **However you've dug, and wherever the controls are left, her cup is empty within two minutes** of the last toddler emptying or the last command, whichever is later, unless you call the gust. That's tested for ten settings, eight of which need the breeze, for two wriggly afternoons, and after fifteen random plays, five of them wriggly. It's also tested after ten digs a second for ten seconds, fifty at once, ninety in dry sand, and four plays that dig deep holes. Left wholly alone, she needs no breeze.
 - **Tumbling sand settles, and a gust is over within 40 seconds.** Both are tested on drawn dunes with up to half of all the sand tumbling, which settles within 30 seconds. The gust is also timed after digging, and after each afternoon of random play.
-- **Tests in a browser** look in the picture for the toddlers, the teacher, her cup and bucket, the plank, the stand, running sand, the breeze's sand, striped dunes, drops of tea, the spirit level's warning, a scoot with its arrows, the spade and its sand, and the playground. They read back the figures, the card, the bests and some of her remarks, and check that the card is clear of the riders at three window sizes, and the tray's height at ten. The card is in a live region, but no real screen reader has been tried. They also use three fingers at once, and lose the GPU in the middle of a drag. Their GPU is software, so the frame rate on a real one hasn't been measured.
+- **Tests in a browser** look in the picture for the toddlers, the teacher, her cup and bucket, the plank, the stand, running sand, the breeze's sand, striped dunes, drops of tea, the spirit level's warning, a scoot with its arrows, the spade and its sand, and the playground. They read back the figures, the card, the bests and some of her remarks, and check that the card is clear of the riders at three window sizes, and the tray's height at ten. They check that the figures are clear of the riders and her words in 150 upright windows. The card is in a live region, but no real screen reader has been tried. They also use three fingers at once, and lose the GPU in the middle of a drag. Their GPU is software, so the frame rate on a real one hasn't been measured.
 
 ## Liberties
 - The pivot has a weak spring, so a small imbalance leans the plank without grounding it.

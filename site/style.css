@@ -86,6 +86,36 @@ main { display: flex; flex-direction: column; height: 100dvh; color: var(--ink);
   }
 }
 
+/* In an upright window, the figures stay above the riders and her words. At her very highest, the
+   camera puts her 42.6vw above a line that's three quarters of the way down the picture. */
+@media (orientation: portrait) and (height >= 32rem) {
+  .stage {
+    --figures: 2rem; --warning: 0rem; --figures-end: calc(var(--figures) + var(--warning));
+    min-height: max(16rem, (var(--figures-end) + 42.6vw) / 0.75);
+  }
+  .stage:has(.scores p) { --warning: 1rem; }
+
+  /* This picture can be a wide one, with the figures in its corner. */
+  @media (width >= 32rem) {
+    .stage { --figures: 3.5rem; }
+  }
+
+  /* With too little sky for them under the title, they make a bar above it, and the hint lies on the grass. */
+  @container (height < calc(14.5rem + 57vw)) and ((aspect-ratio <= 1.2) or (width < 32rem)) {
+    .sky { gap: 0.15rem; padding: 0; }
+    .scores {
+      order: -1; justify-self: stretch; display: grid; grid-template: 2rem / auto auto;
+      justify-content: center; align-items: center; padding: 0; border-radius: 0;
+    }
+    .figures div { width: 4.3em; }
+    .sky .bests { gap: 0.6em; margin: 0 0 0 0.2em; padding: 0 0 0 0.5em; border-top: 0; border-left: 1px solid #33243a30; }
+    .bests div { display: block; }
+    .bests dd { font-size: 1em; }
+    .scores p { grid-column: span 2; line-height: 1rem; }
+    .stage:has(.scores) hgroup p { position: absolute; inset: calc(100cqh - 1.4em) 0 auto; font-size: 0.9em; line-height: 1.2; }
+  }
+}
+
 .tray { display: grid; gap: 0.45rem; padding: 0.6rem max(0.7rem, 50% - 40rem) 0.45rem; background: inherit; }
 
 .toddlers { display: grid; grid-template-columns: repeat(9, 1fr); gap: 0.35rem; }
@@ -135,11 +165,12 @@ main { display: flex; flex-direction: column; height: 100dvh; color: var(--ink);
   .stage { min-height: calc(100dvh - 3.4rem); }
 }
 
-/* Its bottom right corner is put beside the teacher's head. */
+/* Its bottom right corner is put beside the teacher's head, or lower if the figures are in the way. */
 .remark {
-  position: absolute; translate: -100% -100%; margin: 0; padding: 0.3em 0.8em;
+  position: absolute; top: var(--down); right: calc(100cqw - var(--across));
+  translate: 0 max(-100%, var(--figures-end, -100cqh) + 2px - var(--down)); margin: 0; padding: 0.3em 0.8em;
   border: 2px solid; border-radius: 1em 1em 0.1em 1em; background: var(--paper);
-  font-size: clamp(0.7rem, 1.15vw, 1.3rem); font-weight: 600; white-space: nowrap; pointer-events: none;
+  font-size: clamp(0.7rem, 1.15vw, 1.3rem); font-weight: 600; pointer-events: none;
 }
 /* On a phone it covers most of the way that tossed sand flies. */
 .remark.see-through { background: none; }

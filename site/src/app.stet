@@ -148,8 +148,8 @@ view Stage() {
       <p
         class="remark"
         class.see-through={is_see_through}
-        style.left="{uv.x * 100}%"
-        style.top="{uv.y * 100}%"
+        style.--across="{uv.x * 100}cqw"
+        style.--down="{uv.y * 100}cqh"
       >
         {remark.words}
       </p>
