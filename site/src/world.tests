@@ -553,6 +553,38 @@ test "the tallest point is dug, or the leftmost of two, and then the other" {
   expect twin_sizes(world) == (left - 4000, right - 4000) and world.sand.bucket.size == 8000
 }
 
+// One dune peaks at 100, and another at 1100. Their heights are in widths.
+fn dunes_out_of_sight_and_in(far: Int, near: Int) -> World {
+  var sand = Sand()
+  for column in 0..1920 {
+    height = max(far * 4 - (column - 100).abs() * 2, near * 4 - (column - 1100).abs() * 2)
+    lay(edit sand, column, column % 9, height)
+  }
+
+  quiet_afternoon(sand)
+}
+
+test "Dig passes over a taller dune that's out of sight" {
+  var world = dunes_out_of_sight_and_in(150, 120)
+  (left, right) = twin_sizes(world)
+  world.obey(:dig(:tallest))
+  settle(edit world)
+  expect twin_sizes(world) == (left, right - 4000)
+}
+
+test "Dig does nothing when all the sand is out of sight, or just short of 265" {
+  var world = dunes_out_of_sight_and_in(each(70, 82), 0)
+  before = heights_of(world)
+  world.obey(:dig(:tallest))
+  world.step()
+  expect heights_of(world) == before and not world.spade.is_at_work()
+
+  // A wide window shows it, and there it can be pressed.
+  world.obey(:dig(:column(100)))
+  world.step()
+  expect tossed_grains(world) == 4000
+}
+
 test "a dig before any sand has landed does nothing, then or later" {
   var world = World(1), undug = World(1)
   world.obey(:dig(:tallest))
