@@ -63,11 +63,18 @@ pub fn Spade.step(edit self, edit sand: Sand, edit dice: Dice) {
 spec fn is_meant_by(spot: Spot, middle: Int, heights: [Height]) -> Bool {
   match spot {
     :column(column) => middle == column
-    :tallest => 0 <= middle < heights.size and every column, height in heights {
-      height < heights[middle] or (height == heights[middle] and middle <= column)
-    }
+    :tallest => is_in_sight(middle)
+      and middle < heights.size
+      and heights[middle] > 0
+      and every column, height in heights {
+        not is_in_sight(column)
+          or height < heights[middle]
+          or (height == heights[middle] and middle <= column)
+      }
   }
 }
+
+spec fn is_in_sight(column: Int) -> Bool { 265 <= column <= 1615 }
 
 spec fn taken(was: Sand, now: Sand) -> Int { was.dunes.heights.sum() - now.dunes.heights.sum() }
 
