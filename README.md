@@ -10,7 +10,7 @@ A teacher tries to hold a seesaw level while nine toddlers leak 864,000 grains o
 - **Drag the stand** to shift the pivot. Its spirit level shows how you're doing.
 - **Dampen the sand.** Damp sand leaks slowly, clings to the plank and builds spires, which slump when they dry.
 - **Press the bucket** to tip it out. She does that herself when it overflows.
-- **Press a dune** to dig a spadeful into her bucket. "Dig" in the tray digs at the tallest point.
+- **Press a dune** to dig a spadeful into her bucket. "Dig" in the tray digs at the tallest point that's in sight.
 - **Start again** calls the gust early.
 - **Turn on "Wriggly toddlers"** for a harder afternoon.
 
@@ -23,7 +23,7 @@ All of these are in the tray below the picture, where a keyboard can reach them.
 
 **Wriggly toddlers** scoot along the plank together, once every 8 to 14 seconds, counted from the switch going on and then from the start of each scoot. They show which way for a second and a half first. They go at 8 widths a second, to a place at least 10 widths away and within 20 of their usual seats, and they weigh, leak and are tickled there. No scoot begins while the plank is propped level or once they're all empty, and one that was put off gets a whole new warning. When the switch goes off or the gust is called, they set off home at once, even on a propped plank.
 
-**Each press on a dune digs one spadeful,** however quickly it follows the last. Holding or dragging digs no more, and nor does holding a key down on "Dig". The toddlers, the teacher, the bucket and the stand keep their presses, even with a dune behind them. "Dig" digs at the tallest point of the dunes, or the leftmost of those that tie, and does nothing if there are none. Digging restarts the nap's 25 seconds, and an afternoon with digging is scored like any other.
+**Each press on a dune digs one spadeful,** however quickly it follows the last. Holding or dragging digs no more, and nor does holding a key down on "Dig". The toddlers, the teacher, the bucket and the stand keep their presses, even with a dune behind them. "Dig" digs at the tallest point from 265 to 1615, which every window shows, or the leftmost of those that tie. With no sand there, it does nothing. A press can dig any dune that you can see. Digging restarts the nap's 25 seconds, and an afternoon with digging is scored like any other.
 
 **A spadeful** is 4,000 grains, or half a kilogram. It comes off the top of a strip 50 widths wide, centred on the press and cut short by the edge of the ground. Each column gives the same, to within a grain, unless it runs out, and a strip that holds less gives what it has. The sides then slump. The sand reaches her bucket within two seconds, wherever that has moved to, and weighs nothing on the way. A bucket still holds only 16,000 grains, and none while it's tipped, so what it can't take falls to the dunes below it.
 
@@ -53,7 +53,7 @@ These are proved, by `stet prove --thorough`. The world moves on in steps, 60 to
 - **A card comes just when she finishes her cup before the gust,** with that step's figures, and doesn't change until the next afternoon begins (world.stet). Its stars go by 270 and 360 (afternoon.stet). It's never a wriggly one if the switch was off at any time after the first ten seconds (world.stet). That it is one otherwise is only tested.
 - **A best score never goes down.** Only a card raises it, and just when the card is of that kind and scores more. Adding what another tab has saved gives the better of the two (bests.stet). That the page hands each card over, and saves and reloads the bests, is only tested.
 - **A scoot begins only after its warning,** to the place that was shown, which is at least 10 widths away and within 20 of home. The next is due 8 to 14 seconds later (row.stet). None begins on a plank that's propped level or once they're all empty. Going home isn't a scoot: they make for it whenever the switch is off or the gust has been called (world.stet). That they do scoot when one is due, their speed, that they get there, and that they leak and are tickled there are only tested.
-- **One press digs one spadeful at most, and only from its own strip.** The mouse or a finger asks for a dig as it's pressed on a dune, and never as it's held, moved or lifted (hand.stet). Each dig that's asked for is done once, in the next step, unless the gust has been called (world.stet). It's at the column that was asked for, or the leftmost of the tallest. It takes 4,000 grains off the top of that strip or leaves it bare, evenly to within a grain, and tosses them all (spade.stet). That the column asked for is the one under the pointer is only tested. So are telling a dune from what's in front of it, that the page passes each press on just once, the slumping and the nap's restart.
+- **One press digs one spadeful at most, and only from its own strip.** The mouse or a finger asks for a dig as it's pressed on a dune, and never as it's held, moved or lifted (hand.stet). Each dig that's asked for is done once, in the next step, unless the gust has been called (world.stet). It's at the column that was asked for, or the leftmost of the tallest from 265 to 1615, and "Dig" takes nothing if those are all bare. It takes 4,000 grains off the top of that strip or leaves it bare, evenly to within a grain, and tosses them all (spade.stet). That the column asked for is the one under the pointer is only tested. So are that every window shows 265 to 1615, telling a dune from what's in front of it, that the page passes each press on just once, the slumping and the nap's restart.
 - **Tossed sand only goes into the bucket while that's upright** (toss.stet, flow.stet, world.stet). Each grain's flight is set to last under two seconds (sand.stet). That it does arrive in that time, its path, and that a bucket with room keeps it are only tested.
 - **If you don't dig, the spade moves no sand and draws no random numbers** (spade.stet). That an afternoon then looks and scores as it did before there was a spade is only tested, on three afternoons, by the dunes' outline, the boldness of their stripes, the card and the length of the gust (world.tests).
 - **Dunes have no holes and no floating grains, and they keep their stripes.** A grain lands on top with its colour and tone, and changes none below it (dunes.stet). A tumbling grain only settles on the column that it's over, or in a crowd, up to four columns on for each 32 grains that have left that column ahead of it in the step (flow.stet). In a step with no gust, each grain in a dune stays as it is or comes off the top, and each new one has that step's tone (world.stet). That a dune at rest doesn't crumble is only tested.

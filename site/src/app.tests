@@ -673,6 +673,26 @@ test "a dig during the nap is seen at either size of window, and puts the gust o
   expect tab.is_visible("Oh no. Not again.")
 }
 
+test "when the tallest dune is out of sight, Dig is seen to dig one that's in the window" {
+  set_time_limit(20m)
+  (width, height) = each((1280, 800), (390, 844))
+  tab = open_playground()
+  tab.resize(width, height)
+  tab.click("Teacher sits still")
+  tab.type("Slide the teacher", "1300")
+  tab.type("Dampen the sand", "0")
+  wait(15s)
+  for has_pressed in [false, true] {
+    if has_pressed { tab.click("Dig") }
+    play_for(tab, if has_pressed { 400ms } else { 0s })
+
+    // The spade is in front of the hedge, left of Poppy, and its sand is in the sky above Mabel.
+    blade = colors_along(tab, 272, 344, 56).count(color => is_near(color, 0xffcf26))
+    sand = colors_along(tab, 540, 640, 325).count(color => color.b < 200)
+    expect if has_pressed { blade >= 2 and sand >= 3 } else { blade == 0 and sand == 0 }
+  }
+}
+
 test "the tray takes no more from the picture than it did before it had Dig" {
   set_time_limit(20m)
   tab = open_playground()

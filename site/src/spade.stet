@@ -10,7 +10,12 @@ import ./toss { tossed }
 const spadeful = 4000
 const strip_width = 50
 
-// Where to dig. The tallest point is looked for when its turn comes, after any earlier digs.
+// Every window shows the whole strip around any of these columns.
+const first_in_sight = 265
+const last_in_sight = 1615
+
+// Where to dig. The tallest point in sight is looked for when its turn comes, after any earlier
+// digs.
 pub type Spot = column(Column) | tallest
 
 // A dig that's still being shown. `age` is in steps.
@@ -35,29 +40,46 @@ pub fn Spade.step(edit self, edit sand: Sand, edit dice: Dice) {
   // With no press, it changes nothing else in the world, not even its luck.
   claim if (old @asked).is_empty() { identical(sand, old sand) and dice == old dice }
 
-  // Each press digs once, and takes a spadeful at most.
-  claim @asked.is_empty() and dig.calls.size == old @asked.size
+  // Each press has one turn, and takes a spadeful at most.
+  claim @asked.is_empty() and dig_at.calls.size == old @asked.size
   claim taken(old sand, sand) <= 4000 * old @asked.size
   claim every column, height in sand.dunes.heights { height <= (old sand.dunes.heights)[column] }
 
   // Each digs in its own place, as the earlier ones have left the dunes.
-  claim before dig(dug, _, middle) {
-    (old @asked).get(dig.calls.size) is some(spot) and is_meant_by(spot, middle, dug.dunes.heights)
-  }
+  claim before dig_at(_, _, spot) { (old @asked).get(dig_at.calls.size) == spot }
 
   for edit stroke in @strokes { stroke.age += 1 }
   @strokes.retain(stroke => stroke.age < stroke_steps)
 
   for spot in replace(edit @asked, []) {
-    middle = match spot {
-      :column(column) => column
-      :tallest => tallest(sand.dunes.heights, 0, column_count - 1)
-    }
-
-    (top, loose_before) = (vec2(F32(middle), sand.dunes.surface(middle)), sand.loose.size)
-    dig(edit sand, edit dice, middle)
-    if sand.loose.size > loose_before { @strokes.push(Stroke { at: top }) }
+    if dig_at(edit sand, edit dice, spot) is some(stroke) { @strokes.push(stroke) }
   }
+}
+
+// Returns the stroke to show, if the spade found any sand.
+fn dig_at(edit sand: Sand, edit dice: Dice, spot: Spot) -> Stroke? {
+  claim before dig(dug, _, middle) { is_meant_by(spot, middle, dug.dunes.heights) }
+
+  // It digs once, unless it's to find the tallest point and there's no sand in sight.
+  spec is_bare = every column, height in old sand.dunes.heights {
+    not is_in_sight(column) or height == 0
+  }
+
+  claim if spot == :tallest and is_bare {
+    identical(sand, old sand) and result is none
+  } else {
+    dig.calls.size == 1
+  }
+
+  middle = match spot {
+    :column(column) => column
+    :tallest => tallest(sand.dunes.heights, first_in_sight, last_in_sight)
+  }
+
+  if spot == :tallest and sand.dunes.heights[middle] == 0 { return none }
+  (top, loose_before) = (vec2(F32(middle), sand.dunes.surface(middle)), sand.loose.size)
+  dig(edit sand, edit dice, middle)
+  if sand.loose.size > loose_before { Stroke { at: top } } else { none }
 }
 
 spec fn is_meant_by(spot: Spot, middle: Int, heights: [Height]) -> Bool {
