@@ -118,3 +118,19 @@ test "the toddlers, the teacher, the bucket and the stand keep their presses in 
 
   expect kept.size == 5
 }
+
+fn press(world: World, x: F32, y: F32) -> Command? {
+  var hand = Hand()
+  hand.follow(:press, vec2(x, y), world)
+}
+
+test "bare dune beside the stand is dug, and the stand and the gaps between boots keep theirs" {
+  set_time_limit(20m)
+  world = after_seconds(160)
+  expect press(world, 795, 140) == dig_at(795) and press(world, 915, 130) == dig_at(915)
+  for (x, y) in [(855, 50), (855, 95), (815, 95), (895, 104)] {
+    expect press(world, F32(x), F32(y)) == Command.shift_pivot(855)
+  }
+
+  expect press(world, 591, 165) == Command.tickle(2)
+}
