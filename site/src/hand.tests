@@ -1,3 +1,5 @@
+import ./art/seesaw_art
+import ./art/sketch { Sketch }
 import ./helpers { lay }
 import ./sand { Sand }
 
@@ -133,4 +135,44 @@ test "bare dune beside the stand is dug, and the stand and the gaps between boot
   }
 
   expect press(world, 591, 165) == Command.tickle(2)
+}
+
+// This goes by the shapes that are drawn, so it also fails if the drawing changes and the hand
+// doesn't.
+test "in front of a dune, the stand keeps just the presses that are within it or 20 widths of it" {
+  set_time_limit(20m)
+  var world = after_seconds(160)
+  for pivot in [855, 780, 913, 980] {
+    world.obey(:shift_pivot(pivot))
+    for _ in 0..60 { world.step() }
+    var stand = Sketch {}, kept = 0, dug = 0
+    seesaw_art.add_stand(edit stand, world.seesaw, 0)
+
+    // The hub on the axle doesn't count.
+    stand.shapes.retain(shape => shape.center.y < 190)
+    for x in pivot - 120..=pivot + 120 {
+      for y in 0..200 {
+        at = vec2(F32(x), F32(y))
+        command = press(world, at.x, at.y)
+        if not is_on_dune(world.sand.dunes, at) or command is some(:tickle(_)) { continue }
+        gap = stand.shapes.map(shape => shape.distance_to(at)).min() else panic("it has shapes")
+        is_between_legs = (x - pivot).abs() * 191 <= (197 - y) * 46
+        if is_between_legs or gap < 19.99 {
+          expect command == Command.shift_pivot(pivot)
+          kept += 1
+        } else if gap > 20.01 {
+          expect command == dig_at(x)
+          dug += 1
+        }
+      }
+    }
+
+    expect kept > 10_000 and dug > 10_000
+  }
+}
+
+test "with no dune behind it, the stand can be taken from further off" {
+  for x in [795, 915] {
+    expect press(World(1), F32(x), 140) == Command.shift_pivot(855)
+  }
 }

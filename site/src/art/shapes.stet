@@ -53,7 +53,7 @@ fn Shape.color_at(self, at: Vec2, pixel_size: F32) -> Rgba {
 }
 
 // The distance to the shape's outline, which is negative inside it.
-fn Shape.distance_to(self, at: Vec2) -> F32 {
+pub fn Shape.distance_to(self, at: Vec2) -> F32 {
   local = (at - @center).rotate(vec2(@axis.x, -@axis.y))
   match @form {
     :oval => distance_to_oval(local, @half)
