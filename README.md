@@ -23,9 +23,11 @@ All of these are in the tray below the picture, where a keyboard can reach them.
 
 **Wriggly toddlers** scoot along the plank together, once every 8 to 14 seconds, counted from the switch going on and then from the start of each scoot. They show which way for a second and a half first. They go at 8 widths a second, to a place at least 10 widths away and within 20 of their usual seats, and they weigh, leak and are tickled there. No scoot begins while the plank is propped level or once they're all empty, and one that was put off gets a whole new warning. When the switch goes off or the gust is called, they set off home at once, even on a propped plank.
 
-**Each press on a dune digs one spadeful,** however quickly it follows the last. Holding or dragging digs no more, and nor does holding a key down on "Dig". The toddlers, the teacher, the bucket and the stand keep their presses, even with a dune behind them. "Dig" digs at the tallest point from 265 to 1615, which every window shows, or the leftmost of those that tie. With no sand there, it does nothing. A press can dig any dune that you can see. Digging restarts the nap's 25 seconds, and an afternoon with digging is scored like any other.
+**Each press on a dune digs one spadeful,** however quickly it follows the last. Holding or dragging digs no more, and nor does holding a key down on "Dig". "Dig" digs at the tallest point from 265 to 1615, which every window shows, or the leftmost of those that tie. With no sand there, it does nothing. A press can dig any dune that you can see. Digging restarts the nap's 25 seconds, and an afternoon with digging is scored like any other.
 
-**A spadeful** is 4,000 grains, or half a kilogram. It comes off the top of a strip 50 widths wide, centred on the press and cut short by the edge of the ground. Each column gives the same, to within a grain, unless it runs out, and a strip that holds less gives what it has. The sides then slump. The sand reaches her bucket within two seconds, wherever that has moved to, and weighs nothing on the way. A bucket still holds only 16,000 grains, and none while it's tipped, so what it can't take falls to the dunes below it.
+**The toddlers, the teacher and the bucket keep their presses,** even with a dune behind them. The gaps between the toddlers' boots belong to the toddlers, so that a finger can run along the row. In front of a dune, the stand keeps only the presses that are between its legs, or within 20 widths of its legs, wheels or spirit level, not counting the warning. The rest dig. With no dune behind it, it keeps any within 65 widths of the pivot.
+
+**A spadeful** is 4,000 grains, or half a kilogram. It comes off the top of a strip 50 widths wide, centred on the press and cut short by the edge of the ground. Each column gives the same, to within a grain, unless it runs out, and a strip that holds less gives what it has. The sides then slump. The sand reaches her bucket within two seconds, wherever that has moved to, and weighs nothing on the way. A bucket still holds only 16,000 grains, and none while it's tipped. What a full or tipped bucket can't take falls to the dunes below it.
 
 **The report card** comes as she finishes her cup. The score is the millilitres drunk plus the whole seconds held level, and earns one star, two from 270, or three from 360. The card stays until you close it or the next afternoon begins. In a window that has little sky, it stands in for the title while it's up, and on a short upright phone for the figures too.
 

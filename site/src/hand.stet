@@ -5,7 +5,11 @@ import ./layout {
   Child, axle_height, child_count, column_at, column_count, first_perch, first_pivot, last_perch,
   last_pivot, seat,
 }
+import ./stand
 import ./world { Command, World }
+
+// In front of a dune, a press can miss the stand by this much and still take hold of it.
+const stand_reach: F32 = 20
 
 pub type Target = toddler(Child) | teacher | bucket | stand | dune
 
@@ -83,8 +87,12 @@ fn target_at(world: World, at: Vec2) -> Target? {
     if is_in_box(at, middle, 37, 80) { return :toddler(child) }
   }
 
-  if is_in_box(at, vec2(F32(seesaw.pivot), axle_height / 2), 65, 110) { return :stand }
-  if world.gust is none and is_on_dune(world.sand.dunes, at) { :dune } else { none }
+  if is_on_dune(world.sand.dunes, at) {
+    if stand.distance_to(at - vec2(F32(seesaw.pivot), 0)) <= stand_reach { return :stand }
+    return if world.gust is none { :dune } else { none }
+  }
+
+  if is_in_box(at, vec2(F32(seesaw.pivot), axle_height / 2), 65, 110) { :stand } else { none }
 }
 
 fn is_on_dune(dunes: Dunes, at: Vec2) -> Bool {

@@ -103,7 +103,7 @@ test "the toddlers, the teacher, the bucket and the stand keep their presses in 
       is_on_bucket = (x - 1228).abs() <= 34 and 140 <= y <= 204
       is_on_teacher = (x - 1300).abs() <= 30 and y >= 125
       is_on_toddler = 375 <= x <= 1030 and y >= 160
-      is_on_stand = (x - 855).abs() <= 60
+      is_on_stand = (x - 855).abs() <= 70 - y / 4
       var hand = Hand()
       command = hand.follow(:press, at, world) else panic("there's at least a dune")
       expect command is not :dig(_)

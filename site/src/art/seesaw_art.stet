@@ -3,6 +3,9 @@ import shading { Rgb, cos, srgb, vec2 }
 import ../layout { axle_height, plank_end, plank_start, plank_thickness, step_seconds }
 import ../placement { Placement, sides }
 import ../seesaw { Seesaw, safe_tilt }
+import ../stand {
+  leg_foot, leg_thickness, level_corner, level_middle, level_size, wheel_hub, wheel_width,
+}
 import ./sketch { Sketch, flat, inked }
 
 const wood = srgb(0xe0a765)
@@ -36,19 +39,30 @@ fn middle_at(seesaw: Seesaw, x: F32) -> Placement {
 pub fn add_stand(edit sketch: Sketch, seesaw: Seesaw, slopped_for: Int) {
   foot = Placement.at(F32(seesaw.pivot), 0)
   axle = middle_at(seesaw, F32(seesaw.pivot))
-  sketch.line(foot.point(-46, 6), foot.point(46, 6), 9, inked(paintwork))
+  sketch.line(
+    foot.point(-leg_foot.x, leg_foot.y),
+    foot.point(leg_foot.x, leg_foot.y),
+    9,
+    inked(paintwork),
+  )
   for side in sides {
-    sketch.line(foot.point(side * 46, 6), axle.origin, 11, inked(paintwork))
-    add_wheel(edit sketch, foot.moved(side * 46, 5).turned(F32(seesaw.pivot) / -15))
+    sketch.line(
+      foot.point(side * leg_foot.x, leg_foot.y),
+      axle.origin,
+      leg_thickness,
+      inked(paintwork),
+    )
+    hub = foot.moved(side * wheel_hub.x, wheel_hub.y)
+    add_wheel(edit sketch, hub.turned(F32(seesaw.pivot) / -15))
   }
 
-  add_spirit_level(edit sketch, foot.moved(0, axle_height / 2), seesaw, slopped_for)
+  add_spirit_level(edit sketch, foot.moved(0, level_middle.y), seesaw, slopped_for)
   sketch.disc(axle, 20, inked(red))
   sketch.disc(axle, 7, flat(paintwork))
 }
 
 fn add_wheel(edit sketch: Sketch, hub: Placement) {
-  sketch.disc(hub, 30, inked(iron))
+  sketch.disc(hub, wheel_width, inked(iron))
   sketch.disc(hub, 20, flat(red))
   sketch.slab(hub, 18, 3, flat(paintwork), corner: 1)
   sketch.slab(hub, 3, 18, flat(paintwork), corner: 1)
@@ -60,7 +74,7 @@ fn add_spirit_level(edit sketch: Sketch, at: Placement, seesaw: Seesaw, slopped_
     add_warning(edit sketch, at, F32(slopped_for) * step_seconds)
   }
 
-  sketch.slab(at, 84, 22, inked(red), corner: 7)
+  sketch.slab(at, level_size.x, level_size.y, inked(red), corner: level_corner)
   sketch.slab(at, 72, 12, flat(if slopped_for > 0 { amber } else { srgb(0xb9ef6a) }), corner: 6)
   sketch.oval(at.moved(bubble_offset(seesaw), 0), 13, 9, inked(paintwork))
   mark = bubble_offset(Seesaw { ..seesaw, tilt: -safe_tilt }) + 6.5
