@@ -43,7 +43,7 @@ These are proved, by `stet prove --thorough`. The world moves on in steps, 60 to
 - **Sand never appears or vanishes.** For each colour, the grains in its toddler, on the move, in the bucket and in the dunes always add up to 96,000 (sand.stet), and the tally that's handed to the tray comes to 864,000 (report.stet).
 - **A child gets lighter by exactly what falls out.** Each grain that a toddler loses becomes one falling grain of its colour (toddlers.stet). Without a gust, no grain goes back or is on its way back, and during one, no child gets lighter (flow.stet, world.stet). That they leak at all, how fast, and the size of a pocketful are only tested.
 - **Unless it's called, a gust only comes once every toddler and her cup are empty,** and it ends just when the toddlers are all full (world.stet). That it does come, after a nap of 25 seconds, is only tested.
-- **No dune grows in a gust, and 35 seconds after it's called there are none left,** however much sand is on the move (world.stet). A sliding or tumbling grain is sent home as soon as it's next moved (flow.stet). That the bucket is emptied, and that every grain is home within 40 seconds, are only tested.
+- **No dune grows in a gust, and 35 seconds after it's called there are none left,** however much sand is on the move (world.stet). In a gust, a sliding or tumbling grain is sent home as soon as it's next moved (flow.stet). That the bucket is emptied, and that every grain is home within 40 seconds, are only tested.
 - **The breeze is on just when she needs it:** the toddlers have been empty for four seconds, there's tea left, the plank isn't propped level, and no gust has been called. It's aimed at whichever end is now the heavier (world.stet). Each puff takes at most one grain from the top of a column, and none once that end's tallest dune reaches the axle. It only lowers either end's tallest dune while that's above the axle (breeze.stet). That it puffs once a step, lifts any sand, carries it to the heap, and takes little more than the heap needs are only tested.
 - **Every grain weighs by its distance from the pivot.** The turning force is exactly the sum of weight times distance, over the riders and each grain that's pocketed, sliding on the plank or in the bucket. The toddlers count wherever they've scooted to. Other sand adds nothing, and sand in the bucket only ever pulls the teacher's end down (balance.stet). Distances are in whole grains' widths. A sliding grain counts at the column that it's in (layout.stet). That's proved for the CPU, which does the weighing, and not for the GPU. How the other distances are rounded is only tested.
 - **A sliding grain is always between the plank's ends** (sand.stet). A falling grain only starts to slide at the plank's surface, and always does if it comes to that from above. One that has left the plank, or is beneath it, drops past it however it swings. A sliding one only goes into the bucket when it's at the bucket, and one that's falling or tumbling never does (flow.stet, world.stet). That the riders and each grain in the bucket weigh where they're drawn, and that a heap on the plank is no taller than its grains make it, are only tested.
@@ -87,6 +87,6 @@ The rest is only tested, by `stet test --thorough --scripts`: how grains move, w
 - A pixel of dune covers several grains, and shows the colour that most of them have, if there is one.
 
 ## The code
-It's all in site/src. Start with world.stet, which steps everything. flow.stet, breeze.stet, gust.stet, spade.stet and toss.stet move the grains, and toddlers.stet, row.stet and teacher.stet the people. tea.stet, afternoon.stet and bests.stet keep the score. shade.stet gives the grains their tone. They run on the CPU, so that the grains that are proved about are the ones that are drawn. art/ draws them with the GPU, starting from art/scene.stet. There are no images: each figure is a list of ovals, slabs and arcs. app.stet, hand.stet, tray.stet and scoreboard.stet are the page.
+It's all in site/src. Start with world.stet, which steps everything. flow.stet, breeze.stet, gust.stet, spade.stet and toss.stet move the grains, and toddlers.stet, row.stet and teacher.stet the people. tea.stet, afternoon.stet and bests.stet keep the score. shade.stet gives the grains their tone. They run on the CPU, so that the grains that are proved about are the ones that are drawn. art/ draws them with the GPU, starting from art/scene.stet. There are no images: each figure is a list of ovals, slabs and arcs. app.stet, hand.stet, tray.stet and scoreboard.stet are the page, and stand.stet has the shape by which the stand is drawn and pressed.
 
 The tray uses Stet's look and the browser's own sliders. Her remarks aren't widgets/toasts, since they have to follow her head and last as long as their cause does. The report card isn't widgets/dialog, which would block the page, or a toast, which is a line of text in a corner of the window.
