@@ -1,22 +1,9 @@
 import ./dunes { row_count }
 import ./flow { Flow, Surroundings }
+import ./helpers { dunes_shaped }
 import ./seesaw { Seesaw }
 
 const level = Seesaw { pivot: 780 }
-
-// Dunes of the given shape, in stripes of all nine colors.
-fn dunes_shaped(height_at: fn(Column) -> Int) -> Sand {
-  var sand = Sand(), laid = 0
-  for column in 0..column_count {
-    for _ in 0..height_at(column) {
-      sand.leak(laid % 9, Motion { at: vec2(F32(column), 0), velocity: Vec2.zero() })
-      laid += 1
-    }
-  }
-
-  sand.advance(3, (_, edit motion, _) => :settles(column_at(motion.at.x)))
-  sand
-}
 
 // A dune that stands at any dampness.
 fn cone(middle: Column, height: Int, column: Column) -> Int {

@@ -1,6 +1,6 @@
 import ./balance { moment }
 import ./dunes { Tone, row_count, tone_of }
-import ./helpers { drawn_sand, lay, tone_range, tones_landed }
+import ./helpers { drawn_sand, dunes_shaped, tone_range, tones_landed }
 import ./seesaw { level_height }
 
 fn leaning(tilt: Int) -> Seesaw { Seesaw { pivot: 860, tilt } }
@@ -224,11 +224,7 @@ test "sand settles within 30 seconds, whatever the dunes are like and however mu
 test "sand that finds no room at either edge of the ground settles elsewhere" {
   set_time_limit(5m)
   edge = each(0, 1919)
-  var sand = Sand()
-  for column in 0..1920 {
-    lay(edit sand, column, column % 9, min(1400 - (column - edge).abs() * 4, 960))
-  }
-
+  var sand = dunes_shaped(column => min(1400 - (column - edge).abs() * 4, 960))
   for _ in 0..500 {
     sand.leak(0, Motion { at: vec2(F32(edge), 0), velocity: Vec2.zero() })
   }

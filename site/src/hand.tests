@@ -1,6 +1,6 @@
 import ./art/seesaw_art
 import ./art/sketch { Sketch }
-import ./helpers { lay }
+import ./helpers { lay, run_for }
 import ./sand { Sand }
 
 test "a finger run along the row tickles each toddler once" {
@@ -45,16 +45,10 @@ test "a toddler is tickled where it has scooted to" {
 
 fn dig_at(column: layout.Column) -> Command { :dig(:column(column)) }
 
-fn after_seconds(seconds: Int) -> World {
-  var world = World(1)
-  for _ in 0..seconds * 60 { world.step() }
-  world
-}
-
 test "each press on a dune digs once, and holding or dragging digs no more" {
   set_time_limit(20m)
-  world = after_seconds(40)
-  var hand = Hand()
+  var world = World(1), hand = Hand()
+  run_for(edit world, 40)
   expect hand.follow(:move, vec2(600, 5), world) is none and hand.target(world) == Target.dune
   expect hand.follow(:press, vec2(599.7, 5), world) == dig_at(600) and hand.pull() is none
   for to in [vec2(700, 5), vec2(480, 240), vec2(600, 5)] {
@@ -73,7 +67,8 @@ test "each press on a dune digs once, and holding or dragging digs no more" {
 
 test "a dune is only pressed where it's seen, and not once the gust is called" {
   set_time_limit(20m)
-  var world = after_seconds(40), hand = Hand()
+  var world = World(1), hand = Hand()
+  run_for(edit world, 40)
   top = world.sand.dunes.surface(600)
   expect hand.follow(:press, vec2(600, top - 0.1), world) == dig_at(600)
   for at in [vec2(600, top + 0.1), vec2(600, -0.1), vec2(1900, 0), vec2(600, 550)] {
@@ -128,7 +123,8 @@ fn press(world: World, x: F32, y: F32) -> Command? {
 
 test "bare dune beside the stand is dug, and the stand and the gaps between boots keep theirs" {
   set_time_limit(20m)
-  world = after_seconds(160)
+  var world = World(1)
+  run_for(edit world, 160)
   expect press(world, 795, 140) == dig_at(795) and press(world, 915, 130) == dig_at(915)
   for (x, y) in [(855, 50), (855, 95), (815, 95), (895, 104)] {
     expect press(world, F32(x), F32(y)) == Command.shift_pivot(855)
@@ -141,7 +137,8 @@ test "bare dune beside the stand is dug, and the stand and the gaps between boot
 // doesn't.
 test "in front of a dune, the stand keeps just the presses that are within it or 20 widths of it" {
   set_time_limit(20m)
-  var world = after_seconds(160)
+  var world = World(1)
+  run_for(edit world, 160)
   for pivot in [855, 780, 913, 980] {
     world.obey(:shift_pivot(pivot))
     for _ in 0..60 { world.step() }

@@ -1,6 +1,9 @@
 // Whole afternoons of random play. These look at what the proofs leave out, which is mostly where
 // things are, and use their own figures in place of the code's constants.
 import random
+import ./helpers {
+  Running, is_out_of_sand, run_until, start_again, tickle_everyone_empty, tossed_grains,
+}
 import ./sand { Sand }
 import ./seesaw { Seesaw }
 import ./tea { Tea }
@@ -29,6 +32,20 @@ type Play {
 }
 
 fn Play.new(seed: u32) -> Play { Play { world: World(seed), luck: random.new(seed) } }
+
+Play is Running {
+  fn step(edit self) { Play.step(edit self) }
+  fn obey(edit self, command: Command) { @world.obey(command) }
+  fn now(self) -> read World { @world }
+}
+
+// Sets the three sliders, and whether she sits still, at random.
+fn Play.draw_settings(edit self, most_dampness: Int = 100) {
+  @world.obey(:shift_pivot(780 + @luck.below(201)))
+  @world.obey(:slide_teacher(1150 + @luck.below(371)))
+  @world.obey(:sit_still(@luck.below(2) == 0))
+  @world.obey(:dampen(@luck.below(most_dampness + 1)))
+}
 
 // Any command but starting again, which would keep the dunes from growing.
 fn Play.whim(edit self) -> Command {
@@ -84,15 +101,6 @@ fn Play.step(edit self) {
   expect_dunes_swept(@world.sand, Seesaw { ..@world.seesaw, tilt })
 }
 
-fn Play.until(edit self, most_seconds: Int, is_over: fn(World) -> Bool) {
-  for _ in 0..most_seconds * 60 {
-    if is_over(@world) { return }
-    @step()
-  }
-
-  expect is_over(@world)
-}
-
 fn expect_teacher_weighs_where_she_is(world: World) {
   (teacher, perch) = (world.teacher, F32(world.teacher.perch()))
   expect (teacher.x - perch).abs() <= 0.5
@@ -135,20 +143,13 @@ fn underside(seesaw: Seesaw, x: F32) -> F32 {
   190 - F32(seesaw.tilt) / 1_000_000 * (x - F32(seesaw.pivot))
 }
 
-fn Play.start_again(edit self) {
-  @world.obey(:start_again)
-  @until(40, world => world.gust is none)
-  expect @world.sand.pockets == [96_000; 9] and @world.teacher.tea == Tea()
-  @until(10, world => world.share_fallen() > 0.01)
-}
-
 test "random play goes through tall dunes, a full bucket, teatime and a gust" {
   set_time_limit(20m)
   seed = each(1, 2, 3, 4)
   var play = Play(u32(seed))
   play.world.obey(:wriggle(seed == 4))
-  play.until(420, world => world.teacher.tea.is_finished())
-  play.start_again()
+  run_until(edit play, 420, world => world.teacher.tea.is_finished())
+  start_again(edit play)
 
   // If a change to the world leaves an occasion out, choose a seed that meets it.
   expect play.interrupted == Set.of(Occasion.all)
@@ -158,31 +159,24 @@ test "starting again gathers up the sand in a full bucket, or one that's being t
   set_time_limit(20m)
   occasion = each(Occasion.full_bucket, Occasion.tipped_bucket)
   var play = Play(4)
-  play.until(420, world => is_going_on(world, occasion) and world.sand.bucket.size > 1000)
-  play.start_again()
+  run_until(edit play, 420, world => is_going_on(world, occasion) and world.sand.bucket.size > 1000)
+  start_again(edit play)
 }
 
 test "wherever the controls are left, she has her tea within two minutes of the sand running out" {
   set_time_limit(20m)
   seed = each(1..=15)
   var play = Play(u32(seed))
-  for command in [
-    Command.shift_pivot(780 + play.luck.below(201)),
-    :slide_teacher(1150 + play.luck.below(371)),
-    :sit_still(play.luck.below(2) == 0),
-    :dampen(play.luck.below(101)),
-    :wriggle(seed > 10),
-  ] {
-    play.world.obey(command)
-  }
+  play.draw_settings()
+  play.world.obey(:wriggle(seed > 10))
 
   // Tickling empties them quickly, and scatters the sand too widely to prop anything.
-  for k in 0..9 * 12 { play.world.obey(:tickle(k % 9)) }
-  play.until(16, world => world.sand.pockets == [0; 9])
+  tickle_everyone_empty(edit play.world)
+  run_until(edit play, 16, is_out_of_sand)
   for _ in 0..play.luck.below(10 * 60) { play.step() }
 
   play.is_left_alone = true
-  play.until(120, world => world.teacher.tea.is_finished() or world.gust is not none)
+  run_until(edit play, 120, world => world.teacher.tea.is_finished() or world.gust is not none)
   expect play.world.teacher.tea.is_finished() and play.world.gust is none
 }
 
@@ -192,26 +186,18 @@ test "random play with the spade goes through a full bucket, a tipped one, teati
   var play = Play(u32(seed))
   play.has_spade = true
   play.world.obey(:wriggle(seed == 2))
-  play.until(420, world => world.teacher.tea.is_finished())
-  play.start_again()
+  run_until(edit play, 420, world => world.teacher.tea.is_finished())
+  start_again(edit play)
   expect play.interrupted == Set.of(Occasion.all)
 }
 
 test "however the dunes are dug away, she has her tea within two minutes of the last dig" {
   set_time_limit(20m)
   var play = Play(u32(each(1..=4)))
-  for command in [
-    Command.shift_pivot(780 + play.luck.below(201)),
-    :slide_teacher(1150 + play.luck.below(371)),
-    :sit_still(play.luck.below(2) == 0),
-    :dampen(play.luck.below(101)),
-  ] {
-    play.world.obey(command)
-  }
-
+  play.draw_settings()
   play.is_left_alone = true
-  for k in 0..9 * 12 { play.world.obey(:tickle(k % 9)) }
-  play.until(120, world => world.teacher.sip == 1)
+  tickle_everyone_empty(edit play.world)
+  run_until(edit play, 120, world => world.teacher.sip == 1)
 
   // Ten presses a second, for ten seconds.
   for step in 0..10 * 60 {
@@ -220,7 +206,7 @@ test "however the dunes are dug away, she has her tea within two minutes of the 
   }
 
   expect not play.world.teacher.tea.is_finished()
-  play.until(120, world => world.teacher.tea.is_finished() or world.gust is not none)
+  run_until(edit play, 120, world => world.teacher.tea.is_finished() or world.gust is not none)
   expect play.world.teacher.tea.is_finished() and play.world.gust is none
 }
 
@@ -228,14 +214,14 @@ test "fifty digs in one step take fifty spadefuls, and she still gets her tea" {
   set_time_limit(20m)
   var play = Play(1)
   play.is_left_alone = true
-  for k in 0..9 * 12 { play.world.obey(:tickle(k % 9)) }
-  play.until(120, world => world.teacher.sip == 1)
+  tickle_everyone_empty(edit play.world)
+  run_until(edit play, 120, world => world.teacher.sip == 1)
   for _ in 0..50 { play.world.obey(:dig(:tallest)) }
   play.step()
-  expect play.world.sand.loose.count(grain => grain.motion.travel is :tossed(_)) == 50 * 4000
-  play.until(2, world => world.sand.loose.all(grain => grain.motion.travel is not :tossed(_)))
-  play.until(120, world => world.teacher.tea.is_finished())
-  play.start_again()
+  expect tossed_grains(play.world) == 50 * 4000
+  run_until(edit play, 2, world => tossed_grains(world) == 0)
+  run_until(edit play, 120, world => world.teacher.tea.is_finished())
+  start_again(edit play)
 }
 
 test "after deep holes are dug anywhere, at any pace, she has her tea or the gust comes in time" {
@@ -243,19 +229,11 @@ test "after deep holes are dug anywhere, at any pace, she has her tea or the gus
   gap = each(1, 4, 9, 16)
   var play = Play(u32(gap))
   play.is_left_alone = true
-  for k in 0..9 * 12 { play.world.obey(:tickle(k % 9)) }
-  play.until(16, world => world.sand.pockets == [0; 9])
+  tickle_everyone_empty(edit play.world)
+  run_until(edit play, 16, is_out_of_sand)
 
   // The drier the sand, the more of it slumps into a hole.
-  for command in [
-    Command.shift_pivot(780 + play.luck.below(201)),
-    :slide_teacher(1150 + play.luck.below(371)),
-    :sit_still(play.luck.below(2) == 0),
-    :dampen(play.luck.below(31)),
-  ] {
-    play.world.obey(command)
-  }
-
+  play.draw_settings(most_dampness: 30)
   holes = List.filled_by(1 + play.luck.below(3), _ => 300 + play.luck.below(900))
   for _ in 0..50 {
     play.world.obey(:dig(:column(holes[play.luck.below(holes.size)])))
@@ -263,9 +241,9 @@ test "after deep holes are dug anywhere, at any pace, she has her tea or the gus
   }
 
   var impatient = copy play
-  impatient.start_again()
+  start_again(edit impatient)
 
   expect not play.world.teacher.tea.is_finished()
-  play.until(120, world => world.teacher.tea.is_finished())
+  run_until(edit play, 120, world => world.teacher.tea.is_finished())
   expect play.world.sand.loose.size < 20_000 and play.world.gust is none
 }

@@ -1,7 +1,10 @@
 import random
 import ./afternoon { Card }
 import ./dunes { Tone, owner, tone_of }
-import ./helpers { drawn_sand, lay, tone_range, tones_landed }
+import ./helpers {
+  afternoon_with, drawn_sand, dunes_shaped, expect_gust_to_end, heights_of, is_out_of_sand, lay,
+  run_for, run_until, start_again, tickle_everyone_empty, tone_range, tones_landed, tossed_grains,
+}
 import ./remarks { Remark, remark_on }
 import ./report { Report }
 
@@ -17,10 +20,6 @@ test "left alone, the plank wobbles until the dunes prop it level and the tea is
 
   expect world.teacher.tea.is_finished() and world.seesaw.tilt == 0
   expect wobbles >= 5 and fullest_bucket == 16_000
-}
-
-fn run_for(edit world: World, seconds: Int) {
-  for _ in 0..seconds * 60 { world.step() }
 }
 
 test "sliding the teacher out, or the pivot away from her, dips her end" {
@@ -91,9 +90,7 @@ test "after the nap, a gust puts every grain back, and there's fresh tea" {
   expect world.sand.pockets == [0; 9] and world.teacher.tea.is_finished()
   expect world.toddlers.all(toddler => toddler.drowsiness == 1)
 
-  deadline = world.time() + 40
-  while world.gust is not none and world.time() < deadline { world.step() }
-  expect world.sand.pockets == [96_000; 9] and world.teacher.tea == Tea()
+  expect_gust_to_end(edit world)
 }
 
 test "whatever is done to the world, the sand adds up and stays in the playground" (
@@ -114,23 +111,6 @@ test "whatever is done to the world, the sand adds up and stays in the playgroun
   )
 }
 
-fn is_empty(world: World) -> Bool { world.sand.pockets == [0; 9] }
-
-fn run_until(edit world: World, most_seconds: Int, is_over: fn(World) -> Bool) {
-  for _ in 0..most_seconds * 60 {
-    if is_over(world) { return }
-    world.step()
-  }
-
-  expect is_over(world)
-}
-
-fn afternoon_with(commands: [Command]) -> World {
-  var world = World(1)
-  for command in commands { world.obey(command) }
-  world
-}
-
 // She drinks it within two minutes, and the gust comes after the nap. If she had already finished,
 // the nap's first step was the one that emptied the toddlers.
 fn expect_tea_and_then_gust(edit world: World) {
@@ -145,7 +125,7 @@ fn expect_tea_and_then_gust(edit world: World) {
 test "she gets her tea though she sits still where the dunes don't reach her" {
   set_time_limit(20m)
   var world = afternoon_with([:sit_still(true), :slide_teacher(each(1275, 1300, 1325))])
-  run_until(edit world, 210, is_empty)
+  run_until(edit world, 210, is_out_of_sand)
   expect_tea_and_then_gust(edit world)
 }
 
@@ -153,15 +133,15 @@ test "she gets her tea though she sits still with the pivot shifted" {
   set_time_limit(20m)
   var world =
     afternoon_with([:sit_still(true), :shift_pivot(each(880, 890, 900)), :dampen(each(0, 30))])
-  run_until(edit world, 210, is_empty)
+  run_until(edit world, 210, is_out_of_sand)
   expect_tea_and_then_gust(edit world)
 }
 
 test "she gets her tea though all nine are tickled empty at once" {
   set_time_limit(20m)
   var world = afternoon_with([:shift_pivot(910)])
-  for k in 0..9 * 12 { world.obey(:tickle(k % 9)) }
-  run_until(edit world, 16, is_empty)
+  tickle_everyone_empty(edit world)
+  run_until(edit world, 16, is_out_of_sand)
   expect_tea_and_then_gust(edit world)
 }
 
@@ -172,7 +152,7 @@ fn blown_grains(world: World) -> Int {
 // She sits still at 1300, and the breeze has been blowing toward her for a second.
 fn breezy_afternoon() -> World {
   var world = afternoon_with([:sit_still(true), :slide_teacher(1300)])
-  run_until(edit world, 210, is_empty)
+  run_until(edit world, 210, is_out_of_sand)
   run_until(edit world, 5, now => now.breeze is not none)
   run_for(edit world, 1)
   expect blown_grains(world) > 1000 and (world.breeze?.crest else 0) > 855
@@ -212,7 +192,7 @@ test "left alone, she has her tea with no breeze, and the gust comes at 226 seco
   set_time_limit(20m)
   var world = World(1)
   run_until(edit world, 210, now => now.teacher.tea.is_finished() or now.breeze is not none)
-  expect world.teacher.tea.is_finished() and not is_empty(world)
+  expect world.teacher.tea.is_finished() and not is_out_of_sand(world)
   run_until(edit world, 120, now => now.gust is not none or now.breeze is not none)
   expect world.breeze is none and world.time().round() == 226
 }
@@ -268,7 +248,7 @@ test "a plank that the dunes have propped level lays one even tone" {
   var world = afternoon_with([:sit_still(true), :slide_teacher(1150)]), record = Record {}
   run_until(edit world, 180, now => now.seesaw.is_propped_level())
   run_for(edit world, 10)
-  while not is_empty(world) { record.step(edit world) }
+  while not is_out_of_sand(world) { record.step(edit world) }
   expect record.tones.size > 60 * 60 and tone_range(record.tones) == 0
 }
 
@@ -366,7 +346,8 @@ test "a steady hand spills nothing, and earns three stars" {
 
 test "tickling them all empty scores about 220, and one star" {
   set_time_limit(20m)
-  var world = afternoon_with(List.filled_by(9 * 12, k => Command.tickle(k % 9)))
+  var world = World(1)
+  tickle_everyone_empty(edit world)
   card = card_after(edit world)
   expect (card.score() - 220).abs() <= 5 and card.stars() == 1
 }
@@ -395,12 +376,12 @@ fn wriggly_afternoon(seed: u32) -> World {
 test "wriggly toddlers scoot until the plank is propped, and she still finishes her tea" {
   set_time_limit(20m)
   var world = wriggly_afternoon(u32(each(1, 2))), scoots = 0, empty_steps = 0
-  while not world.teacher.tea.is_finished() or not is_empty(world) {
+  while not world.teacher.tea.is_finished() or not is_out_of_sand(world) {
     (goal, may_scoot) =
-      (world.row.goal, not world.seesaw.is_propped_level() and not is_empty(world))
+      (world.row.goal, not world.seesaw.is_propped_level() and not is_out_of_sand(world))
     world.step()
     scoots += Int(world.row.goal != goal)
-    empty_steps += Int(is_empty(world))
+    empty_steps += Int(is_out_of_sand(world))
     expect (may_scoot or world.row.goal == goal) and empty_steps <= 120 * 60
   }
 
@@ -414,8 +395,8 @@ test "starting again in mid-scoot brings them home and full, however soon it is"
   for command in [Command.wriggle(true), :dampen(100)] { world.obey(command) }
   run_until(edit world, 17, now => now.row.shift.abs() == now.row.goal.abs() - 1 > 0)
   world.obey(:start_again)
-  run_until(edit world, 40, now => now.gust is none)
-  expect world.row.shift == 0 and world.sand.pockets == [96_000; 9] and world.afternoon.is_wriggly
+  expect_gust_to_end(edit world)
+  expect world.row.shift == 0 and world.afternoon.is_wriggly
 }
 
 test "a toddler's sand comes from where it has scooted to" {
@@ -462,8 +443,6 @@ fn flat_bed() -> World {
 
   quiet_afternoon(sand)
 }
-
-fn heights_of(world: World) -> List<Int> { world.sand.dunes.heights.map(height => Int(height)) }
 
 fn settle(edit world: World) {
   world.step()
@@ -524,56 +503,43 @@ test "a heap that's less than a spadeful is taken whole" {
   }
 }
 
-// They peak at 600 and at 1100, and are 120 widths tall.
-fn twin_dunes() -> World {
-  var sand = Sand()
-  for column in 0..1920 {
-    from_peak = min((column - 600).abs(), (column - 1100).abs())
-    lay(edit sand, column, column % 9, 480 - from_peak * 2)
-  }
-
-  quiet_afternoon(sand)
+// Each peak is a column and a height in widths.
+fn dunes_peaking(peaks: [(Int, Int)]) -> World {
+  quiet_afternoon(dunes_shaped(column => {
+    peaks.map(((middle, height)) => height * 4 - (column - middle).abs() * 2).max() else 0
+  }))
 }
 
-fn twin_sizes(world: World) -> (Int, Int) {
+// The grains in the dunes to the left of 850, and to the right.
+fn grains_left_and_right(world: World) -> (Int, Int) {
   (heights_of(world)[..850].sum(), heights_of(world)[850..].sum())
 }
 
 test "the tallest point is dug, or the leftmost of two, and then the other" {
-  var world = twin_dunes()
-  (left, right) = twin_sizes(world)
+  var world = dunes_peaking([(600, 120), (1100, 120)])
+  (left, right) = grains_left_and_right(world)
   world.obey(:dig(:tallest))
   if each(true, false) {
     settle(edit world)
-    expect twin_sizes(world) == (left - 4000, right)
+    expect grains_left_and_right(world) == (left - 4000, right)
   }
 
   world.obey(:dig(:tallest))
   settle(edit world)
-  expect twin_sizes(world) == (left - 4000, right - 4000) and world.sand.bucket.size == 8000
-}
-
-// One dune peaks at 100, and another at 1100. Their heights are in widths.
-fn dunes_out_of_sight_and_in(far: Int, near: Int) -> World {
-  var sand = Sand()
-  for column in 0..1920 {
-    height = max(far * 4 - (column - 100).abs() * 2, near * 4 - (column - 1100).abs() * 2)
-    lay(edit sand, column, column % 9, height)
-  }
-
-  quiet_afternoon(sand)
+  expect grains_left_and_right(world) == (left - 4000, right - 4000)
+    and world.sand.bucket.size == 8000
 }
 
 test "Dig passes over a taller dune that's out of sight" {
-  var world = dunes_out_of_sight_and_in(150, 120)
-  (left, right) = twin_sizes(world)
+  var world = dunes_peaking([(100, 150), (1100, 120)])
+  (left, right) = grains_left_and_right(world)
   world.obey(:dig(:tallest))
   settle(edit world)
-  expect twin_sizes(world) == (left, right - 4000)
+  expect grains_left_and_right(world) == (left, right - 4000)
 }
 
 test "Dig does nothing when all the sand is out of sight, or just short of 265" {
-  var world = dunes_out_of_sight_and_in(each(70, 82), 0)
+  var world = dunes_peaking([(100, each(70, 82))])
   before = heights_of(world)
   world.obey(:dig(:tallest))
   world.step()
@@ -591,10 +557,6 @@ test "a dig before any sand has landed does nothing, then or later" {
   run_for(edit world, 3)
   run_for(edit undug, 3)
   expect world.sand.bucket == undug.sand.bucket and world.sand.dunes.cells == undug.sand.dunes.cells
-}
-
-fn tossed_grains(world: World) -> Int {
-  world.sand.loose.count(grain => grain.motion.travel is :tossed(_))
 }
 
 test "nothing is dug from when the gust is called until it has ended" {
@@ -622,9 +584,7 @@ test "the gust gathers up sand that was in mid-toss" {
   world.obey(:dig(:tallest))
   for _ in 0..30 { world.step() }
   expect tossed_grains(world) == 4000
-  world.obey(:start_again)
-  run_until(edit world, 40, now => now.gust is none)
-  expect world.sand.pockets == [96_000; 9]
+  start_again(edit world)
 }
 
 test "digging out the dune that props the plank sets the seconds going, and she's still scored" {
@@ -668,18 +628,6 @@ fn dig_ten_times(edit world: World) {
   }
 }
 
-fn expect_gust_to_end(edit world: World) {
-  expect world.gust is not none
-  run_until(edit world, 40, now => now.gust is none)
-  expect world.sand.pockets == [96_000; 9]
-  expect Report(world).children.all(child => child.kilograms == "26.0")
-}
-
-fn start_again(take world: World) {
-  world.obey(:start_again)
-  expect_gust_to_end(edit world)
-}
-
 test "after ten digs in dry sand, starting again takes at most 40 seconds" {
   set_time_limit(20m)
   var world = afternoon_with([:dampen(0)])
@@ -687,7 +635,7 @@ test "after ten digs in dry sand, starting again takes at most 40 seconds" {
     run_for(edit world, seconds)
     var dug = copy world
     dig_ten_times(edit dug)
-    start_again(dug)
+    start_again(edit dug)
   }
 }
 
@@ -696,7 +644,8 @@ test "after ten digs in the nap, the gust takes at most 40 seconds, called or no
   var world = World(1)
   run_for(edit world, 200)
   dig_ten_times(edit world)
-  start_again(world)
+  var impatient = copy world
+  start_again(edit impatient)
   run_until(edit world, 26, now => now.gust is not none)
   expect_gust_to_end(edit world)
 }
@@ -714,7 +663,8 @@ test "after 90 digs in dry sand, it settles and she has her tea, or the gust tak
     expect Report(world).tally.total() == 864_000
   }
 
-  start_again(world)
+  var impatient = copy world
+  start_again(edit impatient)
   run_until(edit world, 120, now => now.teacher.tea.is_finished() and now.sand.loose.size < 20_000)
   expect world.gust is none and Report(world).tally.total() == 864_000
 }
@@ -725,7 +675,7 @@ test "a gust takes at most 40 seconds, whatever the dunes are like and however m
   var luck = random.new(seed)
   var world = afternoon_with([:dampen(luck.below(101)), :shift_pivot(780 + luck.below(201))])
   world.sand = drawn_sand(seed, seed * seed * 18_000)
-  start_again(world)
+  start_again(edit world)
 }
 
 // At 200 seconds, `outline` is the dunes' mean height in each 120 widths, and `bold_percent` is how
