@@ -1,18 +1,16 @@
 // Whole afternoons of random play. These look at what the proofs leave out, which is mostly where
 // things are, and use their own figures in place of the code's constants.
 import random
-import ./helpers {
-  Running, is_out_of_sand, run_until, start_again, tickle_everyone_empty, tossed_grains,
-}
+import ./helpers { Running, run_until, start_again }
 import ./sand { Sand }
 import ./seesaw { Seesaw }
 import ./tea { Tea }
 import ./world { Command, World }
 
 // What a command may interrupt.
-type Occasion = tall_dune | full_bucket | tipped_bucket | teatime | gust
+pub type Occasion = tall_dune | full_bucket | tipped_bucket | teatime | gust
 
-fn is_going_on(world: World, occasion: Occasion) -> Bool {
+pub fn is_going_on(world: World, occasion: Occasion) -> Bool {
   match occasion {
     :tall_dune => world.sand.dunes.heights.any(height => height >= 760)
     :full_bucket => world.sand.bucket.size == 16_000
@@ -23,7 +21,7 @@ fn is_going_on(world: World, occasion: Occasion) -> Bool {
 }
 
 // `interrupted` is the occasions on which a command has been given.
-type Play {
+pub data Play {
   world: World,
   luck: random.Rng,
   interrupted: Set<Occasion> = Set(),
@@ -31,16 +29,16 @@ type Play {
   has_spade: Bool = false,
 }
 
-fn Play.new(seed: u32) -> Play { Play { world: World(seed), luck: random.new(seed) } }
+pub fn Play.new(seed: u32) -> Play { Play { world: World(seed), luck: random.new(seed) } }
 
-Play is Running {
+pub Play is Running {
   fn step(edit self) { Play.step(edit self) }
   fn obey(edit self, command: Command) { @world.obey(command) }
   fn now(self) -> read World { @world }
 }
 
 // Sets the three sliders, and whether she sits still, at random.
-fn Play.draw_settings(edit self, most_dampness: Int = 100) {
+pub fn Play.draw_settings(edit self, most_dampness: Int = 100) {
   @world.obey(:shift_pivot(780 + @luck.below(201)))
   @world.obey(:slide_teacher(1150 + @luck.below(371)))
   @world.obey(:sit_still(@luck.below(2) == 0))
@@ -83,7 +81,7 @@ fn Play.dig(edit self) {
 }
 
 // Looking at every grain is slow, so that's only done on about one step in ten.
-fn Play.step(edit self) {
+pub fn Play.step(edit self) {
   if not @is_left_alone { @meddle() }
   (tilt, tea, in_bucket) = (@world.seesaw.tilt, @world.teacher.tea, @world.sand.bucket.size)
   heaps = if @luck.below(10) == 0 { some(heaps_on_plank(@world.sand)) } else { none }
@@ -155,31 +153,6 @@ test "random play goes through tall dunes, a full bucket, teatime and a gust" {
   expect play.interrupted == Set.of(Occasion.all)
 }
 
-test "starting again gathers up the sand in a full bucket, or one that's being tipped" {
-  set_time_limit(20m)
-  occasion = each(Occasion.full_bucket, Occasion.tipped_bucket)
-  var play = Play(4)
-  run_until(edit play, 420, world => is_going_on(world, occasion) and world.sand.bucket.size > 1000)
-  start_again(edit play)
-}
-
-test "wherever the controls are left, she has her tea within two minutes of the sand running out" {
-  set_time_limit(20m)
-  seed = each(1..=15)
-  var play = Play(u32(seed))
-  play.draw_settings()
-  play.world.obey(:wriggle(seed > 10))
-
-  // Tickling empties them quickly, and scatters the sand too widely to prop anything.
-  tickle_everyone_empty(edit play.world)
-  run_until(edit play, 16, is_out_of_sand)
-  for _ in 0..play.luck.below(10 * 60) { play.step() }
-
-  play.is_left_alone = true
-  run_until(edit play, 120, world => world.teacher.tea.is_finished() or world.gust is not none)
-  expect play.world.teacher.tea.is_finished() and play.world.gust is none
-}
-
 test "random play with the spade goes through a full bucket, a tipped one, teatime and a gust" {
   set_time_limit(20m)
   seed = each(1, 2)
@@ -189,61 +162,4 @@ test "random play with the spade goes through a full bucket, a tipped one, teati
   run_until(edit play, 420, world => world.teacher.tea.is_finished())
   start_again(edit play)
   expect play.interrupted == Set.of(Occasion.all)
-}
-
-test "however the dunes are dug away, she has her tea within two minutes of the last dig" {
-  set_time_limit(20m)
-  var play = Play(u32(each(1..=4)))
-  play.draw_settings()
-  play.is_left_alone = true
-  tickle_everyone_empty(edit play.world)
-  run_until(edit play, 120, world => world.teacher.sip == 1)
-
-  // Ten presses a second, for ten seconds.
-  for step in 0..10 * 60 {
-    if step % 6 == 0 { play.world.obey(:dig(:tallest)) }
-    play.step()
-  }
-
-  expect not play.world.teacher.tea.is_finished()
-  run_until(edit play, 120, world => world.teacher.tea.is_finished() or world.gust is not none)
-  expect play.world.teacher.tea.is_finished() and play.world.gust is none
-}
-
-test "fifty digs in one step take fifty spadefuls, and she still gets her tea" {
-  set_time_limit(20m)
-  var play = Play(1)
-  play.is_left_alone = true
-  tickle_everyone_empty(edit play.world)
-  run_until(edit play, 120, world => world.teacher.sip == 1)
-  for _ in 0..50 { play.world.obey(:dig(:tallest)) }
-  play.step()
-  expect tossed_grains(play.world) == 50 * 4000
-  run_until(edit play, 2, world => tossed_grains(world) == 0)
-  run_until(edit play, 120, world => world.teacher.tea.is_finished())
-  start_again(edit play)
-}
-
-test "after deep holes are dug anywhere, at any pace, she has her tea or the gust comes in time" {
-  set_time_limit(20m)
-  gap = each(1, 4, 9, 16)
-  var play = Play(u32(gap))
-  play.is_left_alone = true
-  tickle_everyone_empty(edit play.world)
-  run_until(edit play, 16, is_out_of_sand)
-
-  // The drier the sand, the more of it slumps into a hole.
-  play.draw_settings(most_dampness: 30)
-  holes = List.filled_by(1 + play.luck.below(3), _ => 300 + play.luck.below(900))
-  for _ in 0..50 {
-    play.world.obey(:dig(:column(holes[play.luck.below(holes.size)])))
-    for _ in 0..gap { play.step() }
-  }
-
-  var impatient = copy play
-  start_again(edit impatient)
-
-  expect not play.world.teacher.tea.is_finished()
-  run_until(edit play, 120, world => world.teacher.tea.is_finished())
-  expect play.world.sand.loose.size < 20_000 and play.world.gust is none
 }

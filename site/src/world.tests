@@ -1,12 +1,13 @@
-import random
 import ./afternoon { Card }
 import ./dunes { Tone, owner, tone_of }
-import ./helpers {
-  afternoon_with, drawn_sand, dunes_shaped, expect_gust_to_end, heights_of, is_out_of_sand, lay,
-  run_for, run_until, start_again, tickle_everyone_empty, tone_range, tones_landed, tossed_grains,
-}
+import ./helpers { afternoon_with, dunes_shaped, expect_gust_to_end, heights_of, is_out_of_sand, lay, run_for, run_until, tickle_everyone_empty, tone_range, tones_landed, tossed_grains }
 import ./remarks { Remark, remark_on }
 import ./report { Report }
+
+// ## Staged worlds
+// These are here because no other module's tests may write a world's fields.
+
+pub fn swap_sand(edit world: World, take sand: Sand) { world.sand = sand }
 
 test "left alone, the plank wobbles until the dunes prop it level and the tea is drunk" {
   set_time_limit(20m)
@@ -70,29 +71,6 @@ test "dampening the world slows the leaks, and keeps the first dip from filling 
   expect dry.sand.bucket.size > 2000 and damp.sand.bucket.size < 200
 }
 
-test "the tea is drunk in the end, even with the controls left at their extremes" {
-  set_time_limit(20m)
-  (pivot, perch) = each(
-    (Command.shift_pivot(780), Command.slide_teacher(1520)),
-    (Command.shift_pivot(980), Command.slide_teacher(1150)),
-  )
-  var world = World(2)
-  for command in [pivot, perch, :sit_still(true), :dampen(each(0, 100))] { world.obey(command) }
-  while not world.teacher.tea.is_finished() and world.time() < 420 { world.step() }
-  expect world.teacher.tea.is_finished()
-}
-
-test "after the nap, a gust puts every grain back, and there's fresh tea" {
-  set_time_limit(20m)
-  var world = World(3)
-  world.obey(:dampen(each(0, 60, 100)))
-  while world.gust is none and world.time() < 500 { world.step() }
-  expect world.sand.pockets == [0; 9] and world.teacher.tea.is_finished()
-  expect world.toddlers.all(toddler => toddler.drowsiness == 1)
-
-  expect_gust_to_end(edit world)
-}
-
 test "whatever is done to the world, the sand adds up and stays in the playground" (
   commands: [Command; 6],
 ) {
@@ -109,40 +87,6 @@ test "whatever is done to the world, the sand adds up and stays in the playgroun
   expect sand.loose.all(
     grain => -200 < grain.motion.at.x < 2100 and -100 < grain.motion.at.y < 1000
   )
-}
-
-// She drinks it within two minutes, and the gust comes after the nap. If she had already finished,
-// the nap's first step was the one that emptied the toddlers.
-fn expect_tea_and_then_gust(edit world: World) {
-  run_until(edit world, 120, now => now.teacher.tea.is_finished() or now.gust is not none)
-  expect world.teacher.tea.is_finished()
-  for _ in Int(world.teacher.sip == 0)..25 * 60 { world.step() }
-  expect world.gust is none
-  run_for(edit world, 1)
-  expect world.gust is not none
-}
-
-test "she gets her tea though she sits still where the dunes don't reach her" {
-  set_time_limit(20m)
-  var world = afternoon_with([:sit_still(true), :slide_teacher(each(1275, 1300, 1325))])
-  run_until(edit world, 210, is_out_of_sand)
-  expect_tea_and_then_gust(edit world)
-}
-
-test "she gets her tea though she sits still with the pivot shifted" {
-  set_time_limit(20m)
-  var world =
-    afternoon_with([:sit_still(true), :shift_pivot(each(880, 890, 900)), :dampen(each(0, 30))])
-  run_until(edit world, 210, is_out_of_sand)
-  expect_tea_and_then_gust(edit world)
-}
-
-test "she gets her tea though all nine are tickled empty at once" {
-  set_time_limit(20m)
-  var world = afternoon_with([:shift_pivot(910)])
-  tickle_everyone_empty(edit world)
-  run_until(edit world, 16, is_out_of_sand)
-  expect_tea_and_then_gust(edit world)
 }
 
 fn blown_grains(world: World) -> Int {
@@ -577,16 +521,6 @@ test "nothing is dug from when the gust is called until it has ended" {
   expect tossed_grains(world) > 0
 }
 
-test "the gust gathers up sand that was in mid-toss" {
-  set_time_limit(20m)
-  var world = World(1)
-  run_for(edit world, 20)
-  world.obey(:dig(:tallest))
-  for _ in 0..30 { world.step() }
-  expect tossed_grains(world) == 4000
-  start_again(edit world)
-}
-
 test "digging out the dune that props the plank sets the seconds going, and she's still scored" {
   set_time_limit(20m)
   var world = World(1)
@@ -598,84 +532,6 @@ test "digging out the dune that props the plank sets the seconds going, and she'
 
   card = card_after(edit world)
   expect card.drunk == Report(world).tea.drunk and card.seconds == world.afternoon.level_steps / 60
-}
-
-test "a dig restarts the nap's 25 seconds" {
-  set_time_limit(20m)
-  var world = World(1)
-  run_until(edit world, 210, now => remark_on(now) == Remark.nap)
-  world.obey(:empty_bucket)
-  run_for(edit world, 20)
-  expect world.sand.bucket.is_empty() and world.teacher.tip == 0
-  world.obey(:dig(:tallest))
-  run_for(edit world, 2)
-  expect world.sand.bucket.size == 4000
-  run_for(edit world, 22)
-  expect world.gust is none
-  run_for(edit world, 2)
-  expect world.gust is not none
-}
-
-// Ten presses at 600, two a second, each of which digs a whole spadeful.
-fn dig_ten_times(edit world: World) {
-  for _ in 0..10 {
-    var undug = copy world
-    undug.step()
-    world.obey(:dig(:column(600)))
-    world.step()
-    expect tossed_grains(world) - tossed_grains(undug) == 4000
-    for _ in 1..30 { world.step() }
-  }
-}
-
-test "after ten digs in dry sand, starting again takes at most 40 seconds" {
-  set_time_limit(20m)
-  var world = afternoon_with([:dampen(0)])
-  for seconds in [120, 50] {
-    run_for(edit world, seconds)
-    var dug = copy world
-    dig_ten_times(edit dug)
-    start_again(edit dug)
-  }
-}
-
-test "after ten digs in the nap, the gust takes at most 40 seconds, called or not" {
-  set_time_limit(20m)
-  var world = World(1)
-  run_for(edit world, 200)
-  dig_ten_times(edit world)
-  var impatient = copy world
-  start_again(edit impatient)
-  run_until(edit world, 26, now => now.gust is not none)
-  expect_gust_to_end(edit world)
-}
-
-test "after 90 digs in dry sand, it settles and she has her tea, or the gust takes 40 seconds" {
-  set_time_limit(20m)
-  var world = afternoon_with([:sit_still(true), :slide_teacher(1300), :dampen(0)])
-  run_for(edit world, 165)
-  for step in 0..=89 * 20 {
-    if step % 20 == 0 {
-      world.obey(:dig(:column(if step / 100 % 2 == 0 { 1100 } else { 600 })))
-    }
-
-    world.step()
-    expect Report(world).tally.total() == 864_000
-  }
-
-  var impatient = copy world
-  start_again(edit impatient)
-  run_until(edit world, 120, now => now.teacher.tea.is_finished() and now.sand.loose.size < 20_000)
-  expect world.gust is none and Report(world).tally.total() == 864_000
-}
-
-test "a gust takes at most 40 seconds, whatever the dunes are like and however much is tumbling" {
-  set_time_limit(20m)
-  seed = each(0..6)
-  var luck = random.new(seed)
-  var world = afternoon_with([:dampen(luck.below(101)), :shift_pivot(780 + luck.below(201))])
-  world.sand = drawn_sand(seed, seed * seed * 18_000)
-  start_again(edit world)
 }
 
 // At 200 seconds, `outline` is the dunes' mean height in each 120 widths, and `bold_percent` is how
