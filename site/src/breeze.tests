@@ -1,7 +1,10 @@
 import ./dunes { row_count }
 import ./flow { Flow, Surroundings }
-import ./helpers { dunes_shaped }
+import ./helpers { afternoon_with, dunes_shaped, is_out_of_sand, run_for, run_until }
+import ./report { Report }
 import ./seesaw { Seesaw }
+import ./tea { Tea }
+import ./world { World }
 
 const level = Seesaw { pivot: 780 }
 
@@ -29,6 +32,22 @@ fn heap_up(edit sand: Sand, dampness: F32, moment_at: fn(Int) -> Int) -> Effort 
 
   panic("the heap never reached the plank")
 }
+
+fn blown_grains(world: World) -> Int {
+  world.sand.loose.count(grain => grain.motion.travel == :blown)
+}
+
+// She sits still at 1300, and the breeze has been blowing toward her for a second.
+fn breezy_afternoon() -> World {
+  var world = afternoon_with([:sit_still(true), :slide_teacher(1300)])
+  run_until(edit world, 210, is_out_of_sand)
+  run_until(edit world, 5, now => now.breeze is not none)
+  run_for(edit world, 1)
+  expect blown_grains(world) > 1000 and (world.breeze?.crest else 0) > 855
+  world
+}
+
+// ## Building a heap
 
 // She needs 19 seconds to drink, and the breeze waits for 4, which leaves it 97.
 test "it builds a prop far from the sand in good time, and lifts little more than that takes" {
@@ -72,4 +91,35 @@ test "its grains hop toward the crest, and land where they are when it drops" {
 
   for _ in 0..300 { flow.step(edit sand, Surroundings { seesaw: level }) }
   expect sand.loose.is_empty() and sand.dunes.heights[380..1200].sum() == lifted
+}
+
+// ## In an afternoon
+
+test "the breeze follows when the toddlers' end becomes the heavier, and gives them no sand" {
+  set_time_limit(20m)
+  var world = breezy_afternoon(), has_turned = false
+  world.obey(:slide_teacher(1150))
+  for _ in 0..120 * 60 {
+    if world.teacher.tea.is_finished() { break }
+    world.step()
+    has_turned = has_turned or (world.breeze?.crest else 855) < 855
+    report = Report(world)
+    expect report.tally.total() == 864_000
+      and report.children.all(child => child.kilograms == "14.0")
+  }
+
+  expect has_turned and world.teacher.tea.is_finished() and world.breeze is none
+}
+
+test "starting again stops the breeze, and the next afternoon begins without it" {
+  set_time_limit(20m)
+  var world = breezy_afternoon()
+  world.obey(:start_again)
+  world.step()
+  expect world.breeze is none and blown_grains(world) == 0
+
+  run_until(edit world, 40, now => now.gust is none or now.breeze is not none)
+  expect world.sand.pockets == [96_000; 9] and world.teacher.tea == Tea()
+  run_for(edit world, 6)
+  expect world.breeze is none and blown_grains(world) == 0
 }

@@ -1,6 +1,9 @@
 import ./afternoon { Card }
 import ./dunes { Tone, owner, tone_of }
-import ./helpers { afternoon_with, dunes_shaped, expect_gust_to_end, heights_of, is_out_of_sand, lay, run_for, run_until, tickle_everyone_empty, tone_range, tones_landed, tossed_grains }
+import ./helpers {
+  afternoon_with, expect_gust_to_end, heights_of, is_out_of_sand, run_for, run_until,
+  tickle_everyone_empty, tone_range, tones_landed,
+}
 import ./remarks { Remark, remark_on }
 import ./report { Report }
 
@@ -8,6 +11,15 @@ import ./report { Report }
 // These are here because no other module's tests may write a world's fields.
 
 pub fn swap_sand(edit world: World, take sand: Sand) { world.sand = sand }
+
+// The toddlers still weigh, but have no turn to leak. She sits still at 1440.
+pub fn quiet_afternoon(sand: Sand) -> World {
+  var world = afternoon_with([:sit_still(true)])
+  (world.sand, world.toddlers) = (sand, [])
+  run_for(edit world, 1)
+  expect world.sand.loose.is_empty() and world.sand.dunes.heights == sand.dunes.heights
+  world
+}
 
 test "left alone, the plank wobbles until the dunes prop it level and the tea is drunk" {
   set_time_limit(20m)
@@ -87,49 +99,6 @@ test "whatever is done to the world, the sand adds up and stays in the playgroun
   expect sand.loose.all(
     grain => -200 < grain.motion.at.x < 2100 and -100 < grain.motion.at.y < 1000
   )
-}
-
-fn blown_grains(world: World) -> Int {
-  world.sand.loose.count(grain => grain.motion.travel == :blown)
-}
-
-// She sits still at 1300, and the breeze has been blowing toward her for a second.
-fn breezy_afternoon() -> World {
-  var world = afternoon_with([:sit_still(true), :slide_teacher(1300)])
-  run_until(edit world, 210, is_out_of_sand)
-  run_until(edit world, 5, now => now.breeze is not none)
-  run_for(edit world, 1)
-  expect blown_grains(world) > 1000 and (world.breeze?.crest else 0) > 855
-  world
-}
-
-test "the breeze follows when the toddlers' end becomes the heavier, and gives them no sand" {
-  set_time_limit(20m)
-  var world = breezy_afternoon(), has_turned = false
-  world.obey(:slide_teacher(1150))
-  for _ in 0..120 * 60 {
-    if world.teacher.tea.is_finished() { break }
-    world.step()
-    has_turned = has_turned or (world.breeze?.crest else 855) < 855
-    report = Report(world)
-    expect report.tally.total() == 864_000
-      and report.children.all(child => child.kilograms == "14.0")
-  }
-
-  expect has_turned and world.teacher.tea.is_finished() and world.breeze is none
-}
-
-test "starting again stops the breeze, and the next afternoon begins without it" {
-  set_time_limit(20m)
-  var world = breezy_afternoon()
-  world.obey(:start_again)
-  world.step()
-  expect world.breeze is none and blown_grains(world) == 0
-
-  run_until(edit world, 40, now => now.gust is none or now.breeze is not none)
-  expect world.sand.pockets == [96_000; 9] and world.teacher.tea == Tea()
-  run_for(edit world, 6)
-  expect world.breeze is none and blown_grains(world) == 0
 }
 
 test "left alone, she has her tea with no breeze, and the gust comes at 226 seconds" {
@@ -364,161 +333,6 @@ test "an afternoon is calm if the switch goes on late, or is off for a moment" {
   run_for(edit world, 60 - on_at)
   for is_on in [not is_interrupted, true] { world.obey(:wriggle(is_on)) }
   expect not card_after(edit world).is_wriggly
-}
-
-// The toddlers still weigh, but have no turn to leak. She sits still at 1440.
-fn quiet_afternoon(sand: Sand) -> World {
-  var world = afternoon_with([:sit_still(true)])
-  (world.sand, world.toddlers) = (sand, [])
-  run_for(edit world, 1)
-  expect world.sand.loose.is_empty() and world.sand.dunes.heights == sand.dunes.heights
-  world
-}
-
-// It's 100 widths deep from 900 to 1400, with gentle sides, and its top 20 widths are Poppy's. Otto
-// hasn't enough for all the rest, so his is only under the part that's dug.
-fn flat_bed() -> World {
-  var sand = Sand()
-  for column in 500..1800 {
-    depth = min(min(column - 500, 1800 - column), 400)
-    lay(edit sand, column, if 1030 <= column < 1320 { 5 } else { 1 + column % 4 }, min(depth, 320))
-    lay(edit sand, column, 0, depth - 320)
-  }
-
-  quiet_afternoon(sand)
-}
-
-fn settle(edit world: World) {
-  world.step()
-  run_until(edit world, 30, now => now.sand.loose.is_empty())
-}
-
-fn force_on(world: World) -> Int { balance.moment(world.sand, 0, 855, 1440, world.teacher.tip) }
-
-test "a dig takes 80 grains from each of 50 columns, and they soon weigh in her bucket" {
-  var world = flat_bed()
-  (before, force) = (heights_of(world), force_on(world))
-  world.obey(:dig(:column(1100)))
-  world.step()
-  for column, height in heights_of(world) {
-    expect before[column] - height == (if 1075 <= column < 1125 { 80 } else { 0 })
-  }
-
-  for _ in 1..120 { world.step() }
-  expect world.sand.bucket == List.filled(4000, 0)
-  settle(edit world)
-  expect world.sand.bucket.size == 4000 and heights_of(world).sum() == before.sum() - 4000
-  expect (force_on(world) - force - 4000 * 513).abs() <= 40 * 513
-}
-
-test "two digs put 8,000 red grains in the bucket, however close together they come" {
-  var world = flat_bed()
-  world.obey(:dig(:column(1100)))
-  for _ in 0..each(6, 0) { world.step() }
-  world.obey(:dig(:column(1250)))
-  settle(edit world)
-  expect world.sand.bucket == List.filled(8000, 0)
-}
-
-test "the sides of a hole slump, and dry ones slump further" {
-  (dampness, least, most) = each((Command.dampen(0), 2, 6), (Command.dampen(100), 7, 12))
-  var world = flat_bed()
-  world.obey(dampness)
-  run_for(edit world, 2)
-  world.obey(:dig(:column(1100)))
-  settle(edit world)
-  heights = heights_of(world)
-  drops = List.filled_by(200, k => (heights[1000 + k] - heights[1001 + k]).abs())
-  expect least <= (drops.max() else 0) <= most
-}
-
-fn little_heap() -> World {
-  var sand = Sand()
-  for k in 0..40 { lay(edit sand, 1080 + k, 2, min(min(k, 39 - k) * 2 + 1, 20)) }
-  quiet_afternoon(sand)
-}
-
-test "a heap that's less than a spadeful is taken whole" {
-  var world = little_heap()
-  for _ in 0..2 {
-    world.obey(:dig(:column(1100)))
-    settle(edit world)
-    expect world.sand.bucket.size == 600 and heights_of(world).sum() == 0
-  }
-}
-
-// Each peak is a column and a height in widths.
-fn dunes_peaking(peaks: [(Int, Int)]) -> World {
-  quiet_afternoon(dunes_shaped(column => {
-    peaks.map(((middle, height)) => height * 4 - (column - middle).abs() * 2).max() else 0
-  }))
-}
-
-// The grains in the dunes to the left of 850, and to the right.
-fn grains_left_and_right(world: World) -> (Int, Int) {
-  (heights_of(world)[..850].sum(), heights_of(world)[850..].sum())
-}
-
-test "the tallest point is dug, or the leftmost of two, and then the other" {
-  var world = dunes_peaking([(600, 120), (1100, 120)])
-  (left, right) = grains_left_and_right(world)
-  world.obey(:dig(:tallest))
-  if each(true, false) {
-    settle(edit world)
-    expect grains_left_and_right(world) == (left - 4000, right)
-  }
-
-  world.obey(:dig(:tallest))
-  settle(edit world)
-  expect grains_left_and_right(world) == (left - 4000, right - 4000)
-    and world.sand.bucket.size == 8000
-}
-
-test "Dig passes over a taller dune that's out of sight" {
-  var world = dunes_peaking([(100, 150), (1100, 120)])
-  (left, right) = grains_left_and_right(world)
-  world.obey(:dig(:tallest))
-  settle(edit world)
-  expect grains_left_and_right(world) == (left, right - 4000)
-}
-
-test "Dig does nothing when all the sand is out of sight, or just short of 265" {
-  var world = dunes_peaking([(100, each(70, 82))])
-  before = heights_of(world)
-  world.obey(:dig(:tallest))
-  world.step()
-  expect heights_of(world) == before and not world.spade.is_at_work()
-
-  // A wide window shows it, and there it can be pressed.
-  world.obey(:dig(:column(100)))
-  world.step()
-  expect tossed_grains(world) == 4000
-}
-
-test "a dig before any sand has landed does nothing, then or later" {
-  var world = World(1), undug = World(1)
-  world.obey(:dig(:tallest))
-  run_for(edit world, 3)
-  run_for(edit undug, 3)
-  expect world.sand.bucket == undug.sand.bucket and world.sand.dunes.cells == undug.sand.dunes.cells
-}
-
-test "nothing is dug from when the gust is called until it has ended" {
-  set_time_limit(20m)
-  var world = World(1)
-  run_for(edit world, 20)
-  for command in [Command.dig(:tallest), :start_again] { world.obey(command) }
-  while world.gust is not none and world.time() < 65 {
-    for command in [Command.dig(:tallest), :dig(:column(600))] { world.obey(command) }
-    world.step()
-    expect tossed_grains(world) == 0
-  }
-
-  run_for(edit world, 5)
-  expect world.sand.bucket.is_empty()
-  world.obey(:dig(:tallest))
-  world.step()
-  expect tossed_grains(world) > 0
 }
 
 test "digging out the dune that props the plank sets the seconds going, and she's still scored" {
