@@ -2,6 +2,7 @@
 // that subject's file.
 import random
 import shading { Vec2, vec2 }
+import ./afternoon { Card }
 import ./dunes { Dunes, Tone, row_count, tone_of }
 import ./layout { Child, Column, column_at }
 import ./report { Report }
@@ -42,6 +43,11 @@ pub fn run_until<T: Running>(edit running: T, most_seconds: Int, is_over: fn(Wor
   }
 
   expect is_over(running.now())
+}
+
+pub fn card_after(edit world: World) -> Card {
+  run_until(edit world, 320, now => now.afternoon.card is not none)
+  world.afternoon.card else panic("she has finished")
 }
 
 // Each toddler holds twelve pocketfuls, and sheds them all within 16 seconds.

@@ -1,3 +1,7 @@
+import ./helpers { card_after, expect_gust_to_end, is_out_of_sand, run_for, run_until }
+import ./report { Report }
+import ./world { Command, World, scooted_afternoon }
+
 // A scoot that has begun, and how long it was shown for.
 data Scoot { step: Int, from: Int, to: Int, warning: Int }
 
@@ -57,5 +61,45 @@ test "with the switch off they go home at 8 widths a second, even on a propped p
   for shift in [-12, -4, 0, 0] {
     for _ in 0..60 { row.step(false, may_begin) }
     expect row.shift == shift
+  }
+}
+
+// ## In an afternoon
+
+test "wriggly toddlers scoot until the plank is propped, and she still finishes her tea" {
+  set_time_limit(20m)
+  var world = World(u32(each(1, 2))), scoots = 0, empty_steps = 0
+  run_for(edit world, 5)
+  world.obey(:wriggle(true))
+  while not world.teacher.tea.is_finished() or not is_out_of_sand(world) {
+    (goal, may_scoot) =
+      (world.row.goal, not world.seesaw.is_propped_level() and not is_out_of_sand(world))
+    world.step()
+    scoots += Int(world.row.goal != goal)
+    empty_steps += Int(is_out_of_sand(world))
+    expect (may_scoot or world.row.goal == goal) and empty_steps <= 120 * 60
+  }
+
+  expect scoots >= 8 and Report(world).tally.total() == 864_000
+  expect card_after(edit world).is_wriggly
+}
+
+test "starting again in mid-scoot brings them home and full, however soon it is" {
+  set_time_limit(20m)
+  var world = World(u32(each(1..=6)))
+  for command in [Command.wriggle(true), :dampen(100)] { world.obey(command) }
+  run_until(edit world, 17, now => now.row.shift.abs() == now.row.goal.abs() - 1 > 0)
+  world.obey(:start_again)
+  expect_gust_to_end(edit world)
+  expect world.row.shift == 0 and world.afternoon.is_wriggly
+}
+
+test "a toddler's sand comes from where it has scooted to" {
+  var home = World(1), away = scooted_afternoon()
+  home.step()
+  away.step()
+  expect home.sand.loose.size == away.sand.loose.size > 20
+  for k, grain in away.sand.loose {
+    expect (grain.motion.at.x - home.sand.loose[k].motion.at.x - F32(away.row.shift)).abs() < 3
   }
 }
