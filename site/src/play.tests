@@ -1,11 +1,14 @@
-// Whole afternoons of random play. These look at what the proofs leave out, which is mostly where
-// things are, and use their own figures in place of the code's constants.
+// A player who works the controls at random, for these tests and those of the gust and teatime. At
+// each step it looks at what the proofs leave out, which is mostly where things are. It uses its own
+// figures in place of the code's constants, so that one slip can't change both.
 import random
 import ./helpers { Running, run_until, start_again }
 import ./sand { Sand }
 import ./seesaw { Seesaw }
 import ./tea { Tea }
 import ./world { Command, World }
+
+// ## Playing
 
 // What a command may interrupt.
 pub type Occasion = tall_dune | full_bucket | tipped_bucket | teatime | gust
@@ -99,6 +102,8 @@ pub fn Play.step(edit self) {
   expect_dunes_swept(@world.sand, Seesaw { ..@world.seesaw, tilt })
 }
 
+// ## What it looks at
+
 fn expect_teacher_weighs_where_she_is(world: World) {
   (teacher, perch) = (world.teacher, F32(world.teacher.perch()))
   expect (teacher.x - perch).abs() <= 0.5
@@ -140,6 +145,8 @@ fn expect_sand_in_place(sand: Sand, seesaw: Seesaw, heaps_before: [Int]) {
 fn underside(seesaw: Seesaw, x: F32) -> F32 {
   190 - F32(seesaw.tilt) / 1_000_000 * (x - F32(seesaw.pivot))
 }
+
+// ## Whole afternoons
 
 test "random play goes through tall dunes, a full bucket, teatime and a gust" {
   set_time_limit(20m)

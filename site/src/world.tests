@@ -1,3 +1,5 @@
+// The controls, and how whole afternoons turn out. Each other subject has a file of its own, such
+// as gust.tests, spade.tests or teatime.tests.
 import ./dunes { owner, tone_of }
 import ./helpers {
   afternoon_with, card_after, expect_gust_to_end, heights_of, is_out_of_sand, run_for, run_until,
@@ -97,28 +99,27 @@ test "whatever is done to the world, the sand adds up and stays in the playgroun
 
 // At 200 seconds, `outline` is the dunes' mean height in each 120 widths, and `bold_percent` is how
 // much of them has one of the two palest or two deepest tones.
-data Likeness { outline: [Int; 16], bold_percent: Int, drunk: Int, seconds: Int, gust_seconds: F32 }
+data Outcome { outline: [Int; 16], bold_percent: Int, drunk: Int, seconds: Int, gust_seconds: F32 }
 
-// The figures are from the program as it was while an afternoon with no digging still went grain
-// for grain as it had before there was a spade.
-fn expect_as_before(commands: [Command], before: Likeness) {
+// Gives the commands, and then leaves the afternoon alone until its gust has ended.
+fn expect_outcome(commands: [Command], expected: Outcome) {
   var world = afternoon_with(commands)
   run_for(edit world, 200)
   heights = heights_of(world)
-  for k, height in before.outline {
+  for k, height in expected.outline {
     expect (heights[k * 120..(k + 1) * 120].sum() / (120 * 4) - height).abs() <= 6
   }
 
   bold = world.sand.dunes.cells.count(cell => owner(cell) >= 0 and not (1 < tone_of(cell) < 14))
-  expect (bold * 100 / heights.sum() - before.bold_percent).abs() <= 1
+  expect (bold * 100 / heights.sum() - expected.bold_percent).abs() <= 1
 
   card = card_after(edit world)
-  expect (card.drunk - before.drunk).abs() <= 1 and (card.seconds - before.seconds).abs() <= 1
+  expect (card.drunk - expected.drunk).abs() <= 1 and (card.seconds - expected.seconds).abs() <= 1
 
   run_until(edit world, 30, now => now.gust is not none)
   called_at = world.time()
   expect_gust_to_end(edit world)
-  expect (world.time() - called_at - before.gust_seconds).abs() <= 1
+  expect (world.time() - called_at - expected.gust_seconds).abs() <= 1
 }
 
 test "left alone, the plank wobbles until the dunes prop it level and the tea is drunk" {
@@ -144,10 +145,10 @@ test "left alone, she has her tea with no breeze, and the gust comes at 226 seco
   expect world.breeze is none and world.time().round() == 226
 }
 
-test "left alone, an afternoon looks and scores as it did before there was a spade" {
+test "left alone, an afternoon builds one broad dune, and she drinks 145 ml" {
   set_time_limit(20m)
   outline = [21, 88, 158, 184, 189, 190, 190, 189, 188, 174, 117, 48, 1, 0, 0, 0]
-  expect_as_before([], Likeness {
+  expect_outcome([], Outcome {
     outline,
     bold_percent: 62,
     drunk: 145,
@@ -156,10 +157,10 @@ test "left alone, an afternoon looks and scores as it did before there was a spa
   })
 }
 
-test "an afternoon that needs the breeze looks and scores as it did" {
+test "an afternoon that needs the breeze has its tallest dune at the toddlers' end" {
   set_time_limit(20m)
   outline = [45, 110, 177, 205, 209, 215, 202, 178, 131, 106, 104, 40, 3, 2, 16, 5]
-  expect_as_before([:sit_still(true), :slide_teacher(1300)], Likeness {
+  expect_outcome([:sit_still(true), :slide_teacher(1300)], Outcome {
     outline,
     bold_percent: 77,
     drunk: 50,
@@ -168,11 +169,11 @@ test "an afternoon that needs the breeze looks and scores as it did" {
   })
 }
 
-test "a dry and wriggly afternoon looks and scores as it did" {
+test "a dry and wriggly afternoon spreads its sand wide, and is held level for 26 seconds" {
   set_time_limit(20m)
   outline = [67, 109, 159, 181, 189, 189, 189, 185, 162, 135, 107, 57, 14, 5, 15, 12]
-  expect_as_before(
+  expect_outcome(
     [:sit_still(true), :slide_teacher(1300), :wriggle(true), :dampen(0), :tickle(4)],
-    Likeness { outline, bold_percent: 62, drunk: 50, seconds: 26, gust_seconds: 27.5 },
+    Outcome { outline, bold_percent: 62, drunk: 50, seconds: 26, gust_seconds: 27.5 },
   )
 }
