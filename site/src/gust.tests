@@ -5,7 +5,7 @@ import ./helpers {
 }
 import ./play { Occasion, Play, is_going_on }
 import ./remarks { Remark, remark_on }
-import ./world { World, swap_sand }
+import ./world { Command, World, steps_taken, swap_sand }
 
 // Ten presses at 600, two a second, each of which digs a whole spadeful.
 fn dig_ten_times(edit world: World) {
@@ -17,6 +17,15 @@ fn dig_ten_times(edit world: World) {
     expect tossed_grains(world) - tossed_grains(undug) == 4000
     for _ in 1..30 { world.step() }
   }
+}
+
+// "Start again" was pressed after a minute left alone, and the gust has blown for three seconds.
+fn gusty_afternoon() -> World {
+  var world = World(1)
+  run_for(edit world, 60)
+  world.obey(:start_again)
+  run_for(edit world, 3)
+  world
 }
 
 // ## When it comes
@@ -46,6 +55,22 @@ test "a dig restarts the nap's 25 seconds" {
   expect world.gust is none
   run_for(edit world, 2)
   expect world.gust is not none
+}
+
+test "left alone, the gust comes at step 13,563, and any command restarts the nap" {
+  set_time_limit(20m)
+  var napping = World(1)
+  run_for(edit napping, 220)
+  for (commands, step) in [
+    (List<Command>(), 13_563),
+    ([:dampen(40)], 14_701),
+    ([:tickle(0)], 14_701),
+  ] {
+    var world = copy napping
+    for command in commands { world.obey(command) }
+    run_until(edit world, 26, now => now.gust is not none)
+    expect steps_taken(world) == step
+  }
 }
 
 // ## What it gathers up, and how soon
@@ -97,4 +122,37 @@ test "a gust takes at most 40 seconds, whatever the dunes are like and however m
   var world = afternoon_with([:dampen(luck.below(101)), :shift_pivot(780 + luck.below(201))])
   swap_sand(edit world, drawn_sand(seed, seed * seed * 18_000))
   start_again(edit world)
+}
+
+// ## Commands that meet it
+
+test "a gust that's called after a minute ends at step 4,186, even if it's called again" {
+  set_time_limit(20m)
+  var world = gusty_afternoon()
+  if each(false, true) { world.obey(:start_again) }
+  expect_gust_to_end(edit world)
+  expect steps_taken(world) == 4186
+}
+
+test "a tickle in a gust doesn't hold it up, and that pocketful is never shed" {
+  set_time_limit(20m)
+  var tickled = gusty_afternoon()
+  var untickled = copy tickled
+  tickled.obey(:tickle(2))
+  expect_gust_to_end(edit tickled)
+  expect steps_taken(tickled) == 4186
+
+  run_until(edit tickled, 40, now => steps_taken(now) == 6000)
+  run_until(edit untickled, 40, now => steps_taken(now) == 6000)
+  expect tickled.sand.pockets == untickled.sand.pockets
+}
+
+test "the pivot, the dampness and her seat are kept for the next afternoon" {
+  set_time_limit(20m)
+  var world =
+    afternoon_with([:shift_pivot(900), :dampen(80), :sit_still(true), :slide_teacher(1300)])
+  run_for(edit world, 10)
+  start_again(edit world)
+  expect world.seesaw.pivot == 900 and (world.dampness * 100).round() == 80
+  expect world.teacher.perch() == 1300
 }

@@ -5,8 +5,10 @@ import ./helpers {
   afternoon_with, card_after, expect_gust_to_end, heights_of, is_out_of_sand, run_for, run_until,
 }
 
-// ## Staged worlds
-// These are here because no other module's tests may write a world's fields.
+// ## Reaching inside a world
+// These helpers are here because no other module's tests may use its fields in these ways.
+
+pub fn steps_taken(world: World) -> Int { world.steps }
 
 pub fn swap_sand(edit world: World, take sand: Sand) { world.sand = sand }
 
@@ -75,6 +77,14 @@ test "dampening the world slows the leaks, and keeps the first dip from filling 
   run_for(edit damp, 12)
   expect damp.share_fallen() < dry.share_fallen() * 0.7
   expect dry.sand.bucket.size > 2000 and damp.sand.bucket.size < 200
+}
+
+test "the stand takes 32 steps to roll to 980, and the sand 70 to soak" {
+  var world = afternoon_with([:shift_pivot(980), :dampen(100)])
+  for (step, pivot, dampness) in [(31, 979, 61), (32, 980, 62), (69, 980, 99), (70, 980, 100)] {
+    while world.steps < step { world.step() }
+    expect world.seesaw.pivot == pivot and (world.dampness * 100).round() == F32(dampness)
+  }
 }
 
 test "whatever is done to the world, the sand adds up and stays in the playground" (
