@@ -1,5 +1,5 @@
 import random
-import shading { Vec2 }
+import shading { Vec2, vec2 }
 import test_tabs {
   BoundingBox, BrowserTab, TestColor, becomes_true, css, open_blank_tab, open_tab, role, wait,
 }
@@ -9,8 +9,7 @@ import ./teacher { Teacher }
 
 with test_tabs
 
-// The canvas is made 1400 by 680, so it shows the world from x = 240 and down from y = 630, a unit
-// to a pixel.
+// The picture is made 1400 by 680, so it shows the world at a width to a pixel.
 fn open_playground() -> BrowserTab {
   tab = open_blank_tab()
   tab.add_gpu()
@@ -31,8 +30,24 @@ fn play_for(tab: BrowserTab, time: Duration) {
   tab.set_gpu_drawing(false)
 }
 
+// How far a place in the world is from the picture's left and top, in pixels. The picture shows
+// from x = 240 to 1640, unless it's wider than 1400 by 680, and y = 120 is three quarters of the
+// way down. These tests check camera.stet, so they don't ask it.
+fn pixel_of(picture: BoundingBox, place: Vec2) -> (F64, F64) {
+  // It's drawn at a whole number of pixels.
+  (width, height) = (picture.width.round(), picture.height.round())
+  expect width * 680.0 <= height * 1400.0
+  scale = width / 1400.0
+  ((F64(place.x) - 240.0) * scale, height * 0.75 + (120.0 - F64(place.y)) * scale)
+}
+
+fn pixel_at(tab: BrowserTab, x: Int, y: Int) -> (F64, F64) {
+  pixel_of(tab.bounding_box(css("canvas")), vec2(F32(x), F32(y)))
+}
+
 fn color_at(tab: BrowserTab, x: Int, y: Int) -> TestColor {
-  tab.color_at(css("canvas"), F64(x - 240), F64(630 - y))
+  (across, down) = pixel_at(tab, x, y)
+  tab.color_at(css("canvas"), across, down)
 }
 
 fn is_wood(color: TestColor) -> Bool { Int(color.r) - 30 > color.g > Int(color.b) + 30 }
@@ -86,7 +101,8 @@ fn kilograms(tab: BrowserTab) -> List<F64> {
 }
 
 fn point_at(tab: BrowserTab, x: Int, y: Int) {
-  tab.point_at(css("canvas"), F64(x - 240), F64(630 - y))
+  (across, down) = pixel_at(tab, x, y)
+  tab.point_at(css("canvas"), across, down)
 }
 
 fn drag(tab: BrowserTab, from: Int, to: Int, y: Int) {
@@ -143,11 +159,13 @@ fn open_still_playground() -> BrowserTab {
 }
 
 fn finger_down(tab: BrowserTab, finger: Int, x: Int, y: Int) {
-  tab.finger_down(css("canvas"), F64(x - 240), F64(630 - y), finger: finger)
+  (across, down) = pixel_at(tab, x, y)
+  tab.finger_down(css("canvas"), across, down, finger: finger)
 }
 
 fn finger_move(tab: BrowserTab, finger: Int, x: Int, y: Int) {
-  tab.finger_move(css("canvas"), F64(x - 240), F64(630 - y), finger: finger)
+  (across, down) = pixel_at(tab, x, y)
+  tab.finger_move(css("canvas"), across, down, finger: finger)
 }
 
 test "a thumb that rests on the sky doesn't pull the teacher out of another finger" {
@@ -268,10 +286,12 @@ test "when the teacher's end dips, sand shows in the bucket until it's tipped ou
   tab.click("Tickle Winnie")
   play_for(tab, 6s)
 
-  // The plank's end is on the ground, so the bucket's bottom is about 20 below that.
+  // The plank's end is on the ground, so the bucket's bottom is about 20 below that. Its lower half
+  // has sand in it, which is mostly Winnie's, and its upper half is still clear.
   expect tab.is_visible("Not in the bucket!") and tally(tab)[2] > 3000
-  sand = color_at(tab, 1448, -10)
-  expect sand.r > 200 and sand.g < 150
+  sand = [-4, -10, -16].flat_map(y => colors_along(tab, 1436, 1468, y))
+  expect sand.count(color => color.r > 200 and color.g < 150) >= 12
+  expect colors_along(tab, 1436, 1468, 14).all(color => is_near(color, 0xe9f8ff))
 
   // The plank drops one in four from the pivot, and Winnie's pink is running down it among the
   // other colors.
@@ -373,11 +393,10 @@ test "while the tea slops, the figures, the drops, the spirit level and the teac
   expect 18 <= spilt <= 24 and drunk == 0 and in_cup == 250 - spilt and seconds == 0
 }
 
-// Whether the card is all in the picture, and above this height in the world. The camera shows 1400
-// across, and a quarter of any spare height is below the ground.
-fn is_card_above(tab: BrowserTab, height: F64) -> Bool {
+// Whether the card is all in the picture, and above this height in the world.
+fn is_card_above(tab: BrowserTab, height: Int) -> Bool {
   (card, canvas) = (tab.bounding_box(css(".report-card")), tab.bounding_box(css("canvas")))
-  line = canvas.height * 0.75 + (120.0 - height) * canvas.width / 1400.0
+  (_, line) = pixel_at(tab, 0, height)
   card.x >= 0.0
     and card.x + card.width <= canvas.width
     and 0.0 <= card.y
@@ -391,11 +410,7 @@ test "left alone, the card comes with her last sip, clear of the seesaw, and sta
   expect tab.count(css(".report-card")) == 0
   wait(7s)
   [in_cup, drunk, spilt, seconds] = figures(tab) else panic("there are four figures")
-  expect in_cup == 0
-    and (drunk - 146).abs() <= 3
-    and spilt == 250 - drunk
-    and (seconds - 50).abs() <= 3
-  expect (drunk - 145).abs() <= 3 and (seconds - 49).abs() <= 3
+  expect in_cup == 0 and 143 <= drunk <= 148 and spilt == 250 - drunk and 47 <= seconds <= 52
 
   shown = tab.texts(css("[role=status] .report-card dd"))
   expect shown == ["{drunk} ml", "{seconds} s", "{drunk + seconds}"]
@@ -406,7 +421,7 @@ test "left alone, the card comes with her last sip, clear of the seesaw, and sta
   // the toddlers, who stay below 530.
   for (width, height) in [(390, 844), (390, 664), (1280, 800)] {
     tab.resize(width, height)
-    expect is_card_above(tab, if width == 390 { 580.0 } else { 530.0 })
+    expect is_card_above(tab, if width == 390 { 580 } else { 530 })
     expect not tab.overflows_horizontally(css("html"))
   }
 
@@ -624,15 +639,9 @@ test "Dig digs once for each press of a key, but not before there's a dune or du
   }
 }
 
-// The colors along a line, in a picture of any size that shows 1400 across.
+// The colors at every eighth width along a level line.
 fn colors_along(tab: BrowserTab, from: Int, to: Int, y: Int) -> List<TestColor> {
-  canvas = tab.bounding_box(css("canvas"))
-  scale = canvas.width / 1400.0
-  down = canvas.height * 0.75 + F64(120 - y) * scale
-  List.filled_by(
-    (to - from) / 8 + 1,
-    k => tab.color_at(css("canvas"), F64(from + k * 8 - 240) * scale, down),
-  )
+  List.filled_by((to - from) / 8 + 1, k => color_at(tab, from + k * 8, y))
 }
 
 // The spade's yellow, as it is at dusk, among the tops of the dunes that are left of Mabel.
@@ -693,10 +702,10 @@ test "when the tallest dune is out of sight, Dig is seen to dig one that's in th
   }
 }
 
-test "the tray takes no more from the picture than it did before it had Dig" {
+test "the tray shows Dig, fits across the window and keeps to its height, at ten sizes" {
   set_time_limit(20m)
   tab = open_playground()
-  for (width, height, tray) in [
+  for (width, height, tallest) in [
     (320, 568, 394.4),
     (390, 844, 327.9),
     (480, 700, 334.5),
@@ -709,22 +718,16 @@ test "the tray takes no more from the picture than it did before it had Dig" {
     (1920, 950, 104.1),
   ] {
     tab.resize(width, height)
-    expect tab.bounding_box(css(".tray")).height <= tray and tab.is_visible("Dig")
+    expect tab.bounding_box(css(".tray")).height <= tallest and tab.is_visible("Dig")
     expect not tab.overflows_horizontally(css("html"))
   }
 }
 
 // Where a square of the world is in the window.
 fn box_around(canvas: BoundingBox, middle: Vec2, reach: F32) -> BoundingBox {
-  framing = camera.framing(F32(canvas.width / canvas.height))
-  corner = camera.to_canvas(framing, middle + vec2(-reach, reach))
-  side = F64(2 * reach / framing.size.x) * canvas.width
-  BoundingBox {
-    x: canvas.x + F64(corner.x) * canvas.width,
-    y: canvas.y + F64(corner.y) * canvas.height,
-    width: side,
-    height: side,
-  }
+  (left, top) = pixel_of(canvas, middle + vec2(-reach, reach))
+  (right, bottom) = pixel_of(canvas, middle + vec2(reach, -reach))
+  BoundingBox { x: canvas.x + left, y: canvas.y + top, width: right - left, height: bottom - top }
 }
 
 fn is_inside(inner: BoundingBox, outer: BoundingBox) -> Bool {

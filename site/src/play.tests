@@ -1,6 +1,6 @@
 // A player who works the controls at random, for these tests and those of the gust and teatime. At
-// each step it looks at what the proofs leave out, which is mostly where things are. It uses its own
-// figures in place of the code's constants, so that one slip can't change both.
+// each step it looks at what the proofs leave out, which is mostly where things are. It uses its
+// own figures in place of the code's constants, so that one slip can't change both.
 import random
 import ./helpers { Running, run_until, start_again }
 import ./sand { Sand }
