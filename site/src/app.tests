@@ -1,220 +1,14 @@
 import random
 import shading { Vec2, vec2 }
-import test_tabs {
-  BoundingBox, BrowserTab, TestColor, becomes_true, css, open_blank_tab, open_tab, role, wait,
+import test_tabs { BoundingBox, BrowserTab, becomes_true, css, open_tab, role, wait }
+import ./page/helpers {
+  color_at, colors_along, drag, figures, finger_down, is_near, is_wood, kilograms, open_playground,
+  open_still_playground, pixel_at, pixel_of, play_for, point_at, tally,
 }
-import ./cast { character }
 import ./seesaw { Seesaw }
 import ./teacher { Teacher }
 
 with test_tabs
-
-// The picture is made 1400 by 680, so it shows the world at a width to a pixel.
-fn open_playground() -> BrowserTab {
-  tab = open_blank_tab()
-  tab.add_gpu()
-  tab.resize(1400, 680)
-  tab.set_frame_rate(15)
-  tab.set_gpu_drawing(false)
-  tab.visit("/")
-  tab.resize(1400, 680 + tab.bounding_box(css(".tray")).height.round().to_int_clamped(0, 400))
-  play_for(tab, 0s)
-  tab
-}
-
-// Lets time pass without drawing, which is slow in a test, and then draws two frames.
-fn play_for(tab: BrowserTab, time: Duration) {
-  wait(time)
-  tab.set_gpu_drawing(true)
-  wait(140ms)
-  tab.set_gpu_drawing(false)
-}
-
-// How far a place in the world is from the picture's left and top, in pixels. The picture shows
-// from x = 240 to 1640, unless it's wider than 1400 by 680, and y = 120 is three quarters of the
-// way down. These tests check camera.stet, so they don't ask it.
-fn pixel_of(picture: BoundingBox, place: Vec2) -> (F64, F64) {
-  // It's drawn at a whole number of pixels.
-  (width, height) = (picture.width.round(), picture.height.round())
-  expect width * 680.0 <= height * 1400.0
-  scale = width / 1400.0
-  ((F64(place.x) - 240.0) * scale, height * 0.75 + (120.0 - F64(place.y)) * scale)
-}
-
-fn pixel_at(tab: BrowserTab, x: Int, y: Int) -> (F64, F64) {
-  pixel_of(tab.bounding_box(css("canvas")), vec2(F32(x), F32(y)))
-}
-
-fn color_at(tab: BrowserTab, x: Int, y: Int) -> TestColor {
-  (across, down) = pixel_at(tab, x, y)
-  tab.color_at(css("canvas"), across, down)
-}
-
-fn is_wood(color: TestColor) -> Bool { Int(color.r) - 30 > color.g > Int(color.b) + 30 }
-
-test "the plank starts level, and sand of the toddlers' colors gathers under it" {
-  set_time_limit(20m)
-  tab = open_playground()
-  expect is_wood(color_at(tab, 1100, 198)) and is_wood(color_at(tab, 1550, 198))
-  play_for(tab, 12s)
-  (left, right) = (color_at(tab, 370, 2), color_at(tab, 950, 2))
-  expect left.r > left.b and right.b > right.g
-}
-
-fn is_near(color: TestColor, hex: Int, slack: Int = 12) -> Bool {
-  gaps = [Int(color.r) - (hex >> 16), Int(color.g) - ((hex >> 8) & 255), Int(color.b) - (hex & 255)]
-  gaps.all(gap => gap.abs() <= slack)
-}
-
-test "nine toddlers sit along the plank, each in a coat of its own color" {
-  set_time_limit(20m)
-  tab = open_playground()
-  coats = [0xf9666d, 0xff9857, 0xffd358, 0x95d85c, 0x52caaa, 0x5ab1ff, 0x717df3, 0xb171f1, 0xff7dc2]
-  for k, coat in coats { expect is_near(color_at(tab, 400 + k * 74, 233), coat) }
-}
-
-test "the teacher sits at the far end, with an empty bucket and a cup of tea" {
-  set_time_limit(20m)
-  tab = open_playground()
-  expect tab.is_visible("Did everyone empty their pockets?")
-  expect is_near(color_at(tab, 1430, 250), 0xeeb23c)
-  expect is_near(color_at(tab, 1368, 150), 0xe9f8ff)
-  expect is_near(color_at(tab, 1504, 282), 0xfffaf0) and is_near(color_at(tab, 1506, 298), 0xa9622c)
-}
-
-test "the playground has a sky, a hedge, a lawn and a school" {
-  set_time_limit(20m)
-  tab = open_playground()
-  (sky, hedge, lawn) = (color_at(tab, 520, 625), color_at(tab, 1100, 60), color_at(tab, 1100, -4))
-  expect sky.b > 230 and sky.r < 190
-  expect is_near(hedge, 0x225353) and lawn.g > 130 > lawn.r > lawn.b
-  expect is_near(color_at(tab, 1565, 150), 0xf7e6cc)
-}
-
-// The grains that are said to be in toddlers, on the move, in the bucket, in the dunes, and in all.
-fn tally(tab: BrowserTab) -> List<Int> {
-  tab.texts(css(".tally b")).filter_map(figure => figure.replace(",", "").to_int())
-}
-
-fn kilograms(tab: BrowserTab) -> List<F64> {
-  tab.texts(css(".weight")).filter_map(weight => weight.replace(" kg", "").to_float())
-}
-
-fn point_at(tab: BrowserTab, x: Int, y: Int) {
-  (across, down) = pixel_at(tab, x, y)
-  tab.point_at(css("canvas"), across, down)
-}
-
-fn drag(tab: BrowserTab, from: Int, to: Int, y: Int) {
-  point_at(tab, from, y)
-  tab.pointer_down()
-  point_at(tab, to, y)
-  tab.pointer_up()
-}
-
-test "a tickle, by button or by touch, takes a kilogram off that toddler, and the tally adds up" {
-  set_time_limit(20m)
-  tab = open_playground()
-  expect kilograms(tab) == [26.0; 9]
-  tab.click("Tickle Mabel")
-  drag(tab, 776, 776, 240)
-  play_for(tab, 1.4s)
-  expect tab.is_visible("Who is tickling them?")
-  for k in 1..9 {
-    expect kilograms(tab)[k].round() == (if k == 2 or k == 5 { 25.0 } else { 26.0 })
-  }
-
-  [pocketed, loose, in_bucket, in_dunes, total] =
-    tally(tab) else panic("the tally has five figures")
-  expect pocketed + loose + in_bucket + in_dunes == total == 864_000
-  expect pocketed > 800_000 and loose > 16_000 and in_dunes > 0 == in_bucket
-}
-
-test "the teacher and the stand move when they're dragged, or slid from the tray" {
-  set_time_limit(20m)
-  tab = open_playground()
-  tab.click("Teacher sits still")
-  play_for(tab, 0.3s)
-  start = tab.value("Slide the teacher").to_int() else panic("a slider holds a number")
-  drag(tab, 1440, 1300, 250)
-  drag(tab, 855, 825, 60)
-  play_for(tab, 1s)
-  expect tab.is_checked("Teacher sits still")
-  expect tab.value("Slide the teacher") == "{start - 140}" and tab.value("Shift the pivot") == "825"
-  expect is_near(color_at(tab, 1288, 245), 0xeeb23c) and is_near(color_at(tab, 825, 103), 0xe4483f)
-
-  tab.type("Slide the teacher", "1500")
-  tab.type("Shift the pivot", "900")
-  play_for(tab, 1s)
-  expect tab.value("Slide the teacher") == "1500" and is_near(color_at(tab, 920, 103), 0xe4483f)
-}
-
-// She sits still at 1440, with the pivot at 855, so the plank stays nearly level for a while.
-fn open_still_playground() -> BrowserTab {
-  tab = open_playground()
-  tab.click("Teacher sits still")
-  tab.type("Slide the teacher", "1440")
-  wait(1s)
-  tab
-}
-
-fn finger_down(tab: BrowserTab, finger: Int, x: Int, y: Int) {
-  (across, down) = pixel_at(tab, x, y)
-  tab.finger_down(css("canvas"), across, down, finger: finger)
-}
-
-fn finger_move(tab: BrowserTab, finger: Int, x: Int, y: Int) {
-  (across, down) = pixel_at(tab, x, y)
-  tab.finger_move(css("canvas"), across, down, finger: finger)
-}
-
-test "a thumb that rests on the sky doesn't pull the teacher out of another finger" {
-  set_time_limit(20m)
-  tab = open_still_playground()
-  finger_down(tab, 2, 300, 550)
-  finger_down(tab, 1, 1440, 250)
-  finger_move(tab, 2, 330, 550)
-  wait(140ms)
-  expect tab.value("Slide the teacher") == "1440"
-}
-
-test "the teacher and the stand each follow their own finger, whatever the others do" {
-  set_time_limit(20m)
-  tab = open_still_playground()
-  var luck = random.new(1), perch = 1440, pivot = 855, is_third_down = false
-  finger_down(tab, 1, perch, 250)
-  finger_down(tab, 2, pivot, 60)
-  for _ in 0..24 {
-    // The third finger keeps to the sky, the hedge and the first five toddlers.
-    (x, y) = (250 + luck.below(450), luck.below(500))
-    match luck.below(5) {
-      0 => {
-        perch = 1150 + luck.below(371)
-        finger_move(tab, 1, perch, y)
-      }
-      1 => {
-        pivot = 780 + luck.below(201)
-        finger_move(tab, 2, pivot, y)
-      }
-      2 if is_third_down => finger_move(tab, 3, x, y)
-      else => {
-        if is_third_down { tab.finger_up(finger: 3) } else { finger_down(tab, 3, x, y) }
-        is_third_down = not is_third_down
-      }
-    }
-
-    wait(140ms)
-    expect tab.value("Slide the teacher") == "{perch}" and tab.value("Shift the pivot") == "{pivot}"
-  }
-}
-
-test "dampening the sand brings on gray weather" {
-  set_time_limit(20m)
-  tab = open_playground()
-  tab.type("Dampen the sand", "100")
-  play_for(tab, 2s)
-  expect color_at(tab, 520, 625).b < 215
-}
 
 test "the world carries on from where it was after the GPU is lost" {
   set_time_limit(20m)
@@ -263,134 +57,6 @@ test "however a drag ends while the GPU is lost, the tray is obeyed afterward" {
     wait(140ms)
     expect tab.value("Shift the pivot") == "{pivot}"
   }
-}
-
-test "starting again blows the sand back into the toddlers" {
-  set_time_limit(20m)
-  tab = open_playground()
-  play_for(tab, 3s)
-  before = tally(tab)[0]
-  tab.click("Start again")
-  play_for(tab, 1s)
-  expect tab.is_visible("Oh no. Not again.")
-  play_for(tab, 2s)
-  expect tally(tab)[0] > before + 5000
-}
-
-test "when the teacher's end dips, sand shows in the bucket until it's tipped out" {
-  set_time_limit(20m)
-  tab = open_playground()
-  tab.click("Teacher sits still")
-  tab.type("Slide the teacher", "1520")
-  tab.type("Shift the pivot", "800")
-  tab.click("Tickle Winnie")
-  play_for(tab, 6s)
-
-  // The plank's end is on the ground, so the bucket's bottom is about 20 below that. Its lower half
-  // has sand in it, which is mostly Winnie's, and its upper half is still clear.
-  expect tab.is_visible("Not in the bucket!") and tally(tab)[2] > 3000
-  sand = [-4, -10, -16].flat_map(y => colors_along(tab, 1436, 1468, y))
-  expect sand.count(color => color.r > 200 and color.g < 150) >= 12
-  expect colors_along(tab, 1436, 1468, 14).all(color => is_near(color, 0xe9f8ff))
-
-  // The plank drops one in four from the pivot, and Winnie's pink is running down it among the
-  // other colors.
-  expect is_wood(color_at(tab, 1200, 97)) and is_wood(color_at(tab, 1340, 62))
-  stream = List.filled_by(31, k => color_at(tab, 1240 + k * 4, 95 - k))
-  expect stream.count(color => color.r > 180 and color.b > 150 > color.g) >= 3
-
-  tab.click("Tip the bucket")
-  play_for(tab, 1.4s)
-  expect tab.is_visible("Look out below!") and tally(tab)[2] == 0
-}
-
-test "striped dunes grow until they prop the plank level, and then the tea is drunk" {
-  set_time_limit(40m)
-  tab = open_playground()
-  tab.type("Dampen the sand", "100")
-  for _ in 0..40 {
-    if not tab.is_visible("Ahh. Still warm.") { wait(4s) }
-  }
-
-  play_for(tab, 2s)
-  expect tab.is_visible("Ahh. Still warm.")
-  expect is_wood(color_at(tab, 1480, 198)) and is_wood(color_at(tab, 1550, 198))
-
-  // Her cup hides her chin.
-  teacher = tab.value("Slide the teacher").to_int() else panic("a slider holds a number")
-  expect color_at(tab, teacher + 23, 304).b > 180
-
-  // The dunes hide the hedge, and Poppy's has both pale and deep stripes of her red.
-  expect color_at(tab, 910, 115).b > 120
-  reds = List
-    .filled_by(8, k => color_at(tab, 372, 8 + k * 7))
-    .filter(color => color.r > 170 and color.g < 125)
-  expect reds.any(color => color.b > 85) and reds.any(color => color.b < 55)
-}
-
-test "wobbles that never near level are seen as stripes" {
-  set_time_limit(20m)
-  tab = open_playground()
-  tab.click("Teacher sits still")
-  for swing in 0..8 {
-    tab.type("Slide the teacher", if swing % 2 == 0 { "1340" } else { "1385" })
-    wait(4s)
-  }
-
-  // Winnie's dune has both pale and deep stripes of her pink.
-  play_for(tab, 0s)
-  pinks =
-    List.filled_by(16, k => color_at(tab, 1035, 1 + k)).filter(color => color.r > 200 > color.b)
-  expect pinks.any(color => color.g > 105) and pinks.any(color => color.g < 70)
-}
-
-// How many of 31 places along a line in front of the hedge have sand in them.
-fn sand_in_the_air(tab: BrowserTab) -> Int {
-  List.filled_by(31, k => color_at(tab, 1040 + k * 3, 120)).count(color => color.r > 130)
-}
-
-test "when the sand runs out too soon, a breeze is seen to carry it under her end" {
-  set_time_limit(40m)
-  tab = open_playground()
-  tab.click("Teacher sits still")
-  tab.type("Shift the pivot", "910")
-  tab.type("Slide the teacher", "1420")
-  for k in 0..9 * 12 { tab.click("Tickle {character(k % 9).called}") }
-  play_for(tab, 23s)
-  expect tab.is_visible("What a helpful breeze!") and sand_in_the_air(tab) >= 5
-  expect kilograms(tab) == [14.0; 9] and tally(tab)[1] > 5000 and tally(tab)[4] == 864_000
-
-  play_for(tab, 20s)
-  expect tab.is_visible("Ahh. Still warm.") and sand_in_the_air(tab) == 0
-  expect is_wood(color_at(tab, 1100, 198)) and is_wood(color_at(tab, 1550, 198))
-}
-
-// The tea in the cup, drunk and spilt, and the seconds held level.
-fn figures(tab: BrowserTab) -> List<Int> {
-  tab.texts(css(".figures dd")).filter_map(figure => figure.cut(' ').0.to_int())
-}
-
-// How many places below and to the left of her cup have tea in them, when she's aloft at 1150.
-fn tea_in_the_air(tab: BrowserTab) -> Int {
-  List
-    .filled_by(48, k => color_at(tab, 1165 + k % 4 * 9, 40 + k / 4 * 9))
-    .count(color => is_near(color, 0xa9622c))
-}
-
-test "while the tea slops, the figures, the drops, the spirit level and the teacher all show it" {
-  set_time_limit(20m)
-  tab = open_playground()
-  expect tab.texts(css(".figures div"))
-    == ["In the cup 250 ml", "Drunk 0 ml", "Spilt 0 ml", "Held level 0 s"]
-  expect tea_in_the_air(tab) == 0 and not is_near(color_at(tab, 855, 110), 0xffc400)
-  tab.click("Teacher sits still")
-  tab.type("Slide the teacher", "1150")
-  play_for(tab, 2.5s)
-  expect tab.is_visible("My tea! It's spilling!") and is_near(color_at(tab, 855, 110), 0xffc400)
-  play_for(tab, 1.4s)
-  expect tea_in_the_air(tab) >= 2
-  [in_cup, drunk, spilt, seconds] = figures(tab) else panic("there are four figures")
-  expect 18 <= spilt <= 24 and drunk == 0 and in_cup == 250 - spilt and seconds == 0
 }
 
 // Whether the card is all in the picture, and above this height in the world.
@@ -507,56 +173,6 @@ test "an open page follows another tab's bests up, and never down" {
   }
 }
 
-// The plank's top, when her end is on the ground and the pivot is at 800.
-fn grounded_top(x: Int) -> Int { 204 - (x - 800) / 4 }
-
-// The middle of Poppy's legs, which are the first trousers along the plank.
-fn poppys_seat(tab: BrowserTab) -> Int {
-  legs = List
-    .filled_by(90, k => 362 + k)
-    .filter(x => is_near(color_at(tab, x, grounded_top(406) - 12), 0x4a4a78, slack: 20))
-  ((legs.first() else panic("she has legs")) + (legs.last() else 0)) / 2
-}
-
-// How thick the first arrow is at this x.
-fn arrow_at(tab: BrowserTab, x: Int) -> Int {
-  List
-    .filled_by(20, k => color_at(tab, x, grounded_top(x) + 142 + k * 4))
-    .count(color => is_near(color, 0xe02f7a))
-}
-
-test "wriggly toddlers are seen to show which way, and then to scoot that way" {
-  set_time_limit(20m)
-  tab = open_playground()
-  tab.click("Teacher sits still")
-  tab.type("Slide the teacher", "1520")
-  tab.type("Shift the pivot", "800")
-  tab.type("Dampen the sand", "100")
-  expect not tab.is_checked("Wriggly toddlers")
-  tab.press_in("Wriggly toddlers", "space")
-  play_for(tab, 6s)
-  expect tab.is_checked("Wriggly toddlers") and arrow_at(tab, 480) == 0
-  home = poppys_seat(tab)
-
-  for _ in 0..7 {
-    if arrow_at(tab, 480) == 0 { play_for(tab, 1s) }
-  }
-
-  // Its head is thicker than its tail.
-  way = if arrow_at(tab, 496) > arrow_at(tab, 464) { 1 } else { -1 }
-  expect arrow_at(tab, 480) > 0 and (poppys_seat(tab) - home).abs() <= 2
-  play_for(tab, 4.2s)
-  seat = poppys_seat(tab)
-  expect 9 <= (seat - home) * way <= 21 and arrow_at(tab, 480) == 0
-
-  // From her usual seat, that would be out of reach.
-  before = kilograms(tab)[0]
-  x = 406 + seat - home + way * 33
-  drag(tab, x, x, grounded_top(x) + 35)
-  wait(1.4s)
-  expect 0.9 < before - kilograms(tab)[0] < 1.4
-}
-
 // Whether this many spadefuls have come off the dunes, less the little that lands meanwhile.
 fn has_dug(tab: BrowserTab, spadefuls: Int, steps: fn()) -> Bool {
   wait(140ms)
@@ -637,11 +253,6 @@ test "Dig digs once for each press of a key, but not before there's a dune or du
     wait(140ms)
     expect 0 < tally(tab)[2] < in_bucket
   }
-}
-
-// The colors at every eighth width along a level line.
-fn colors_along(tab: BrowserTab, from: Int, to: Int, y: Int) -> List<TestColor> {
-  List.filled_by((to - from) / 8 + 1, k => color_at(tab, from + k * 8, y))
 }
 
 // The spade's yellow, as it is at dusk, among the tops of the dunes that are left of Mabel.
