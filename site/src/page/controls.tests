@@ -1,8 +1,8 @@
 // The mouse, fingers and the tray. Digging has its own file.
 import random
-import test_tabs { wait }
+import test_tabs { css, wait }
 import ./helpers {
-  color_at, drag, figures, finger_down, finger_move, is_near, kilograms, open_playground,
+  color_at, drag, finger_down, finger_move, is_near, kilograms, open_playground,
   open_still_playground, play_for, tally,
 }
 
@@ -24,6 +24,16 @@ test "a tickle, by button or by touch, takes a kilogram off that toddler, and th
     tally(tab) else panic("the tally has five figures")
   expect pocketed + loose + in_bucket + in_dunes == total == 864_000
   expect pocketed > 800_000 and loose > 16_000 and in_dunes > 0 == in_bucket
+}
+
+test "a left click in the middle of the picture tickles a toddler, and a right click doesn't" {
+  set_time_limit(20m)
+  is_left = each(true, false)
+  tab = open_playground()
+  if is_left { tab.click(css("canvas")) } else { tab.right_click(css("canvas")) }
+  wait(1.4s)
+  expect tab.is_visible("Who is tickling them?") == is_left
+  expect kilograms(tab).count(weight => weight.round() == 25.0) == Int(is_left)
 }
 
 test "the teacher and the stand move when they're dragged, or slid from the tray" {
