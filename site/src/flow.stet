@@ -3,7 +3,7 @@ import shading { Vec2, mix, random, sign, vec2 }
 import ./breeze { Breeze }
 import ./bucket { bucket_radius }
 import ./dice { Dice }
-import ./dunes { Dunes }
+import ./dunes { Dunes, Height }
 import ./gust
 import ./layout {
   Column, Shift, column_at, column_count, grains_per_unit, plank_end, plank_start, step_seconds,
@@ -237,15 +237,13 @@ fn Flow.spill(edit self, edit motion: Motion) {
 // ## On the dunes
 
 // The slope that the sand will stand at, in grains for each column.
-pub fn repose(dampness: F32) -> F32 { mix(1.25, 5.6, dampness * dampness) }
+pub fn repose(dampness: F32) -> F32 {
+  claim not (result < 1)
 
-// A deep stream runs faster: a grain takes one more tumble in a step for each so many that have
-// gone ahead of it. Otherwise a crowd would all make for a hollow that the first few fill, and then
-// all for the next, and take minutes to settle.
-const crowd_per_tumble = 32
+  mix(1.25, 5.6, dampness * dampness)
+}
 
-// A grain skids until friction stops it, and then tumbles downhill until it finds a place to rest.
-// Each tumble takes it lower, so it can't go back and forth for ever.
+// A grain on a dune skids until friction stops it, and then tumbles downhill to a place to rest.
 fn Flow.tumble(edit self, edit motion: Motion, dunes: Dunes, around: Surroundings) -> Fate {
   // A gust doesn't wait for it to come to rest.
   claim if around.is_gusty {
@@ -259,59 +257,125 @@ fn Flow.tumble(edit self, edit motion: Motion, dunes: Dunes, around: Surrounding
   claim result is :stays_loose | :settles(_)
   claim if result is :settles(place) { (place - from).abs() <= (old @crowds)[from] / 32 * 4 }
 
-  if around.is_gusty {
-    motion = gust.lifted(motion.at)
-    return :stays_loose
-  }
+  // However big the crowd, a grain that settles on another column has gone downhill.
+  claim if result is :settles(place) { place == from or dunes.heights[place] < dunes.heights[from] }
 
   column = column_at(motion.at.x)
-  slope = repose(around.dampness)
-  downhill = (dunes.surface(column - 3) - dunes.surface(column + 3)) / 6
-  var speed = slowed(motion.velocity.x + downhill * 3, 3 + slope * 1.5)
-  var x = motion.at.x
-
-  if dunes.heights[column] >= around.seesaw.ceiling(column) {
-    // There's no room here, so it carries on until it finds some.
-    speed = way_on(column, motion.velocity.x + @dice.spread(1)) * 240
-  } else if speed == 0 {
-    ahead = @crowds[column]
-    @crowds[column] = ahead + 1
-    var place = column
-    for tumbles in 0..=ahead / crowd_per_tumble {
-      invariant (place - column).abs() <= tumbles * 4
-
-      hollow = hollow_near(dunes, place, slope * (0.8 + @dice.roll() * 0.5), 0.7)
-      if hollow == place { return :settles(place) }
-      place = hollow
-      if dunes.heights[place] >= around.seesaw.ceiling(place) { break }
-    }
-
-    x = F32(place) + 0.5
+  if around.is_gusty {
+    motion = gust.lifted(motion.at)
+  } else if is_full(dunes, column, around.seesaw) {
+    @roll(edit motion, dunes, @run_on(column, motion.velocity.x))
+  } else {
+    speed = skid(dunes, column, motion.velocity.x, around.dampness)
+    if speed == 0 { return @seek_rest(edit motion, dunes, around) }
+    @roll(edit motion, dunes, speed)
   }
 
-  x = fenced(x + speed * step_seconds)
-  motion.velocity.x = speed
-  motion.at = vec2(x, dunes.surface(column_at(x)) + @dice.roll() * 2.5)
   :stays_loose
 }
 
-// Which way a grain runs on, as -1.0 or 1.0. At the edges of the ground, it turns back.
-fn way_on(column: Column, speed: F32) -> F32 {
-  if column == 0 { 1 } else if column == column_count - 1 { -1 } else { sign(speed) }
+fn is_full(dunes: Dunes, column: Column, seesaw: Seesaw) -> Bool {
+  dunes.heights[column] >= seesaw.ceiling(column)
 }
+
+// A grain that's on the move bounces up to this far above the dune.
+const bounce_height: F32 = 2.5
+
+// Moves a grain over the dune's surface for one step.
+fn Flow.roll(edit self, edit motion: Motion, dunes: Dunes, speed: F32) {
+  x = fenced(motion.at.x + speed * step_seconds)
+  motion.velocity.x = speed
+  motion.at = vec2(x, dunes.surface(column_at(x)) + @dice.roll() * bounce_height)
+}
+
+const run_on_speed: F32 = 240
+
+// The speed at which a grain leaves a column that has no room for it. It keeps to the way that it
+// was going, or picks one if it was nearly still. At the edges of the ground, it turns back.
+fn Flow.run_on(edit self, column: Column, speed: F32) -> F32 {
+  onward = sign(speed + @dice.spread(1))
+  way: F32 = if column == 0 { 1 } else if column == column_count - 1 { -1 } else { onward }
+  way * run_on_speed
+}
+
+// In each step of a skid, a slope of one in one adds `skid_pull` to a grain's speed. Friction takes
+// some off, and more if the sand stands steeper. The slope is felt this many columns either way.
+const skid_pull: F32 = 3
+const least_friction: F32 = 3
+const friction_per_repose: F32 = 1.5
+const skid_reach = 3
+
+// A grain's speed after one more step of skidding.
+fn skid(dunes: Dunes, column: Column, speed: F32, dampness: F32) -> F32 {
+  drop = dunes.surface(column - skid_reach) - dunes.surface(column + skid_reach)
+  friction = least_friction + repose(dampness) * friction_per_repose
+  slowed(speed + drop / (2 * skid_reach) * skid_pull, friction)
+}
+
+// A deep stream runs faster: a grain takes one more tumble in a step for each so many that have
+// gone ahead of it. Otherwise a crowd would all make for a hollow that the first few fill, and then
+// all for the next, and take minutes to settle.
+const crowd_per_tumble = 32
+
+// A tumbling grain passes over a hollow that's no more than this many grains deep.
+const tumble_slack: F32 = 0.7
+
+// Tumbles a grain that has stopped skidding into a hollow, or settles it if there's none nearby.
+fn Flow.seek_rest(edit self, edit motion: Motion, dunes: Dunes, around: Surroundings) -> Fate {
+  column = column_at(motion.at.x)
+  ahead = @crowds[column]
+  @crowds[column] = ahead + 1
+
+  var place = column
+  for tumbles in 0..=ahead / crowd_per_tumble {
+    invariant (place - column).abs() <= tumbles * 4
+    invariant place == column or dunes.heights[place] < dunes.heights[column]
+
+    hollow = hollow_near(dunes, place, @footing(around.dampness), tumble_slack)
+    if hollow == place { return :settles(place) }
+    place = hollow
+    if is_full(dunes, place, around.seesaw) { break }
+  }
+
+  motion.at.x = F32(place) + 0.5
+  @roll(edit motion, dunes, 0)
+  :stays_loose
+}
+
+// The slope that one grain can rest on. By luck, it's from 0.8 to 1.3 times the sand's.
+fn Flow.footing(edit self, dampness: F32) -> F32 {
+  claim not (result < 0)
+
+  repose(dampness) * (0.8 + @dice.roll() * 0.5)
+}
+
+// One tumble takes a grain up to this many columns either way.
+const tumble_reach = 4
 
 // The nearby column that's furthest below a slope running down from this one, if any is more than
 // `slack` grains below it. Otherwise it's the column itself.
 fn hollow_near(dunes: Dunes, column: Column, slope: F32, slack: F32) -> Column {
+  proved require not (slope < 0) and slack >= 0
   claim (result - column).abs() <= 4
+  claim result == column or dunes.heights[result] < dunes.heights[column]
 
   var hollow = column, lowest = F32(dunes.heights[column]) - slack
-  for other in max(column - 4, 0)..min(column + 5, column_count) {
-    level = F32(dunes.heights[other]) + slope * F32((other - column).abs())
+  for other in max(column - tumble_reach, 0)..min(column + tumble_reach + 1, column_count) {
+    invariant lowest <= F32(dunes.heights[column])
+    invariant hollow == column or dunes.heights[hollow] < dunes.heights[column]
+
+    level = up_slope(dunes.heights[other], slope, (other - column).abs())
     if level < lowest { (hollow, lowest) = (other, level) }
   }
 
   hollow
+}
+
+// How high a slope that starts at `height` has risen, so many columns away.
+fn up_slope(height: Height, slope: F32, columns: Column) -> F32 {
+  claim slope < 0 or not (result < F32(height))
+
+  F32(height) + slope * F32(columns)
 }
 
 // Sets grains tumbling wherever a dune is too steep for its dampness, or the plank has swatted it.
