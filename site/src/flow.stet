@@ -18,14 +18,14 @@ pub const gravity: F32 = 460
 // Sand runs along the plank more eagerly than it falls, so that a small tilt shows.
 const plank_pull: F32 = 1500
 
-// What the grains meet in one step. `dampness` runs from 0.0 to 1.0, and `bucket_x` is none while
-// the bucket is tipped over. `rim` is the middle of its rim, tipped or not.
+// What the grains meet in one step. `dampness` runs from 0.0 to 1.0, and `rim` is the middle of
+// the bucket's rim.
 pub data Surroundings {
   seesaw: Seesaw,
   shift: Shift = 0,
   dampness: F32 = 0,
-  bucket_x: F32? = none,
   rim: Vec2 = Vec2.zero(),
+  is_bucket_upright: Bool = false,
   breeze: Breeze? = none,
   is_gusty: Bool = false,
 }
@@ -78,7 +78,7 @@ pub fn Flow.step(edit self, edit sand: Sand, around: Surroundings) {
 
   // Tossed sand makes for the bucket, and is only caught while that's upright.
   claim before toss.fly(_, _, _, rim, is_upright) {
-    identical(rim, around.rim) and is_upright == (around.bucket_x is not none)
+    identical(rim, around.rim) and is_upright == around.is_bucket_upright
   }
 
   @shade = @shade.following(around.seesaw)
@@ -89,7 +89,7 @@ pub fn Flow.step(edit self, edit sand: Sand, around: Surroundings) {
     :homing => gust.fly_home(edit motion, edit @dice, child, around.shift, around.seesaw)
     :blown => breeze.carry(edit motion, edit @dice, dunes, around.breeze)
     :tossed(steps_left) =>
-      toss.fly(edit motion, edit @dice, steps_left, around.rim, around.bucket_x is not none)
+      toss.fly(edit motion, edit @dice, steps_left, around.rim, around.is_bucket_upright)
     :falling | :dropping => @fall(edit motion, dunes, around)
     :sliding => @slide(edit motion, around, is_bucket_full)
     :tumbling => @tumble(edit motion, dunes, around)
@@ -190,7 +190,7 @@ fn Flow.slide(edit self, edit motion: Motion, around: Surroundings, is_bucket_fu
 
   // It only goes into the bucket when it's at the bucket.
   claim if result is :lands_in_bucket {
-    around.bucket_x is some(bucket_x) and (motion.at.x - bucket_x).abs() < bucket_radius
+    around.is_bucket_upright and (motion.at.x - around.rim.x).abs() < bucket_radius
   }
 
   column = column_at(motion.at.x)
@@ -209,7 +209,7 @@ fn Flow.slide(edit self, edit motion: Motion, around: Surroundings, is_bucket_fu
   } else if not (plank_start <= x <= plank_end) {
     motion.travel = :dropping
     motion.velocity.y = -around.seesaw.slope() * motion.velocity.x + @dice.spread(12)
-  } else if around.bucket_x is some(bucket_x) and (x - bucket_x).abs() < bucket_radius - 6 {
+  } else if around.is_bucket_upright and (x - around.rim.x).abs() < bucket_radius - 6 {
     if not is_bucket_full { return :lands_in_bucket }
     @spill(edit motion)
   } else if @dice.roll() < (wear[column] + depth * 0.006) * step_seconds {

@@ -5,6 +5,10 @@ import ./seesaw { level_height }
 
 fn leaning(tilt: Int) -> Seesaw { Seesaw { pivot: 860, tilt } }
 
+fn with_bucket_at_1300(seesaw: Seesaw) -> Surroundings {
+  Surroundings { seesaw, rim: seesaw.top(1300), is_bucket_upright: true }
+}
+
 // Pours ten grains a step from one place, and then gives them ten seconds to come to rest.
 fn pour(edit sand: Sand, at: Vec2, grains: Int, around: Surroundings) {
   var flow = Flow(1)
@@ -21,8 +25,8 @@ fn peak(sand: Sand) -> Int { sand.dunes.heights.max() else 0 }
 
 test "sand runs into the bucket when the teacher's end dips, and away from it otherwise" {
   var down = Sand(), up = Sand()
-  pour(edit down, vec2(1100, 400), 1000, Surroundings { seesaw: leaning(196_000), bucket_x: 1300 })
-  pour(edit up, vec2(1100, 400), 1000, Surroundings { seesaw: leaning(-196_000), bucket_x: 1300 })
+  pour(edit down, vec2(1100, 400), 1000, with_bucket_at_1300(leaning(196_000)))
+  pour(edit up, vec2(1100, 400), 1000, with_bucket_at_1300(leaning(-196_000)))
   expect down.bucket.size > 400 and down.dunes.heights[1100..1300].sum() > 100
   expect up.bucket.is_empty() and up.dunes.heights[..1100].sum() > 800
 }
@@ -117,7 +121,7 @@ test "damp sand stands steeper, and slumps as it dries" {
 
 test "damp sand clings to a slope that dry sand runs off" {
   var dry = Sand(), damp = Sand()
-  gentle = Surroundings { seesaw: leaning(80_000), bucket_x: 1300 }
+  gentle = with_bucket_at_1300(leaning(80_000))
   pour(edit dry, vec2(1150, 400), 500, gentle)
   pour(edit damp, vec2(1150, 400), 500, Surroundings { ..gentle, dampness: 1 })
   expect dry.bucket.size > 200 and damp.bucket.is_empty()

@@ -19,7 +19,9 @@ fn dug_sand(at: Vec2, grains: Int, in_bucket: Int = 0) -> Sand {
   sand
 }
 
-fn bucket_at(rim: Vec2) -> Surroundings { Surroundings { seesaw: level, bucket_x: rim.x, rim } }
+fn bucket_at(rim: Vec2) -> Surroundings {
+  Surroundings { seesaw: level, rim, is_bucket_upright: true }
+}
 
 test "tossed sand arcs over to the bucket within two seconds, and weighs nothing on the way" {
   from = each(vec2(0.5, 0), vec2(600, 190), vec2(1368, 5), vec2(1919.5, 240))
@@ -51,8 +53,7 @@ test "tossed sand follows a bucket that's on the move" {
 test "what a full or a tipped bucket can't take falls to the ground below it" {
   (in_bucket, is_tipped, caught) = each((15_700, false, 300), (16_000, false, 0), (0, true, 0))
   var sand = dug_sand(vec2(600, 100), 1000, in_bucket: in_bucket), flow = Flow(1)
-  upright = bucket_at(vec2(1368, 204))
-  around = if is_tipped { Surroundings { ..upright, bucket_x: none } } else { upright }
+  around = Surroundings { ..bucket_at(vec2(1368, 204)), is_bucket_upright: not is_tipped }
   for _ in 0..6 * 60 { flow.step(edit sand, around) }
   expect sand.bucket.size == in_bucket + caught and sand.loose.is_empty()
   expect sand.dunes.heights[1168..1568].sum() == 1000 - caught

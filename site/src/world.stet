@@ -352,7 +352,7 @@ fn World.move_sand(edit self, breeze: Breeze?) {
     rim = @teacher.bucket(@seesaw).origin
     identical(around.seesaw, @seesaw)
       and identical(around.rim, rim)
-      and identical(around.bucket_x, if @teacher.tip == 0 { some(rim.x) } else { none })
+      and around.is_bucket_upright == (@teacher.tip == 0)
   }
 
   time = @time()
@@ -367,14 +367,12 @@ fn World.move_sand(edit self, breeze: Breeze?) {
 
   @teacher.mind_bucket(edit @sand, edit @dice, @seesaw)
 
-  rim = @teacher.bucket(@seesaw).origin
-  bucket_x = if @teacher.tip == 0 { some(rim.x) } else { none }
   @flow.step(edit @sand, Surroundings {
     seesaw: @seesaw,
     shift: @row.shift,
     dampness: @dampness,
-    bucket_x,
-    rim,
+    rim: @teacher.bucket(@seesaw).origin,
+    is_bucket_upright: @teacher.tip == 0,
     breeze,
     is_gusty: @gust is not none,
   })
