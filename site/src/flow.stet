@@ -70,8 +70,11 @@ pub fn Flow.step(edit self, edit sand: Sand, around: Surroundings) {
     sand.is_windless() and sand.pockets == old sand.pockets
   }
 
-  // In a gust, no dune grows.
+  // In a gust, the dunes only wear down.
   claim if around.is_gusty { sand.dunes.wore_from(old sand.dunes) }
+
+  // So no column grows. The prover can't get from cells to heights by itself, and World needs the
+  // heights to show that the dunes stay bare once a gust has cleared them.
   claim every column, height in sand.dunes.heights {
     if around.is_gusty { height <= (old sand.dunes.heights)[column] }
   }

@@ -37,13 +37,16 @@ pub fn Spade.step(edit self, edit sand: Sand, edit dice: Dice) {
   claim sand.pockets == old sand.pockets and sand.dunes.wore_from(old sand.dunes)
   claim if (old sand).is_windless() { sand.is_windless() }
 
+  // The dunes only wore down, so no column grew. The prover can't get from cells to heights by
+  // itself, and World needs the heights to show that the dunes are still clear of the plank.
+  claim every column, height in sand.dunes.heights { height <= (old sand.dunes.heights)[column] }
+
   // With no press, it changes nothing else in the world, not even its luck.
   claim if (old @asked).is_empty() { identical(sand, old sand) and dice == old dice }
 
   // Each press has one turn, and takes a spadeful at most.
   claim @asked.is_empty() and dig_at.calls.size == old @asked.size
   claim taken(old sand, sand) <= 4000 * old @asked.size
-  claim every column, height in sand.dunes.heights { height <= (old sand.dunes.heights)[column] }
 
   // Each digs in its own place, as the earlier ones have left the dunes.
   claim before dig_at(_, _, spot) { (old @asked).get(dig_at.calls.size) == spot }
