@@ -37,6 +37,7 @@ pub fn Afternoon.follow_switch(edit self, is_on: Bool) {
 
 pub fn Afternoon.seconds_level(self) -> Size { @level_steps / 60 }
 
+// It's worded apart from the code below, so that one slip can't change both.
 pub spec fn is_held_level(seesaw: Seesaw, sand: Sand, tea: Tea) -> Bool {
   -50_000 <= seesaw.tilt <= 50_000
     and not seesaw.is_resting
@@ -46,7 +47,7 @@ pub spec fn is_held_level(seesaw: Seesaw, sand: Sand, tea: Tea) -> Bool {
 
 pub fn Afternoon.step(edit self, seesaw: Seesaw, sand: Sand, tea: Tea) {
   @steps += 1
-  has_sand = sand.pockets.sum() > 0
+  has_sand = not sand.are_toddlers_empty()
   if seesaw.excess_tilt() == 0 and not seesaw.is_resting and has_sand and not tea.is_finished() {
     @level_steps += 1
   }

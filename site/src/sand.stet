@@ -81,6 +81,14 @@ pub fn Sand.new() -> Sand {
   Sand { pockets: List.filled(child_count, grains_per_child), dunes: Dunes() }
 }
 
+pub fn Sand.are_toddlers_empty(self) -> Bool {
+  claim result == every pocket in @pockets { pocket == 0 }
+
+  @pockets.sum() == 0
+}
+
+pub fn Sand.are_toddlers_full(self) -> Bool { @pockets.sum() == child_count * grains_per_child }
+
 // Lets one grain fall out of a child, if it has any left.
 pub fn Sand.leak(edit self, child: Child, motion: Motion) {
   proved require motion.travel == :falling

@@ -86,7 +86,7 @@ pub type World {
   claim @toddlers.size == child_count and every k, toddler in @toddlers { toddler.child == k }
 
 spec fn is_tea_stranded(sand: Sand, teacher: Teacher, seesaw: Seesaw) -> Bool {
-  sand.pockets.sum() == 0 and teacher.tea.in_cup > 0 and not seesaw.is_propped_level()
+  sand.are_toddlers_empty() and teacher.tea.in_cup > 0 and not seesaw.is_propped_level()
 }
 
 pub fn World.new(seed: u32) -> World {
@@ -234,14 +234,14 @@ pub fn World.step(edit self) {
   // scoot begins on a plank that's propped level, or once they're all empty.
   claim if not @wishes.is_wriggly or old @gust is not none {
     @row.goal == 0 and @row.shift.abs() <= (old @row.shift).abs()
-  } else if (old @seesaw).is_propped_level() or (old @sand.pockets).sum() == 0 {
+  } else if (old @seesaw).is_propped_level() or (old @sand).are_toddlers_empty() {
     @row.goal == old @row.goal
   }
 
   // A gust only comes by itself once the toddlers and her cup are empty, and it only ends once the
   // toddlers are full.
   claim if old @gust is none and @gust is not none {
-    @sand.pockets.sum() == 0 and @teacher.tea.in_cup == 0
+    @sand.are_toddlers_empty() and @teacher.tea.in_cup == 0
   }
 
   claim if old @gust is not none { (@gust is none) == (@sand.pockets.sum() == 864_000) }
@@ -253,7 +253,7 @@ pub fn World.step(edit self) {
   // Once the toddlers have been empty for four seconds, the breeze blows whenever she needs it, and
   // toward whichever end is now the heavier.
   claim @steps_empty
-    == if @gust is none and @sand.pockets.sum() == 0 { old @steps_empty + 1 } else { 0 }
+    == if @gust is none and @sand.are_toddlers_empty() { old @steps_empty + 1 } else { 0 }
   claim (@breeze is not none) == (@steps_empty > 240 and is_tea_stranded(@sand, @teacher, @seesaw))
   claim if @breeze is some(breeze) {
     (breeze.crest < @seesaw.pivot)
@@ -264,7 +264,7 @@ pub fn World.step(edit self) {
   @steps += 1
   @seesaw.pivot += (@wishes.pivot - @seesaw.pivot).clamp(-4, 4)
   @dampness += (F32(@wishes.dampness) / 100 - @dampness).clamp(-0.01, 0.01)
-  may_scoot = not @seesaw.is_propped_level() and @sand.pockets.sum() > 0
+  may_scoot = not @seesaw.is_propped_level() and not @sand.are_toddlers_empty()
   @row.step(@wishes.is_wriggly and @gust is none, may_scoot)
   @move_sand(breeze)
 
@@ -306,17 +306,16 @@ spec fn is_level_on_dune(
 }
 
 fn World.mind_nap(edit self) {
-  pocketed = @sand.pockets.sum()
-  is_all_done = pocketed == 0 and @teacher.tea.is_finished() and @teacher.sip == 0
+  is_all_done = @sand.are_toddlers_empty() and @teacher.tea.is_finished() and @teacher.sip == 0
   @napped_for = if is_all_done { @napped_for + step_seconds } else { 0 }
   if @napped_for > nap_seconds { @obey(:start_again) }
-  if @gust is not none and pocketed == child_count * grains_per_child {
+  if @gust is not none and @sand.are_toddlers_full() {
     (@gust, @teacher.tea, @afternoon) = (none, Tea(), Afternoon(@wishes.is_wriggly))
   }
 }
 
 fn World.mind_breeze(edit self, moment: Int) {
-  @steps_empty = if @gust is none and @sand.pockets.sum() == 0 { @steps_empty + 1 } else { 0 }
+  @steps_empty = if @gust is none and @sand.are_toddlers_empty() { @steps_empty + 1 } else { 0 }
   if @steps_empty > landing_steps
       and not @teacher.tea.is_finished()
       and not @seesaw.is_propped_level() {
