@@ -110,6 +110,8 @@ pub fn World.share_fallen(self) -> F32 {
   1 - F32(@sand.pockets.sum()) / (child_count * grains_per_child)
 }
 
+// ## Commands
+
 pub fn World.obey(edit self, command: Command) {
   // A command only asks. It takes a step to move the sand, the plank, the riders or the tea.
   claim identical(@row, old @row)
@@ -146,12 +148,11 @@ pub fn World.obey(edit self, command: Command) {
       @wishes.is_wriggly = is_wriggly
       @afternoon.follow_switch(is_wriggly)
     }
-    :start_again => {
-      @spade.forget()
-      (@breeze, @gust) = (none, @gust else Gust {})
-    }
+    :start_again => @call_gust()
   }
 }
+
+// ## A step
 
 pub fn World.step(edit self) {
   // Until the gust, a child gets lighter by exactly what falls out, and never gets heavier.
@@ -260,6 +261,8 @@ pub fn World.step(edit self) {
       == (turning_force(@sand, @row.shift, @seesaw.pivot, (old @teacher).perch(), @teacher.tip) < 0)
   }
 
+  // World claims that there's only a breeze while she needs it, which this step may end. So the
+  // breeze is taken out for its one puff, and mind_breeze decides afresh once all else has moved.
   breeze = @breeze.take()
   @steps += 1
   @seesaw.pivot += (@wishes.pivot - @seesaw.pivot).clamp(-4, 4)
@@ -278,6 +281,8 @@ pub fn World.step(edit self) {
   @drops.step(@teacher, spilt_before, @seesaw, @sand.dunes)
   if @gust is none { @afternoon.step(@seesaw, @sand, @teacher.tea) }
   @mind_nap()
+  if @napped_for > nap_seconds { @call_gust() }
+  if @gust is not none and @sand.are_toddlers_full() { @begin_next_afternoon() }
   @mind_breeze(moment)
 }
 
@@ -305,14 +310,33 @@ spec fn is_level_on_dune(
   seesaw.tilt == 0 and is_heavier_end_on_dune(sand.dunes.heights, seesaw.pivot, moment)
 }
 
+// ## The end of an afternoon
+// Once the toddlers and her cup are empty, they nap. The gust comes when the nap is over, or sooner
+// if it's asked for, and blows until the toddlers are full. Then the next afternoon begins.
+
 fn World.mind_nap(edit self) {
   is_all_done = @sand.are_toddlers_empty() and @teacher.tea.is_finished() and @teacher.sip == 0
   @napped_for = if is_all_done { @napped_for + step_seconds } else { 0 }
-  if @napped_for > nap_seconds { @obey(:start_again) }
-  if @gust is not none and @sand.are_toddlers_full() {
-    (@gust, @teacher.tea, @afternoon) = (none, Tea(), Afternoon(@wishes.is_wriggly))
-  }
 }
+
+// A gust that's already blowing carries on.
+fn World.call_gust(edit self) {
+  @napped_for = 0
+  @breeze = none
+  @spade.forget()
+  @gust = @gust else Gust {}
+}
+
+// The controls, the plank and the riders stay as they are.
+fn World.begin_next_afternoon(edit self) {
+  proved require @gust is not none and @sand.are_toddlers_full()
+
+  @gust = none
+  @teacher.tea = Tea()
+  @afternoon = Afternoon(@wishes.is_wriggly)
+}
+
+// ## Moving the sand
 
 fn World.mind_breeze(edit self, moment: Int) {
   @steps_empty = if @gust is none and @sand.are_toddlers_empty() { @steps_empty + 1 } else { 0 }
@@ -325,6 +349,9 @@ fn World.mind_breeze(edit self, moment: Int) {
 
 fn World.move_sand(edit self, breeze: Breeze?) {
   proved require @breeze is none
+
+  // All but the last of these claims are its share of World.step's. They let that proof go by a
+  // summary. Without them it has to read all the code that moves grains, which is too much for it.
   claim identical(@seesaw, old @seesaw) and (@gust is none) == (old @gust is none)
   claim if @gust is some(gust) { gust.age == ((old @gust)?.age else -1) + 1 }
   claim @spade.asked.is_empty()
