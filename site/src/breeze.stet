@@ -2,9 +2,10 @@
 // skims the dunes, and tops up the tallest one that's under the plank's heavier end.
 import shading { Vec2, mix, vec2 }
 import ./dice { Dice }
-import ./dunes { Dunes, Height }
-import ./flow { gravity, repose }
-import ./layout { Column, Pivot, column_at, column_count, plank_end, plank_start, step_seconds }
+import ./dunes { Dunes, Height, repose, tallest }
+import ./layout {
+  Column, Pivot, column_at, column_count, gravity, plank_end, plank_start, step_seconds,
+}
 import ./sand { Fate, Motion, Sand }
 import ./seesaw { is_heavier_end_on_dune, least_leverage, level_height }
 
@@ -45,21 +46,6 @@ pub fn Breeze.new(heights: [Height], pivot: Pivot, moment: Int) -> Breeze {
   } else {
     Breeze { crest: hers, other_crest: theirs }
   }
-}
-
-// The leftmost, if several tie.
-pub fn tallest(heights: [Height], first: Column, last: Column) -> Column {
-  require first <= last < heights.size
-  claim first <= result <= last
-  claim every column in first..=last { heights[column] <= heights[result] }
-  claim every column in first..result { heights[column] < heights[result] }
-
-  var best = first
-  for column in first..=last {
-    if heights[column] > heights[best] { best = column }
-  }
-
-  best
 }
 
 pub fn Breeze.blow(self, edit sand: Sand, edit dice: Dice, dampness: F32) {

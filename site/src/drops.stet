@@ -1,8 +1,7 @@
 // The drops of tea that are seen to fall. They're only a show, and weigh nothing and wet nothing.
 import shading { Vec2, random, sign, vec2 }
 import ./dunes { Dunes }
-import ./flow { gravity }
-import ./layout { column_at, step_seconds }
+import ./layout { column_at, gravity, step_seconds }
 import ./seesaw { Seesaw }
 import ./tea { units_per_ml }
 import ./teacher { Teacher }

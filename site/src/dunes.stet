@@ -1,5 +1,6 @@
 // The sand that has come to rest on the ground. Every grain is kept, in the order that it landed,
 // which is what makes the stripes.
+import shading { mix }
 import ./layout { Child, Column, child_count, column_count }
 
 pub const row_count = 960
@@ -127,4 +128,26 @@ pub fn Dunes.remove(edit self, column: Column) -> Child? {
 // The height of the sand's surface, in the world's units. Past either edge, it's the edge's.
 pub fn Dunes.surface(self, column: Int) -> F32 {
   F32(@heights[column.clamp(0, column_count - 1)]) / layout.grains_per_unit
+}
+
+// The slope that the sand will stand at, in grains for each column.
+pub fn repose(dampness: F32) -> F32 {
+  claim not (result < 1)
+
+  mix(1.25, 5.6, dampness * dampness)
+}
+
+// The tallest column from `first` to `last`, or the leftmost if several tie.
+pub fn tallest(heights: [Height], first: Column, last: Column) -> Column {
+  require first <= last < heights.size
+  claim first <= result <= last
+  claim every column in first..=last { heights[column] <= heights[result] }
+  claim every column in first..result { heights[column] < heights[result] }
+
+  var best = first
+  for column in first..=last {
+    if heights[column] > heights[best] { best = column }
+  }
+
+  best
 }

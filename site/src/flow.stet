@@ -3,17 +3,16 @@ import shading { Vec2, mix, random, sign, vec2 }
 import ./breeze { Breeze }
 import ./bucket { bucket_radius }
 import ./dice { Dice }
-import ./dunes { Dunes, Height }
+import ./dunes { Dunes, Height, repose }
 import ./gust
 import ./layout {
-  Column, Shift, column_at, column_count, grains_per_unit, plank_end, plank_start, step_seconds,
+  Column, Shift, column_at, column_count, grains_per_unit, gravity, plank_end, plank_start,
+  step_seconds,
 }
 import ./sand { Fate, Motion, Sand, bucket_capacity }
 import ./seesaw { Seesaw }
 import ./shade { Shade }
 import ./toss
-
-pub const gravity: F32 = 460
 
 // Sand runs along the plank more eagerly than it falls, so that a small tilt shows.
 const plank_pull: F32 = 1500
@@ -238,13 +237,6 @@ fn Flow.spill(edit self, edit motion: Motion) {
 }
 
 // ## On the dunes
-
-// The slope that the sand will stand at, in grains for each column.
-pub fn repose(dampness: F32) -> F32 {
-  claim not (result < 1)
-
-  mix(1.25, 5.6, dampness * dampness)
-}
 
 // A grain on a dune skids until friction stops it, and then tumbles downhill to a place to rest.
 fn Flow.tumble(edit self, edit motion: Motion, dunes: Dunes, around: Surroundings) -> Fate {

@@ -51,3 +51,6 @@ pub fn column_at(x: F32) -> Column {
 
 // The world always moves on by steps of this length.
 pub const step_seconds: F32 = 1.0 / 60.0
+
+// What falls gains this many widths a second, each second.
+pub const gravity: F32 = 460

@@ -1,8 +1,7 @@
 // The spade, which takes sand off the top of the dunes and tosses it toward the bucket.
 import shading { Vec2, vec2 }
-import ./breeze { tallest }
 import ./dice { Dice }
-import ./dunes { Height, row_count }
+import ./dunes { Height, row_count, tallest }
 import ./layout { Column, column_count }
 import ./sand { Sand }
 import ./toss { tossed }
