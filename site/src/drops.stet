@@ -10,10 +10,7 @@ const drop_size = units_per_ml / 6
 
 pub data Drop { at: Vec2, velocity: Vec2 }
 
-// `slopped_for` is how many steps the tea has been slopping for without a break.
-pub data Drops { falling: List<Drop> = [], slopped_for: Int = 0 }
-
-pub fn Drops.is_slopping(self) -> Bool { @slopped_for > 0 }
+pub data Drops { falling: List<Drop> = [] }
 
 pub fn Drops.step(edit self, teacher: Teacher, spilt_before: Size, seesaw: Seesaw, dunes: Dunes) {
   for edit drop in @falling {
@@ -22,11 +19,10 @@ pub fn Drops.step(edit self, teacher: Teacher, spilt_before: Size, seesaw: Seesa
   }
 
   @falling.retain(drop => drop.at.y > dunes.surface(column_at(drop.at.x)))
-  spilt = teacher.tea.spilt
-  @slopped_for = if spilt > spilt_before { @slopped_for + 1 } else { 0 }
 
   // Even the slightest slop begins with a drop. They go over the downhill side of the rim.
-  if @slopped_for == 1 or spilt / drop_size > spilt_before / drop_size {
+  spilt = teacher.tea.spilt
+  if teacher.slopped_for == 1 or spilt / drop_size > spilt_before / drop_size {
     (side, luck) = (sign(seesaw.slope()), random(spilt / drop_size))
     velocity = vec2(side * (8 + luck * 26), 20 + random(spilt / drop_size + 5000) * 70)
     @falling.push(Drop { at: teacher.pose(seesaw).cup.point(side * 14, 12), velocity })

@@ -24,8 +24,8 @@ const turn_steps = 180
 
 pub fn remark_on(world: World) -> Remark? {
   other = other_remark(world)
-  if not world.drops.is_slopping() or other is some(:gust | :emptying) { return other }
-  is_teas_turn = world.drops.slopped_for / turn_steps % 2 == 0
+  if not world.teacher.is_slopping() or other is some(:gust | :emptying) { return other }
+  is_teas_turn = world.teacher.slopped_for / turn_steps % 2 == 0
   if is_teas_turn or other is none | some(:greeting) { :slopping } else { other }
 }
 

@@ -15,7 +15,8 @@ const overflow_seconds: F32 = 2.5
 
 // `felt_lean` is the imbalance that she has noticed so far, and `heading` is the way she's
 // shuffling because of it. `tip` and `sip` run from 0.0 to 1.0, and say how far the bucket is
-// tipped and how far the cup is raised.
+// tipped and how far the cup is raised. `slopped_for` is how many steps her tea has been slopping
+// for without a break.
 pub data Teacher {
   x: F32 = 1440,
   speed: F32 = 0,
@@ -29,6 +30,7 @@ pub data Teacher {
   calm_for: F32 = 0,
   sip: F32 = 0,
   tea: Tea = Tea(),
+  slopped_for: Int = 0,
 }
 
 pub fn Teacher.perch(self) -> Perch { @x.round().to_int_clamped(first_perch, last_perch) }
@@ -99,6 +101,8 @@ pub fn Teacher.mind_bucket(edit self, edit sand: Sand, edit dice: Dice, seesaw: 
   if sand.bucket.is_empty() { @is_emptying = false }
 }
 
+pub fn Teacher.is_slopping(self) -> Bool { @slopped_for > 0 }
+
 pub fn Teacher.mind_tea(edit self, seesaw: Seesaw, is_gusty: Bool) {
   // No tea is drunk unless the plank is dead level and resting on something.
   claim @tea.drunk == old @tea.drunk or (seesaw.tilt == 0 and seesaw.is_resting)
@@ -109,7 +113,10 @@ pub fn Teacher.mind_tea(edit self, seesaw: Seesaw, is_gusty: Bool) {
   // It slops until the gust is called.
   claim @tea.spilt - old @tea.spilt == (if is_gusty { 0 } else { (old @tea).slop_at(seesaw.tilt) })
 
+  spilt_before = @tea.spilt
   if not is_gusty { @tea.slop(seesaw) }
+  @slopped_for = if @tea.spilt > spilt_before { @slopped_for + 1 } else { 0 }
+
   is_calm = seesaw.is_propped_level()
   @calm_for = if is_calm { @calm_for + step_seconds } else { 0 }
   @sip =

@@ -36,7 +36,7 @@ pub fn draw(world: World, dunes: DunePicture, framing: Camera2d, canvas: HTMLCan
 fn seesaw_and_riders(world: World) -> Sketch {
   var sketch = Sketch {}
   seesaw_art.add_plank(edit sketch, world.seesaw)
-  seesaw_art.add_stand(edit sketch, world.seesaw, world.drops.slopped_for)
+  seesaw_art.add_stand(edit sketch, world.seesaw, world.teacher.slopped_for)
   for toddler in world.toddlers {
     fullness = F32(world.sand.pockets[toddler.child]) / grains_per_child
     toddler_art.add_toddler(edit sketch, toddler, fullness, world.row, world.seesaw, world.time())
