@@ -3,13 +3,18 @@ import shading { Camera2d, Vec2, vec2 }
 import ./layout { plank_end, plank_start }
 
 // Any window shows at least this much, which takes in the whole plank.
-const least_size = vec2(1400, 680)
+const least_width = 1400
+const least_size = vec2(least_width, 680)
+const middle = (plank_start + plank_end) / 2 - 20
+
+// So any window shows the ground from 240 to 1640.
+pub const shown_from = middle - least_width / 2
+pub const shown_to = middle + least_width / 2
 
 // The camera's height is negative, so that y runs up.
 pub fn framing(aspect: F32) -> Camera2d {
   height = max(least_size.y, least_size.x / aspect)
   below_ground = 50 + (height - least_size.y) * 0.25
-  middle: F32 = (plank_start + plank_end) / 2 - 20
 
   // Dry dunes can reach the world's left edge, so a very wide window doesn't look past that.
   left = max(middle - height * aspect / 2, 0)

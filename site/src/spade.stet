@@ -1,7 +1,8 @@
 // The spade, which takes sand off the top of the dunes and tosses it toward the bucket.
 import shading { Vec2, vec2 }
+import ./camera
 import ./dice { Dice }
-import ./dunes { Height, row_count, tallest }
+import ./dunes { Dunes, Height, row_count, tallest }
 import ./layout { Column, column_count }
 import ./sand { Sand }
 import ./toss { tossed }
@@ -9,9 +10,9 @@ import ./toss { tossed }
 const spadeful = 4000
 const strip_width = 50
 
-// Every window shows the whole strip around any of these columns.
-const first_in_sight = 265
-const last_in_sight = 1615
+// Every window shows the whole strip around any column from 265 to 1615.
+const first_in_sight = camera.shown_from + strip_width / 2
+const last_in_sight = camera.shown_to - strip_width / 2
 
 // Where to dig. The tallest point in sight is looked for when its turn comes, after any earlier
 // digs.
@@ -75,13 +76,18 @@ fn dig_at(edit sand: Sand, edit dice: Dice, spot: Spot) -> Stroke? {
 
   middle = match spot {
     :column(column) => column
-    :tallest => tallest(sand.dunes.heights, first_in_sight, last_in_sight)
+    :tallest => try tallest_in_sight(sand.dunes)
   }
 
-  if spot == :tallest and sand.dunes.heights[middle] == 0 { return none }
   (top, loose_before) = (vec2(F32(middle), sand.dunes.surface(middle)), sand.loose.size)
   dig(edit sand, edit dice, middle)
   if sand.loose.size > loose_before { Stroke { at: top } } else { none }
+}
+
+// It's none if there's no sand in sight.
+fn tallest_in_sight(dunes: Dunes) -> Column? {
+  column = tallest(dunes.heights, first_in_sight, last_in_sight)
+  if dunes.heights[column] > 0 { column } else { none }
 }
 
 spec fn is_meant_by(spot: Spot, middle: Int, heights: [Height]) -> Bool {
