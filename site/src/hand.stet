@@ -2,14 +2,11 @@
 import shading { Vec2, vec2 }
 import ./dunes { Dunes }
 import ./layout {
-  Child, axle_height, child_count, column_at, column_count, first_perch, first_pivot, last_perch,
-  last_pivot, seat,
+  Child, child_count, column_at, column_count, first_perch, first_pivot, last_perch, last_pivot,
+  seat,
 }
 import ./stand
 import ./world { Command, World }
-
-// In front of a dune, a press can miss the stand by this much and still take hold of it.
-const stand_reach: F32 = 20
 
 pub type Target = toddler(Child) | teacher | bucket | stand | dune
 
@@ -78,27 +75,51 @@ pub fn Hand.pull(self) -> Command? {
   }
 }
 
+// ## What's under the pointer
+
+// A press takes hold of each of these from this far either side of its middle, and above or below.
+// A toddler's reach goes halfway to the next, so that a finger can run along the row.
+const bucket_reach = vec2(37, 42)
+const teacher_reach = vec2(55, 130)
+const toddler_reach = vec2(37, 80)
+
+// A bucket's middle is this far below its rim, and a rider's is this far above the plank.
+const bucket_drop: F32 = 30
+const teacher_rise: F32 = 45
+const toddler_rise: F32 = 35
+
+// Where several things overlap, the first that's tried here gets the press.
 fn target_at(world: World, at: Vec2) -> Target? {
-  seesaw = world.seesaw
-  if is_in_box(at, world.teacher.bucket(seesaw).point(0, -30), 37, 42) { return :bucket }
-  if is_in_box(at, seesaw.top(world.teacher.x) + vec2(0, 45), 55, 130) { return :teacher }
+  if is_on_bucket(world, at) { return :bucket }
+  if is_on_teacher(world, at) { return :teacher }
+  if toddler_at(world, at) is some(child) { return :toddler(child) }
+
+  has_dune = is_on_dune(world.sand.dunes, at)
+  if stand.keeps_press(at - vec2(F32(world.seesaw.pivot), 0), has_dune) { return :stand }
+  if has_dune and world.gust is none { :dune } else { none }
+}
+
+fn is_on_bucket(world: World, at: Vec2) -> Bool {
+  is_within(at, world.teacher.bucket(world.seesaw).point(0, -bucket_drop), bucket_reach)
+}
+
+fn is_on_teacher(world: World, at: Vec2) -> Bool {
+  is_within(at, world.seesaw.top(world.teacher.x) + vec2(0, teacher_rise), teacher_reach)
+}
+
+fn toddler_at(world: World, at: Vec2) -> Child? {
   for child in 0..child_count {
-    middle = seesaw.top(F32(seat(child, world.row.shift))) + vec2(0, 35)
-    if is_in_box(at, middle, 37, 80) { return :toddler(child) }
+    middle = world.seesaw.top(F32(seat(child, world.row.shift))) + vec2(0, toddler_rise)
+    if is_within(at, middle, toddler_reach) { return child }
   }
 
-  if is_on_dune(world.sand.dunes, at) {
-    if stand.distance_to(at - vec2(F32(seesaw.pivot), 0)) <= stand_reach { return :stand }
-    return if world.gust is none { :dune } else { none }
-  }
-
-  if is_in_box(at, vec2(F32(seesaw.pivot), axle_height / 2), 65, 110) { :stand } else { none }
+  none
 }
 
 fn is_on_dune(dunes: Dunes, at: Vec2) -> Bool {
   0 <= at.x < column_count and 0 <= at.y < dunes.surface(column_at(at.x))
 }
 
-fn is_in_box(at: Vec2, center: Vec2, half_width: F32, half_height: F32) -> Bool {
-  (at.x - center.x).abs() <= half_width and (at.y - center.y).abs() <= half_height
+fn is_within(at: Vec2, middle: Vec2, reach: Vec2) -> Bool {
+  (at.x - middle.x).abs() <= reach.x and (at.y - middle.y).abs() <= reach.y
 }

@@ -15,9 +15,21 @@ pub const level_middle = vec2(0, axle_height / 2)
 pub const level_size = vec2(84, 22)
 pub const level_corner: F32 = 7
 
+// With a dune behind it, a press can miss the stand by this much, and any further off digs. With
+// none, there's nothing else to press, so it keeps a wide box around its middle.
+const near_miss: F32 = 20
+const box_middle = vec2(0, axle_height / 2)
+const box_reach = vec2(65, 110)
+
+pub fn keeps_press(place: Vec2, has_dune_behind: Bool) -> Bool {
+  if has_dune_behind { return distance_to(place) <= near_miss }
+  off_middle = (place - box_middle).abs()
+  off_middle.x <= box_reach.x and off_middle.y <= box_reach.y
+}
+
 // How far a place is from the legs, the wheels and the spirit level. It's negative on any of those,
 // or between the legs.
-pub fn distance_to(place: Vec2) -> F32 {
+fn distance_to(place: Vec2) -> F32 {
   at = vec2(place.x.abs(), place.y)
   to_wheel = (at - wheel_hub).length() - wheel_width / 2
   beyond_level = (at - level_middle).abs() - level_size / 2 + level_corner
