@@ -10,16 +10,74 @@
 
 main { display: flex; flex-direction: column; height: 100dvh; color: var(--ink); background: var(--paper); }
 
-.stage { position: relative; flex: 1; min-height: 16rem; overflow: hidden; container-type: size; }
-.stage canvas { position: absolute; width: 100%; height: 100%; touch-action: none; }
-.stage hgroup { text-align: center; }
-.stage h1 { font-size: clamp(1.1rem, 3.6vmin, 2rem); font-weight: 800; }
-.stage hgroup p { margin: 0; color: inherit; font-size: 0.9rem; }
+/* ## The stage, which holds the picture and what hangs in its sky */
+
+/* It takes what the tray leaves. If that's less than its least height, the page scrolls. */
+.stage {
+  position: relative;
+  flex: 1;
+  min-height: 16rem;
+  overflow: hidden;
+  container-type: size;
+
+  /* Her words stay below this line. A whole picture above the top is no limit at all. */
+  --words-limit: -100cqh;
+
+  /* On a phone that's held sideways, it takes the screen, and only the top of the tray shows. */
+  @media (height < 32rem) {
+    min-height: calc(100dvh - 3.4rem);
+  }
+
+  /* In an upright window, the figures stay above the riders and her words. At her very highest, the
+     camera puts her 42.6vw above a line that's three quarters of the way down the picture. */
+  @media (orientation: portrait) and (height >= 32rem) {
+    --figures-height: 2rem;
+    --warning-height: 0rem;
+    --words-limit: calc(var(--figures-height) + var(--warning-height));
+    min-height: max(16rem, (var(--words-limit) + 42.6vw) / 0.75);
+
+    /* The warning that the bests can't be saved adds a line. */
+    &:has(.scores p) { --warning-height: 1rem; }
+
+    /* From this width they may be in a corner, where they reach lower than the bar does. */
+    @media (width >= 32rem) { --figures-height: 3.5rem; }
+  }
+}
+
+canvas { position: absolute; width: 100%; height: 100%; touch-action: none; }
 .can-drag { cursor: ew-resize; }
 .can-press { cursor: pointer; }
 
+/* ## The sky
+
+   The title, the figures and the report card have three layouts. A picture is wide if it's at least
+   32rem across, and more than 1.2 times as wide as it's tall. Any other is narrow.
+
+   Corners  A wide picture, as on a laptop. The title is in the middle, the figures are at the top
+            right, and the card is at the top left.
+   Bar      A narrow picture with little sky, in an upright window, as on a small phone. The figures
+            are a bar above the title, and the hint lies on the grass.
+   Column   Any other narrow picture, as on a tall phone or a tablet. The title, the figures and the
+            card hang one under another.
+
+   The plain rules give the column. The other two have a block each, and no window gets both. In a
+   narrow picture that has no room for the card under the rest, a last block puts it in their place.
+*/
+
 /* What hangs in the sky lets presses through to the picture. */
-.sky { position: relative; display: grid; justify-items: center; align-items: start; gap: 0.3rem; padding: 0.7rem 0.6rem; font-size: min(0.9rem, 3.6cqw); pointer-events: none; }
+.sky {
+  position: relative;
+  display: grid;
+  justify-items: center;
+  align-items: start;
+  gap: 0.3rem;
+  padding: 0.7rem 0.6rem;
+  font-size: min(0.9rem, 3.6cqw);
+  pointer-events: none;
+}
+.sky hgroup { text-align: center; }
+.sky h1 { font-size: clamp(1.1rem, 3.6vmin, 2rem); font-weight: 800; }
+.sky hgroup p { margin: 0; color: inherit; font-size: 0.9rem; }
 .sky dl, .sky dt, .sky dd { margin: 0; color: inherit; white-space: nowrap; font-variant-numeric: tabular-nums; }
 .sky dl { display: flex; gap: 0; text-align: center; line-height: 1.2; }
 .sky dt { font-size: 0.74em; font-weight: 400; }
@@ -33,6 +91,63 @@ main { display: flex; flex-direction: column; height: 100dvh; color: var(--ink);
 .scores p { margin: 0; color: #b53a26; font-size: 0.74em; text-align: center; }
 
 .card-place { outline: none; }
+
+/* Corners. The card goes above the toddlers, who are never lifted as high as she is. */
+@container (aspect-ratio > 1.2) and (width >= 32rem) {
+  .sky { grid-template-columns: 1fr auto 1fr; font-size: clamp(0.65rem, min(1.2cqw, 2.2cqh), 1.3rem); }
+  .sky hgroup { grid-area: 1 / 2; }
+  .scores { grid-area: 1 / 3; justify-self: end; }
+  .card-place { position: absolute; top: 0.7em; left: 0.7em; }
+
+  /* Below this width, the card may reach the title, so it stands in for it. */
+  @container (width < 70rem) {
+    .sky:has(.report-card) hgroup { opacity: 0; }
+  }
+}
+
+/* Bar. A column needs about 11rem above her highest reach: 8rem for the title and the figures, and
+   the rest for the warning and her words. By the sum in .stage, that takes a picture that's
+   (11rem + 42.6vw) / 0.75 tall, or about 14.5rem + 57vw. */
+@media (orientation: portrait) and (height >= 32rem) {
+  @container ((aspect-ratio <= 1.2) or (width < 32rem)) and (height < calc(14.5rem + 57vw)) {
+    .sky { gap: 0.15rem; padding: 0; }
+    .scores {
+      order: -1; justify-self: stretch; display: grid; grid-template: 2rem / auto auto;
+      justify-content: center; align-items: center; padding: 0; border-radius: 0;
+    }
+    .figures div { width: 4.3em; }
+    .sky .bests { gap: 0.6em; margin: 0 0 0 0.2em; padding: 0 0 0 0.5em; border-top: 0; border-left: 1px solid #33243a30; }
+    .bests div { display: block; }
+    .bests dd { font-size: 1em; }
+    .scores p { grid-column: span 2; line-height: 1rem; }
+    .sky:has(.scores) hgroup p { position: absolute; inset: calc(100cqh - 1.4em) 0 auto; font-size: 0.9em; line-height: 1.2; }
+  }
+}
+
+/* No room for the card. Under the figures, it ends 14rem or 15rem down, and has to clear a teacher
+   who's stranded aloft. She leaves almost half of a slim picture clear, which is enough if that's
+   29rem tall. She leaves just over a third of a squarer one, which has to be 42rem. */
+@container ((aspect-ratio <= 1.2) or (width < 32rem))
+  and ((height < 29rem) or ((aspect-ratio > 0.85) and (height < 42rem))) {
+  .sky:has(.report-card) > :not(.card-place) { opacity: 0; }
+  .card-place { position: absolute; top: 0.3em; }
+}
+
+/* ## Her words */
+
+/* The bubble's bottom right corner is put beside her head, at --across and --down. If that would
+   take its top past --words-limit, it hangs just below that instead. */
+.remark {
+  position: absolute; top: var(--down); right: calc(100cqw - var(--across));
+  translate: 0 max(-100%, var(--words-limit) + 2px - var(--down)); margin: 0; padding: 0.3em 0.8em;
+  border: 2px solid; border-radius: 1em 1em 0.1em 1em; background: var(--paper);
+  font-size: clamp(0.7rem, 1.15vw, 1.3rem); font-weight: 600; pointer-events: none;
+}
+/* On a phone it covers most of the way that tossed sand flies. */
+.remark.see-through { background: none; }
+
+/* ## The report card */
+
 .report-card {
   position: relative; display: grid; grid-template: "title stars" "sum sum" "verdict verdict" / 1fr auto;
   align-items: center; gap: 0.35em 0.6em; width: 24em; padding: 0.55em 0.75em;
@@ -66,55 +181,7 @@ main { display: flex; flex-direction: column; height: 100dvh; color: var(--ink);
 }
 @keyframes stick-on { from { scale: 0; rotate: -70deg; } }
 
-/* Where there's too little sky for everything, the card takes the place of the rest. */
-@container (height < 29rem) or ((aspect-ratio > 0.85) and (height < 42rem)) {
-  @container (aspect-ratio <= 1.2) or (width < 32rem) {
-    .sky:has(.report-card) > :not(.card-place) { opacity: 0; }
-    .card-place { position: absolute; top: 0.3em; }
-  }
-}
-
-/* In a wide picture, the card goes above the toddlers, who are never lifted as high as she is. */
-@container (aspect-ratio > 1.2) and (width >= 32rem) {
-  .sky { grid-template-columns: 1fr auto 1fr; font-size: clamp(0.65rem, min(1.2cqw, 2.2cqh), 1.3rem); }
-  .sky hgroup { grid-area: 1 / 2; }
-  .scores { grid-area: 1 / 3; justify-self: end; }
-  .card-place { position: absolute; top: 0.7em; left: 0.7em; }
-
-  @container (width < 70rem) {
-    .sky:has(.report-card) hgroup { opacity: 0; }
-  }
-}
-
-/* In an upright window, the figures stay above the riders and her words. At her very highest, the
-   camera puts her 42.6vw above a line that's three quarters of the way down the picture. */
-@media (orientation: portrait) and (height >= 32rem) {
-  .stage {
-    --figures: 2rem; --warning: 0rem; --figures-end: calc(var(--figures) + var(--warning));
-    min-height: max(16rem, (var(--figures-end) + 42.6vw) / 0.75);
-  }
-  .stage:has(.scores p) { --warning: 1rem; }
-
-  /* This picture can be a wide one, with the figures in its corner. */
-  @media (width >= 32rem) {
-    .stage { --figures: 3.5rem; }
-  }
-
-  /* With too little sky for them under the title, they make a bar above it, and the hint lies on the grass. */
-  @container (height < calc(14.5rem + 57vw)) and ((aspect-ratio <= 1.2) or (width < 32rem)) {
-    .sky { gap: 0.15rem; padding: 0; }
-    .scores {
-      order: -1; justify-self: stretch; display: grid; grid-template: 2rem / auto auto;
-      justify-content: center; align-items: center; padding: 0; border-radius: 0;
-    }
-    .figures div { width: 4.3em; }
-    .sky .bests { gap: 0.6em; margin: 0 0 0 0.2em; padding: 0 0 0 0.5em; border-top: 0; border-left: 1px solid #33243a30; }
-    .bests div { display: block; }
-    .bests dd { font-size: 1em; }
-    .scores p { grid-column: span 2; line-height: 1rem; }
-    .stage:has(.scores) hgroup p { position: absolute; inset: calc(100cqh - 1.4em) 0 auto; font-size: 0.9em; line-height: 1.2; }
-  }
-}
+/* ## The tray */
 
 .tray { display: grid; gap: 0.45rem; padding: 0.6rem max(0.7rem, 50% - 40rem) 0.45rem; background: inherit; }
 
@@ -159,18 +226,3 @@ main { display: flex; flex-direction: column; height: 100dvh; color: var(--ink);
   .slider { flex-basis: 100%; justify-content: space-between; }
   .slider input { flex: 0 0 60%; }
 }
-
-/* On a phone that's held sideways, the picture takes the screen, and the tray is scrolled to. */
-@media (height < 32rem) {
-  .stage { min-height: calc(100dvh - 3.4rem); }
-}
-
-/* Its bottom right corner is put beside the teacher's head, or lower if the figures are in the way. */
-.remark {
-  position: absolute; top: var(--down); right: calc(100cqw - var(--across));
-  translate: 0 max(-100%, var(--figures-end, -100cqh) + 2px - var(--down)); margin: 0; padding: 0.3em 0.8em;
-  border: 2px solid; border-radius: 1em 1em 0.1em 1em; background: var(--paper);
-  font-size: clamp(0.7rem, 1.15vw, 1.3rem); font-weight: 600; pointer-events: none;
-}
-/* On a phone it covers most of the way that tossed sand flies. */
-.remark.see-through { background: none; }
