@@ -8,7 +8,13 @@
   --ink: #33243a;
 }
 
-main { display: flex; flex-direction: column; height: 100dvh; color: var(--ink); background: var(--paper); }
+main {
+  display: flex;
+  flex-direction: column;
+  height: 100dvh;
+  color: var(--ink);
+  background: var(--paper);
+}
 
 /* ## The stage, which holds the picture and what hangs in its sky */
 
@@ -20,7 +26,7 @@ main { display: flex; flex-direction: column; height: 100dvh; color: var(--ink);
   overflow: hidden;
   container-type: size;
 
-  /* Her words stay below this line. A whole picture above the top is no limit at all. */
+  /* Her words stay below this line. It starts a whole picture above the top, which is no limit. */
   --words-limit: -100cqh;
 
   /* On a phone that's held sideways, it takes the screen, and only the top of the tray shows. */
@@ -78,14 +84,24 @@ canvas { position: absolute; width: 100%; height: 100%; touch-action: none; }
 .sky hgroup { text-align: center; }
 .sky h1 { font-size: clamp(1.1rem, 3.6vmin, 2rem); font-weight: 800; }
 .sky hgroup p { margin: 0; color: inherit; font-size: 0.9rem; }
-.sky dl, .sky dt, .sky dd { margin: 0; color: inherit; white-space: nowrap; font-variant-numeric: tabular-nums; }
+.sky dl, .sky dt, .sky dd {
+  margin: 0;
+  color: inherit;
+  white-space: nowrap;
+  font-variant-numeric: tabular-nums;
+}
 .sky dl { display: flex; gap: 0; text-align: center; line-height: 1.2; }
 .sky dt { font-size: 0.74em; font-weight: 400; }
 .sky dd { font-weight: 800; }
 
 .scores { padding: 0.25em 0.3em; border-radius: var(--radius); background: #fff7e8e6; }
 .figures div { width: 5em; }
-.sky .bests { justify-content: space-evenly; margin-top: 0.2em; padding-top: 0.15em; border-top: 1px solid #33243a30; }
+.sky .bests {
+  justify-content: space-evenly;
+  margin-top: 0.2em;
+  padding-top: 0.15em;
+  border-top: 1px solid #33243a30;
+}
 .bests div { display: flex; align-items: baseline; gap: 0.4em; }
 .bests dd { font-size: 0.85em; }
 .scores p { margin: 0; color: #b53a26; font-size: 0.74em; text-align: center; }
@@ -94,7 +110,10 @@ canvas { position: absolute; width: 100%; height: 100%; touch-action: none; }
 
 /* Corners. The card goes above the toddlers, who are never lifted as high as she is. */
 @container (aspect-ratio > 1.2) and (width >= 32rem) {
-  .sky { grid-template-columns: 1fr auto 1fr; font-size: clamp(0.65rem, min(1.2cqw, 2.2cqh), 1.3rem); }
+  .sky {
+    grid-template-columns: 1fr auto 1fr;
+    font-size: clamp(0.65rem, min(1.2cqw, 2.2cqh), 1.3rem);
+  }
   .sky hgroup { grid-area: 1 / 2; }
   .scores { grid-area: 1 / 3; justify-self: end; }
   .card-place { position: absolute; top: 0.7em; left: 0.7em; }
@@ -112,21 +131,38 @@ canvas { position: absolute; width: 100%; height: 100%; touch-action: none; }
   @container ((aspect-ratio <= 1.2) or (width < 32rem)) and (height < calc(14.5rem + 57vw)) {
     .sky { gap: 0.15rem; padding: 0; }
     .scores {
-      order: -1; justify-self: stretch; display: grid; grid-template: 2rem / auto auto;
-      justify-content: center; align-items: center; padding: 0; border-radius: 0;
+      order: -1;
+      justify-self: stretch;
+      display: grid;
+      grid-template: 2rem / auto auto;
+      justify-content: center;
+      align-items: center;
+      padding: 0;
+      border-radius: 0;
     }
     .figures div { width: 4.3em; }
-    .sky .bests { gap: 0.6em; margin: 0 0 0 0.2em; padding: 0 0 0 0.5em; border-top: 0; border-left: 1px solid #33243a30; }
+    .sky .bests {
+      gap: 0.6em;
+      margin: 0 0 0 0.2em;
+      padding: 0 0 0 0.5em;
+      border-top: 0;
+      border-left: 1px solid #33243a30;
+    }
     .bests div { display: block; }
     .bests dd { font-size: 1em; }
     .scores p { grid-column: span 2; line-height: 1rem; }
-    .sky:has(.scores) hgroup p { position: absolute; inset: calc(100cqh - 1.4em) 0 auto; font-size: 0.9em; line-height: 1.2; }
+    .sky:has(.scores) hgroup p {
+      position: absolute;
+      inset: calc(100cqh - 1.4em) 0 auto;
+      font-size: 0.9em;
+      line-height: 1.2;
+    }
   }
 }
 
 /* No room for the card. Under the figures, it ends 14rem or 15rem down, and has to clear a teacher
-   who's stranded aloft. She leaves almost half of a slim picture clear, which is enough if that's
-   29rem tall. She leaves just over a third of a squarer one, which has to be 42rem. */
+   who's stranded aloft. Up to an aspect of 0.85, she leaves almost half of the picture clear, which
+   is enough if it's 29rem tall. In a squarer one she leaves about a third, which takes 42rem. */
 @container ((aspect-ratio <= 1.2) or (width < 32rem))
   and ((height < 29rem) or ((aspect-ratio > 0.85) and (height < 42rem))) {
   .sky:has(.report-card) > :not(.card-place) { opacity: 0; }
@@ -138,10 +174,18 @@ canvas { position: absolute; width: 100%; height: 100%; touch-action: none; }
 /* The bubble's bottom right corner is put beside her head, at --across and --down. If that would
    take its top past --words-limit, it hangs just below that instead. */
 .remark {
-  position: absolute; top: var(--down); right: calc(100cqw - var(--across));
-  translate: 0 max(-100%, var(--words-limit) + 2px - var(--down)); margin: 0; padding: 0.3em 0.8em;
-  border: 2px solid; border-radius: 1em 1em 0.1em 1em; background: var(--paper);
-  font-size: clamp(0.7rem, 1.15vw, 1.3rem); font-weight: 600; pointer-events: none;
+  position: absolute;
+  top: var(--down);
+  right: calc(100cqw - var(--across));
+  translate: 0 max(-100%, var(--words-limit) + 2px - var(--down));
+  margin: 0;
+  padding: 0.3em 0.8em;
+  border: 2px solid;
+  border-radius: 1em 1em 0.1em 1em;
+  background: var(--paper);
+  font-size: clamp(0.7rem, 1.15vw, 1.3rem);
+  font-weight: 600;
+  pointer-events: none;
 }
 /* On a phone it covers most of the way that tossed sand flies. */
 .remark.see-through { background: none; }
@@ -149,29 +193,77 @@ canvas { position: absolute; width: 100%; height: 100%; touch-action: none; }
 /* ## The report card */
 
 .report-card {
-  position: relative; display: grid; grid-template: "title stars" "sum sum" "verdict verdict" / 1fr auto;
-  align-items: center; gap: 0.35em 0.6em; width: 24em; padding: 0.55em 0.75em;
-  border: 2px solid; border-radius: 0.9em; background: #fffdf6; line-height: 1.2; pointer-events: auto;
+  position: relative;
+  display: grid;
+  grid-template: "title stars" "sum sum" "verdict verdict" / 1fr auto;
+  align-items: center;
+  gap: 0.35em 0.6em;
+  width: 24em;
+  padding: 0.55em 0.75em;
+  border: 2px solid;
+  border-radius: 0.9em;
+  background: #fffdf6;
+  line-height: 1.2;
+  pointer-events: auto;
   box-shadow: inset 0 0 0 2px #fffdf6, inset 0 0 0 4px #eeb23c, 0 0.2em 0 #33243a40;
 }
-.report-card h2 { grid-area: title; margin: 0 0 0 0.2em; color: #b53a26; font: italic 700 1.3em/1.2 Georgia, serif; white-space: nowrap; }
+.report-card h2 {
+  grid-area: title;
+  margin: 0 0 0 0.2em;
+  color: #b53a26;
+  font: italic 700 1.3em/1.2 Georgia, serif;
+  white-space: nowrap;
+}
 .report-card p { margin: 0; color: inherit; }
 .report-card dl { grid-area: sum; align-items: center; }
 .report-card dl div { position: relative; flex: 1; padding: 0.15em 0.6em; }
 .report-card dd { font-size: 1.25em; }
-.report-card dl div + div::before { content: "+" / ""; position: absolute; left: -0.5em; bottom: 0.3em; width: 1em; font-weight: 700; }
-.report-card dl div:last-child { margin-left: 1em; border-radius: 0.6em; background: #2c6e7f; color: #fffdf6; }
+.report-card dl div + div::before {
+  content: "+" / "";
+  position: absolute;
+  left: -0.5em;
+  bottom: 0.3em;
+  width: 1em;
+  font-weight: 700;
+}
+.report-card dl div:last-child {
+  margin-left: 1em;
+  border-radius: 0.6em;
+  background: #2c6e7f;
+  color: #fffdf6;
+}
 .report-card dl div:last-child::before { content: "=" / ""; left: -1.45em; color: var(--ink); }
 .report-card .verdict { grid-area: verdict; font-size: 0.8em; text-align: center; }
-.verdict strong { margin-right: 0.3em; padding: 0.1em 0.7em; border-radius: 1em; background: #b53a26; color: #fffdf6; }
+.verdict strong {
+  margin-right: 0.3em;
+  padding: 0.1em 0.7em;
+  border-radius: 1em;
+  background: #b53a26;
+  color: #fffdf6;
+}
 .report-card button {
-  position: absolute; top: 0.3em; right: 0.3em; display: grid; place-items: center;
-  width: 2.3em; height: 2.3em; min-height: 0; padding: 0; border-radius: 50%;
+  position: absolute;
+  top: 0.3em;
+  right: 0.3em;
+  display: grid;
+  place-items: center;
+  width: 2.3em;
+  height: 2.3em;
+  min-height: 0;
+  padding: 0;
+  border-radius: 50%;
 }
 .report-card button:hover { background: #f1e6d2; }
 
 .report-card .stars { grid-area: stars; display: flex; margin-right: 2.2em; }
-.stars svg { display: block; width: 1.75em; height: 1.75em; fill: #f1e6d2; stroke: #b9a98d; stroke-width: 1.4; }
+.stars svg {
+  display: block;
+  width: 1.75em;
+  height: 1.75em;
+  fill: #f1e6d2;
+  stroke: #b9a98d;
+  stroke-width: 1.4;
+}
 .stars .earned svg { fill: #ffc400; stroke: #9a5b00; }
 
 @media (prefers-reduced-motion: no-preference) {
@@ -183,41 +275,73 @@ canvas { position: absolute; width: 100%; height: 100%; touch-action: none; }
 
 /* ## The tray */
 
-.tray { display: grid; gap: 0.45rem; padding: 0.6rem max(0.7rem, 50% - 40rem) 0.45rem; background: inherit; }
+.tray {
+  display: grid;
+  gap: 0.45rem;
+  padding: 0.6rem max(0.7rem, 50% - 40rem) 0.45rem;
+  background: inherit;
+}
 
 .toddlers { display: grid; grid-template-columns: repeat(9, 1fr); gap: 0.35rem; }
 .toddler {
-  position: relative; isolation: isolate; overflow: hidden;
-  display: flex; align-items: center; justify-content: space-between;
-  padding: 0.3rem 0.6rem; border-radius: 1rem; background: #f1e6d2;
-  font-size: 0.85rem; white-space: nowrap; transition: rotate 0.1s;
+  position: relative;
+  isolation: isolate;
+  overflow: hidden;
+  display: flex;
+  align-items: center;
+  justify-content: space-between;
+  padding: 0.3rem 0.6rem;
+  border-radius: 1rem;
+  background: #f1e6d2;
+  font-size: 0.85rem;
+  white-space: nowrap;
+  transition: rotate 0.1s;
 }
 .toddler:hover { rotate: -2deg; }
 .toddler:active { rotate: 3deg; }
 .fill { position: absolute; inset: 0 auto 0 0; z-index: -1; min-width: 0.4rem; opacity: 0.62; }
 .weight, .tally { font-variant-numeric: tabular-nums; }
 
-.controls { display: flex; flex-wrap: wrap; align-items: center; justify-content: center; gap: 0.3rem 1rem; }
+.controls {
+  display: flex;
+  flex-wrap: wrap;
+  align-items: center;
+  justify-content: center;
+  gap: 0.3rem 1rem;
+}
 .controls label { margin: 0; font-size: 0.85rem; white-space: nowrap; }
 .slider { flex: 1 1 14rem; display: flex; align-items: center; gap: 0.5rem; }
 .slider input { flex: 1; width: 0; min-width: 0; }
-/* They sit close together, so that the three take no more lines than two would. */
+/* They sit close together, so that they add as few lines to the tray as they can. */
 .buttons { display: flex; flex-wrap: wrap; justify-content: center; gap: 0.3rem; }
 .buttons button { padding-inline: 0.55rem; }
 
-.tally { display: flex; flex-wrap: wrap; justify-content: center; gap: 0 0.5em; margin: 0; font-size: 0.78rem; }
+.tally {
+  display: flex;
+  flex-wrap: wrap;
+  justify-content: center;
+  gap: 0 0.5em;
+  margin: 0;
+  font-size: 0.78rem;
+}
 /* Each term that changes has a fixed width, so that the line doesn't jiggle. */
 .tally span { width: 20ch; text-align: center; white-space: nowrap; }
 .tally span:last-child { width: auto; }
 
-/* The buttons share the tally's line, so that the tray takes no more from the picture. */
+/* The buttons share the tally's line, which leaves more of the window for the picture. */
 @media (width >= 70rem) {
   .tray { padding-block: 0.5rem 0.3125rem; }
   .slider { flex-basis: 21%; }
 }
 
 @media (width < 70rem) {
-  .toddler { flex-direction: column; gap: 0; padding: 0.2rem 0; font-size: 0.75rem; line-height: 1.25; }
+  .toddler {
+    flex-direction: column;
+    gap: 0;
+    padding: 0.2rem 0;
+    font-size: 0.75rem;
+    line-height: 1.25;
+  }
 }
 
 @media (width < 36rem) {
