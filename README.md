@@ -1,73 +1,179 @@
 # Nine Toddlers Full of Sand
 
-A teacher tries to hold a seesaw level while nine toddlers leak 864,000 grains of coloured sand from their boots, cuffs and hoods. The sand slides along the plank, runs into her bucket whenever her end dips, and spills into dunes. It lands pale as the toddlers' end dips and deep as hers does, so every wobble leaves a pair of stripes. After two or three minutes the dunes prop the plank level, and she drinks her tea. If the sand runs out first, a breeze heaps it under the heavier end for her. The empty toddlers nap, until a gust blows every grain back into the child that it came from. Your job is to mind the tea: hold the plank level, spill as little as you can, and beat your best report card.
+This is a game for a browser. A teacher tries to hold a seesaw level while nine toddlers leak 864,000 grains of coloured sand from their boots, cuffs and hoods. The sand slides along the plank, runs into her bucket whenever her end dips, and spills into striped dunes. Your job is to mind her tea until the dunes prop the plank level and she can drink it.
 
-    stet run    # serves it at http://127.0.0.1:8080, for a browser that has WebGPU
+## Your first afternoon
+Run this, and open http://127.0.0.1:8080 in a browser that has WebGPU.
 
-## What you can do
+    stet run
+
+1. Watch for a while. She overcorrects, so the plank wobbles, and her tea slops whenever it's steep.
+2. Turn on "Teacher sits still", and drag her along the plank yourself. Keep the bubble in the stand's spirit level between its marks.
+3. After two or three minutes the dunes prop the plank, she drinks, and you get a report card. Left alone, she earns one star. A steady hand earns three.
+4. The empty toddlers nap, until a gust blows every grain back into them and the next afternoon begins.
+
+You can also play without a browser. This plays one afternoon untouched, and one with her stranded in the air. It takes about ten seconds.
+
+    stet eval --for 2m site/src/world.stet <<'END'
+    fn play(commands: [Command]) -> Card { var world = afternoon_with(commands); card_after(edit world) }
+    play([])
+    play([:sit_still(true), :slide_teacher(1150)])
+    END
+
+It prints their report cards, with the millilitres drunk and the seconds held level.
+
+    play([]) => Card { drunk: 145, seconds: 48, is_wriggly: false }
+    play([:sit_still(true), :slide_teacher(1150)]) => Card { drunk: 50, seconds: 0, is_wriggly: false }
+
+## The controls
+All of these are in the tray below the picture, where a keyboard can reach them. On a touch screen, each finger can do one of them in the picture. What they do is only tested, except where a rule below is proved.
+
 - **Tickle a toddler** to release a pocketful, which is a kilogram. Run a finger along the row to get them all.
-- **Drag the teacher.** Six seconds later she goes back to her own overcorrecting, unless you turn on "Teacher sits still" and do the balancing yourself.
-- **Drag the stand** to shift the pivot. Its spirit level shows how you're doing.
+- **Drag the teacher.** Six seconds later she goes back to her own ideas, unless "Teacher sits still" is on.
+- **Drag the stand** to shift the pivot.
 - **Dampen the sand.** Damp sand leaks slowly, clings to the plank and builds spires, which slump when they dry.
 - **Press the bucket** to tip it out. She does that herself when it overflows.
-- **Press a dune** to dig a spadeful into her bucket. "Dig" in the tray digs at the tallest point that's in sight.
-- **Start again** calls the gust early.
+- **Press a dune,** or "Dig", to toss a spadeful into her bucket.
+- **Press "Start again"** to call the gust early.
 - **Turn on "Wriggly toddlers"** for a harder afternoon.
 
-All of these are in the tray below the picture, where a keyboard can reach them. On a touch screen, each finger can do one of them in the picture.
+## The rules
+Each subject lists what `stet prove --thorough` proves, and then what `stet test --thorough --scripts` only tests. The world takes 60 steps a second, and distances are in grains' widths.
 
-## The game
-**The tea slops.** Her cup holds 250 ml. While the slope is beyond 0.05 either way, it loses 2 ml a second for each 0.1 beyond, but never slops below 50 ml. Drops fall, the spirit level warns you, and she complains, in turns with whatever else she has to say. Tea weighs nothing and wets nothing. She drinks 250 ml in 16 seconds, once a dune has propped the plank level.
+All the proofs rely on two things that are only tested: that a step never panics, and that it moves each loose grain once, by the rule for what that grain is doing.
 
-**Time held level** is counted while the slope is within 0.05, the plank isn't resting on sand or ground, some toddler has sand, and there's tea left.
+### The sand
+**Proved:**
+- Sand never appears or vanishes. For each colour, the grains in its toddler, on the move, in the bucket and in the dunes add up to 96,000. The tally that's handed to the tray comes to 864,000.
+- A child gets lighter by exactly what falls out, and each grain that it loses becomes one falling grain of its colour. Without a gust, no grain goes back or is on its way back.
+- A sliding grain is always between the plank's ends.
+- A falling grain only starts to slide at the plank's surface, and always does if it comes to that from above. One that has left the plank, or is beneath it, drops past it however it swings.
+- A sliding grain only goes into the bucket when it's at the bucket. A falling or tumbling one never does.
 
-**Wriggly toddlers** scoot along the plank together, once every 8 to 14 seconds, counted from the switch going on and then from the start of each scoot. They show which way for a second and a half first. They go at 8 widths a second, to a place at least 10 widths away and within 20 of their usual seats, and they weigh, leak and are tickled there. No scoot begins while the plank is propped level or once they're all empty, and one that was put off gets a whole new warning. When the switch goes off or the gust is called, they set off home at once, even on a propped plank.
+**Only tested:**
+- The toddlers do leak. No proof says how fast, or how grains move.
+- A heap on the plank is no taller than its grains make it.
+- The bucket holds 16,000 grains, and none while it's tipped.
 
-**Each press on a dune digs one spadeful,** however quickly it follows the last. Holding or dragging digs no more, and nor does holding a key down on "Dig". "Dig" digs at the tallest point from 265 to 1615, which every window shows, or the leftmost of those that tie. With no sand there, it does nothing. A press can dig any dune that you can see. Digging restarts the nap's 25 seconds, and an afternoon with digging is scored like any other.
+### The seesaw
+**Proved:**
+- The turning force is exactly the sum of weight times whole widths from the pivot. It counts the riders, wherever they've scooted to, and each grain that's pocketed, sliding or in the bucket. Other sand adds nothing, and the bucket's only ever pulls her end down.
+- A sliding grain counts at the column that it's in. That's proved for the CPU, which does the weighing, and not for the GPU.
+- Each step turns the plank once, by that force. It weighs the sand and the toddlers after they've moved, about the pivot's new place, and the teacher before she shuffles. A control moves none of them until the next step.
+- From level and still, the heavier end goes down unless a dune holds it, if it's heavier by at least what she adds by sliding about two widths.
+- The plank never ends a step sunk into the ground or a dune, and the dunes never block it from coming level. The exception is sand that's above the axle or within 90 widths of the pivot. The plank can swing into that, and has pushed it aside a step later.
 
-**The toddlers, the teacher and the bucket keep their presses,** even with a dune behind them. The gaps between the toddlers' boots belong to the toddlers, so that a finger can run along the row. In front of a dune, the stand keeps only the presses that are between its legs, or within 20 widths of its legs, wheels or spirit level, not counting the warning. The rest dig. With no dune behind it, it keeps any within 65 widths of the pivot.
+**Only tested:**
+- The riders and the bucket's grains weigh where they're drawn, to the nearest width.
+- No proof says how far or how fast the plank swings, or where the teacher chooses to sit.
 
-**A spadeful** is 4,000 grains, or half a kilogram. It comes off the top of a strip 50 widths wide, centred on the press and cut short by the edge of the ground. Each column gives the same, to within a grain, unless it runs out, and a strip that holds less gives what it has. The sides then slump. The sand reaches her bucket within two seconds, wherever that has moved to, and weighs nothing on the way. A bucket still holds only 16,000 grains, and none while it's tipped. What a full or tipped bucket can't take falls to the dunes below it.
+### The dunes
+**Proved:**
+- Dunes have no holes and no floating grains. A grain lands on top with its colour and tone, and changes none below it.
+- In a step with no gust, each grain in a dune stays as it is or comes off the top, and each new one has that step's tone.
+- A tumbling grain settles on the column that it's over, or on a lower one. A crowd tumbles faster, so that can be four columns away for each 32 grains that have left its column ahead of it in the step.
+- The tone follows the plank once in each step. While an end dips by 0.006 a second or more, the tone only moves that end's way, which is paler for the toddlers' and deeper for hers.
+- Every wobble shows, however far from level it is. If the slope changes by 0.05 or more and comes back, taking up to five seconds each way, the tone ranges over at least a third of the way from palest to deepest.
+- A plank that has been still for ten seconds lays one even tone, which depends only on its tilt.
 
-**The report card** comes as she finishes her cup. The score is the millilitres drunk plus the whole seconds held level, and earns one star, two from 270, or three from 360. The card stays until you close it or the next afternoon begins. In a window that has little sky, it stands in for the title while it's up, and on a short upright phone for the figures too.
+**Only tested:**
+- Sand does land during a wobble, and an afternoon left alone has a pair of bold, clean stripes for each.
+- A still plank's tone is deeper the further her end is down.
+- A dune at rest doesn't crumble. Tumbling sand settles within 30 seconds, even if it's half of all the sand.
 
-**In an upright window** that's at least 320 wide and 550 tall, the figures cover no rider at any tilt, and her speech bubble covers no figure. Where there's little sky, the figures make a bar along the top, and the hint moves down to the grass. Her bubble stops short of the figures, and wraps at the window's left edge. A short window that's wider than 375 may get a taller picture, so that more of the tray has to be scrolled to.
+### The tea
+**Proved:**
+- Cup, drunk and spilt always make 250 ml, and no more than 200 is ever spilt. That also holds for the whole millilitres that are handed to the page, where the cup only reads 0 when it's empty.
+- While the slope is beyond 0.05 either way, the cup loses 2 ml a second for each 0.1 beyond, but never slops below 50 ml.
+- She only drinks while the plank is exactly level, with a dune under its heavier end. That dune is as tall as the axle, and at least 90 widths from the pivot. A step of drinking takes a 960th of a cupful, or all that's left.
 
-**Best scores** are kept in the browser, one for calm afternoons and one for wriggly. An afternoon is wriggly only if the switch was on from ten seconds in until the last sip. The first score of each kind is a new best, and a tie isn't. If they can't be read, the page opens with none, and if they can't be saved, they last until it's closed.
+**Only tested:**
+- She does drink, once in each step, so a full cup takes 16 seconds.
+- While the tea slops, drops fall, the spirit level warns you, and she complains in turns with her other remarks.
+- However you've dug, and wherever the controls are left, her cup is empty within two minutes of the last toddler emptying or the last command, whichever is later, unless you call the gust.
 
-**Once the gust is called,** nothing more is dug, spilt, counted or scored, though she may go on drinking, and sand that's already tossed flies on. However you've played, it's over within 40 seconds, whether it was called or came by itself. The next afternoon begins when it ends, with 250 ml and no seconds.
+### The breeze
+**Proved:**
+- A breeze blows just when the toddlers have been empty for four seconds, there's tea left, the plank isn't propped level, and no gust has been called. It's aimed at whichever end is now the heavier.
+- Each puff takes at most one grain from the top of a column, and none once that end's tallest dune reaches the axle. It only lowers either end's tallest dune while that's above the axle.
 
-## Its rules
-These are proved, by `stet prove --thorough`. The world moves on in steps, 60 to a second. Two gaps run through them all, and are only tested: that a step never panics, and that each loose grain is moved once in each step, by the rule for what it's doing, such as falling or sliding.
+**Only tested:**
+- It puffs once a step, lifts sand, heaps that under the heavier end, and takes little more than the heap needs.
+- Left wholly alone, she needs no breeze.
 
-- **Sand never appears or vanishes.** For each colour, the grains in its toddler, on the move, in the bucket and in the dunes always add up to 96,000 (sand.stet), and the tally that's handed to the tray comes to 864,000 (report.stet).
-- **A child gets lighter by exactly what falls out.** Each grain that a toddler loses becomes one falling grain of its colour (toddlers.stet). Without a gust, no grain goes back or is on its way back, and during one, no child gets lighter (flow.stet, world.stet). That they leak at all, how fast, and the size of a pocketful are only tested.
-- **Unless it's called, a gust only comes once every toddler and her cup are empty,** and it ends just when the toddlers are all full (world.stet). That it does come, after a nap of 25 seconds, is only tested.
-- **No dune grows in a gust, and 35 seconds after it's called there are none left,** however much sand is on the move (world.stet). In a gust, a sliding or tumbling grain is sent home as soon as it's next moved (flow.stet). That the bucket is emptied, and that every grain is home within 40 seconds, are only tested.
-- **The breeze is on just when she needs it:** the toddlers have been empty for four seconds, there's tea left, the plank isn't propped level, and no gust has been called. It's aimed at whichever end is now the heavier (world.stet). Each puff takes at most one grain from the top of a column, and none once that end's tallest dune reaches the axle. It only lowers either end's tallest dune while that's above the axle (breeze.stet). That it puffs once a step, lifts any sand, carries it to the heap, and takes little more than the heap needs are only tested.
-- **Every grain weighs by its distance from the pivot.** The turning force is exactly the sum of weight times distance, over the riders and each grain that's pocketed, sliding on the plank or in the bucket. The toddlers count wherever they've scooted to. Other sand adds nothing, and sand in the bucket only ever pulls the teacher's end down (balance.stet). Distances are in whole grains' widths. A sliding grain counts at the column that it's in (layout.stet). That's proved for the CPU, which does the weighing, and not for the GPU. How the other distances are rounded is only tested.
-- **A sliding grain is always between the plank's ends** (sand.stet). A falling grain only starts to slide at the plank's surface, and always does if it comes to that from above. One that has left the plank, or is beneath it, drops past it however it swings. A sliding one only goes into the bucket when it's at the bucket, and one that's falling or tumbling never does (flow.stet, world.stet). That the riders and each grain in the bucket weigh where they're drawn, and that a heap on the plank is no taller than its grains make it, are only tested.
-- **Each step turns the plank once, by that turning force.** It weighs the sand and the toddlers after they've moved, about the pivot's new place, and the teacher before she shuffles. A control moves none of them until the next step (world.stet). From level and still, the heavier end goes down unless a dune holds it, if it's heavier by at least what she adds by sliding about two widths (seesaw.stet). How far and how fast the plank swings is only tested.
-- **The plank never ends a step sunk into the ground or a dune** (world.stet), and the dunes never block it from coming level (seesaw.stet). That leaves out sand that's higher than the axle or within 90 widths of the pivot. The plank can swing into that sand, and has pushed it aside a step later (world.stet).
-- **Tea is only drunk while the plank is exactly level, with a dune under its heavier end.** That dune is as tall as the axle, and at least 90 widths from the pivot. A step of drinking takes a 960th of a cupful, or all that's left (tea.stet, world.stet). That she does drink, once in each step, is only tested.
-- **Tea never appears or vanishes.** Cup, drunk and spilt always make 250 ml, and no more than 200 is ever spilt. That also holds for the whole millilitres that are handed to the page, where the cup only reads 0 when it's empty (tea.stet, report.stet). Each step slops exactly what the rule above says, until the gust is called, and then nothing. The cup is only refilled when a gust ends (world.stet).
-- **A step counts as held level just when the rule above says,** and never once the gust is called. Each afternoon starts from none (world.stet). That the plank knows when it's resting is only proved for a level one.
-- **A card comes just when she finishes her cup before the gust,** with that step's figures, and doesn't change until the next afternoon begins (world.stet). Its stars go by 270 and 360 (afternoon.stet). It's never a wriggly one if the switch was off at any time after the first ten seconds (world.stet). That it is one otherwise is only tested.
-- **A best score never goes down.** Only a card raises it, and just when the card is of that kind and scores more. Adding what another tab has saved gives the better of the two (bests.stet). That the page hands each card over, and saves and reloads the bests, is only tested.
-- **A scoot begins only after its warning,** to the place that was shown, which is at least 10 widths away and within 20 of home. The next is due 8 to 14 seconds later (row.stet). None begins on a plank that's propped level or once they're all empty. Going home isn't a scoot: they make for it whenever the switch is off or the gust has been called (world.stet). That they do scoot when one is due, their speed, that they get there, and that they leak and are tickled there are only tested.
-- **One press digs one spadeful at most, and only from its own strip.** The mouse or a finger asks for a dig as it's pressed on a dune, and never as it's held, moved or lifted (hand.stet). Each dig that's asked for is done once, in the next step, unless the gust has been called (world.stet). It's at the column that was asked for, or the leftmost of the tallest from 265 to 1615, and "Dig" takes nothing if those are all bare. It takes 4,000 grains off the top of that strip or leaves it bare, evenly to within a grain, and tosses them all (spade.stet). That the column asked for is the one under the pointer is only tested. So are that every window shows 265 to 1615, telling a dune from what's in front of it, that the page passes each press on just once, the slumping and the nap's restart.
-- **Tossed sand only goes into the bucket while that's upright** (toss.stet, flow.stet, world.stet). Each grain's flight is set to last under two seconds (sand.stet). That it does arrive in that time, its path, and that a bucket with room keeps it are only tested.
-- **If you don't dig, the spade moves no sand and draws no random numbers** (spade.stet). That an afternoon then looks and scores as it did before there was a spade is only tested, on three afternoons, by the dunes' outline, the boldness of their stripes, the card and the length of the gust (world.tests).
-- **Dunes have no holes and no floating grains, and they keep their stripes.** A grain lands on top with its colour and tone, and changes none below it (dunes.stet). A tumbling grain only settles on the column that it's over, or in a crowd, up to four columns on for each 32 grains that have left that column ahead of it in the step (flow.stet). In a step with no gust, each grain in a dune stays as it is or comes off the top, and each new one has that step's tone (world.stet). That a dune at rest doesn't crumble is only tested.
-- **Every wobble shows, however far from level it is.** If the slope changes by 0.05 or more and comes back, taking up to five seconds each way, the tone for landing sand ranges over at least a third of the way from palest to deepest. While an end dips by 0.006 a second or more, the tone only moves that end's way, which is paler for the toddlers' and deeper for hers (shade.stet). The tone follows the plank once in each step (world.stet). That sand does land meanwhile, and that an afternoon left alone has bold, clean stripes, are only tested.
-- **A plank that has been still for ten seconds lays one even tone,** which depends on nothing but its tilt (shade.stet). That it's deeper the further her end is down is only tested.
+### The score
+**Proved:**
+- A step counts as held level just when the slope is within 0.05, the plank isn't resting on sand or ground, some toddler has sand, and there's tea left.
+- A report card comes just when she finishes her cup before the gust. It has that step's figures, and doesn't change until the next afternoon begins.
+- The score is the millilitres drunk plus the whole seconds held level. It earns one star, two from 270, or three from 360.
+- A card is never a wriggly one if the switch was off at any time after the first ten seconds.
+- There's one best score for calm afternoons and one for wriggly, and neither goes down. Only a card of its kind raises it, and just when the card is the first or scores more. Adding what another tab has saved gives the better of the two.
 
-The rest is only tested, by `stet test --thorough --scripts`: how grains move, what dampness does, what the teacher chooses to do, the controls, and all of the drawing.
+**Only tested:**
+- A plank that isn't level knows when it's resting.
+- A card is a wriggly one if the switch was on from ten seconds in until the last sip. An afternoon with digging is scored like any other.
+- The card stays up until you close it or the next afternoon begins.
+- The page counts each card toward the bests, and keeps them in the browser. If they can't be read, it opens with none. If they can't be saved, they last until it's closed.
 
-- **Random play** goes through six whole afternoons, two of them wriggly and two with digging, with commands given amid tall dunes, a full bucket, a tipped one, teatime and the gust. As it goes, it looks at where the grains, the teacher and the bucket are (play.tests).
-- **However you've dug, and wherever the controls are left, her cup is empty within two minutes** of the last toddler emptying or the last command, whichever is later, unless you call the gust. That's tested for ten settings, eight of which need the breeze, for two wriggly afternoons, and after fifteen random plays, five of them wriggly. It's also tested after ten digs a second for ten seconds, fifty at once, ninety in dry sand, and four plays that dig deep holes. Left wholly alone, she needs no breeze.
-- **Tumbling sand settles, and a gust is over within 40 seconds.** Both are tested on drawn dunes with up to half of all the sand tumbling, which settles within 30 seconds. The gust is also timed after digging, and after each afternoon of random play.
-- **Tests in a browser** look in the picture for the toddlers, the teacher, her cup and bucket, the plank, the stand, running sand, the breeze's sand, striped dunes, drops of tea, the spirit level's warning, a scoot with its arrows, the spade and its sand, and the playground. They read back the figures, the card, the bests and some of her remarks, and check that the card is clear of the riders at three window sizes, and the tray's height at ten. They check that the figures are clear of the riders and her words in 150 upright windows. The card is in a live region, but no real screen reader has been tried. They also use three fingers at once, and lose the GPU in the middle of a drag. Their GPU is software, so the frame rate on a real one hasn't been measured.
+### Wriggly toddlers
+**Proved:**
+- A scoot only begins after they've shown which way for a second and a half. It's to the place that was shown, which is at least 10 widths away and within 20 of their usual seats. The next is due 8 to 14 seconds after it begins.
+- No scoot begins while the plank is propped level, or once they're all empty.
+- They make for home whenever the switch is off or the gust has been called, even on a propped plank. That isn't a scoot.
+
+**Only tested:**
+- They do scoot when one is due, and the first is due 8 to 14 seconds after the switch goes on. One that was put off gets a whole new warning.
+- They go together at 8 widths a second, get there, and leak and are tickled there.
+
+### The spade
+**Proved:**
+- The mouse or a finger asks for a dig as it's pressed on a dune, and never as it's held, moved or lifted. Each dig that's asked for is done once, in the next step, however quickly it follows the last.
+- A dig is at the column that was asked for. "Dig" chooses the tallest from 265 to 1615, or the leftmost of those that tie, and takes nothing if they're all bare.
+- A dig takes 4,000 grains, or half a kilogram, off the top of a strip that's 50 widths wide and centred on that column. The edge of the ground cuts the strip short, and one that holds less is left bare. Each column gives the same, to within a grain, unless it runs out.
+- All that's dug is tossed, on a flight that's set to last under two seconds, and only goes into the bucket while that's upright.
+- If you don't dig, the spade moves no sand and draws no random numbers.
+
+**Only tested:**
+- A press can dig any dune that you can see, at the column under the pointer, and every window shows 265 to 1615. The page passes each press on just once, and holding a key down on "Dig" digs no more.
+- The toddlers, the teacher and the bucket keep their presses, even with a dune behind them. The gaps between the toddlers' boots belong to the toddlers.
+- In front of a dune, the stand keeps only the presses that are between its legs, or within 20 widths of its legs, wheels or spirit level, not counting the warning. With no dune behind it, it keeps any within 65 widths of the pivot.
+- The sides of a hole slump.
+- Tossed sand arrives in time, wherever the bucket has moved to. The bucket keeps what it can, and the rest falls to the dunes below.
+
+### The gust
+**Proved:**
+- Unless it's called, a gust only comes once every toddler and her cup are empty.
+- Once it's called, nothing more is dug, spilt, counted or scored, no child gets lighter, and no dune grows. A sliding or tumbling grain is sent home as soon as it's next moved.
+- After 35 seconds there are no dunes left, however much sand is on the move.
+- It ends just when the toddlers are all full. The next afternoon then begins, with no seconds and 250 ml, and that's the only time that her cup is refilled.
+
+**Only tested:**
+- It does come, after a nap of 25 seconds. Any command, such as a dig, restarts the nap.
+- She may go on drinking in it, and sand that's already tossed flies on.
+- However you've played, it empties the bucket and has every grain home within 40 seconds, whether it was called or came by itself.
+
+### Whole afternoons
+These figures are **only tested,** to within one, with seed 1 and no digging. world.tests also has the dunes' outlines. Bold sand has one of the two palest or two deepest tones, and is counted at 200 seconds.
+
+| Afternoon | Drunk | Held level | Bold sand | The gust lasts |
+|-|-|-|-|-|
+| She's left alone. | 145 ml | 48 s | 62% | 26.7 s |
+| She sits still at 1300. | 50 ml | 13 s | 77% | 27.6 s |
+| She sits there with dry sand and wriggly toddlers, and Zuri is tickled. | 50 ml | 26 s | 62% | 27.5 s |
+
+### The window
+**Only tested,** as all of the drawing is:
+- In an upright window that's at least 320 wide and 550 tall, the figures cover no rider at any tilt. Her speech bubble stops short of the figures, and wraps at the window's left edge.
+- Where an upright window has little sky, the figures make a bar along the top, and the hint moves down to the grass. A short window that's wider than 375 may get a taller picture, so that more of the tray has to be scrolled to.
+- In a window that has little sky, the report card stands in for the title, and on a short upright phone for the figures too.
+- The tray is at most 395 pixels tall in a window that's 320 wide, 328 at 390, 185 at 576, and 105 at 1280.
+
+## How far the tests go
+- Six whole afternoons are played at random, two of them wriggly and two with digging.
+- Her two minutes are tried for ten settings, two wriggly afternoons, fifteen random plays, and ten plays of heavy digging.
+- The gust is timed after digging, after random play, and with up to half of all the sand tumbling.
+- Tests in a browser look at the picture, read back the page, use three fingers at once, and lose the GPU in mid-drag. They check the figures in 150 upright windows, and that the card is clear of the riders in three.
+- Their GPU is software, so no real frame rate has been measured. The card is in a live region, but no real screen reader has been tried.
 
 ## Liberties
 - The pivot has a weak spring, so a small imbalance leans the plank without grounding it.
@@ -77,16 +183,27 @@ The rest is only tested, by `stet test --thorough --scripts`: how grains move, w
 - Sand also spills over the plank's side, which looks like falling through it.
 - Pocketed sand weighs at its toddler's seat, however the child leans or giggles.
 - The toddlers scoot a whole width at a time, so that they weigh just where they're drawn.
-- Drops of tea pass in front of everything, and are gone when they reach the dunes or the ground.
+- Tea weighs nothing and wets nothing. Its drops pass in front of everything, and are gone when they reach the dunes or the ground.
 - Only the plank meets the dunes and the ground. Legs and the bucket pass in front of them.
 - The breeze blows toward its heap from both sides, and its sand passes in front of the plank and the bucket.
-- Tossed sand steers for the bucket, and passes in front of everything on the way. Her speech bubble is see-through meanwhile.
+- Tossed sand passes in front of everything, and her speech bubble is see-through meanwhile.
 - The spade leaves the sandpit while it digs, and quick presses each show one.
-- Sand tumbles faster in a crowd.
 - Sand stops at the edges of the ground, or turns back if there's no room, and no dune grows more than 50 widths above the axle.
 - A pixel of dune covers several grains, and shows the colour that most of them have, if there is one.
 
 ## The code
-It's all in site/src. Start with world.stet, which steps everything. flow.stet, breeze.stet, gust.stet, spade.stet and toss.stet move the grains, and toddlers.stet, row.stet and teacher.stet the people. tea.stet, afternoon.stet and bests.stet keep the score. shade.stet gives the grains their tone. They run on the CPU, so that the grains that are proved about are the ones that are drawn. art/ draws them with the GPU, starting from art/scene.stet. There are no images: each figure is a list of ovals, slabs and arcs. app.stet, hand.stet, tray.stet and scoreboard.stet are the page, and stand.stet has the shape by which the stand is drawn and pressed.
+It's all in site/src. Start with world.stet, which obeys commands, steps everything and ends each afternoon. Each proved rule is a `claim` there, or in its subject's file. The world runs on the CPU, so that the grains that are proved about are the ones that are drawn.
+
+- layout.stet says where things are, and camera.stet how much of that a window shows.
+- sand.stet and dunes.stet hold the grains, and shade.stet gives them their tone. flow.stet, breeze.stet, gust.stet, spade.stet and toss.stet move them.
+- balance.stet weighs the plank, and seesaw.stet turns it.
+- toddlers.stet, row.stet and teacher.stet move the people, and remarks.stet chooses her words.
+- tea.stet, afternoon.stet and bests.stet keep the score.
+- app.stet, hand.stet, tray.stet and scoreboard.stet are the page, and site/style.css lays it out. stand.stet has the shapes by which the stand is drawn and pressed.
+- art/ draws with the GPU, starting from art/scene.stet. There are no images, since each figure is a list of ovals, slabs and arcs.
+
+A subject's tests are beside its code, as gust.tests is beside gust.stet. teatime.tests checks that she always gets her tea, play.tests has the random player, and helpers.tests has what they all share. The tests that need a browser are in page/ and app.tests. All of them together take about 25 minutes, so run one file as you work, as in `stet test site/src/spade.tests`.
+
+Some spec functions and test models, such as `turning_force`, `is_held_level` and `fair_shares`, look like copies of the code that they check. Keep them apart from it, so that one slip can't change both.
 
 The tray uses Stet's look and the browser's own sliders. Her remarks aren't widgets/toasts, since they have to follow her head and last as long as their cause does. The report card isn't widgets/dialog, which would block the page, or a toast, which is a line of text in a corner of the window.
