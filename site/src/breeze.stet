@@ -71,6 +71,11 @@ pub fn Breeze.blow(self, edit sand: Sand, edit dice: Dice, dampness: F32) {
   spares = List.filled_by(column_count, column => @spare(sand.dunes.heights, column, steepness))
   share = (F32(lacking) * eagerness).clamp(1, most_lifted) / F32(max(spares.sum(), 1))
   for column, spare in spares {
+    // Only the columns that are done have lost a grain.
+    invariant every k in 0..column_count {
+      0 <= before[k] - sand.dunes.heights[k] <= Int(k < column)
+    }
+
     if spare > 0 and dice.roll() < F32(spare) * share {
       at = vec2(F32(column) + 0.5, sand.dunes.surface(column))
       sand.loosen(column, Motion { at, velocity: vec2(0, hop(edit dice)), travel: :blown })
