@@ -324,6 +324,8 @@ fn Flow.seek_rest(edit self, edit motion: Motion, dunes: Dunes, around: Surround
   var place = column
   for tumbles in 0..=ahead / crowd_per_tumble {
     invariant (place - column).abs() <= tumbles * 4
+
+    // Each tumble takes it lower, so it can't go back and forth for ever.
     invariant place == column or dunes.heights[place] < dunes.heights[column]
 
     hollow = hollow_near(dunes, place, @footing(around.dampness), tumble_slack)
