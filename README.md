@@ -57,7 +57,7 @@ All the proofs rely on two things that are only tested: that a step never panics
 
 ### The seesaw
 **Proved:**
-- The turning force is exactly the sum of weight times whole widths from the pivot. It counts the riders, wherever they've scooted to, and each grain that's pocketed, sliding or in the bucket. Other sand adds nothing, and the bucket's only ever pulls her end down.
+- The turning force is exactly the sum of weight times whole widths from the pivot. It counts the riders, wherever they've scooted to, and each grain that's pocketed, sliding or in the bucket. Other sand adds nothing, and sand in the bucket only ever pulls her end down.
 - A sliding grain counts at the column that it's in. That's proved for the CPU, which does the weighing, and not for the GPU.
 - Each step turns the plank once, by that force. It weighs the sand and the toddlers after they've moved, about the pivot's new place, and the teacher before she shuffles. A control moves none of them until the next step.
 - From level and still, the heavier end goes down unless a dune holds it, if it's heavier by at least what she adds by sliding about two widths.
@@ -84,7 +84,7 @@ All the proofs rely on two things that are only tested: that a step never panics
 ### The tea
 **Proved:**
 - Cup, drunk and spilt always make 250 ml, and no more than 200 is ever spilt. That also holds for the whole millilitres that are handed to the page, where the cup only reads 0 when it's empty.
-- While the slope is beyond 0.05 either way, the cup loses 2 ml a second for each 0.1 beyond, but never slops below 50 ml.
+- Until the gust, a slope beyond 0.05 either way makes the cup lose 2 ml a second for each 0.1 beyond, but it never slops below 50 ml.
 - She only drinks while the plank is exactly level, with a dune under its heavier end. That dune is as tall as the axle, and at least 90 widths from the pivot. A step of drinking takes a 960th of a cupful, or all that's left.
 
 **Only tested:**
@@ -103,7 +103,7 @@ All the proofs rely on two things that are only tested: that a step never panics
 
 ### The score
 **Proved:**
-- A step counts as held level just when the slope is within 0.05, the plank isn't resting on sand or ground, some toddler has sand, and there's tea left.
+- Until the gust, a step counts as held level just when the slope is within 0.05, the plank isn't resting on sand or ground, some toddler has sand, and there's tea left.
 - A report card comes just when she finishes her cup before the gust. It has that step's figures, and doesn't change until the next afternoon begins.
 - The score is the millilitres drunk plus the whole seconds held level. It earns one star, two from 270, or three from 360.
 - A card is never a wriggly one if the switch was off at any time after the first ten seconds.
@@ -127,7 +127,7 @@ All the proofs rely on two things that are only tested: that a step never panics
 
 ### The spade
 **Proved:**
-- The mouse or a finger asks for a dig as it's pressed on a dune, and never as it's held, moved or lifted. Each dig that's asked for is done once, in the next step, however quickly it follows the last.
+- The mouse or a finger asks for a dig as it's pressed on a dune, and never as it's held, moved or lifted. Until the gust, each dig that's asked for is done once, in the next step, however quickly it follows the last.
 - A dig is at the column that was asked for. "Dig" chooses the tallest from 265 to 1615, or the leftmost of those that tie, and takes nothing if they're all bare.
 - A dig takes 4,000 grains, or half a kilogram, off the top of a strip that's 50 widths wide and centred on that column. The edge of the ground cuts the strip short, and one that holds less is left bare. Each column gives the same, to within a grain, unless it runs out.
 - All that's dug is tossed, on a flight that's set to last under two seconds, and only goes into the bucket while that's upright.
